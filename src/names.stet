@@ -1,0 +1,58 @@
+// Decides which files are chapters, and what their braille is called. A name is a path below the
+// watched folder, such as "volume 1/cells.txt".
+
+pub type Extension = Text
+  where is_extension(it), "has to be lower-case letters and digits, as in txt"
+
+fn is_extension(text: Str) -> Bool {
+  not text.is_empty() and text.bytes.all(byte => byte is 'a'..='z' | '0'..='9')
+}
+
+pub const usual_types: List<Extension> = [
+  "txt", "md", "html", "htm", "xhtml", "xml", "tex", "rtf", "docx", "odt", "epub",
+]
+
+pub type Naming { types: List<Extension>, pub readonly braille_type: Extension }
+  claim not @types.has(@braille_type)
+
+// Returns none if braille files would themselves count as chapters.
+pub fn Naming.of(types: List<Extension>, braille_type: Extension) -> Naming? {
+  claim (result is none) == types.has(braille_type)
+
+  if types.has(braille_type) { none } else { Naming { types, braille_type } }
+}
+
+// Hidden files and folders belong to editors, to version control or to this program. Word begins
+// the name of its lock file with "~$".
+pub fn is_hidden(name: Str) -> Bool {
+  name.split('/').any(part => part.starts_with(".") or part.starts_with("~$"))
+}
+
+// Returns what follows the last dot, in lower case.
+pub fn extension_of(name: Str) -> Text? {
+  dot = try name.find_last('.')
+  name[dot + 1..].lower_ascii()
+}
+
+pub fn Naming.is_chapter(self, name: Str) -> Bool {
+  extension_of(name) is some(extension)
+    and @types.any(known => known == extension)
+    and not is_hidden(name)
+}
+
+// The chapter's own extension stays in the name, so cells.txt and cells.docx can't collide.
+pub fn Naming.braille_of(self, chapter: Str) -> Text {
+  claim not @is_chapter(result)
+
+  "{chapter}.{@braille_type}"
+}
+
+// Returns the chapter that a change to this file bears on: itself, or the one it's the braille of.
+pub fn Naming.chapter_of(self, name: Str) -> Text? {
+  chapter = name.trim_suffix(".{@braille_type}")
+  if @is_chapter(chapter) { chapter } else { none }
+}
+
+pub proof fn chapters_never_share_braille(naming: Naming, first: Str, second: Str) {
+  claim if naming.braille_of(first) == naming.braille_of(second) { first == second }
+}
