@@ -1,0 +1,101 @@
+// Runs the transcriber's converter on a private copy of a chapter. It's never told where the
+// chapter or its braille is, so whatever it does, it can't damage them by accident.
+import exec
+import io
+import system
+import ./names { Extension }
+
+pub data Converter {
+  program: Text,
+  arguments: List<Text>,
+  braille_type: Extension,
+  time_limit: Duration,
+}
+
+// Why a run gave no braille.
+pub type Fault =
+  | not_started
+  | exited(Int)
+  | killed(Int)
+  | timed_out
+  | needed_terminal
+  | left_work_running
+  | wrote_nothing
+  | interrupted
+
+// `errors` is the end of what the converter wrote to standard error.
+pub data Failed { fault: Fault, errors: Text = "" }
+
+const input_mark = `{in}`
+const output_mark = `{out}`
+
+// How long the converter's own helpers may outlive it. After that they're killed and the run fails,
+// since one of them may have been writing the braille.
+const helper_grace = 2s
+
+pub fn Converter.can_start(self) -> Bool {
+  exec.check_exists(exec.any_program(@program, @arguments)) catch _ { return false }
+  true
+}
+
+// Returns the braille for a chapter that has these contents and this extension.
+pub fn Converter.convert(self, contents: [u8], extension: Str) -> List<u8> {
+  io.with_temp_folder(scratch => {
+    // The chapter's own name is left out, since a mark may stand inside a line for a shell.
+    snapshot: Path = "{scratch}/chapter.{extension}"
+    output: Path = "{scratch}/chapter.{@braille_type}"
+    io.save(snapshot, contents, durable: false)
+    run = @run(snapshot, output)
+    errors = run.error.utf8_lossy()
+    if fault_of(run) is some(fault) { fail Failed { fault, errors } }
+
+    braille = io.read(output) catch io.Error { reason: :missing, .. } {
+      fail Failed { fault: :wrote_nothing, errors }
+    }
+
+    // Some converters give up and still exit with 0.
+    if braille.trim().is_empty() and not contents.trim().is_empty() {
+      fail Failed { fault: :wrote_nothing, errors }
+    }
+
+    braille
+  })
+}
+
+fn Converter.has_mark(self, mark: Str) -> Bool { @arguments.any(word => word.contains(mark)) }
+
+// Without a mark, the snapshot is the converter's standard input, or `output` its standard output.
+fn Converter.run(self, snapshot: Path, output: Path) -> exec.RunResult {
+  (snapshot_text, output_text) = (exec.path_argument(snapshot), exec.path_argument(output))
+  words = @arguments.map(
+    word => word.replace(input_mark, snapshot_text).replace(output_mark, output_text)
+  )
+  start = exec.Start {
+    input: if @has_mark(input_mark) { :discard } else { :file(snapshot, :read) },
+    group: :tree(helper_grace),
+  }
+
+  // What's printed passes through this program, so that a full disk is noticed even if the
+  // converter wouldn't check.
+  printed = if @has_mark(output_mark) { none } else { some(io.create_new(output, replacing: none)) }
+  exec.run_streaming(exec.any_program(@program, words), start, @time_limit, on_output: chunk => {
+    if printed is some(file) { file.add(chunk) }
+  }) catch exec.RunError(e) {
+    e.result
+  }
+}
+
+fn fault_of(run: exec.RunResult) -> Fault? {
+  claim (result is none) == (run.status is :exited(0) and run.complete)
+
+  match run.status {
+    :exited(0) => if run.complete { none } else { :left_work_running }
+    :exited(code) => :exited(code)
+    :killed(signal) => :killed(signal)
+    :timed_out => :timed_out
+    :needs_terminal => :needed_terminal
+    :not_runnable | :failed(_) => :not_started
+    :canceled => :interrupted
+    :too_large => panic("no limit was set on the output")
+  }
+}
