@@ -1,0 +1,30 @@
+fn made_from(chapter: Str) -> Made {
+  Made { origin: Origin { chapter, command: "grade 2" }, braille: chapter.upper_ascii() }
+}
+
+test "braille is fresh only for the contents and the command that it was made from" {
+  record = Record { placed: made_from("a") }
+  expect record.standing(made_from("a").origin, :file("A")) is :fresh
+  expect record.standing(made_from("b").origin, :file("A")) is :out_of_date
+  expect record.standing(Origin { chapter: "a", command: "grade 1" }, :file("A")) is :out_of_date
+  expect record.standing(made_from("a").origin, :missing) is :out_of_date
+}
+
+test "a correction stands until its chapter changes, and may never be replaced" {
+  record = Record { placed: made_from("a") }
+  expect record.standing(made_from("a").origin, :file("A, fixed")) is :corrected
+  expect record.standing(made_from("b").origin, :file("A, fixed")) is :out_of_date
+  expect not record.may_replace(:file("A, fixed"))
+}
+
+test "with no record, no file may be replaced" (digest: Text) {
+  expect not Record {}.may_replace(:file(digest))
+}
+
+test "after a crash, the file shows whether the pending braille got there" {
+  record = Record { placed: made_from("a"), pending: made_from("b") }
+  expect record.confirmed(:file("A")) == Record { placed: made_from("a") }
+  expect record.confirmed(:file("B")) == Record { placed: made_from("b") }
+}
+
+expect digest_of("abc") == "ba7816bf8f01cfea414140de5dae2223b00361a396177a9cb410ff61f20015ad"
