@@ -1,0 +1,58 @@
+// The transcriber's folder: its chapters, their braille, and the records that are kept there.
+import io
+import json
+import ./names { Naming }
+import ./records { Digest, Found, Record, digest_of }
+
+const records_folder = ".fresh-braille"
+
+pub data Book { folder: io.Folder, naming: Naming }
+
+pub data Listing { chapters: List<Text>, unreadable_folders: List<Text> }
+
+pub fn Book.list(self) -> Listing {
+  var unreadable_folders = List<Text>()
+  entries = @folder.walk(
+    enter: below => not names.is_hidden(below),
+    on_failure: (below, _) => unreadable_folders.push(below),
+  )
+  chapters = entries.filter(entry => entry.stat.kind != :folder and @naming.is_chapter(entry.name))
+  Listing { chapters: chapters.map(entry => entry.name), unreadable_folders }
+}
+
+// Returns none if the chapter is gone.
+pub fn Book.read_chapter(self, chapter: Str) -> List<u8>? {
+  @folder.read(chapter) catch io.Error { reason: :missing | :not_folder | :is_folder, .. } { none }
+}
+
+// Whether the chapter still has the contents that were converted.
+pub fn Book.still_matches(self, chapter: Str, snapshot: [u8]) -> Bool {
+  contents = @read_chapter(chapter) catch io.Error { reason: :changed, .. } { return false }
+  contents is some(current) and current == snapshot
+}
+
+pub fn Book.look_at(self, name: Str) -> Found {
+  stat = @folder.stat(name) else return :missing
+  if stat.kind != :file { return :not_a_file }
+  contents = @folder.read(name) catch io.Error { reason: :missing, .. } { return :missing }
+  :file(digest_of(contents))
+}
+
+// Stands for a braille file in the names of the program's own files, which mustn't grow too long.
+pub fn key_of(braille: Str) -> Digest { digest_of(braille) }
+
+fn record_file(braille: Str) -> Text { "{records_folder}/{key_of(braille)}.json" }
+
+// A damaged record counts as none. That's the safe side, since without one no file is replaced.
+pub fn Book.load_record(self, braille: Str) -> Record {
+  saved = @folder.read(record_file(braille)) catch io.Error { reason: :missing, .. } {
+    return Record {}
+  }
+
+  json.decode_saved<Record>(saved) catch _ { Record {} }
+}
+
+pub fn Book.save_record(self, braille: Str, record: Record) {
+  @folder.make_folders(records_folder)  // Someone may have removed it since the last time.
+  @folder.save(record_file(braille), json.encode(record))
+}
