@@ -1,0 +1,129 @@
+// Puts new braille in place without ever losing a person's work.
+//
+// A check followed by a rename would lose a correction that's saved between the two. So the new
+// file and the old are exchanged in one step, and the old is examined afterward, under a hidden
+// name where nobody else will write to it. If it isn't the program's own, it's put back.
+import io
+import ./book { Book, key_of }
+import ./records { Made, Origin, Record, digest_of }
+import ./report
+
+// The names that one chapter's braille passes through. They're all in one folder, so on one disk.
+type Place {
+  chapter: Text,
+  braille: Text,
+  // New braille as it's being written. It may be half a file, and can always be removed.
+  draft: Text,
+  // Whole new braille before the exchange, and whatever it displaced afterward.
+  aside: Text,
+}
+
+fn Place.of(book: Book, chapter: Str) -> Place {
+  braille = book.naming.braille_of(chapter)
+  parent = if chapter.find_last('/') is some(slash) { chapter[..slash + 1] } else { "" }
+  hidden = "{parent}.fresh-braille-{key_of(braille)}"
+  Place { chapter, braille, draft: "{hidden}.draft", aside: "{hidden}.aside" }
+}
+
+pub type Placement =
+  | placed
+  | blocked    // A person's work has the braille file's name.
+  | in_use     // Another program has the braille file open for writing.
+  | overtaken  // The chapter or its braille changed meanwhile.
+
+// Finishes or undoes whatever `place` left behind, even in a crash, and returns the settled record.
+pub fn tidy(book: Book, chapter: Str) -> Record {
+  at = Place.of(book, chapter)
+  record = book.load_record(at.braille)
+  if book.folder.exists(at.draft) { book.folder.remove(at.draft) }
+  clear_aside(book, at, record)
+  if record.pending is none { return record }
+
+  confirmed = record.confirmed(book.look_at(at.braille))
+  book.save_record(at.braille, confirmed)
+  confirmed
+}
+
+// Makes `braille`, which was converted from `snapshot`, the chapter's braille file.
+pub fn place(book: Book, chapter: Str, snapshot: [u8], origin: Origin, braille: [u8]) -> Placement {
+  at = Place.of(book, chapter)
+  made = Made { origin, braille: digest_of(braille) }
+  before = tidy(book, chapter)
+  found = book.look_at(at.braille)
+
+  // A file that's just what the converter makes holds no correction, whoever put it there.
+  if found == :file(made.braille) {
+    book.save_record(at.braille, Record { placed: made })
+    return :placed
+  }
+
+  if not before.may_replace(found) { return :blocked }
+  if book.folder.is_open_for_writing(at.braille) == true { return :in_use }
+
+  record = Record { ..before, pending: made }
+  book.save_record(at.braille, record)
+  swap_in(book, at, snapshot, braille, record) catch e {
+    // If this fails too, the next look at the chapter tries again.
+    _ = tidy(book, chapter) catch _ { fail e }
+    if e.reason is :busy { return :in_use }
+    if e.reason is not :missing | :exists { fail e }
+  }
+
+  if tidy(book, chapter).placed == made and book.look_at(at.braille) == :file(made.braille) {
+    :placed
+  } else {
+    :overtaken
+  }
+}
+
+// Leaves what it displaces, or else the unused new braille, for `tidy`.
+fn swap_in(book: Book, at: Place, snapshot: [u8], braille: [u8], record: Record) {
+  folder = book.folder
+  folder.stage(at.braille, braille, at: at.draft)
+  folder.rename_new(at.draft, at.aside)
+
+  // The slow writes are done, so these checks come as late as they can.
+  found = book.look_at(at.braille)
+  if not record.may_replace(found) or not book.still_matches(at.chapter, snapshot) { return }
+  if found is :missing { return folder.rename_new(at.aside, at.braille) }
+  if folder.swap(at.aside, at.braille) { return }
+
+  // This disk can't exchange two files, so the name is empty while the old one is examined.
+  folder.rename_new(at.aside, at.draft)
+  folder.rename_new(at.braille, at.aside)
+  if is_disposable(book, at.aside, record) { folder.rename_new(at.draft, at.braille) }
+}
+
+// Whether the file is the program's own, and nobody is about to make it theirs.
+fn is_disposable(book: Book, name: Str, record: Record) -> Bool {
+  book.folder.is_open_for_writing(name) != true and record.may_replace(book.look_at(name))
+}
+
+fn clear_aside(book: Book, at: Place, record: Record) {
+  folder = book.folder
+  while folder.exists(at.aside) {
+    is_vacant = not folder.exists(at.braille)
+    is_last_good = is_vacant and record.is_placed(book.look_at(at.aside))
+    if not is_last_good and is_disposable(book, at.aside, record) { return folder.remove(at.aside) }
+    if is_vacant { return folder.rename_new(at.aside, at.braille) }
+
+    // After this exchange the loop examines what came out, which may have been corrected too.
+    if not (is_disposable(book, at.braille, record) and folder.swap(at.aside, at.braille)) {
+      return keep_beside(book, at)
+    }
+  }
+}
+
+// Gives a correction a visible name of its own, when it can't have its old one back.
+fn keep_beside(book: Book, at: Place) {
+  var number = 1
+  loop {
+    name = book.naming.braille_of("{at.chapter}.corrected-{number}")
+    if not book.folder.exists(name) {
+      book.folder.rename_new(at.aside, name)
+      return report.say("A hand correction of {at.braille} is kept as {name}.")
+    }
+
+    number += 1
+  }
+}

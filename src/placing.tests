@@ -1,0 +1,118 @@
+import file_details
+import system { FakeDisk, FakeStdout }
+import ./names { Naming }
+
+with Fs, Disk, FileInfo, FileControl = FakeDisk.new(), Console = FakeStdout.new()
+
+fn open_book() -> Book {
+  naming = Naming.of(["txt"], "brf") else panic("the types differ")
+  Book { folder: io.Folder.open_or_create("book"), naming }
+}
+
+fn origin_of(text: Str) -> Origin { Origin { chapter: digest_of(text), command: "upper" } }
+
+fn place_from(snapshot: Str) -> Placement {
+  place(open_book(), "a.txt", snapshot, origin_of(snapshot), snapshot.upper_ascii())
+}
+
+fn save_and_place(text: Str) -> Placement {
+  io.make_folders("book")
+  io.save("book/a.txt", text)
+  place_from(text)
+}
+
+fn braille() -> Text { io.read_text("book/a.txt.brf") }
+
+fn is_tidy() -> Bool {
+  io.list_names("book") == [".fresh-braille", "a.txt", "a.txt.brf"]
+}
+
+fn leave_aside(text: Str) {
+  open_book().folder.save(Place.of(open_book(), "a.txt").aside, text)
+}
+
+test "new braille replaces the program's own, and keeps its permissions" {
+  Fs.supports_swaps = each(true, false)
+  expect save_and_place("one") is :placed
+  file_details.chmod("book/a.txt.brf", 0o640)
+  expect save_and_place("two") is :placed and braille() == "TWO" and is_tidy()
+  expect file_details.metadata("book/a.txt.brf", follow: false)?.mode == 0o640
+}
+
+test "braille from an older snapshot is thrown away" {
+  expect save_and_place("one") is :placed
+  expect place_from("older") is :overtaken and braille() == "ONE" and is_tidy()
+}
+
+test "a correction blocks new braille" {
+  expect save_and_place("one") is :placed
+  io.save("book/a.txt.brf", "by hand")
+  expect save_and_place("two") is :blocked and braille() == "by hand" and is_tidy()
+}
+
+test "a file that's just what the converter makes is adopted" {
+  Fs.files["book/a.txt.brf"] = "ONE".bytes
+  expect save_and_place("one") is :placed
+  expect save_and_place("two") is :placed and braille() == "TWO"
+}
+
+test "braille that's open for writing is left alone" {
+  expect save_and_place("one") is :placed
+  editor = io.open_to_write("book/a.txt.brf")
+  expect save_and_place("two") is :in_use
+  editor.add(", by hand")
+  expect braille() == "ONE, by hand" and is_tidy()
+}
+
+test "a correction that a crash left aside is put back" {
+  expect save_and_place("one") is :placed
+  if each(true, false) { io.remove("book/a.txt.brf") }
+  leave_aside("by hand")
+  _ = tidy(open_book(), "a.txt")
+  expect braille() == "by hand" and is_tidy()
+}
+
+test "if the name has another correction by then, both are kept" {
+  expect save_and_place("one") is :placed
+  io.save("book/a.txt.brf", "newest")
+  for text in ["first", "second"] {
+    leave_aside(text)
+    _ = tidy(open_book(), "a.txt")
+  }
+
+  expect braille() == "newest"
+  expect io.read_text("book/a.txt.corrected-1.brf") == "first"
+  expect io.read_text("book/a.txt.corrected-2.brf") == "second"
+  expect Console.out.starts_with(
+    "A hand correction of a.txt.brf is kept as a.txt.corrected-1.brf.\n"
+  )
+}
+
+test "whenever the power fails, the braille is whole and is still known as the program's own" {
+  Fs.supports_swaps = each(true, false)
+  expect save_and_place("one") is :placed
+  io.save("book/a.txt", "two")
+  changes = each(0..=50)
+  Fs.power_loss_after = changes
+  placement = place_from("two") catch _ { Placement.overtaken }
+  if changes == 50 { expect placement is :placed }  // So no change was left out.
+  Disk.restart(each(0..6))
+
+  if Fs.supports_swaps { expect braille() is "ONE" | "TWO" }
+  _ = tidy(open_book(), "a.txt")
+  expect braille() is "ONE" | "TWO"
+  if placement is :placed { expect braille() == "TWO" }
+  expect save_and_place("three") is :placed and braille() == "THREE" and is_tidy()
+}
+
+test "whichever change fails, the braille is whole and the next try works" {
+  Fs.supports_swaps = each(true, false)
+  expect save_and_place("one") is :placed
+  io.save("book/a.txt", "two")
+  Fs.failing_changes = [each(0..=50)]
+  _ = place_from("two") catch _ { Placement.overtaken }
+  Fs.failing_changes = []
+
+  expect braille() is "ONE" | "TWO"
+  expect save_and_place("three") is :placed and braille() == "THREE" and is_tidy()
+}
