@@ -2,8 +2,10 @@
 // chapter or its braille is, so whatever it does, it can't damage them by accident.
 import exec
 import io
+import json
 import system
 import ./names { Extension }
+import ./records { Digest, digest_of }
 
 pub data Converter {
   program: Text,
@@ -37,6 +39,9 @@ pub fn Converter.can_start(self) -> Bool {
   exec.check_exists(exec.any_program(@program, @arguments)) catch _ { return false }
   true
 }
+
+// Changes with the command line, since another command may make other braille.
+pub fn Converter.digest(self) -> Digest { digest_of(json.encode([@program] + @arguments)) }
 
 // Returns the braille for a chapter that has these contents and this extension.
 pub fn Converter.convert(self, contents: [u8], extension: Str) -> List<u8> {

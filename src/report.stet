@@ -1,5 +1,79 @@
-// Everything that the transcriber hears: short sentences, with no color, symbols or redrawing.
+// Everything that the transcriber hears: short sentences, with no color, symbols or redrawing. A
+// line about a chapter begins with its name.
 import printf
+import ./converter { Fault }
+import ./refresh { Obstacle, Outcome }
+
+const max_quoted_bytes = 120
 
 // A file's name or a converter's message can't start a new line or move the cursor.
 pub fn say(line: Str) { Console.print(printf.replace_control_chars(line)) }
+
+pub fn lines_about(chapter: Str, braille: Str, outcome: Outcome) -> List<Text> {
+  match outcome {
+    :converted | :already_fresh => ["{chapter} is ready."]
+    :corrected => ["{chapter} has braille that was corrected by hand. It is kept."]
+    :gone => ["{chapter} is gone."]
+    :overtaken => ["{chapter} changed during conversion. Trying again."]
+    :out_of_date(obstacle) =>
+      ["{chapter} is out of date. {reason(obstacle)}"] + advice(braille, obstacle)
+  }
+}
+
+fn reason(obstacle: Obstacle) -> Text {
+  match obstacle {
+    :converter_failed(failed) => "The converter {fault_words(failed.fault)}."
+    :hand_work => "Its braille may hold hand corrections."
+    :braille_in_use => "Its braille is open in another program."
+    :file_trouble(:link) => "Links are not followed."
+    :file_trouble(cause) => "File problem: {cause}."
+  }
+}
+
+fn fault_words(fault: Fault) -> Text {
+  match fault {
+    :not_started => "could not be started"
+    :exited(code) => "failed with code {code}"
+    :killed(signal) => "was ended by signal {signal}"
+    :timed_out => "ran out of time"
+    :needed_terminal => "asked for the keyboard"
+    :left_work_running => "left work unfinished"
+    :wrote_nothing => "made no braille"
+    :interrupted => "was stopped"
+  }
+}
+
+fn advice(braille: Str, obstacle: Obstacle) -> List<Text> {
+  match obstacle {
+    :converter_failed(failed) => if last_words(failed.errors) is some(words) {
+      ["The converter said: {words}"]
+    } else {
+      []
+    }
+    :hand_work => ["To get new braille, rename or delete {braille}."]
+    :braille_in_use | :file_trouble(_) => []
+  }
+}
+
+// Returns the last line that has anything in it, cut short if it would take long to hear.
+fn last_words(errors: Str) -> Text? {
+  lines = errors.replace("\r", "\n").replace("\t", " ").lines().map(line => without_colors(line))
+  line = try lines.last_where(each_line => not each_line.is_blank())
+  line.trim().first_bytes(max_quoted_bytes)
+}
+
+// A terminal's escape sequence runs from the escape character to the next letter.
+fn without_colors(line: Str) -> Text {
+  var plain = "", is_in_escape = false
+  for character in line.chars {
+    if Int(character) == 0x1b {
+      is_in_escape = true
+    } else if is_in_escape {
+      is_in_escape = character is not 'a'..='z' | 'A'..='Z'
+    } else {
+      plain.push_char(character)
+    }
+  }
+
+  plain
+}

@@ -1,0 +1,56 @@
+// One turn for one chapter: see whether its braille is up to date, and make it so if it isn't.
+import system
+import tasks
+import ./book { Book }
+import ./converter { Converter }
+import ./names
+import ./placing
+import ./records { Origin, digest_of }
+
+pub type Outcome =
+  | converted
+  | already_fresh
+  | corrected  // The braille was corrected by hand, and the chapter hasn't changed since.
+  | gone
+  | overtaken  // Something changed during the turn, so the chapter needs another.
+  | out_of_date(Obstacle)
+
+pub type Obstacle =
+  | converter_failed(converter.Failed)
+  | hand_work
+  | braille_in_use
+  | file_trouble(system.FsError)
+
+pub fn refresh(book: Book, using: Converter, chapter: Str) -> Outcome {
+  take_turn(book, using, chapter) catch e {
+    if e.reason is :changed { :overtaken } else { :out_of_date(:file_trouble(e.reason)) }
+  }
+}
+
+fn take_turn(book: Book, using: Converter, chapter: Str) -> Outcome {
+  record = placing.tidy(book, chapter)
+  snapshot = book.read_chapter(chapter) else return :gone
+  origin = Origin { chapter: digest_of(snapshot), command: using.digest() }
+  match record.standing(origin, book.look_at(book.naming.braille_of(chapter))) {
+    :fresh => return :already_fresh
+    :corrected => return :corrected
+    :out_of_date => {}
+  }
+
+  extension = names.extension_of(chapter) else panic("every chapter has an extension")
+  braille = using.convert(snapshot, extension) catch converter.Failed(failed) {
+    // The converter may only have tripped over half of a save.
+    if not book.still_matches(chapter, snapshot) { return :overtaken }
+    return :out_of_date(:converter_failed(failed))
+  }
+
+  if not book.still_matches(chapter, snapshot) { return :overtaken }
+
+  // A signal mustn't stop this between the exchange and putting a correction back.
+  match tasks.uncanceled(forever, () => placing.place(book, chapter, snapshot, origin, braille)) {
+    :placed => :converted
+    :blocked => :out_of_date(:hand_work)
+    :in_use => :out_of_date(:braille_in_use)
+    :overtaken => :overtaken
+  }
+}
