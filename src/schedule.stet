@@ -1,0 +1,86 @@
+// Decides when a chapter gets its turn: once its files have been quiet for the settling time.
+
+// What was noticed about a chapter.
+pub type Hint =
+  | writing  // It was written to, and is still open.
+  | saved    // It was closed, or renamed into place.
+  | other    // Anything else that may bear on it, such as a change to its braille.
+
+// A file that's still open may be in the middle of a slow save, so it gets longer. It can't wait to
+// be closed, since some word processors keep a document open all day.
+const patience = 5
+
+pub data Waiting { noticed: MonotonicTime, is_open: Bool, was_saved: Bool }
+
+pub data Turn { chapter: Text, was_saved: Bool }
+
+pub type Schedule { pub readonly settle: Duration, pub readonly waiting: Map<Text, Waiting> }
+  claim @settle > 0s
+
+pub fn Schedule.new(settle: Duration) -> Schedule {
+  require settle > 0s
+
+  Schedule { settle, waiting: Map() }
+}
+
+// Starts the chapter's wait, or starts it again.
+pub fn Schedule.notice(edit self, chapter: Str, hint: Hint, now: MonotonicTime) {
+  claim @waiting.get(chapter)?.noticed == now
+  claim every name: Text {
+    if name != chapter { @waiting.get(name) == (old @waiting).get(name) }
+  }
+
+  before = @waiting.get(chapter)
+  @waiting[chapter] = Waiting {
+    noticed: now,
+    is_open: hint is :writing or (hint is :other and before?.is_open == true),
+    was_saved: hint is not :other or before?.was_saved == true,
+  }
+}
+
+fn due(waiting: Waiting, settle: Duration) -> MonotonicTime {
+  waiting.noticed + if waiting.is_open { settle * patience } else { settle }
+}
+
+// Returns the chapter whose turn comes first, and when. Ties go by name, as a listener expects.
+pub fn Schedule.first(self) -> (Text, MonotonicTime)? {
+  claim every _, waiting in @waiting { result is some((_, time)) and time <= due(waiting, @settle) }
+
+  claim if result is some((chapter, time)) {
+    @waiting.get(chapter) is some(waiting) and time == due(waiting, @settle)
+  }
+
+  var first: (Text, MonotonicTime)? = none
+  for chapter, waiting in @waiting {
+    time = due(waiting, @settle)
+    if first is some((name, earliest))
+        and (earliest < time or (earliest == time and name < chapter)) {
+      continue
+    }
+
+    first = (chapter, time)
+  }
+
+  first
+}
+
+pub fn Schedule.take_turn(edit self, now: MonotonicTime) -> Turn? {
+  // No chapter is taken before it has settled.
+  claim if result is some(turn) {
+    (old @waiting).get(turn.chapter) is some(waiting) and waiting.noticed + @settle <= now
+  }
+
+  // There's always a turn if some chapter is due, and no other chapter is forgotten.
+  claim every _, waiting in old @waiting {
+    if due(waiting, @settle) <= now { result is not none }
+  }
+
+  claim every name: Text {
+    @waiting.get(name) == if result?.chapter == name { none } else { (old @waiting).get(name) }
+  }
+
+  (chapter, time) = try @first()
+  if time > now { return none }
+  waiting = @waiting.swap_remove(chapter) else panic("the first chapter is waiting")
+  Turn { chapter, was_saved: waiting.was_saved }
+}
