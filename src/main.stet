@@ -1,11 +1,12 @@
 // fresh-braille [OPTIONS] FOLDER CONVERTER [ARGUMENT...]
 import cli
 import io
+import sockets
+import tasks
 import ./book { Book }
 import ./converter { Converter }
 import ./names { Extension, Naming }
-import ./refresh
-import ./report
+import ./watcher
 
 // Keeps the braille beside each chapter in a folder up to date. Options come before the folder.
 // In the converter's arguments, {in} stands for the chapter and {out} for the braille to write.
@@ -15,7 +16,8 @@ data Options {
   types: List<Extension>,
   // the extension that's added to a chapter's name for its braille
   braille_type: Extension = "brf",
-  timeout: Timeout = 1m,  // the converter's time limit for one chapter
+  settle: Period = 1s,   // how long a chapter has to be left alone before it's converted
+  timeout: Period = 1m,  // the converter's time limit for one chapter
   folder: cli.File,
   command: cli.Rest,
 }
@@ -23,14 +25,18 @@ data Options {
 Options is cli.Cli {
   types as "--type EXTENSION"
   braille_type as "--braille-type EXTENSION"
+  settle as "--settle DURATION"
   timeout as "--timeout DURATION"
   folder as "FOLDER"
   command as "CONVERTER"
 }
 
-type Timeout = Duration where it > 0s, "has to be more than zero"
+type Period = Duration where it > 0s, "has to be more than zero"
 
-fn serve(top: Path, naming: Naming, using: Converter) -> u8 {
+// How long there is after a signal to stop the converter and finish a swap.
+const stop_grace = 30s
+
+fn serve(top: Path, naming: Naming, using: Converter, settle: Duration) -> u8 {
   book = Book { folder: io.Folder.open_to_edit(top), naming }
 
   // The system releases the lock however this process ends, so it's never left stale.
@@ -38,11 +44,9 @@ fn serve(top: Path, naming: Naming, using: Converter) -> u8 {
     return io.report(1, "Another fresh-braille is already watching this folder.")
   }
 
-  for chapter in book.list().chapters {
-    outcome = refresh.refresh(book, using, chapter)
-    for line in report.lines_about(chapter, naming.braille_of(chapter), outcome) {
-      report.say(line)
-    }
+  // A signal cancels the work, which makes its file calls fail.
+  watcher.run(top, book, using, settle) catch e {
+    if not tasks.is_canceled() { fail e }
   }
 
   0
@@ -65,7 +69,12 @@ fn main() -> u8 {
     return io.report(2, "Can't run the converter {using.program}.")
   }
 
-  serve(options.folder.path(), naming, using) catch e {
-    io.report(1, "Can't watch {options.folder}: {e.reason}.")
-  }
+  (exit_code, received) = sockets.until_signal([:int, :term, :hup], stop_grace, () => {
+    serve(options.folder.path(), naming, using, options.settle) catch e {
+      io.report(1, "Can't watch {options.folder}: {e.reason}.")
+    }
+  })
+
+  if received is some(signal) { Signals.exit_with_signal(signal) }
+  exit_code
 }

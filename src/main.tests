@@ -1,6 +1,8 @@
 // These tests run the real main on a simulated machine. The scripts in test/ use a real one.
-import tasks
-import server/scenarios { CommandResult, read_file, run_command, write_file }
+import system
+import server/scenarios {
+  CommandResult, HostProcess, main_host, read_file, run_command, start_command, wait,
+}
 
 // Stands in for a converter that's run as `upper {in} {out}`. It takes a second between writing
 // half of its braille and writing all of it, and fails or hangs there if the chapter says so.
@@ -8,6 +10,7 @@ fn fake_converter(_name: Str) -> u8 {
   [from, to] = Env.args() else return 2
   {
     text = io.read_text("{from}")
+    io.append_lines("runs", "{text}\n")
     io.save("{to}", text.first_bytes(text.size / 2).upper_ascii())
     _ = tasks.sleep(if text.contains("hang") { 1h } else { 1s })
     if text.contains("fail") { return io.report(3, "unknown symbol") }
@@ -28,13 +31,146 @@ fn with_book(scene: fn()) {
 
 fn braille() -> Text? { read_file("book/a.txt.brf") }
 
-test "a chapter is converted, and a failure leaves its braille" with scenarios {
+// Does what a person's editor or shell would do on the machine.
+fn by_hand(action: fn() fails io.Error) {
+  main_host().run_function(() => action() catch e { panic("the edit failed: {e}") })
+}
+
+fn save(name: Str, text: Str) { by_hand(() => io.save(system.any_path("book/{name}"), text)) }
+
+fn conversions() -> Int { (read_file("runs") else "").lines().size }
+
+// Starts the program, and waits for its first conversion.
+fn start_watching() -> HostProcess {
+  watcher = start_command(command)
+  wait(5s)
+  watcher
+}
+
+// Returns what the program prints during `action` and the time after it.
+fn heard_from(watcher: HostProcess, time: Duration = 10s, action: fn()) -> List<Text> {
+  before = watcher.stdout().size
+  action()
+  wait(time)
+  watcher.stdout()[before..].lines().map(line => copy line)
+}
+
+test "a chapter is converted once, and the program's own writes start nothing" with scenarios {
   with_book(() => {
-    expect run_command(command) == CommandResult { stdout: "a.txt is ready.\n" }
-    write_file("book/a.txt", "fail")
-    expect run_command(command).stdout
-      == "a.txt is out of date. The converter failed with code 3.\nThe converter said: unknown symbol\n"
+    watcher = start_watching()
+    wait(10m)
+    expect watcher.stdout() == "fresh-braille is watching book.\na.txt is ready.\n"
+    expect braille() == "ONE" and conversions() == 1
+  })
+}
+
+test "a burst of saves is converted once it has settled" with scenarios {
+  with_book(() => {
+    watcher = start_watching()
+    heard = heard_from(
+      watcher,
+      () => for text in ["t", "tw", "two"] {
+        save("a.txt", text)
+        wait(900ms)
+      },
+    )
+    expect heard == ["a.txt is ready."] and braille() == "TWO" and conversions() == 2
+    expect heard_from(watcher, () => save("a.txt", "two")) == [] and conversions() == 2
+  })
+}
+
+test "an editor may rename the chapter away before it writes the new one" with scenarios {
+  with_book(() => {
+    heard = heard_from(start_watching(), () => {
+      by_hand(() => io.rename("book/a.txt", "book/a.txt~"))
+      wait(500ms)
+      save("a.txt", "two")
+    })
+
+    expect heard == ["a.txt is ready."] and braille() == "TWO"
+  })
+}
+
+test "a result that went stale is thrown away, and so is a stale failure" with scenarios {
+  with_book(() => {
+    heard = heard_from(start_watching(), () => {
+      save("a.txt", each("two", "fail"))
+      wait(1500ms)
+      save("a.txt", "three")
+      wait(1s)
+      expect braille() == "ONE"
+    })
+
+    expect heard == ["a.txt changed during conversion. Trying again.", "a.txt is ready."]
+    expect braille() == "THREE"
+  })
+}
+
+test "a converter that fails or hangs leaves the good braille, and the chapter is named"
+    with scenarios {
+  with_book(() => {
+    watcher = start_watching()
+    expect heard_from(watcher, () => save("a.txt", "fail")) == [
+      "a.txt is out of date. The converter failed with code 3.",
+      "The converter said: unknown symbol",
+    ]
+    expect heard_from(watcher, 2m, () => save("a.txt", "hang"))
+      == ["a.txt is out of date. The converter ran out of time."]
     expect braille() == "ONE"
+    expect heard_from(watcher, () => save("a.txt", "one")) == ["a.txt is ready."]
+      and conversions() == 3
+  })
+}
+
+test "a correction is kept until it's moved out of the way" with scenarios {
+  with_book(() => {
+    watcher = start_watching()
+    expect heard_from(watcher, () => save("a.txt.brf", "by hand"))
+      == ["a.txt has braille that was corrected by hand. It is kept."]
+    expect heard_from(watcher, () => save("a.txt", "two")) == [
+      "a.txt is out of date. Its braille may hold hand corrections.",
+      "To get new braille, rename or delete a.txt.brf.",
+    ]
+    expect braille() == "by hand"
+    expect heard_from(watcher, () => by_hand(() => io.remove("book/a.txt.brf")))
+      == ["a.txt is ready."]
+    expect braille() == "TWO"
+  })
+}
+
+test "a new subfolder is watched, and its braille survives renaming it" with scenarios {
+  with_book(() => {
+    watcher = start_watching()
+    by_hand(() => io.make_folders("book/v1"))
+    expect heard_from(watcher, () => save("v1/b.md", "bee")) == ["v1/b.md is ready."]
+    expect heard_from(watcher, () => by_hand(() => io.rename("book/v1", "book/v2")))
+      == ["v1/b.md is gone.", "v2/b.md is ready."]
+    expect heard_from(watcher, () => save("v2/b.md", "wasp")) == ["v2/b.md is ready."]
+    expect read_file("book/v2/b.md.brf") == "WASP"
+  })
+}
+
+test "a restart converts only what changed, or everything for another command" with scenarios {
+  with_book(() => {
+    save("b.txt", "bee")
+    start_watching().signal(:kill)
+    save("b.txt", "wasp")
+    start_watching().signal(:kill)
+    expect conversions() == 3 and read_file("book/b.txt.brf") == "WASP"
+    wait(1s)
+    _ = start_command(`book other {in} {out}`)
+    wait(10s)
+    expect conversions() == 5
+  })
+}
+
+test "a second copy refuses to start" with scenarios {
+  with_book(() => {
+    _ = start_watching()
+    expect run_command(command) == CommandResult {
+      exit_code: 1,
+      stderr: "Another fresh-braille is already watching this folder.\n",
+    }
   })
 }
 

@@ -9,6 +9,22 @@ const max_quoted_bytes = 120
 // A file's name or a converter's message can't start a new line or move the cursor.
 pub fn say(line: Str) { Console.print(printf.replace_control_chars(line)) }
 
+// Whether an outcome is worth interrupting the transcriber for. `before` is the chapter's last one.
+pub fn is_news(outcome: Outcome, before: Outcome?, was_saved: Bool) -> Bool {
+  // Braille never falls behind in silence.
+  claim if outcome is :out_of_date(_) and (was_saved or before is not some(:out_of_date(_))) {
+    result
+  }
+
+  match outcome {
+    :converted | :overtaken => true
+    :already_fresh => before is not some(:converted | :already_fresh)
+    :corrected => before != outcome
+    :gone => before is not none
+    :out_of_date(_) => was_saved or before != outcome
+  }
+}
+
 pub fn lines_about(chapter: Str, braille: Str, outcome: Outcome) -> List<Text> {
   match outcome {
     :converted | :already_fresh => ["{chapter} is ready."]

@@ -1,8 +1,108 @@
 #!/bin/sh
-# Tests the built program, $PROGRAM, with a real converter. It runs in an empty folder.
+# Tests the built program, $PROGRAM, with real files, processes and signals, in an empty folder.
 set -eu
 
-mkdir book
-echo cells > book/a.txt
-"$PROGRAM" book tr a-z A-Z
-test "$(cat book/a.txt.brf)" = CELLS
+# Waits up to twenty seconds for a test to pass.
+wait_for() {
+  for _ in $(seq 400); do
+    if "$@"; then return; fi
+    sleep 0.05
+  done
+  echo "still not true: $*"
+  cat heard
+  exit 1
+}
+holds() { [ "$(cat "$1" 2> /dev/null)" = "$2" ]; }
+heard() { grep -qxF -- "$1" heard; }
+
+mkdir book scratch
+cat > book/convert <<'END'
+#!/bin/sh
+text=$(cat "$1")
+echo "$text" >> runs
+echo half > "$2"
+case $text in
+  fail) echo 'unknown symbol' >&2; exit 3 ;;
+  hang) trap '' TERM; sleep 60 & echo $! > helper; wait ;;
+  slow) while [ ! -e go ]; do sleep 0.05; done ;;
+  careless) sleep 60 & exit 0 ;;
+esac
+tr a-z A-Z < "$1" > "$2"
+END
+chmod +x book/convert
+
+echo one > book/a.txt
+TMPDIR=$PWD/scratch "$PROGRAM" --settle 300ms --timeout 5s book book/convert '{in}' '{out}' > heard &
+watcher=$!
+trap 'kill $watcher 2> /dev/null || true' EXIT
+wait_for heard 'a.txt is ready.'
+holds book/a.txt.brf ONE
+
+# An edit that keeps the size and the timestamp.
+touch -r book/a.txt stamp
+echo two > book/a.txt
+touch -r stamp book/a.txt
+wait_for holds book/a.txt.brf TWO
+
+# sed saves by renaming.
+sed -i s/two/three/ book/a.txt
+wait_for holds book/a.txt.brf THREE
+
+# An edit during a conversion.
+echo slow > book/a.txt
+wait_for grep -q slow runs
+echo fail > book/a.txt
+touch go
+wait_for heard 'The converter said: unknown symbol'
+heard 'a.txt changed during conversion. Trying again.'
+holds book/a.txt.brf THREE
+
+# A converter that hangs is killed along with its helper, and so is a helper that it leaves behind.
+echo hang > book/a.txt
+wait_for heard 'a.txt is out of date. The converter ran out of time.'
+test ! -e "/proc/$(cat helper)"
+echo careless > book/a.txt
+wait_for heard 'a.txt is out of date. The converter left work unfinished.'
+holds book/a.txt.brf THREE
+
+# Nothing so far was converted twice.
+test "$(echo $(cat runs))" = 'one two three slow fail hang careless'
+
+# A correction through a file that was opened before the chapter changed.
+exec 3>> book/a.txt.brf
+echo four > book/a.txt
+wait_for heard 'a.txt is out of date. Its braille is open in another program.'
+echo fixed >&3
+exec 3>&-
+wait_for heard 'To get new braille, rename or delete a.txt.brf.'
+mv book/a.txt.brf corrected
+wait_for holds book/a.txt.brf FOUR
+grep -qx fixed corrected
+
+# Awkward names.
+for name in '-n $(x) ⠃.txt' "$(printf 'latin\351.txt')"; do
+  echo odd > "book/$name"
+  wait_for holds "book/$name.brf" ODD
+done
+
+# A signal during a conversion stops the converter and leaves no snapshot.
+rm helper
+echo hang > book/a.txt
+wait_for test -s helper
+kill -TERM $watcher
+status=0
+wait $watcher || status=$?
+test $status = 143  # This is how the shell reports SIGTERM.
+test ! -e "/proc/$(cat helper)"
+test -z "$(ls -A scratch)"
+holds book/a.txt.brf FOUR
+
+# A converter may be a plain filter, and the program ends if its folder does.
+mkdir other
+echo cells > other/a.txt
+"$PROGRAM" --settle 100ms other tr a-z A-Z > heard 2>&1 &
+watcher=$!
+wait_for heard 'a.txt is ready.'
+holds other/a.txt.brf CELLS
+mv other moved
+wait_for heard "Can't watch other: no such file or folder."
