@@ -38,6 +38,13 @@ pub fn Book.look_at(self, name: Str) -> Found {
   :file(digest_of(contents))
 }
 
+// The contents of a chapter and of its braille at one moment.
+pub data Sight { chapter: Found, braille: Found }
+
+pub fn Book.sight(self, chapter: Str) -> Sight {
+  Sight { chapter: @look_at(chapter), braille: @look_at(@naming.braille_of(chapter)) }
+}
+
 // Stands for a braille file in the names of the program's own files, which mustn't grow too long.
 pub fn key_of(braille: Str) -> Digest { digest_of(braille) }
 

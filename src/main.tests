@@ -1,4 +1,5 @@
 // These tests run the real main on a simulated machine. The scripts in test/ use a real one.
+import file_details
 import system
 import server/scenarios {
   CommandResult, HostProcess, main_host, read_file, run_command, start_command, wait,
@@ -161,6 +162,66 @@ test "a restart converts only what changed, or everything for another command" w
     _ = start_command(`book other {in} {out}`)
     wait(10s)
     expect conversions() == 5
+  })
+}
+
+test "an edit that raises no event and keeps its timestamp is found within a minute"
+    with scenarios {
+  with_book(() => {
+    heard = heard_from(start_watching(), 70s, () => main_host()
+      .edit_disk(disk => { disk.files["book/a.txt"] = "two".bytes }))
+    expect heard == ["a.txt is ready."] and braille() == "TWO"
+  })
+}
+
+test "a failure is tried and told once, until the chapter is saved again" with scenarios {
+  with_book(() => {
+    watcher = start_watching()
+    for round in 1..=2 {
+      expect heard_from(watcher, 10m, () => save("a.txt", "fail")).size == 2
+      expect conversions() == 1 + round
+    }
+  })
+}
+
+test "a full disk is told once, and tried again until there's room" with scenarios {
+  with_book(() => {
+    watcher = start_watching()
+    heard = heard_from(watcher, 5m, () => {
+      save("a.txt", "two")
+      main_host().edit_disk(disk => disk.free_bytes = 0)
+    })
+
+    expect heard.size == 1 and heard[0].starts_with("a.txt is out of date. File problem:")
+    expect braille() == "ONE"
+    later = heard_from(watcher, 70s, () => main_host().edit_disk(disk => disk.free_bytes = 1 << 20))
+    expect later == ["a.txt is ready."] and braille() == "TWO"
+  })
+}
+
+test "a folder that can't be written is told once, and a save tries again" with scenarios {
+  with_book(() => {
+    watcher = start_watching()
+    heard = heard_from(watcher, 5m, () => {
+      save("a.txt", "two")
+      by_hand(() => file_details.chmod("book/.fresh-braille", 0o500))
+    })
+
+    expect heard == ["a.txt is out of date. File problem: access is denied."]
+    expect braille() == "ONE" and conversions() == 2
+    by_hand(() => file_details.chmod("book/.fresh-braille", 0o700))
+    expect heard_from(watcher, () => save("a.txt", "two")) == ["a.txt is ready."]
+  })
+}
+
+test "a link is named, and not followed" with scenarios {
+  with_book(() => {
+    heard = heard_from(
+      start_watching(),
+      5m,
+      () => by_hand(() => file_details.make_symlink("a.txt", "book/b.txt")),
+    )
+    expect heard == ["b.txt is out of date. Links are not followed."]
   })
 }
 

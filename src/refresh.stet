@@ -21,6 +21,13 @@ pub type Obstacle =
   | braille_in_use
   | file_trouble(system.FsError)
 
+// Whether another turn could end differently even if the chapter and its braille stay as they are.
+pub fn Outcome.may_pass(self) -> Bool {
+  // That takes a person to mend, and the runtime would print a line at every try.
+  if self is :out_of_date(:file_trouble(:denied)) { return false }
+  self is :overtaken | :out_of_date(:braille_in_use | :file_trouble(_))
+}
+
 pub fn refresh(book: Book, using: Converter, chapter: Str) -> Outcome {
   take_turn(book, using, chapter) catch e {
     if e.reason is :changed { :overtaken } else { :out_of_date(:file_trouble(e.reason)) }

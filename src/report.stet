@@ -10,9 +10,9 @@ const max_quoted_bytes = 120
 pub fn say(line: Str) { Console.print(printf.replace_control_chars(line)) }
 
 // Whether an outcome is worth interrupting the transcriber for. `before` is the chapter's last one.
-pub fn is_news(outcome: Outcome, before: Outcome?, was_saved: Bool) -> Bool {
+pub fn is_news(outcome: Outcome, before: Outcome?, was_edited: Bool) -> Bool {
   // Braille never falls behind in silence.
-  claim if outcome is :out_of_date(_) and (was_saved or before is not some(:out_of_date(_))) {
+  claim if outcome is :out_of_date(_) and (was_edited or before is not some(:out_of_date(_))) {
     result
   }
 
@@ -21,7 +21,7 @@ pub fn is_news(outcome: Outcome, before: Outcome?, was_saved: Bool) -> Bool {
     :already_fresh => before is not some(:converted | :already_fresh)
     :corrected => before != outcome
     :gone => before is not none
-    :out_of_date(_) => was_saved or before != outcome
+    :out_of_date(_) => was_edited or before != outcome
   }
 }
 

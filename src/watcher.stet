@@ -4,7 +4,7 @@ import io
 import system
 import tasks
 import unix
-import ./book { Book }
+import ./book { Book, Sight }
 import ./converter { Converter }
 import ./names
 import ./refresh { Outcome }
@@ -15,23 +15,39 @@ import ./schedule { Hint, Schedule, Turn }
 // that a file that never stops changing can't hold up the other chapters.
 const max_batches = 100
 
+// Linux reports nothing for some edits, such as those from another machine or through a hard link.
+// So every chapter's contents are also compared this often.
+const sweep_period = 1m
+
+// How a chapter's latest turn ended. It has a sight if the files were the same before and after.
+data LastTurn { sight: Sight?, outcome: Outcome }
+
 type Watcher {
+  top: Path,
   book: Book,
   converter: Converter,
   schedule: Schedule,
-  // How each chapter's latest turn ended.
-  outcomes: Map<Text, Outcome> = Map(),
+  next_sweep: MonotonicTime,
+  last_turns: Map<Text, LastTurn> = Map(),
+  unreadable_folders: List<Text> = [],
 }
 
 // Keeps the braille up to date until the task is canceled. `top` is the book's folder.
 pub fn run(top: Path, take book: Book, using: Converter, settle: Duration) {
   // The watch begins before the first listing, so that no save can fall between the two.
   var tree = file_watch.watch_tree_filtered(top, [], is_skipped)
-  var watcher = Watcher { book, converter: using, schedule: Schedule.new(settle) }
+  var watcher = Watcher {
+    top,
+    book,
+    converter: using,
+    schedule: Schedule.new(settle),
+    next_sweep: Clock.monotonic(),
+  }
+
   report.say("fresh-braille is watching {top.display()}.")
-  watcher.notice_all()
 
   while not tasks.is_canceled() {
+    if Clock.monotonic() >= watcher.next_sweep { watcher.sweep() }
     watcher.read_events(edit tree)
     if watcher.schedule.take_turn(Clock.monotonic()) is some(turn) { watcher.play(turn) }
   }
@@ -41,15 +57,11 @@ fn is_skipped(name: [u8], _is_folder: Bool) -> Bool {
   names.is_hidden(system.decode_file_name(name))
 }
 
-// Waits for events until the next turn is due, and takes in those that have come.
+// Waits for events until the next turn or sweep is due, and takes in those that have come.
 fn Watcher.read_events(edit self, edit tree: TreeWatch) {
   for _ in 0..max_batches {
-    wait = if @schedule.first() is some((_, due)) {
-      max(due - Clock.monotonic(), 1ms)
-    } else {
-      forever
-    }
-
+    wake = min(@schedule.first()?.1 else @next_sweep, @next_sweep)
+    wait = max(wake - Clock.monotonic(), 1ms)  // With no time at all, nothing would be read.
     changes = tasks.limit_waits(wait, () => tree.next_skipping(is_skipped)) else return
     for change in changes { @handle(change) }
   }
@@ -57,8 +69,8 @@ fn Watcher.read_events(edit self, edit tree: TreeWatch) {
 
 fn Watcher.handle(edit self, change: unix.Change) {
   hint: Hint = match change.kind {
-    :watch_ended => fail io.Error { path: @book.folder.name, reason: :missing }
-    :events_lost | :unreadable => return @notice_all()
+    :watch_ended => fail io.error(@top, :missing)
+    :events_lost | :unreadable => return @sweep()
     :created | :written => :writing
     :closed_after_write | :moved_here => :saved
     :removed | :moved_away | :metadata_changed => :other
@@ -68,7 +80,7 @@ fn Watcher.handle(edit self, change: unix.Change) {
   now = Clock.monotonic()
   if change.is_folder {
     // When a folder goes, nothing is reported for what was in it.
-    for chapter in @outcomes.keys() {
+    for chapter in @last_turns.keys() {
       if chapter.starts_with("{name}/") { @schedule.notice(chapter, :other, now) }
     }
   } else if @book.naming.chapter_of(name) is some(chapter) {
@@ -77,25 +89,63 @@ fn Watcher.handle(edit self, change: unix.Change) {
 }
 
 // Gives every chapter a turn, including those that may have gone.
-fn Watcher.notice_all(edit self) {
+fn Watcher.sweep(edit self) {
+  // The watch stays with the old folder if another takes its place.
+  is_same =
+    io.stat(@top) is some(named) and @book.folder.stat() is some(held) and named.is_same_file(held)
+  if not is_same { fail io.error(@top, :missing) }
+
   listing = @book.list()
-  for folder in listing.unreadable_folders { report.say("The folder {folder} can't be read.") }
+  for folder in listing.unreadable_folders {
+    if not @unreadable_folders.has(folder) { report.say("The folder {folder} can't be read.") }
+  }
+
+  @unreadable_folders = listing.unreadable_folders
   now = Clock.monotonic()
-  for chapter in listing.chapters + @outcomes.keys() { @schedule.notice(chapter, :other, now) }
+  for chapter in listing.chapters + @last_turns.keys() {
+    if not @schedule.waiting.has(chapter) { @schedule.notice(chapter, :other, now) }
+  }
+
+  @next_sweep = now + sweep_period
+}
+
+// Keeps a converter that failed from being run again and again. A save always tries again, so that
+// the transcriber can retry once they've mended the converter.
+fn is_needless(turn: Turn, sight: Sight?, last: LastTurn?) -> Bool {
+  claim if turn.was_saved or sight is none or last?.sight != sight { not result }
+
+  last is some(known)
+    and sight is not none
+    and known.sight == sight
+    and not known.outcome.may_pass()
+    and not turn.was_saved
+}
+
+// Returns none if the files can't be read. `refresh` then finds that too, and says why.
+fn Watcher.sight(self, chapter: Str) -> Sight? {
+  some(@book.sight(chapter)) catch _ { none }
 }
 
 fn Watcher.play(edit self, turn: Turn) {
   chapter = turn.chapter
-  if tasks.is_canceled() { return }
+  last = @last_turns.get(chapter)
+  sight = @sight(chapter)
+  if tasks.is_canceled() or is_needless(turn, sight, last) { return }
   outcome = refresh.refresh(@book, @converter, chapter)
   if tasks.is_canceled() and outcome is not :converted { return }
 
-  if report.is_news(outcome, @outcomes.get(chapter), turn.was_saved) {
+  was_edited = turn.was_saved or last?.sight?.chapter != sight?.chapter
+  if report.is_news(outcome, last?.outcome, was_edited) {
     for line in report.lines_about(chapter, @book.naming.braille_of(chapter), outcome) {
       report.say(line)
     }
   }
 
   if outcome is :overtaken { @schedule.notice(chapter, :saved, Clock.monotonic()) }
-  if outcome is :gone { @outcomes.swap_remove(chapter) } else { @outcomes[chapter] = outcome }
+  if outcome is :gone {
+    @last_turns.swap_remove(chapter)
+  } else {
+    is_steady = @sight(chapter) == sight
+    @last_turns[chapter] = LastTurn { sight: if is_steady { sight } else { none }, outcome }
+  }
 }
