@@ -2,7 +2,6 @@
 import cli
 import io
 import sockets
-import tasks
 import ./book { Book }
 import ./converter { Converter }
 import ./names { Extension, Naming }
@@ -44,11 +43,7 @@ fn serve(top: Path, naming: Naming, using: Converter, settle: Duration) -> u8 {
     return io.report(1, "Another fresh-braille is already watching this folder.")
   }
 
-  // A signal cancels the work, which makes its file calls fail.
-  watcher.run(top, book, using, settle) catch e {
-    if not tasks.is_canceled() { fail e }
-  }
-
+  watcher.run(top, book, using, settle)
   0
 }
 

@@ -1,6 +1,7 @@
 // These tests run the real main on a simulated machine. The scripts in test/ use a real one.
 import file_details
 import system
+import tasks
 import server/scenarios {
   CommandResult, HostProcess, main_host, read_file, run_command, start_command, wait,
 }
@@ -60,7 +61,8 @@ test "a chapter is converted once, and the program's own writes start nothing" w
   with_book(() => {
     watcher = start_watching()
     wait(10m)
-    expect watcher.stdout() == "fresh-braille is watching book.\na.txt is ready.\n"
+    expect watcher.stdout()
+      == "fresh-braille is watching book.\na.txt is ready.\n1 chapter, none out of date.\n"
     expect braille() == "ONE" and conversions() == 1
   })
 }
@@ -222,6 +224,32 @@ test "a link is named, and not followed" with scenarios {
       () => by_hand(() => file_details.make_symlink("a.txt", "book/b.txt")),
     )
     expect heard == ["b.txt is out of date. Links are not followed."]
+  })
+}
+
+test "a restart names only the chapters that need attention, and counts them all" with scenarios {
+  with_book(() => {
+    save("b.txt", "bee")
+    save("b.txt.brf", "from before the program")
+    start_watching().signal(:kill)
+    wait(1s)
+    expect start_watching().stdout().lines()[1..] == [
+      "b.txt is out of date. Its braille may hold hand corrections.",
+      "To get new braille, rename or delete b.txt.brf.",
+      "2 chapters, 1 out of date.",
+    ]
+  })
+}
+
+test "stopping names a chapter whose last save wasn't converted" with scenarios {
+  with_book(() => {
+    save("b.txt", "bee")
+    watcher = start_watching()
+    save("a.txt", "two")
+    wait(each(0s, 1500ms))
+    expect heard_from(watcher, () => watcher.signal(:int))
+      == ["a.txt is out of date.", "Stopped. 2 chapters, 1 out of date."]
+    expect watcher.exit_code() == 130 and braille() == "ONE"
   })
 }
 

@@ -5,7 +5,8 @@ import ./book { Book }
 import ./converter { Converter }
 import ./names
 import ./placing
-import ./records { Origin, digest_of }
+import ./records { Origin, Standing, digest_of }
+import ./report
 
 pub type Outcome =
   | converted
@@ -34,10 +35,29 @@ pub fn refresh(book: Book, using: Converter, chapter: Str) -> Outcome {
   }
 }
 
+// Judges a chapter as it is now, and changes nothing. Returns none if it's gone.
+pub fn standing(book: Book, using: Converter, chapter: Str) -> Standing? {
+  snapshot = try read_snapshot(book, chapter)
+  braille = book.naming.braille_of(chapter)
+  found = book.look_at(braille)
+  book.load_record(braille).confirmed(found).standing(origin_of(snapshot, using), found)
+}
+
+// The program's report may be redirected into the folder. If that counted as a chapter, each line
+// would set off a conversion, and each conversion another line.
+fn read_snapshot(book: Book, chapter: Str) -> List<u8>? {
+  contents = try book.read_chapter(chapter)
+  if contents.starts_with(report.greeting) { none } else { contents }
+}
+
+fn origin_of(snapshot: [u8], using: Converter) -> Origin {
+  Origin { chapter: digest_of(snapshot), command: using.digest() }
+}
+
 fn take_turn(book: Book, using: Converter, chapter: Str) -> Outcome {
   record = placing.tidy(book, chapter)
-  snapshot = book.read_chapter(chapter) else return :gone
-  origin = Origin { chapter: digest_of(snapshot), command: using.digest() }
+  snapshot = read_snapshot(book, chapter) else return :gone
+  origin = origin_of(snapshot, using)
   match record.standing(origin, book.look_at(book.naming.braille_of(chapter))) {
     :fresh => return :already_fresh
     :corrected => return :corrected

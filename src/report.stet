@@ -9,6 +9,19 @@ const max_quoted_bytes = 120
 // A file's name or a converter's message can't start a new line or move the cursor.
 pub fn say(line: Str) { Console.print(printf.replace_control_chars(line)) }
 
+// The first line that the program prints begins with this.
+pub const greeting = "fresh-braille is watching "
+
+pub fn tally(chapters: Int, out_of_date: Int) -> Text {
+  if chapters == 0 { return "No chapters found." }
+  counted = chapters.with_noun("chapter", "chapters")
+  if out_of_date == 0 {
+    "{counted}, none out of date."
+  } else {
+    "{counted}, {out_of_date} out of date."
+  }
+}
+
 // Whether an outcome is worth interrupting the transcriber for. `before` is the chapter's last one.
 pub fn is_news(outcome: Outcome, before: Outcome?, was_edited: Bool) -> Bool {
   // Braille never falls behind in silence.

@@ -7,6 +7,7 @@ import unix
 import ./book { Book, Sight }
 import ./converter { Converter }
 import ./names
+import ./records { Standing }
 import ./refresh { Outcome }
 import ./report
 import ./schedule { Hint, Schedule, Turn }
@@ -30,6 +31,8 @@ type Watcher {
   next_sweep: MonotonicTime,
   last_turns: Map<Text, LastTurn> = Map(),
   unreadable_folders: List<Text> = [],
+  // The chapters that were there at the start, and haven't finished a turn yet.
+  unvisited: Set<Text> = Set(),
 }
 
 // Keeps the braille up to date until the task is canceled. `top` is the book's folder.
@@ -44,13 +47,47 @@ pub fn run(top: Path, take book: Book, using: Converter, settle: Duration) {
     next_sweep: Clock.monotonic(),
   }
 
-  report.say("fresh-braille is watching {top.display()}.")
+  report.say("{report.greeting}{top.display()}.")
+
+  // A cancel makes file calls fail, which isn't worth reporting.
+  watcher.watch(edit tree) catch e {
+    if not tasks.is_canceled() { fail e }
+  }
+
+  tasks.uncanceled(forever, () => watcher.sign_off())
+}
+
+fn Watcher.watch(edit self, edit tree: TreeWatch) {
+  @sweep()
+  @unvisited = Set.of(@schedule.waiting.keys())
+  if @unvisited.is_empty() { @say_tally() }
 
   while not tasks.is_canceled() {
-    if Clock.monotonic() >= watcher.next_sweep { watcher.sweep() }
-    watcher.read_events(edit tree)
-    if watcher.schedule.take_turn(Clock.monotonic()) is some(turn) { watcher.play(turn) }
+    if Clock.monotonic() >= @next_sweep { @sweep() }
+    @read_events(edit tree)
+    if @schedule.take_turn(Clock.monotonic()) is some(turn) { @play(turn) }
   }
+}
+
+fn Watcher.say_tally(self) {
+  behind = @last_turns.count((_, last) => last.outcome is :out_of_date(_) | :overtaken)
+  report.say(report.tally(@last_turns.size, behind))
+}
+
+// Names what isn't fit to emboss. It looks afresh, since the last saves may not have had a turn.
+fn Watcher.sign_off(self) {
+  var chapters = 0, behind = 0
+  for chapter in @book.list().chapters {
+    standing = refresh.standing(@book, @converter, chapter) catch _ { Standing.out_of_date }
+    if standing is none { continue }
+    chapters += 1
+    if standing == :out_of_date {
+      behind += 1
+      report.say("{chapter} is out of date.")
+    }
+  }
+
+  report.say("Stopped. {report.tally(chapters, behind)}")
 }
 
 fn is_skipped(name: [u8], _is_folder: Bool) -> Bool {
@@ -135,17 +172,25 @@ fn Watcher.play(edit self, turn: Turn) {
   if tasks.is_canceled() and outcome is not :converted { return }
 
   was_edited = turn.was_saved or last?.sight?.chapter != sight?.chapter
-  if report.is_news(outcome, last?.outcome, was_edited) {
+
+  // At the start, the tally speaks for the chapters that need nothing.
+  is_in_tally = outcome is :already_fresh and last is none and @unvisited.has(chapter)
+  if report.is_news(outcome, last?.outcome, was_edited) and not is_in_tally {
     for line in report.lines_about(chapter, @book.naming.braille_of(chapter), outcome) {
       report.say(line)
     }
   }
 
-  if outcome is :overtaken { @schedule.notice(chapter, :saved, Clock.monotonic()) }
   if outcome is :gone {
     @last_turns.swap_remove(chapter)
   } else {
     is_steady = @sight(chapter) == sight
     @last_turns[chapter] = LastTurn { sight: if is_steady { sight } else { none }, outcome }
+  }
+
+  if outcome is :overtaken {
+    @schedule.notice(chapter, :saved, Clock.monotonic())
+  } else if @unvisited.swap_remove(chapter) and @unvisited.is_empty() {
+    @say_tally()
   }
 }

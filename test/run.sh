@@ -95,14 +95,21 @@ wait $watcher || status=$?
 test $status = 143  # This is how the shell reports SIGTERM.
 test ! -e "/proc/$(cat helper)"
 test -z "$(ls -A scratch)"
+heard 'a.txt is out of date.'
+heard 'Stopped. 3 chapters, 1 out of date.'
 holds book/a.txt.brf FOUR
 
-# A converter may be a plain filter, and the program ends if its folder does.
+# A converter may be a plain filter, and a report that's kept in the folder isn't a chapter.
 mkdir other
 echo cells > other/a.txt
-"$PROGRAM" --settle 100ms other tr a-z A-Z > heard 2>&1 &
+touch other/report.txt
+ln -f other/report.txt heard
+"$PROGRAM" --settle 100ms other tr a-z A-Z > other/report.txt 2>&1 &
 watcher=$!
-wait_for heard 'a.txt is ready.'
+wait_for heard '1 chapter, none out of date.'
 holds other/a.txt.brf CELLS
+test ! -e other/report.txt.brf
+
+# The program ends if its folder goes.
 mv other moved
 wait_for heard "Can't watch other: no such file or folder."
