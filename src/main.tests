@@ -1,5 +1,7 @@
 // These tests run the real main on a simulated machine. The scripts in test/ use a real one.
+import file_changes
 import file_details
+import sim
 import system
 import tasks
 import server/scenarios {
@@ -271,5 +273,118 @@ test "a mistake on the command line is explained" with scenarios {
       == CommandResult { exit_code: 1, stderr: "Can't watch nowhere: no such file or folder.\n" }
     expect run_command(each("book", "--timeout 0s book upper", "--type .txt book upper")).exit_code
       == 2
+  })
+}
+
+// More than one conversion takes, which the tests below check.
+const max_operations = 200
+
+// Saves "two" as the chapter, and stops the program just before one of the file operations that
+// follow, to do `meddle`.
+fn meddle_at(operation: Int, meddle: concurrent fn()) -> Bool {
+  save("a.txt", "two")
+  (_, meddled) = sim.pause_at_file_operation(operation, 1m, () => wait(5s), _ => meddle())
+  if operation == 1 { expect meddled is not none }
+  if operation == max_operations { expect meddled is none }
+  wait(10s)
+  meddled is not none
+}
+
+fn is_tidy() -> Bool {
+  listed = main_host().run_function(() => io.list_names("book") catch e { panic("{e}") })
+  listed == [".fresh-braille", "a.txt", "a.txt.brf", "cover.png"]
+}
+
+test "a correction survives, at whatever instant it's saved" with scenarios {
+  set_time_limit(120s)
+  with_book(() => {
+    (can_swap, in_place) = (each(true, false), each(true, false))
+    main_host().edit_disk(disk => disk.supports_swaps = can_swap)
+    _ = start_watching()
+    meddled = meddle_at(each(1..=max_operations), () => {
+      if in_place {
+        by_hand(() => file_changes.create("book/a.txt.brf").add("by hand"))
+      } else {
+        save("a.txt.brf", "by hand")
+      }
+    })
+
+    expect braille() == (if meddled { "by hand" } else { "TWO" }) and is_tidy()
+  })
+}
+
+test "an edit is converted, at whatever instant it's saved" with scenarios {
+  set_time_limit(120s)
+  with_book(() => {
+    _ = start_watching()
+    meddled = meddle_at(each(1..=max_operations), () => save("a.txt", "three"))
+    expect braille() == (if meddled { "THREE" } else { "TWO" }) and is_tidy()
+    expect read_file("book/a.txt") == if meddled { "three" } else { "two" }
+  })
+}
+
+test "after any crash or disk fault the braille is whole, and a restart catches up" with scenarios {
+  with_book(() => {
+    watcher = start_watching()
+    save("a.txt", "two")
+    simulate(() => wait(5s))
+    expect braille() is some("ONE" | "TWO")
+
+    watcher.signal(:kill)
+    wait(1m)
+    save("a.txt", "three")
+    _ = start_watching()
+    expect braille() == "THREE"
+  })
+}
+
+type Step = edit_chapter(Wording) | correct_braille | delete_braille | restart | pause(Tenths)
+type Wording = first | second | fail_here
+type Tenths = Int where 0 <= it <= 30
+type Session = List<Step> where it.size <= 12
+
+test "after any day's work, the braille is the correction or else matches the chapter" (
+  steps: Session,
+) with scenarios {
+  set_time_limit(120s)
+  with_book(() => {
+    var watcher = start_watching(), text = "one", is_corrected = false
+    for step in steps {
+      match step {
+        :edit_chapter(wording) => {
+          text = wording.name
+          save("a.txt", text)
+        }
+        :correct_braille => {
+          is_corrected = true
+          save("a.txt.brf", "by hand")
+        }
+        :delete_braille => {
+          is_corrected = false
+          by_hand(() => io.remove("book/a.txt.brf"))
+        }
+        :restart => {
+          watcher.signal(:kill)
+          _ = watcher.wait_for_exit(1s)
+          watcher = start_command(command)
+        }
+        :pause(tenths) => wait(100ms * tenths)
+      }
+
+      expect braille() is none | some("ONE" | "FIRST" | "SECOND" | "by hand")
+    }
+
+    wait(10s)
+    if is_corrected {
+      expect braille() == "by hand"
+    } else if text == "fail_here" {
+      expect watcher.stdout().contains("a.txt is out of date.")
+    } else {
+      expect braille() == text.upper_ascii()
+    }
+
+    settled = conversions()
+    wait(3m)
+    expect conversions() == settled
   })
 }
