@@ -45,6 +45,11 @@ pub fn Converter.digest(self) -> Digest { digest_of(json.encode([@program] + @ar
 
 // Returns the braille for a chapter that has these contents and this extension.
 pub fn Converter.convert(self, contents: [u8], extension: Str) -> List<u8> {
+  // Braille only ever comes from a run that finished, and said that it went well.
+  claim if succeeds {
+    last Converter.run returned run and run.status is :exited(0) and run.complete
+  }
+
   io.with_temp_folder(scratch => {
     // The chapter's own name is left out, since a mark may stand inside a line for a shell.
     snapshot: Path = "{scratch}/chapter.{extension}"

@@ -78,6 +78,23 @@ pub fn place(book: Book, chapter: Str, snapshot: [u8], origin: Origin, braille: 
 
 // Leaves what it displaces, or else the unused new braille, for `tidy`.
 fn swap_in(book: Book, at: Place, snapshot: [u8], braille: [u8], record: Record) {
+  // Nothing moves into place unless the chapter was just seen to match the snapshot.
+  claim before io.Folder.swap(_, _, _, _) {
+    last Book.still_matches(_, name, contents) returned true
+      and name == at.chapter
+      and contents == snapshot
+  }
+
+  claim before io.Folder.rename_new(_, _, to, _, _) {
+    to == at.aside
+      or (last Book.still_matches(_, name, contents) returned true
+        and name == at.chapter
+        and contents == snapshot)
+  }
+
+  // None of these calls can destroy a file.
+  claim never uses files except [files.read, io.Folder.stage, io.Folder.rename_new, io.Folder.swap]
+
   folder = book.folder
   folder.stage(at.braille, braille, at: at.draft)
   folder.rename_new(at.draft, at.aside)
@@ -96,10 +113,24 @@ fn swap_in(book: Book, at: Place, snapshot: [u8], braille: [u8], record: Record)
 
 // Whether the file is the program's own, and nobody is about to make it theirs.
 fn is_disposable(book: Book, name: Str, record: Record) -> Bool {
+  claim if succeeds and result {
+    last Book.look_at(_, seen) returned found and seen == name and record.may_replace(found)
+  }
+
   book.folder.is_open_for_writing(name) != true and record.may_replace(book.look_at(name))
 }
 
 fn clear_aside(book: Book, at: Place, record: Record) {
+  // A displaced file is only destroyed just after it was found to be the program's own.
+  claim before io.Folder.remove(_, removed, _) {
+    removed == at.aside
+      and last is_disposable(_, name, known) returned true
+      and name == removed
+      and known == record
+  }
+
+  claim never uses files except [files.read, io.Folder.remove, io.Folder.rename_new, io.Folder.swap]
+
   folder = book.folder
   while folder.exists(at.aside) {
     is_vacant = not folder.exists(at.braille)

@@ -55,6 +55,17 @@ fn origin_of(snapshot: [u8], using: Converter) -> Origin {
 }
 
 fn take_turn(book: Book, using: Converter, chapter: Str) -> Outcome {
+  // What's placed is just what the converter made from the snapshot.
+  claim before placing.place(_, name, source, _, placed) {
+    name == chapter
+      and last Converter.convert(_, contents, _) returned made
+      and contents == source
+      and made == placed
+  }
+
+  // Only a chapter that's out of date is converted.
+  claim before Converter.convert(_, _, _) { last records.Record.standing returned :out_of_date }
+
   record = placing.tidy(book, chapter)
   snapshot = read_snapshot(book, chapter) else return :gone
   origin = origin_of(snapshot, using)
