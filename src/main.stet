@@ -52,7 +52,8 @@ fn main() -> u8 {
   types = if options.types.is_empty() { names.usual_types } else { options.types }
   naming = Naming.of(types, options.braille_type)
     else return io.report(2, "The braille type can't also be a chapter type.")
-  words = options.command.texts()
+  given = options.command.texts()
+  words = if given.first() == "--" { given[1..] } else { given[..] }
   using = Converter {
     program: words.first() else return io.report(2, "Name a converter after the folder."),
     arguments: words[1..],

@@ -255,6 +255,14 @@ test "stopping names a chapter whose last save wasn't converted" with scenarios 
   })
 }
 
+test "the types can be chosen, and -- may come before the converter" with scenarios {
+  with_book(() => {
+    _ = start_command(`--type png --braille-type pef book -- upper {in} {out}`)
+    wait(5s)
+    expect read_file("book/cover.png.pef") == "PICTURE" and conversions() == 1
+  })
+}
+
 test "a second copy refuses to start" with scenarios {
   with_book(() => {
     _ = start_watching()
