@@ -18,3 +18,28 @@
 5. The program's own writes never set off another conversion.
 6. When a chapter's braille can't be brought up to date, I'm told which chapter, in a plain line.
 7. My chapters are never changed.
+
+## Other rules
+- Subfolders are watched too. Names that begin with `.` or `~$` are ignored, and so is a file that
+  holds this program's own report. A chapter that's a link is reported, and not followed.
+- A chapter that was written to but is still open settles five times as long.
+- Chapters are converted one at a time, in the order they settle, so a converter that hangs delays
+  the others until its time limit.
+- Every chapter is also compared once a minute, for edits that Linux doesn't report.
+- A converter that failed is run again when the chapter or its braille changes, at a save, or at a
+  restart. A file problem other than denied access is also tried again each minute.
+- Another command line makes every chapter out of date. A change inside the converter or its tables
+  isn't noticed, so delete the braille to have it made again.
+- The converter starts in the program's working folder. Its snapshot is called `chapter`, with the
+  real extension, and is in a private folder under TMPDIR, which only a kill leaves behind.
+- Blank braille from a chapter that isn't blank is a failure. So is a converter whose helpers are
+  still running two seconds after it exits.
+- Braille that was corrected by hand counts as up to date until its chapter or the command changes.
+- Braille that another program has open for writing isn't replaced until it's closed.
+- A correction that was displaced at the last instant is put back. If that can't be done, as when
+  another has its name by then, it's kept as `CHAPTER.corrected-1.brf`, and the program says so.
+- A deleted chapter's braille stays. Deleted braille is made again.
+- A lost or damaged record makes its braille count as having been there before the program.
+- One copy watches a folder at a time. It exits with 2 for a wrong command line or a missing
+  converter, and with 1 if it can't watch the folder or the folder goes. At Ctrl-C, SIGTERM or
+  SIGHUP it names the chapters that are out of date, and ends by that signal.
