@@ -27,11 +27,19 @@ pub fn Book.read_chapter(self, chapter: Str) -> List<u8>? {
 
 // Whether the chapter still has the contents that were converted.
 pub fn Book.still_matches(self, chapter: Str, snapshot: [u8]) -> Bool {
+  claim if succeeds and result {
+    last io.Folder.read(_, name, _) returned bytes and name == chapter and bytes == snapshot
+  }
+
   contents = @read_chapter(chapter) catch io.Error { reason: :changed, .. } { return false }
   contents is some(current) and current == snapshot
 }
 
 pub fn Book.look_at(self, name: Str) -> Found {
+  claim if succeeds and result is :file(digest) {
+    last io.Folder.read(_, path, _) returned bytes and path == name and digest == digest_of(bytes)
+  }
+
   stat = @folder.stat(name) else return :missing
   if stat.kind != :file { return :not_a_file }
   contents = @folder.read(name) catch io.Error { reason: :missing, .. } { return :missing }

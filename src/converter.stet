@@ -50,6 +50,8 @@ pub fn Converter.convert(self, contents: [u8], extension: Str) -> List<u8> {
     last Converter.run returned run and run.status is :exited(0) and run.complete
   }
 
+  claim if succeeds { last io.read returned written and result == written }
+
   io.with_temp_folder(scratch => {
     // The chapter's own name is left out, since a mark may stand inside a line for a shell.
     snapshot: Path = "{scratch}/chapter.{extension}"

@@ -33,9 +33,11 @@ pub type Placement =
 
 // Finishes or undoes whatever `place` left behind, even in a crash, and returns the settled record.
 pub fn tidy(book: Book, chapter: Str) -> Record {
+  claim never uses files except [files.read, Book.save_record, remove_draft, clear_aside]
+
   at = Place.of(book, chapter)
   record = book.load_record(at.braille)
-  if book.folder.exists(at.draft) { book.folder.remove(at.draft) }
+  remove_draft(book, at)
   clear_aside(book, at, record)
   if record.pending is none { return record }
 
@@ -46,6 +48,12 @@ pub fn tidy(book: Book, chapter: Str) -> Record {
 
 // Makes `braille`, which was converted from `snapshot`, the chapter's braille file.
 pub fn place(book: Book, chapter: Str, snapshot: [u8], origin: Origin, braille: [u8]) -> Placement {
+  claim before swap_in(_, target, source, contents, _) {
+    target.chapter == chapter and source == snapshot and contents == braille
+  }
+
+  claim never uses files except [files.read, Book.save_record, tidy, swap_in]
+
   at = Place.of(book, chapter)
   made = Made { origin, braille: digest_of(braille) }
   before = tidy(book, chapter)
@@ -118,6 +126,12 @@ fn is_disposable(book: Book, name: Str, record: Record) -> Bool {
   }
 
   book.folder.is_open_for_writing(name) != true and record.may_replace(book.look_at(name))
+}
+
+fn remove_draft(book: Book, at: Place) {
+  claim before io.Folder.remove(_, removed, _) { removed == at.draft }
+
+  if book.folder.exists(at.draft) { book.folder.remove(at.draft) }
 }
 
 fn clear_aside(book: Book, at: Place, record: Record) {
