@@ -303,11 +303,25 @@ fn is_tidy() -> Bool {
   listed == [".fresh-braille", "a.txt", "a.txt.brf", "cover.png"]
 }
 
+// What a disk can do in one step. NFS can't exchange two files, or rename only to a free name.
+table DiskKind | can_swap: Bool | can_rename_new: Bool {
+  local        | true           | true
+  no_exchange  | false          | true
+  nfs          | false          | false
+}
+
+fn use_disk(kind: DiskKind) {
+  main_host().edit_disk(disk => {
+    disk.supports_swaps = kind.can_swap
+    disk.supports_new_renames = kind.can_rename_new
+  })
+}
+
 test "a correction survives, at whatever instant it's saved" with scenarios {
   set_time_limit(120s)
   with_book(() => {
-    (can_swap, in_place) = (each(true, false), each(true, false))
-    main_host().edit_disk(disk => disk.supports_swaps = can_swap)
+    use_disk(each(DiskKind.all))
+    in_place = each(true, false)
     _ = start_watching()
     meddled = meddle_at(each(1..=max_operations), () => {
       if in_place {

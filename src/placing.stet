@@ -100,8 +100,21 @@ fn swap_in(book: Book, at: Place, snapshot: [u8], braille: [u8], record: Record)
         and contents == snapshot)
   }
 
-  // None of these calls can destroy a file.
-  claim never uses files except [files.read, io.Folder.stage, io.Folder.rename_new, io.Folder.swap]
+  // On NFS `rename_new` links and then removes, which loses a save of `from` between the two. So it
+  // only moves hidden files, and the braille file leaves by a plain rename, to a name just vacated.
+  claim before io.Folder.rename_new(_, from, _, _, _) { from == at.draft or from == at.aside }
+  claim before io.Folder.rename(_, _, to, _, _) {
+    to == at.aside and last io.Folder.rename_new(_, vacated, _, _, _) returned _ and vacated == to
+  }
+
+  // Nothing else here can destroy a file.
+  claim never uses files except [
+    files.read,
+    io.Folder.stage,
+    io.Folder.rename_new,
+    io.Folder.rename,
+    io.Folder.swap,
+  ]
 
   folder = book.folder
   folder.stage(at.braille, braille, at: at.draft)
@@ -115,7 +128,7 @@ fn swap_in(book: Book, at: Place, snapshot: [u8], braille: [u8], record: Record)
 
   // This disk can't exchange two files, so the name is empty while the old one is examined.
   folder.rename_new(at.aside, at.draft)
-  folder.rename_new(at.braille, at.aside)
+  folder.rename(at.braille, at.aside)
   if is_disposable(book, at.aside, record) { folder.rename_new(at.draft, at.braille) }
 }
 
