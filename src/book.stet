@@ -22,6 +22,17 @@ pub fn Book.list(self) -> Listing {
 
 // Returns none if the chapter is gone.
 pub fn Book.read_chapter(self, chapter: Str) -> List<u8>? {
+  claim if succeeds and result is some(contents) {
+    last io.Folder.read(_, name, _) returned bytes and name == chapter and bytes == contents
+  }
+
+  // A chapter that can't be read isn't passed over as gone.
+  claim if succeeds and result is none {
+    any io.Folder.read(_, name, _) failed e {
+      name == chapter and e.reason is :missing | :not_folder | :is_folder
+    }
+  }
+
   @folder.read(chapter) catch io.Error { reason: :missing | :not_folder | :is_folder, .. } { none }
 }
 
@@ -38,6 +49,12 @@ pub fn Book.still_matches(self, chapter: Str, snapshot: [u8]) -> Bool {
 pub fn Book.look_at(self, name: Str) -> Found {
   claim if succeeds and result is :file(digest) {
     last io.Folder.read(_, path, _) returned bytes and path == name and digest == digest_of(bytes)
+  }
+
+  // What's missing may be replaced, so only the system's own word for that will do.
+  claim if succeeds and result is :missing {
+    (last io.Folder.stat(_, path) returned none and path == name)
+      or any io.Folder.read(_, tried, _) failed e { tried == name and e.reason is :missing }
   }
 
   stat = @folder.stat(name) else return :missing

@@ -36,6 +36,13 @@ test "a link or a folder isn't taken for a braille file" {
   expect book.look_at("b.brf") is :missing
 }
 
+test "a file that can't be read isn't taken for a missing one" {
+  book = book_with(["v1/a.txt"])
+  file_details.chmod(system.any_path(each("book/v1/a.txt", "book/v1")), 0)
+  expect book.look_at("v1/a.txt") fails io.Error { reason: :denied, .. }
+  expect book.read_chapter("v1/a.txt") fails io.Error { reason: :denied, .. }
+}
+
 test "a record reads back, and a damaged one is forgotten" {
   book = book_with([])
   record = Record { placed: Made { origin: Origin { chapter: "1", command: "2" }, braille: "3" } }

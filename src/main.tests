@@ -143,6 +143,19 @@ test "a correction is kept until it's moved out of the way" with scenarios {
   })
 }
 
+test "a correction that can't be read is kept, and its chapter is named" with scenarios {
+  with_book(() => {
+    heard = heard_from(start_watching(), 5m, () => {
+      save("a.txt.brf", "by hand")
+      by_hand(() => file_details.chmod("book/a.txt.brf", 0))
+      save("a.txt", "two")
+    })
+
+    expect heard == ["a.txt is out of date. File problem: access is denied."]
+    expect braille() == "by hand" and is_tidy()
+  })
+}
+
 test "a new subfolder is watched, and its braille survives renaming it" with scenarios {
   with_book(() => {
     watcher = start_watching()
