@@ -330,20 +330,26 @@ fn use_disk(kind: DiskKind) {
   })
 }
 
+type Saving = by_rename | in_place | unreadably
+
+fn correct(how: Saving) {
+  match how {
+    :by_rename => save("a.txt.brf", "by hand")
+    :in_place => by_hand(() => file_changes.create("book/a.txt.brf").add("by hand"))
+    :unreadably => {
+      save("a.txt.brf", "by hand")
+      by_hand(() => file_details.chmod("book/a.txt.brf", 0))
+    }
+  }
+}
+
 test "a correction survives, at whatever instant it's saved" with scenarios {
   set_time_limit(120s)
   with_book(() => {
     use_disk(each(DiskKind.all))
-    in_place = each(true, false)
+    how = each(Saving.all)
     _ = start_watching()
-    meddled = meddle_at(each(1..=max_operations), () => {
-      if in_place {
-        by_hand(() => file_changes.create("book/a.txt.brf").add("by hand"))
-      } else {
-        save("a.txt.brf", "by hand")
-      }
-    })
-
+    meddled = meddle_at(each(1..=max_operations), () => correct(how))
     expect braille() == (if meddled { "by hand" } else { "TWO" }) and is_tidy()
   })
 }

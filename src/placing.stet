@@ -118,6 +118,10 @@ fn swap_in(book: Book, at: Place, snapshot: [u8], braille: [u8], record: Record)
 
   folder = book.folder
   folder.stage(at.braille, braille, at: at.draft)
+
+  // The draft has the old file's permissions. Unless it can be read, it would pass for a
+  // correction.
+  _ = folder.open(at.draft)
   folder.rename_new(at.draft, at.aside)
 
   // The slow writes are done, so these checks come as late as they can.
@@ -138,7 +142,9 @@ fn is_disposable(book: Book, name: Str, record: Record) -> Bool {
     last Book.look_at(_, seen) returned found and seen == name and record.may_replace(found)
   }
 
-  book.folder.is_open_for_writing(name) != true and record.may_replace(book.look_at(name))
+  if book.folder.is_open_for_writing(name) == true { return false }
+  found = book.look_at(name) catch io.Error { reason: :denied, .. } { return false }
+  record.may_replace(found)
 }
 
 fn remove_draft(book: Book, at: Place) {
@@ -161,8 +167,11 @@ fn clear_aside(book: Book, at: Place, record: Record) {
   folder = book.folder
   while folder.exists(at.aside) {
     is_vacant = not folder.exists(at.braille)
-    is_last_good = is_vacant and record.is_placed(book.look_at(at.aside))
-    if not is_last_good and is_disposable(book, at.aside, record) { return folder.remove(at.aside) }
+    if is_disposable(book, at.aside, record) {
+      is_last_good = is_vacant and record.is_placed(book.look_at(at.aside))
+      if not is_last_good { return folder.remove(at.aside) }
+    }
+
     if is_vacant { return folder.rename_new(at.aside, at.braille) }
 
     // After this exchange the loop examines what came out, which may have been corrected too.

@@ -68,8 +68,12 @@ test "a correction that a crash left aside is put back" {
   expect save_and_place("one") is :placed
   if each(true, false) { io.remove("book/a.txt.brf") }
   leave_aside("by hand")
+  if each(true, false) {
+    file_details.chmod("book/{Place.of(open_book(), "a.txt").aside}", 0)
+  }
+
   _ = tidy(open_book(), "a.txt")
-  expect braille() == "by hand" and is_tidy()
+  expect Fs.files["book/a.txt.brf"] == "by hand" and is_tidy()
 }
 
 test "if the name has another correction by then, both are kept" {
