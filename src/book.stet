@@ -77,6 +77,12 @@ fn record_file(braille: Str) -> Text { "{records_folder}/{key_of(braille)}.json"
 
 // A damaged record counts as none. That's the safe side, since without one no file is replaced.
 pub fn Book.load_record(self, braille: Str) -> Record {
+  claim if succeeds and result != Record {} {
+    last io.Folder.read(_, name, _) returned saved
+      and name == record_file(braille)
+      and json.decode_saved<Record>(saved) == result
+  }
+
   saved = @folder.read(record_file(braille)) catch io.Error { reason: :missing, .. } {
     return Record {}
   }
@@ -85,6 +91,13 @@ pub fn Book.load_record(self, braille: Str) -> Record {
 }
 
 pub fn Book.save_record(self, braille: Str, record: Record) {
+  claim if succeeds {
+    last io.Folder.save(_, name, saved, _, is_synced) returned _
+      and name == record_file(braille)
+      and saved == json.encode(record)
+      and is_synced
+  }
+
   @folder.make_folders(records_folder)  // Someone may have removed it since the last time.
   @folder.save(record_file(braille), json.encode(record))
 }

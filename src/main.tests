@@ -354,6 +354,24 @@ test "a correction survives, at whatever instant it's saved" with scenarios {
   })
 }
 
+fn open_braille() -> io.File {
+  main_host().run_function(() => io.open_to_write("book/a.txt.brf") catch e { panic("{e}") })
+}
+
+test "a correction survives, at whatever instant its editor opens the file" with scenarios {
+  set_time_limit(120s)
+  with_book(() => {
+    _ = start_watching()
+    save("a.txt", "two")
+    operation = each(1..=max_operations)
+    (_, editor) = sim.pause_at_file_operation(operation, 1m, () => wait(5s), _ => open_braille())
+    if operation == 1 { expect editor is not none }
+    wait(10s)
+    if editor is some(file) { by_hand(() => file.write_at(0, "by hand")) }
+    expect braille() == (if editor is none { "TWO" } else { "by hand" }) and is_tidy()
+  })
+}
+
 test "an edit is converted, at whatever instant it's saved" with scenarios {
   set_time_limit(120s)
   with_book(() => {

@@ -17,6 +17,7 @@ type Place {
   // Whole new braille before the exchange, and whatever it displaced afterward.
   aside: Text,
 }
+  claim @draft != @aside
 
 fn Place.of(book: Book, chapter: Str) -> Place {
   braille = book.naming.braille_of(chapter)
@@ -33,6 +34,23 @@ pub type Placement =
 
 // Finishes or undoes whatever `place` left behind, even in a crash, and returns the settled record.
 pub fn tidy(book: Book, chapter: Str) -> Record {
+  // A displaced file is judged by this braille file's own record.
+  claim before clear_aside(_, target, known) {
+    last Book.load_record(_, name) returned loaded
+      and name == book.naming.braille_of(chapter)
+      and target.braille == name
+      and known == loaded
+  }
+
+  // The record is only settled, by what that braille file was just seen to hold.
+  claim before Book.save_record(_, name, saved) {
+    name == book.naming.braille_of(chapter)
+      and last Book.load_record returned loaded
+      and last Book.look_at(_, seen) returned found
+      and seen == name
+      and saved == loaded.confirmed(found)
+  }
+
   claim never uses files except [files.read, Book.save_record, remove_draft, clear_aside]
 
   at = Place.of(book, chapter)
@@ -49,7 +67,37 @@ pub fn tidy(book: Book, chapter: Str) -> Record {
 // Makes `braille`, which was converted from `snapshot`, the chapter's braille file.
 pub fn place(book: Book, chapter: Str, snapshot: [u8], origin: Origin, braille: [u8]) -> Placement {
   claim before swap_in(_, target, source, contents, _) {
-    target.chapter == chapter and source == snapshot and contents == braille
+    target.chapter == chapter
+      and target.braille == book.naming.braille_of(chapter)
+      and source == snapshot
+      and contents == braille
+  }
+
+  // The new braille and its origin are on record before it can reach its name.
+  claim before swap_in(_, target, _, _, known) {
+    last Book.save_record(_, name, saved) returned _
+      and name == target.braille
+      and saved == known
+      and known.pending == Made { origin, braille: digest_of(braille) }
+  }
+
+  // A record only ever gains this braille, from this origin.
+  claim before Book.save_record(_, name, saved) {
+    name == book.naming.braille_of(chapter)
+      and last Book.load_record returned loaded
+      and every made in [saved.placed, saved.pending] {
+        made is none
+          or made == Made { origin, braille: digest_of(braille) }
+          or made == loaded.placed
+          or made == loaded.pending
+      }
+  }
+
+  // It's only called placed if it was just seen there.
+  claim if succeeds and result is :placed {
+    last Book.look_at(_, name) returned found
+      and name == book.naming.braille_of(chapter)
+      and found == :file(digest_of(braille))
   }
 
   claim never uses files except [files.read, Book.save_record, tidy, swap_in]
@@ -100,6 +148,23 @@ fn swap_in(book: Book, at: Place, snapshot: [u8], braille: [u8], record: Record)
         and contents == snapshot)
   }
 
+  // The draft only leaves its name once all of the braille is in it, and on the disk.
+  claim before io.Folder.rename_new(_, _, _, _, _) {
+    last io.Folder.stage(data: written, at: name, durable: is_synced) returned _
+      and written == braille
+      and name == at.draft
+      and is_synced
+  }
+
+  // What's exchanged for the braille file is that draft.
+  claim before io.Folder.swap(_, from, to, _) {
+    last io.Folder.rename_new(_, drafted, moved, _, _) returned _
+      and drafted == at.draft
+      and moved == from
+      and from == at.aside
+      and to == at.braille
+  }
+
   // On NFS `rename_new` links and then removes, which loses a save of `from` between the two. So it
   // only moves hidden files, and the braille file leaves by a plain rename, to a name just vacated.
   claim before io.Folder.rename_new(_, from, _, _, _) { from == at.draft or from == at.aside }
@@ -140,6 +205,13 @@ fn swap_in(book: Book, at: Place, snapshot: [u8], braille: [u8], record: Record)
 fn is_disposable(book: Book, name: Str, record: Record) -> Bool {
   claim if succeeds and result {
     last Book.look_at(_, seen) returned found and seen == name and record.may_replace(found)
+  }
+
+  // The other way around, a writer could finish and close it between the two looks.
+  claim before Book.look_at(_, _) {
+    last io.Folder.is_open_for_writing(_, asked) returned is_open
+      and asked == name
+      and is_open != true
   }
 
   if book.folder.is_open_for_writing(name) == true { return false }
