@@ -50,12 +50,26 @@ pub fn Converter.convert(self, contents: [u8], extension: Str) -> List<u8> {
     last Converter.run returned run and run.status is :exited(0) and run.complete
   }
 
+  // It's given a file that holds just `contents`, and the result is the file that it was to write.
+  claim before Converter.run(_, input, _) {
+    last io.save(path, saved, _) returned _ and path == input and saved == contents
+  }
+
+  claim before io.read(path, _) {
+    last Converter.run(_, _, output) returned _ and path == output
+  }
+
   claim if succeeds { last io.read returned written and result == written }
 
+  claim never uses files except [files.read, io.with_temp_folder, io.save, Converter.run]
+
   io.with_temp_folder(scratch => {
-    // The chapter's own name is left out, since a mark may stand inside a line for a shell.
-    snapshot: Path = "{scratch}/chapter.{extension}"
-    output: Path = "{scratch}/chapter.{@braille_type}"
+    // All that's written, and all that the converter is told of, is in this new folder.
+    claim before io.save(path, _, _) { path == scratch_file(scratch, extension) }
+    claim before Converter.run(_, _, path) { path == scratch_file(scratch, @braille_type) }
+
+    snapshot = scratch_file(scratch, extension)
+    output = scratch_file(scratch, @braille_type)
     io.save(snapshot, contents, durable: false)
     run = @run(snapshot, output)
     errors = run.error.utf8_lossy()
@@ -74,14 +88,46 @@ pub fn Converter.convert(self, contents: [u8], extension: Str) -> List<u8> {
   })
 }
 
+// The chapter's own name is left out, since a mark may stand inside a line for a shell.
+fn scratch_file(scratch: Path, extension: Str) -> Path { "{scratch}/chapter.{extension}" }
+
 fn Converter.has_mark(self, mark: Str) -> Bool { @arguments.any(word => word.contains(mark)) }
 
-// Without a mark, the snapshot is the converter's standard input, or `output` its standard output.
-fn Converter.run(self, snapshot: Path, output: Path) -> exec.RunResult {
+fn Converter.command_for(self, snapshot: Path, output: Path) -> exec.Command {
   (snapshot_text, output_text) = (exec.path_argument(snapshot), exec.path_argument(output))
   words = @arguments.map(
     word => word.replace(input_mark, snapshot_text).replace(output_mark, output_text)
   )
+  exec.any_program(@program, words)
+}
+
+// Without a mark, the snapshot is the converter's standard input, or `output` its standard output.
+fn Converter.run(self, snapshot: Path, output: Path) -> exec.RunResult {
+  // It's the transcriber's command for these two files, under their time limit.
+  claim before exec.run_streaming(command, _, limit) {
+    limit == @time_limit
+      and last Converter.command_for(_, from, to) returned built
+      and from == snapshot
+      and to == output
+      and identical(built, command)
+  }
+
+  claim before exec.run_streaming(_, start) {
+    @arguments.any(word => word.contains(input_mark))
+      or (start.input is :file(path, :read) and path == snapshot)
+  }
+
+  claim before io.create_new(path, _) { path == output }
+
+  // It only says that a run went well if that's how it ended.
+  claim if succeeds {
+    (last exec.run_streaming returned ended and identical(result, ended))
+      or not (result.status is :exited(0) and result.complete)
+  }
+
+  claim never uses files except [files.read, io.create_new, io.File.add, exec.run_streaming]
+
+  command = @command_for(snapshot, output)
   start = exec.Start {
     input: if @has_mark(input_mark) { :discard } else { :file(snapshot, :read) },
     group: :tree(helper_grace),
@@ -90,7 +136,9 @@ fn Converter.run(self, snapshot: Path, output: Path) -> exec.RunResult {
   // What's printed passes through this program, so that a full disk is noticed even if the
   // converter wouldn't check.
   printed = if @has_mark(output_mark) { none } else { some(io.create_new(output, replacing: none)) }
-  exec.run_streaming(exec.any_program(@program, words), start, @time_limit, on_output: chunk => {
+  exec.run_streaming(command, start, @time_limit, on_output: chunk => {
+    claim if succeeds and printed is not none { io.File.add(_, chunk) returned _ }
+
     if printed is some(file) { file.add(chunk) }
   }) catch exec.RunError(e) {
     e.result

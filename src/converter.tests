@@ -34,6 +34,13 @@ test "the marks are replaced, even inside an argument" {
   expect output.starts_with("--to=/tmp/") and output.ends_with("/chapter.brf")
 }
 
+test "what's printed isn't the braille if the converter was given a file to write" {
+  expect convert_by(Script { steps: [:stdout("version 1")] }, [`{out}`]) fails Failed {
+    fault: :wrote_nothing,
+    ..,
+  }
+}
+
 test "half of the braille and then a failure gives no braille" {
   expect convert_by(Script { steps: [:stdout("CE"), :stderr("no table")], code: 3 }) fails Failed {
     fault: :exited(3),
@@ -62,4 +69,15 @@ test "only a blank chapter may have blank braille" {
 test "a full disk isn't taken for the end of the braille" {
   Fs.free_bytes = 7
   expect convert_by(Script { steps: [:stdout("CELLS")] }) fails io.Error { reason: :full, .. }
+}
+
+fn digest_for(program: Str, arguments: List<Text>, time_limit: Duration = 1m) -> Digest {
+  Converter { program, arguments, braille_type: "brf", time_limit }.digest()
+}
+
+test "each word of the command counts, and the time limit doesn't" {
+  usual = digest_for("emboss", ["-g", "2"])
+  expect digest_for("emboss", ["-g", "2"], 5m) == usual
+  expect digest_for("other", ["-g", "2"]) != usual
+  expect digest_for("emboss", each(["-g", "1"], ["-g 2"], ["-g2"], ["2", "-g"], [])) != usual
 }
