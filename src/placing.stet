@@ -51,6 +51,13 @@ pub fn tidy(book: Book, chapter: Str) -> Record {
       and saved == loaded.confirmed(found)
   }
 
+  claim if succeeds {
+    (last Book.save_record(_, _, saved) returned _ and result == saved)
+      or (Book.save_record never called
+        and last Book.load_record returned loaded
+        and result == loaded)
+  }
+
   claim never uses files except [files.read, Book.save_record, remove_draft, clear_aside]
 
   at = Place.of(book, chapter)

@@ -47,6 +47,10 @@ pub fn Record.may_replace(self, found: Found) -> Bool {
 pub fn Record.confirmed(self, found: Found) -> Record {
   claim result.pending is none
 
+  // Braille keeps the origin that it was recorded with.
+  claim result.placed
+    == if found is :file(digest) and @pending?.braille == digest { @pending } else { @placed }
+
   // Settling never disowns the program's own braille, or takes a person's for it.
   claim result.may_replace(found) == @may_replace(found)
 
@@ -56,7 +60,7 @@ pub fn Record.confirmed(self, found: Found) -> Record {
 // Braille that was corrected by hand counts as up to date until its chapter or the command changes.
 pub fn Record.standing(self, origin: Origin, found: Found) -> Standing {
   claim (result is :fresh) == (found is :file(braille) and @placed == Made { origin, braille })
-  claim if @placed?.origin != origin or found is not :file(_) { result is :out_of_date }
+  claim (result is :out_of_date) == (@placed?.origin != origin or found is not :file(_))
 
   if @placed?.origin != origin or found is not :file(_) { return :out_of_date }
   if @is_placed(found) { :fresh } else { :corrected }

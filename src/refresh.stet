@@ -5,7 +5,7 @@ import ./book { Book }
 import ./converter { Converter }
 import ./names
 import ./placing
-import ./records { Origin, Standing, digest_of }
+import ./records { Origin, Record, Standing, digest_of }
 import ./report
 
 pub type Outcome =
@@ -30,6 +30,10 @@ pub fn Outcome.may_pass(self) -> Bool {
 }
 
 pub fn refresh(book: Book, using: Converter, chapter: Str) -> Outcome {
+  // A turn that fails is never passed off as one that went well.
+  claim result is :overtaken | :out_of_date(_)
+    or (last take_turn(_, _, name) returned outcome and name == chapter and result == outcome)
+
   take_turn(book, using, chapter) catch e {
     if e.reason is :changed { :overtaken } else { :out_of_date(:file_trouble(e.reason)) }
   }
@@ -37,6 +41,17 @@ pub fn refresh(book: Book, using: Converter, chapter: Str) -> Outcome {
 
 // Judges a chapter as it is now, and changes nothing. Returns none if it's gone.
 pub fn standing(book: Book, using: Converter, chapter: Str) -> Standing? {
+  claim never uses files except [files.read]
+  claim if succeeds and result is some(judged) {
+    last Book.read_chapter(_, name) returned some(snapshot)
+      and name == chapter
+      and last Book.look_at(_, braille) returned found
+      and braille == book.naming.braille_of(chapter)
+      and last Book.load_record(_, key) returned record
+      and key == braille
+      and judged == record.confirmed(found).standing(origin_of(snapshot, using), found)
+  }
+
   snapshot = try read_snapshot(book, chapter)
   braille = book.naming.braille_of(chapter)
   found = book.look_at(braille)
@@ -46,6 +61,13 @@ pub fn standing(book: Book, using: Converter, chapter: Str) -> Standing? {
 // The program's report may be redirected into the folder. If that counted as a chapter, each line
 // would set off a conversion, and each conversion another line.
 fn read_snapshot(book: Book, chapter: Str) -> List<u8>? {
+  // No other chapter is passed over.
+  claim if succeeds and result is none {
+    last Book.read_chapter(_, name) returned found
+      and name == chapter
+      and if found is some(contents) { contents.starts_with(report.greeting) }
+  }
+
   contents = try book.read_chapter(chapter)
   if contents.starts_with(report.greeting) { none } else { contents }
 }
@@ -55,16 +77,47 @@ fn origin_of(snapshot: [u8], using: Converter) -> Origin {
 }
 
 fn take_turn(book: Book, using: Converter, chapter: Str) -> Outcome {
-  // What's placed is just what the converter made from the snapshot.
-  claim before placing.place(_, name, source, _, placed) {
+  // What's placed is just what the converter made from the snapshot, and is recorded as that.
+  claim before placing.place(_, name, source, origin, placed) {
     name == chapter
-      and last Converter.convert(_, contents, _) returned made
+      and last Converter.convert(used, contents, _) returned made
+      and used == using
       and contents == source
       and made == placed
+      and origin == Origin { chapter: digest_of(source), command: using.digest() }
   }
 
-  // Only a chapter that's out of date is converted.
-  claim before Converter.convert(_, _, _) { last records.Record.standing returned :out_of_date }
+  // What's converted is this chapter as it was just read, and only if it's out of date.
+  claim before Converter.convert(_, contents, _) {
+    last Book.read_chapter(_, name) returned some(snapshot)
+      and name == chapter
+      and contents == snapshot
+      and last Record.standing returned :out_of_date
+  }
+
+  // It's judged by its own record, contents and braille.
+  claim before Record.standing(record, origin, found) {
+    last placing.tidy(_, tidied) returned settled
+      and tidied == chapter
+      and record == settled
+      and last Book.read_chapter(_, name) returned some(snapshot)
+      and name == chapter
+      and origin == Origin { chapter: digest_of(snapshot), command: using.digest() }
+      and last Book.look_at(_, braille) returned seen
+      and braille == book.naming.braille_of(chapter)
+      and found == seen
+  }
+
+  // A turn only ends well if the braille was judged to need nothing, or was placed.
+  claim if succeeds {
+    match result {
+      :already_fresh => last Record.standing returned :fresh
+      :corrected => last Record.standing returned :corrected
+      :converted => last placing.place returned :placed
+      :gone => last read_snapshot returned none
+      :overtaken | :out_of_date(_) => true
+    }
+  }
 
   record = placing.tidy(book, chapter)
   snapshot = read_snapshot(book, chapter) else return :gone
