@@ -73,7 +73,11 @@ pub fn Book.sight(self, chapter: Str) -> Sight {
 // Stands for a braille file in the names of the program's own files, which mustn't grow too long.
 pub fn key_of(braille: Str) -> Digest { digest_of(braille) }
 
-fn record_file(braille: Str) -> Text { "{records_folder}/{key_of(braille)}.json" }
+fn record_file(braille: Str) -> Text {
+  claim names.is_hidden(result)
+
+  "{records_folder}/{key_of(braille)}.json"
+}
 
 // A damaged record counts as none. That's the safe side, since without one no file is replaced.
 pub fn Book.load_record(self, braille: Str) -> Record {

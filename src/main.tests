@@ -9,11 +9,13 @@ import server/scenarios {
 }
 
 // Stands in for a converter that's run as `upper {in} {out}`. It takes a second between writing
-// half of its braille and writing all of it, and fails or hangs there if the chapter says so.
+// half of its braille and writing all of it, and fails or hangs there if the chapter says so. It
+// also spoils the file that it was given, as a careless converter might.
 fn fake_converter(_name: Str) -> u8 {
   [from, to] = Env.args() else return 2
   {
     text = io.read_text("{from}")
+    io.save("{from}", "spoiled")
     io.append_lines("runs", "{text}\n")
     io.save("{to}", text.first_bytes(text.size / 2).upper_ascii())
     _ = tasks.sleep(if text.contains("hang") { 1h } else { 1s })
@@ -298,7 +300,7 @@ test "a mistake on the command line is explained" with scenarios {
 }
 
 // More than one conversion takes, which the tests below check.
-const max_operations = 200
+const max_operations = 240
 
 // Saves "two" as the chapter, and stops the program just before one of the file operations that
 // follow, to do `meddle`.
@@ -387,7 +389,7 @@ test "after any crash or disk fault the braille is whole, and a restart catches 
     watcher = start_watching()
     save("a.txt", "two")
     simulate(() => wait(5s))
-    expect braille() is some("ONE" | "TWO")
+    expect braille() is some("ONE" | "TWO") and read_file("book/a.txt") == "two"
 
     watcher.signal(:kill)
     wait(1m)
@@ -434,6 +436,7 @@ test "after any day's work, the braille is the correction or else matches the ch
     }
 
     wait(10s)
+    expect read_file("book/a.txt") == text
     if is_corrected {
       expect braille() == "by hand"
     } else if text == "fail_here" {

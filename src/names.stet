@@ -28,6 +28,15 @@ pub fn is_hidden(name: Str) -> Bool {
   name.split('/').any(part => part.starts_with(".") or part.starts_with("~$"))
 }
 
+// Returns the name of a hidden file in the same folder as `name`.
+pub fn hidden_beside(name: Str, stem: Str) -> Text {
+  claim is_hidden(result)
+
+  slash = name.find_last('/') else return ".{stem}"
+  proof parts_join(name[..slash], '/', ".{stem}")
+  "{name[..slash]}/.{stem}"
+}
+
 // Returns what follows the last dot, in lower case.
 pub fn extension_of(name: Str) -> Text? {
   dot = try name.find_last('.')

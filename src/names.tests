@@ -34,3 +34,8 @@ test "a chapter and its braille both lead to the chapter" {
 }
 
 test "braille can't have a chapter's type" { expect Naming.of(["txt", "brf"], "brf") is none }
+
+test hidden_beside {
+  "a.txt", "x"       => ".x"
+  "v1/v2/a.txt", "x" => "v1/v2/.x"
+}

@@ -5,6 +5,7 @@
 // name where nobody else will write to it. If it isn't the program's own, it's put back.
 import io
 import ./book { Book, key_of }
+import ./names
 import ./records { Made, Origin, Record, digest_of }
 import ./report
 
@@ -18,12 +19,17 @@ type Place {
   aside: Text,
 }
   claim @draft != @aside
+  claim names.is_hidden(@draft) and names.is_hidden(@aside)
 
 fn Place.of(book: Book, chapter: Str) -> Place {
   braille = book.naming.braille_of(chapter)
-  parent = if chapter.find_last('/') is some(slash) { chapter[..slash + 1] } else { "" }
-  hidden = "{parent}.fresh-braille-{key_of(braille)}"
-  Place { chapter, braille, draft: "{hidden}.draft", aside: "{hidden}.aside" }
+  stem = "fresh-braille-{key_of(braille)}"
+  Place {
+    chapter,
+    braille,
+    draft: names.hidden_beside(chapter, "{stem}.draft"),
+    aside: names.hidden_beside(chapter, "{stem}.aside"),
+  }
 }
 
 pub type Placement =

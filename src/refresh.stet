@@ -1,4 +1,5 @@
 // One turn for one chapter: see whether its braille is up to date, and make it so if it isn't.
+import io
 import system
 import tasks
 import ./book { Book }
@@ -29,7 +30,31 @@ pub fn Outcome.may_pass(self) -> Bool {
   self is :overtaken | :out_of_date(:braille_in_use | :file_trouble(_))
 }
 
+spec fn spares_chapters(book: Book, from: Str, to: Str) -> Bool {
+  not book.naming.is_chapter(from) and not book.naming.is_chapter(to)
+}
+
 pub fn refresh(book: Book, using: Converter, chapter: Str) -> Outcome {
+  // No name that's written, moved or removed is a chapter's.
+  claim before io.Folder.make_folders(_, name) { not book.naming.is_chapter(name) }
+  claim before io.Folder.save(_, name) { not book.naming.is_chapter(name) }
+  claim before io.Folder.stage(at: name) { not book.naming.is_chapter(name) }
+  claim before io.Folder.remove(_, name) { not book.naming.is_chapter(name) }
+  claim before io.Folder.rename(_, from, to) { spares_chapters(book, from, to) }
+  claim before io.Folder.rename_new(_, from, to) { spares_chapters(book, from, to) }
+  claim before io.Folder.swap(_, from, to) { spares_chapters(book, from, to) }
+  claim never uses files except [
+    files.read,
+    Converter.convert,
+    io.Folder.make_folders,
+    io.Folder.save,
+    io.Folder.stage,
+    io.Folder.remove,
+    io.Folder.rename,
+    io.Folder.rename_new,
+    io.Folder.swap,
+  ]
+
   // A turn that fails is never passed off as one that went well.
   claim result is :overtaken | :out_of_date(_)
     or (last take_turn(_, _, name) returned outcome and name == chapter and result == outcome)
