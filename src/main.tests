@@ -86,6 +86,39 @@ test "a burst of saves is converted once it has settled" with scenarios {
   })
 }
 
+fn open_by_hand(name: Str) -> io.File {
+  main_host()
+    .run_function(() => io.open_to_write(system.any_path("book/{name}")) catch e { panic("{e}") })
+}
+
+test "a slow save isn't converted until it's finished, though its file stays open" with scenarios {
+  with_book(() => {
+    name = each("a.txt", "new.txt")
+    watcher = start_watching()
+    editor = open_by_hand(name)
+    for (at, part) in [(0, "two "), (4, "slow "), (9, "parts")] {
+      wait(4s)
+      by_hand(() => editor.write_at(at, part))
+    }
+
+    expect heard_from(watcher, 4900ms, () => {}) == [] and conversions() == 1
+    expect heard_from(watcher, 1500ms, () => {}) == ["{name} is ready."]
+    expect read_file("book/{name}.brf") == "TWO SLOW PARTS"
+  })
+}
+
+test "a save that's been closed only waits the usual time" with scenarios {
+  with_book(() => {
+    heard = heard_from(start_watching(), 2500ms, () => by_hand(() => {
+      editor = file_changes.create("book/a.txt")
+      editor.add("two")
+      editor.close()
+    }))
+
+    expect heard == ["a.txt is ready."] and braille() == "TWO"
+  })
+}
+
 test "an editor may rename the chapter away before it writes the new one" with scenarios {
   with_book(() => {
     heard = heard_from(start_watching(), () => {
@@ -356,17 +389,14 @@ test "a correction survives, at whatever instant it's saved" with scenarios {
   })
 }
 
-fn open_braille() -> io.File {
-  main_host().run_function(() => io.open_to_write("book/a.txt.brf") catch e { panic("{e}") })
-}
-
 test "a correction survives, at whatever instant its editor opens the file" with scenarios {
   set_time_limit(120s)
   with_book(() => {
     _ = start_watching()
     save("a.txt", "two")
     operation = each(1..=max_operations)
-    (_, editor) = sim.pause_at_file_operation(operation, 1m, () => wait(5s), _ => open_braille())
+    (_, editor) =
+      sim.pause_at_file_operation(operation, 1m, () => wait(5s), _ => open_by_hand("a.txt.brf"))
     if operation == 1 { expect editor is not none }
     wait(10s)
     if editor is some(file) { by_hand(() => file.write_at(0, "by hand")) }

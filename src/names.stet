@@ -58,6 +58,8 @@ pub fn Naming.braille_of(self, chapter: Str) -> Text {
 
 // Returns the chapter that a change to this file bears on: itself, or the one it's the braille of.
 pub fn Naming.chapter_of(self, name: Str) -> Text? {
+  claim if @is_chapter(name) { result == name }
+
   chapter = name.trim_suffix(".{@braille_type}")
   if @is_chapter(chapter) { chapter } else { none }
 }

@@ -26,6 +26,15 @@ pub fn Schedule.new(settle: Duration) -> Schedule {
 // Starts the chapter's wait, or starts it again.
 pub fn Schedule.notice(edit self, chapter: Str, hint: Hint, now: MonotonicTime) {
   claim @waiting.get(chapter)?.noticed == now
+
+  // A write leaves it open and a save closes it. Nothing else changes that, or counts as a save.
+  claim @waiting.get(chapter) is some(waiting) and match hint {
+    :writing => waiting.is_open and waiting.was_saved
+    :saved => not waiting.is_open and waiting.was_saved
+    :other => waiting.is_open == ((old @waiting).get(chapter)?.is_open else false)
+      and waiting.was_saved == ((old @waiting).get(chapter)?.was_saved else false)
+  }
+
   claim every name: Text {
     if name != chapter { @waiting.get(name) == (old @waiting).get(name) }
   }
@@ -39,6 +48,8 @@ pub fn Schedule.notice(edit self, chapter: Str, hint: Hint, now: MonotonicTime) 
 }
 
 fn due(waiting: Waiting, settle: Duration) -> MonotonicTime {
+  claim result == waiting.noticed + if waiting.is_open { settle * 5 } else { settle }
+
   waiting.noticed + if waiting.is_open { settle * patience } else { settle }
 }
 
@@ -67,7 +78,10 @@ pub fn Schedule.first(self) -> (Text, MonotonicTime)? {
 pub fn Schedule.take_turn(edit self, now: MonotonicTime) -> Turn? {
   // No chapter is taken before it has settled.
   claim if result is some(turn) {
-    (old @waiting).get(turn.chapter) is some(waiting) and waiting.noticed + @settle <= now
+    (old @waiting).get(turn.chapter) is some(waiting)
+      and waiting.noticed + @settle <= now
+      and due(waiting, @settle) <= now
+      and turn.was_saved == waiting.was_saved
   }
 
   // There's always a turn if some chapter is due, and no other chapter is forgotten.

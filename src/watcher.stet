@@ -10,7 +10,7 @@ import ./names
 import ./records { Standing }
 import ./refresh { Outcome }
 import ./report
-import ./schedule { Hint, Schedule, Turn }
+import ./schedule { Hint, Schedule, Turn, Waiting }
 
 // Events pile up during a conversion. This many batches are read before the next one starts, so
 // that a file that never stops changing can't hold up the other chapters.
@@ -104,7 +104,28 @@ fn Watcher.read_events(edit self, edit tree: TreeWatch) {
   }
 }
 
+spec fn is_restarted(waiting: Waiting?) -> Bool {
+  last Clock.monotonic returned now and waiting?.noticed == now
+}
+
 fn Watcher.handle(edit self, change: unix.Change) {
+  // A change to a chapter starts its wait again, and only a close or a rename finishes a save.
+  claim if not change.is_folder
+      and (old @book).naming.is_chapter(system.decode_file_name(change.name)) {
+    waiting = @schedule.waiting.get(system.decode_file_name(change.name))
+    match change.kind {
+      :created | :written => is_restarted(waiting) and waiting?.is_open == true
+      :closed_after_write | :moved_here => is_restarted(waiting) and waiting?.is_open == false
+      :removed | :moved_away | :metadata_changed => is_restarted(waiting)
+      :watch_ended | :events_lost | :unreadable => true
+    }
+  }
+
+  // A change to braille, which may be the program's own, is never taken for a save.
+  claim before Schedule.notice(_, chapter, hint, _) {
+    hint is :other or chapter == system.decode_file_name(change.name)
+  }
+
   hint: Hint = match change.kind {
     :watch_ended => fail io.error(@top, :missing)
     :events_lost | :unreadable => return @sweep()
