@@ -38,8 +38,11 @@
 - Braille that another program has open for writing isn't replaced until it's closed.
 - A correction that was displaced at the last instant is put back. If that can't be done, as when
   another has its name by then, it's kept as `CHAPTER.corrected-1.brf`, and the program says so.
+- A chapter that can't be read counts as out of date, and so does one whose braille can't be. That
+  braille is kept. A folder that can't be read is named once, within a minute.
 - A deleted chapter's braille stays. Deleted braille is made again.
 - A lost or damaged record makes its braille count as having been there before the program.
 - One copy watches a folder at a time. It exits with 2 for a wrong command line or a missing
   converter, and with 1 if it can't watch the folder or the folder goes. At Ctrl-C, SIGTERM or
-  SIGHUP it names the chapters that are out of date, and ends by that signal.
+  SIGHUP it names the folders that it can't read and the chapters that are out of date, and ends by
+  that signal.

@@ -182,7 +182,7 @@ test "a correction that can't be read is kept, and its chapter is named" with sc
   with_book(() => {
     heard = heard_from(start_watching(), 5m, () => {
       save("a.txt.brf", "by hand")
-      by_hand(() => file_details.chmod("book/a.txt.brf", 0))
+      set_mode("a.txt.brf", 0)
       save("a.txt", "two")
     })
 
@@ -266,6 +266,28 @@ test "a folder that can't be written is told once, and a save tries again" with 
   })
 }
 
+fn set_mode(name: Str, mode: Int) {
+  by_hand(() => file_details.chmod(system.any_path("book/{name}"), mode))
+}
+
+test "a folder that can't be read is named once, and is watched when it can be" with scenarios {
+  with_book(() => {
+    by_hand(() => io.make_folders("book/v1"))
+    save("v1/b.txt", "bee")
+    set_mode("v1", 0)
+    watcher = start_watching()
+    wait(5m)
+    expect watcher.stdout().lines()[1..]
+      == ["The folder v1 can't be read.", "a.txt is ready.", "1 chapter, none out of date."]
+    expect heard_from(watcher, () => set_mode("v1", 0o700)) == ["v1/b.txt is ready."]
+    wait(1m)  // The folder is only named again once a sweep has been able to read it.
+    expect heard_from(watcher, 5m, () => set_mode("v1", 0)) == [
+      "v1/b.txt is out of date. File problem: access is denied.",
+      "The folder v1 can't be read.",
+    ]
+  })
+}
+
 test "a link is named, and not followed" with scenarios {
   with_book(() => {
     heard = heard_from(
@@ -300,6 +322,21 @@ test "stopping names a chapter whose last save wasn't converted" with scenarios 
     expect heard_from(watcher, () => watcher.signal(:int))
       == ["a.txt is out of date.", "Stopped. 2 chapters, 1 out of date."]
     expect watcher.exit_code() == 130 and braille() == "ONE"
+  })
+}
+
+test "stopping names what can't be read, but not a chapter that has just gone" with scenarios {
+  with_book(() => {
+    by_hand(() => io.make_folders("book/v1"))
+    save("v1/b.txt", "bee")
+    watcher = start_watching()
+    set_mode("v1", 0)
+    by_hand(() => io.remove("book/a.txt"))
+    expect heard_from(watcher, () => watcher.signal(:int)) == [
+      "The folder v1 can't be read.",
+      "v1/b.txt is out of date.",
+      "Stopped. 1 chapter, 1 out of date.",
+    ]
   })
 }
 
@@ -373,7 +410,7 @@ fn correct(how: Saving) {
     :in_place => by_hand(() => file_changes.create("book/a.txt.brf").add("by hand"))
     :unreadably => {
       save("a.txt.brf", "by hand")
-      by_hand(() => file_details.chmod("book/a.txt.brf", 0))
+      set_mode("a.txt.brf", 0)
     }
   }
 }

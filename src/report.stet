@@ -12,6 +12,8 @@ pub fn say(line: Str) { Console.print(printf.replace_control_chars(line)) }
 // The first line that the program prints begins with this.
 pub const greeting = "fresh-braille is watching "
 
+pub fn say_unreadable(folder: Str) { say("The folder {folder} can't be read.") }
+
 pub fn tally(chapters: Int, out_of_date: Int) -> Text {
   if chapters == 0 { return "No chapters found." }
   counted = chapters.with_noun("chapter", "chapters")
@@ -38,7 +40,22 @@ pub fn is_news(outcome: Outcome, before: Outcome?, was_edited: Bool) -> Bool {
   }
 }
 
-pub fn lines_about(chapter: Str, braille: Str, outcome: Outcome) -> List<Text> {
+pub fn say_outcome(chapter: Str, braille: Str, outcome: Outcome) {
+  claim last lines_about(name, _, told) returned lines
+    and name == chapter
+    and told == outcome
+    and every line in lines { say(line) called }
+
+  for line in lines_about(chapter, braille, outcome) { say(line) }
+}
+
+fn lines_about(chapter: Str, braille: Str, outcome: Outcome) -> List<Text> {
+  claim if outcome is :out_of_date(_) {
+    result.first() is some(line) and line.starts_with("{chapter} is out of date.")
+  }
+
+  claim if result.first() == "{chapter} is ready." { outcome is :converted | :already_fresh }
+
   match outcome {
     :converted | :already_fresh => ["{chapter} is ready."]
     :corrected => ["{chapter} has braille that was corrected by hand. It is kept."]

@@ -51,7 +51,7 @@ pub fn run(top: Path, take book: Book, using: Converter, settle: Duration) {
 
   // A cancel makes file calls fail, which isn't worth reporting.
   watcher.watch(edit tree) catch e {
-    if not tasks.is_canceled() { fail e }
+    if not is_stopping() { fail e }
   }
 
   tasks.uncanceled(forever, () => watcher.sign_off())
@@ -62,7 +62,7 @@ fn Watcher.watch(edit self, edit tree: TreeWatch) {
   @unvisited = Set.of(@schedule.waiting.keys())
   if @unvisited.is_empty() { @say_tally() }
 
-  while not tasks.is_canceled() {
+  while not is_stopping() {
     if Clock.monotonic() >= @next_sweep { @sweep() }
     @read_events(edit tree)
     if @schedule.take_turn(Clock.monotonic()) is some(turn) { @play(turn) }
@@ -76,8 +76,12 @@ fn Watcher.say_tally(self) {
 
 // Names what isn't fit to emboss. It looks afresh, since the last saves may not have had a turn.
 fn Watcher.sign_off(self) {
+  listing = @book.list()
+  for folder in listing.unreadable_folders { report.say_unreadable(folder) }
+
+  // The listing leaves out a known chapter whose folder can no longer be read.
   var chapters = 0, behind = 0
-  for chapter in @book.list().chapters {
+  for chapter in Set.of(listing.chapters + @last_turns.keys()) {
     standing = refresh.standing(@book, @converter, chapter) catch _ { Standing.out_of_date }
     if standing is none { continue }
     chapters += 1
@@ -121,6 +125,9 @@ fn Watcher.handle(edit self, change: unix.Change) {
     }
   }
 
+  // When Linux can't say what changed, every chapter is looked at.
+  claim if succeeds and change.kind is :events_lost | :unreadable { Watcher.sweep returned _ }
+
   // A change to braille, which may be the program's own, is never taken for a save.
   claim before Schedule.notice(_, chapter, hint, _) {
     hint is :other or chapter == system.decode_file_name(change.name)
@@ -148,6 +155,29 @@ fn Watcher.handle(edit self, change: unix.Change) {
 
 // Gives every chapter a turn, including those that may have gone.
 fn Watcher.sweep(edit self) {
+  // Every chapter that's found is waiting afterward, and a save that's settling isn't hurried.
+  claim if succeeds {
+    last Book.list returned listing
+      and every chapter in listing.chapters { @schedule.waiting.has(chapter) }
+  }
+
+  claim every chapter, waiting in old @schedule.waiting {
+    @schedule.waiting.get(chapter) == waiting
+  }
+
+  // A folder that can't be read is named, unless the sweep before found that too.
+  claim if succeeds {
+    last Book.list returned listing
+      and @unreadable_folders == listing.unreadable_folders
+      and every folder in listing.unreadable_folders {
+        (old @unreadable_folders).has(folder) or report.say_unreadable(folder) called
+      }
+  }
+
+  claim if succeeds {
+    last Clock.monotonic returned now and @next_sweep == now + 1m
+  }
+
   // The watch stays with the old folder if another takes its place.
   is_same =
     io.stat(@top) is some(named) and @book.folder.stat() is some(held) and named.is_same_file(held)
@@ -155,7 +185,7 @@ fn Watcher.sweep(edit self) {
 
   listing = @book.list()
   for folder in listing.unreadable_folders {
-    if not @unreadable_folders.has(folder) { report.say("The folder {folder} can't be read.") }
+    if not @unreadable_folders.has(folder) { report.say_unreadable(folder) }
   }
 
   @unreadable_folders = listing.unreadable_folders
@@ -184,22 +214,47 @@ fn Watcher.sight(self, chapter: Str) -> Sight? {
   some(@book.sight(chapter)) catch _ { none }
 }
 
+fn is_stopping() -> Bool { tasks.is_canceled() }
+
 fn Watcher.play(edit self, turn: Turn) {
+  // A save always leads to a fresh look at that chapter, unless the program is stopping.
+  claim if turn.was_saved {
+    refresh.refresh(chapter: turn.chapter) called or is_stopping returned true
+  }
+
+  // If its braille can't be brought up to date after a save, or for the first time, the chapter is
+  // named.
+  claim after refresh.refresh returned outcome {
+    was_behind = (old @last_turns).get(turn.chapter)?.outcome is some(:out_of_date(_))
+    outcome is not :out_of_date(_)
+      or (was_behind and not turn.was_saved)
+      or report.say_outcome called
+      or is_stopping returned true
+  }
+
+  // What's reported is how this chapter's turn ended.
+  claim before report.say_outcome(named, _, told) {
+    named == turn.chapter and last refresh.refresh returned outcome and told == outcome
+  }
+
+  // A result that was thrown away is made again.
+  claim after refresh.refresh returned :overtaken {
+    @schedule.waiting.get(turn.chapter)?.was_saved == true or is_stopping returned true
+  }
+
   chapter = turn.chapter
   last = @last_turns.get(chapter)
   sight = @sight(chapter)
-  if tasks.is_canceled() or is_needless(turn, sight, last) { return }
+  if is_stopping() or is_needless(turn, sight, last) { return }
   outcome = refresh.refresh(@book, @converter, chapter)
-  if tasks.is_canceled() and outcome is not :converted { return }
+  if is_stopping() and outcome is not :converted { return }
 
   was_edited = turn.was_saved or last?.sight?.chapter != sight?.chapter
 
   // At the start, the tally speaks for the chapters that need nothing.
   is_in_tally = outcome is :already_fresh and last is none and @unvisited.has(chapter)
   if report.is_news(outcome, last?.outcome, was_edited) and not is_in_tally {
-    for line in report.lines_about(chapter, @book.naming.braille_of(chapter), outcome) {
-      report.say(line)
-    }
+    report.say_outcome(chapter, @book.naming.braille_of(chapter), outcome)
   }
 
   if outcome is :gone {

@@ -110,6 +110,14 @@ wait_for heard '1 chapter, none out of date.'
 holds other/a.txt.brf CELLS
 test ! -e other/report.txt.brf
 
+# An edit is found even if Linux dropped its event, and long before the minute's comparison.
+kill -STOP $watcher
+queue_size=$(cat /proc/sys/fs/inotify/max_queued_events)
+for _ in $(seq $((queue_size / 2 + 1))); do : > other/noise1; : > other/noise2; done
+echo unseen > other/a.txt
+kill -CONT $watcher
+wait_for holds other/a.txt.brf UNSEEN
+
 # The program ends if its folder goes.
 mv other moved
 wait_for heard "Can't watch other: no such file or folder."
