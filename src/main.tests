@@ -4,6 +4,7 @@ import file_details
 import sim
 import system
 import tasks
+import unix
 import server/scenarios {
   CommandResult, HostProcess, main_host, read_file, run_command, start_command, wait,
 }
@@ -167,6 +168,8 @@ test "a correction is kept until it's moved out of the way" with scenarios {
     watcher = start_watching()
     expect heard_from(watcher, () => save("a.txt.brf", "by hand"))
       == ["a.txt has braille that was corrected by hand. It is kept."]
+    expect heard_from(watcher, () => save("a.txt.brf", "by hand, again")) == []
+    save("a.txt.brf", "by hand")
     expect heard_from(watcher, () => save("a.txt", "two")) == [
       "a.txt is out of date. Its braille may hold hand corrections.",
       "To get new braille, rename or delete a.txt.brf.",
@@ -188,6 +191,45 @@ test "a correction that can't be read is kept, and its chapter is named" with sc
 
     expect heard == ["a.txt is out of date. File problem: access is denied."]
     expect braille() == "by hand" and is_tidy()
+  })
+}
+
+test "braille that's open for writing is replaced once it's closed unchanged" with scenarios {
+  with_book(() => {
+    watcher = start_watching()
+    var editor = some(open_by_hand("a.txt.brf"))
+    expect heard_from(watcher, 5m, () => save("a.txt", "two"))
+      == ["a.txt is out of date. Its braille is open in another program."]
+    expect braille() == "ONE"
+    expect heard_from(watcher, () => by_hand(() => editor.take()?.close())) == ["a.txt is ready."]
+    expect braille() == "TWO"
+  })
+}
+
+test "a deleted chapter's braille stays, even if nothing reported the deletion" with scenarios {
+  with_book(() => {
+    watcher = start_watching()
+    heard = heard_from(watcher, 5m, () => if each(true, false) {
+      by_hand(() => io.remove("book/a.txt"))
+    } else {
+      main_host().edit_disk(disk => { _ = disk.files.swap_remove("book/a.txt") })
+    })
+
+    expect heard == ["a.txt is gone."] and braille() == "ONE"
+  })
+}
+
+test "a file that never stops changing doesn't hold up a chapter" with scenarios {
+  with_book(() => {
+    _ = start_watching()
+    noisy = open_by_hand("noisy.txt")
+    save("a.txt", "two")
+    for _ in 0..3000 {
+      by_hand(() => noisy.write_at(0, "noise"))
+      wait(1ms)
+    }
+
+    expect braille() == "TWO"
   })
 }
 
@@ -217,11 +259,14 @@ test "a restart converts only what changed, or everything for another command" w
   })
 }
 
+fn edit_unseen(text: Str) {
+  main_host().edit_disk(disk => { disk.files["book/a.txt"] = text.bytes })
+}
+
 test "an edit that raises no event and keeps its timestamp is found within a minute"
     with scenarios {
   with_book(() => {
-    heard = heard_from(start_watching(), 70s, () => main_host()
-      .edit_disk(disk => { disk.files["book/a.txt"] = "two".bytes }))
+    heard = heard_from(start_watching(), 70s, () => edit_unseen("two"))
     expect heard == ["a.txt is ready."] and braille() == "TWO"
   })
 }
@@ -232,6 +277,16 @@ test "a failure is tried and told once, until the chapter is saved again" with s
     for round in 1..=2 {
       expect heard_from(watcher, 10m, () => save("a.txt", "fail")).size == 2
       expect conversions() == 1 + round
+    }
+  })
+}
+
+test "the same failure is told again after an edit that raised no event" with scenarios {
+  with_book(() => {
+    watcher = start_watching()
+    for text in ["fail", "fail again"] {
+      heard = heard_from(watcher, 5m, () => edit_unseen(text))
+      expect heard.size == 2 and heard[0].starts_with("a.txt is out of date.")
     }
   })
 }
@@ -319,9 +374,10 @@ test "stopping names a chapter whose last save wasn't converted" with scenarios 
     watcher = start_watching()
     save("a.txt", "two")
     wait(each(0s, 1500ms))
-    expect heard_from(watcher, () => watcher.signal(:int))
+    (signal, exit_code) = each((unix.SignalKind.int, 130), (:term, 143), (:hup, 129))
+    expect heard_from(watcher, () => watcher.signal(signal))
       == ["a.txt is out of date.", "Stopped. 2 chapters, 1 out of date."]
-    expect watcher.exit_code() == 130 and braille() == "ONE"
+    expect watcher.exit_code() == exit_code and braille() == "ONE"
   })
 }
 
@@ -345,6 +401,22 @@ test "the types can be chosen, and -- may come before the converter" with scenar
     _ = start_command(`--type png --braille-type pef book -- upper {in} {out}`)
     wait(5s)
     expect read_file("book/cover.png.pef") == "PICTURE" and conversions() == 1
+  })
+}
+
+test "the program ends if another folder takes its folder's name" with scenarios {
+  with_book(() => {
+    by_hand(() => io.make_folders("shelf/book"))
+    watcher = start_command(`shelf/book upper {in} {out}`)
+    wait(5s)
+    expect watcher.stdout().lines()[1..] == ["No chapters found."]
+    by_hand(() => {
+      io.rename("shelf", "old shelf")
+      io.make_folders("shelf/book")
+    })
+
+    expect watcher.wait_for_exit(70s) == 1
+    expect watcher.stderr() == "Can't watch shelf/book: no such file or folder.\n"
   })
 }
 
@@ -438,6 +510,27 @@ test "a correction survives, at whatever instant its editor opens the file" with
     wait(10s)
     if editor is some(file) { by_hand(() => file.write_at(0, "by hand")) }
     expect braille() == (if editor is none { "TWO" } else { "by hand" }) and is_tidy()
+  })
+}
+
+test "a stop at any instant leaves whole braille, or the correction saved with it" with scenarios {
+  set_time_limit(120s)
+  with_book(() => {
+    use_disk(each(DiskKind.local, :nfs))
+    is_corrected = each(true, false)
+    watcher = start_watching()
+    meddled = meddle_at(each(1..=max_operations), () => {
+      if is_corrected { correct(:by_rename) }
+      watcher.signal(:term)
+    })
+
+    expect is_tidy() and (watcher.exit_code() == 143) == meddled
+    if meddled and is_corrected {
+      expect braille() == "by hand"
+    } else {
+      expect braille()
+        == if watcher.stdout().contains("a.txt is out of date.") { "ONE" } else { "TWO" }
+    }
   })
 }
 

@@ -31,6 +31,11 @@ tr a-z A-Z < "$1" > "$2"
 END
 chmod +x book/convert
 
+status=0
+timeout 20 "$PROGRAM" book book/nothing 2> heard || status=$?
+test $status = 2
+heard "Can't run the converter book/nothing."
+
 echo one > book/a.txt
 TMPDIR=$PWD/scratch "$PROGRAM" --settle 300ms --timeout 5s book book/convert '{in}' '{out}' > heard &
 watcher=$!
