@@ -185,6 +185,11 @@ fn swap_in(book: Book, at: Place, snapshot: [u8], braille: [u8], record: Record)
     to == at.aside and last io.Folder.rename_new(_, vacated, _, _, _) returned _ and vacated == to
   }
 
+  // What was displaced stays aside for `tidy` to judge, and never becomes a draft to be removed.
+  claim before io.Folder.rename_new(_, from, _, _, _) {
+    from == at.draft or (io.Folder.rename never called and io.Folder.swap never returned true)
+  }
+
   // Nothing else here can destroy a file.
   claim never uses files except [
     files.read,
