@@ -7,12 +7,20 @@ import ./refresh { Obstacle, Outcome }
 const max_quoted_bytes = 120
 
 // A file's name or a converter's message can't start a new line or move the cursor.
-pub fn say(line: Str) { Console.print(printf.replace_control_chars(line)) }
+pub fn say(line: Str) {
+  claim Console.print(printf.replace_control_chars(line)) called
+
+  Console.print(printf.replace_control_chars(line))
+}
 
 // The first line that the program prints begins with this.
 pub const greeting = "fresh-braille is watching "
 
-pub fn say_unreadable(folder: Str) { say("The folder {folder} can't be read.") }
+pub fn say_unreadable(folder: Str) {
+  claim say called
+
+  say("The folder {folder} can't be read.")
+}
 
 pub fn tally(chapters: Int, out_of_date: Int) -> Text {
   if chapters == 0 { return "No chapters found." }

@@ -232,6 +232,12 @@ fn Watcher.play(edit self, turn: Turn) {
       or is_stopping returned true
   }
 
+  // That relies on remembering how each chapter's latest turn ended.
+  claim after refresh.refresh returned outcome {
+    remembered = @last_turns.get(turn.chapter)?.outcome
+    remembered == (if outcome is :gone { none } else { some(outcome) }) or is_stopping returned true
+  }
+
   // What's reported is how this chapter's turn ended.
   claim before report.say_outcome(named, _, told) {
     named == turn.chapter and last refresh.refresh returned outcome and told == outcome
