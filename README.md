@@ -41,24 +41,63 @@ that chapter, rename or delete yours. The program remembers its work in the fold
 
 ## How sure it is
 
-**Proved:**
-- A braille file's name never counts as a chapter's, and no two chapters have the same one.
-- What's offered as new braille is what was read back from a converter that finished and exited
-  with 0. It's only moved into place after the chapter was read again and matched the snapshot. An
-  edit in the instant after that is caught by the next turn, which is only tested.
-- A file that a swap displaced is only removed just after it was read, and found to be braille that
-  the program's record lists. Putting a correction back, and keeping the record right, are only
-  tested.
-- Braille counts as fresh exactly when its checksum, the chapter's and the command's are those in
-  the record, and a chapter is only converted when it's judged out of date.
-- The schedule gives no chapter a turn before it has settled, and forgets none. Noticing the saves
-  is only tested.
+The numbers are those of the rules in NOTES.md. A proof is about what the program asks of Linux and
+what it's told. It takes equal SHA-256 checksums for equal contents, and says nothing about a crash.
 
-**Tested** on a simulated machine: a hand correction or an edit before each file operation of a
-conversion, crashes, power cuts, failing and full disks, disks that can't exchange two files, random
-sessions of edits and restarts, and what's reported. The scripts in test/ use real files and
-processes: an edit that keeps its timestamp, saves by renaming, converters that hang, signals, races
-with corrections, and a book of 500 chapters plus one of 50 MB.
+1. **Hand corrections.**
+   - *Proved:* a file that new braille displaced is only removed just after Linux didn't report it
+     as open for writing, and it was then read and found to be braille that its own record lists.
+     A file that can't be read never counts as missing. Placing adds nothing to a record but the
+     braille that's being placed.
+   - *Only tested:* putting a correction back.
+2. **Whole braille.**
+   - *Proved:* new braille is read from the converter's output file, after a run under your time
+     limit that finished and exited with 0. It's written in full under a hidden name, synced and
+     recorded before it's moved into place.
+   - *Only tested:* killing a converter that hangs, refusing blank braille, and recovering from a
+     crash.
+3. **Stale results.**
+   - *Proved:* the converter's input file holds the chapter just as it was read, and the record
+     has the checksums of those same contents and of your command. The braille is only moved into
+     place after the chapter was read again and matched. A turn that was overtaken is queued again,
+     unless the program is stopping.
+   - *Only tested:* filling in `{in}` and `{out}`, that each word of the command changes its
+     checksum, and that an edit in the instant after the last check is caught by the next turn.
+4. **Every edit.**
+   - *Proved:* a change that Linux reports to a chapter starts its wait again, five times as long
+     after a write as after a close. A sweep queues every chapter that it finds, and lost events
+     cause a sweep. The schedule gives no turn early, and forgets none. After a save, the turn
+     judges the chapter by its own contents, record and braille, which counts as fresh exactly when
+     its checksum, the chapter's and the command's are those in the record.
+   - *Only tested:* listing the folder, the loop that reads events and starts turns and sweeps, and
+     skipping a turn when there was no save and nothing changed.
+5. **No conversions of its own making.**
+   - *Proved:* a braille file's name never counts as a chapter's, and no two chapters have the same
+     one. A change to braille never counts as a save, and a chapter is only converted when it's
+     judged out of date.
+   - *Only tested:* that it then falls quiet, and ignores its own report.
+6. **Being told.**
+   - *Proved:* a turn that leaves braille out of date names the chapter, unless the program is
+     stopping, or the turn before did the same and there's been no save since. A turn only says
+     "is ready" of braille that it judged fresh or saw in place. A sweep names each folder that its
+     listing couldn't read, unless the sweep before couldn't either.
+   - *Only tested:* the wording, the tallies, and what's said at a stop.
+7. **Chapters are never changed.**
+   - *Proved:* in your folder, the program never writes, moves or removes a name that counts as a
+     chapter's. Its only other writes are the two files in a new temporary folder.
+   - *Only tested:* which names count as chapters. The converter itself isn't covered.
 
-**Not covered:** the converter runs with your rights, and is trusted when it exits with 0 and writes
-something. The tests use stand-ins, and no real braille translator.
+**The tests** on a simulated machine put a hand correction, an edit or a stop before each file
+operation of a conversion. They also have slow saves, files and folders that can't be read, crashes,
+power cuts, failing and full disks, disks like NFS, and random sessions of edits and restarts. The
+scripts in test/ use real files and processes: an edit that keeps its timestamp, saves by renaming,
+lost events, converters that hang, signals, races with corrections, and a book of 500 chapters plus
+one of 50 MB. test/nfs.sh imitates NFS with strace, and is skipped without it.
+
+**Not covered:**
+- The converter runs with your rights, and is trusted when it exits with 0 and writes something.
+  The tests use stand-ins, and no real braille translator.
+- Linux can't say whether a file is open for writing on a network disk, or if it's another user's.
+  There, what an editor writes through a file that it opened before a swap can be lost.
+- A disk that has neither hard links nor a rename that refuses to replace can lose a correction
+  that's saved in the instant when new braille takes a free name.
