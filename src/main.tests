@@ -5,6 +5,7 @@ import sim
 import system
 import tasks
 import unix
+import ./book
 import server/scenarios {
   CommandResult, HostProcess, main_host, read_file, run_command, start_command, wait,
 }
@@ -541,6 +542,26 @@ test "an edit is converted, at whatever instant it's saved" with scenarios {
     meddled = meddle_at(each(1..=max_operations), () => save("a.txt", "three"))
     expect braille() == (if meddled { "THREE" } else { "TWO" }) and is_tidy()
     expect read_file("book/a.txt") == if meddled { "three" } else { "two" }
+  })
+}
+
+// Returns the names of the book's files that hold this text, including hidden ones.
+fn files_holding(text: Str) -> List<Text> {
+  entries = main_host().run_function(() => io.walk("book", _ => true) catch e { panic("{e}") })
+  entries.map(entry => entry.name).filter(name => read_file("book/{name}") == text)
+}
+
+test "a correction that a crash left hidden is shown, even if its chapter has gone" with scenarios {
+  with_book(() => {
+    start_watching().signal(:kill)
+    save(".fresh-braille-{book.key_of("a.txt.brf")}.aside", "by hand")
+    by_hand(() => io.rename("book/a.txt", "book/b.txt"))
+    expect start_watching().stdout().lines()[1..] == [
+      "Braille that may hold hand corrections was found, and is kept as recovered-1.brf.",
+      "b.txt is ready.",
+      "1 chapter, none out of date.",
+    ]
+    expect files_holding("by hand") == ["recovered-1.brf"] and braille() == "ONE"
   })
 }
 

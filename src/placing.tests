@@ -92,6 +92,16 @@ test "if the name has another correction by then, both are kept" {
   )
 }
 
+test "a second correction is shown even if its chapter's name leaves no room for a number" {
+  chapter = "{"a".repeat(244)}.txt"
+  book = open_book()
+  book.folder.save("{chapter}.brf", "newest")
+  book.folder.save(Place.of(book, chapter).aside, "by hand")
+  _ = tidy(book, chapter)
+  expect io.read_text("book/recovered-1.brf") == "by hand"
+  expect book.folder.read_text("{chapter}.brf") == "newest"
+}
+
 test "whenever the power fails, the braille is whole and is still known as the program's own" {
   Fs.supports_swaps = each(true, false)
   expect save_and_place("one") is :placed
