@@ -6,6 +6,7 @@ import system
 import tasks
 import unix
 import ./book
+import ./names
 import server/scenarios {
   CommandResult, HostProcess, main_host, read_file, run_command, start_command, wait,
 }
@@ -562,6 +563,71 @@ test "a correction that a crash left hidden is shown, even if its chapter has go
       "1 chapter, none out of date.",
     ]
     expect files_holding("by hand") == ["recovered-1.brf"] and braille() == "ONE"
+  })
+}
+
+type Rearranging =
+  | nothing
+  | delete_chapter
+  | rename_chapter
+  | lose_records
+  | watch_from_above
+  | choose_other_types
+
+// Changes the book while the program isn't running, and returns the command to start it with.
+fn rearrange(how: Rearranging) -> Text {
+  match how {
+    :nothing => {}
+    :delete_chapter => by_hand(() => io.remove("book/a.txt"))
+    :rename_chapter => by_hand(() => io.rename("book/a.txt", "book/b.txt"))
+    :lose_records => by_hand(() => io.remove_tree("book/.fresh-braille"))
+    :watch_from_above => by_hand(() => {
+      io.rename("book", "v1")
+      io.make_folders("book")
+      io.rename("v1", "book/v1")
+    })
+    :choose_other_types => return "--type png --braille-type pef {command}"
+  }
+
+  command
+}
+
+test "a correction can be seen after any crash, however the book has changed" with scenarios {
+  set_time_limit(120s)
+  with_book(() => {
+    use_disk(each(DiskKind.local, :nfs))
+    watcher = start_watching()
+    _ = meddle_at(each(1..=max_operations), () => watcher.signal(:kill))
+
+    // Wherever the old braille is now, it could have been corrected just before it went there.
+    [displaced, ..] = files_holding("ONE") else return
+    save(displaced, "by hand")
+    _ = start_command(rearrange(each(Rearranging.all)))
+    wait(5s)
+    kept = files_holding("by hand")
+    expect kept.size == 1 and not names.is_hidden(kept[0])
+  })
+}
+
+test "no braille is left hidden, at whatever instant its folder is renamed" with scenarios {
+  set_time_limit(120s)
+  with_book(() => {
+    by_hand(() => io.make_folders("book/v1"))
+    save("v1/b.txt", "bee")
+    _ = start_watching()
+    save("v1/b.txt", "wasp")
+    operation = each(1..=2 * max_operations)  // A subfolder's files take more operations to reach.
+    (_, renamed) = sim.pause_at_file_operation(
+      operation,
+      1m,
+      () => wait(5s),
+      _ => { by_hand(() => io.rename("book/v1", "book/v2")) },
+    )
+
+    if operation == 1 { expect renamed is not none }
+    if operation == 2 * max_operations { expect renamed is none }
+    wait(70s)
+    expect not files_holding("BEE").any(name => names.is_hidden(name))
   })
 }
 
