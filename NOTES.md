@@ -38,6 +38,8 @@
 - Braille that another program has open for writing isn't replaced until it's closed.
 - A correction that was displaced at the last instant is put back. If that can't be done, as when
   another has its name by then, it's kept as `CHAPTER.corrected-1.brf`, and the program says so.
+- Displaced braille whose chapter is no longer there, as after a crash and a rename, is kept in its
+  folder as `recovered-1.brf` within a minute or at the next start, and the program says so.
 - A chapter that can't be read counts as out of date, and so does one whose braille can't be. That
   braille is kept. A folder that can't be read is named once, within a minute.
 - A deleted chapter's braille stays. Deleted braille is made again.

@@ -8,7 +8,12 @@ const records_folder = ".fresh-braille"
 
 pub data Book { folder: io.Folder, naming: Naming }
 
-pub data Listing { chapters: List<Text>, unreadable_folders: List<Text> }
+pub data Listing {
+  chapters: List<Text>,
+  unreadable_folders: List<Text>,
+  // Braille that a turn displaced, and didn't get to examine.
+  asides: List<Text> = [],
+}
 
 pub fn Book.list(self) -> Listing {
   var unreadable_folders = List<Text>()
@@ -17,7 +22,11 @@ pub fn Book.list(self) -> Listing {
     on_failure: (below, _) => unreadable_folders.push(below),
   )
   chapters = entries.filter(entry => entry.stat.kind != :folder and @naming.is_chapter(entry.name))
-  Listing { chapters: chapters.map(entry => entry.name), unreadable_folders }
+  Listing {
+    chapters: chapters.map(entry => entry.name),
+    unreadable_folders,
+    asides: entries.map(entry => entry.name).filter(name => names.is_aside(name)),
+  }
 }
 
 // Returns none if the chapter is gone.

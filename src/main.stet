@@ -5,11 +5,18 @@ import sockets
 import ./book { Book }
 import ./converter { Converter }
 import ./names { Extension, Naming }
+import ./placing
 import ./refresh
 import ./watcher
 
-// Only a chapter's turn changes any file, and `refresh` says which.
-claim never uses files except [files.read, io.Folder.open_to_edit, io.Folder.lock, refresh.refresh]
+// Only `refresh` and `recover` change any file, and they say which.
+claim never uses files except [
+  files.read,
+  io.Folder.open_to_edit,
+  io.Folder.lock,
+  refresh.refresh,
+  placing.recover,
+]
 
 // Keeps the braille beside each chapter in a folder up to date. Options come before the folder.
 // In the converter's arguments, {in} stands for the chapter and {out} for the braille to write.

@@ -566,6 +566,39 @@ test "a correction that a crash left hidden is shown, even if its chapter has go
   })
 }
 
+test "a hidden correction that can't be moved is named once" with scenarios {
+  with_book(() => {
+    stray = "v1/.fresh-braille-{book.key_of("v1/b.txt.brf")}.aside"
+    by_hand(() => io.make_folders("book/v1"))
+    save(stray, "by hand")
+    set_mode("v1", 0o500)
+    watcher = start_watching()
+    wait(5m)
+    expect watcher.stdout().lines()[1..] == [
+      "Braille that may hold hand corrections can't be moved from the hidden file {stray}.",
+      "a.txt is ready.",
+      "1 chapter, none out of date.",
+    ]
+  })
+}
+
+test "a hidden correction is put back if its chapter is there, and else shown by the stop"
+    with scenarios {
+  with_book(() => {
+    start_watching().signal(:kill)
+    save(".fresh-braille-{book.key_of("a.txt.brf")}.aside", "by hand")
+    watcher = start_watching()
+    expect files_holding("by hand") == ["a.txt.brf"]
+    save("recovered-1.brf", "earlier")
+    save(".fresh-braille-{book.key_of("b.txt.brf")}.aside", "stray")
+    expect heard_from(watcher, () => watcher.signal(:int)) == [
+      "Braille that may hold hand corrections was found, and is kept as recovered-2.brf.",
+      "Stopped. 1 chapter, none out of date.",
+    ]
+    expect files_holding("stray") == ["recovered-2.brf"]
+  })
+}
+
 type Rearranging =
   | nothing
   | delete_chapter

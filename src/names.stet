@@ -37,6 +37,17 @@ pub fn hidden_beside(name: Str, stem: Str) -> Text {
   "{name[..slash]}/.{stem}"
 }
 
+// Whether this is a name that braille has while it's displaced. See placing.stet.
+pub fn is_aside(name: Str) -> Bool {
+  is_hidden(name) and name.contains(".fresh-braille-") and name.ends_with(".aside")
+}
+
+// Returns the name of `file` in the same folder as `name`.
+pub fn beside(name: Str, file: Str) -> Text {
+  slash = name.find_last('/') else return file
+  "{name[..slash]}/{file}"
+}
+
 // Returns what follows the last dot, in lower case.
 pub fn extension_of(name: Str) -> Text? {
   dot = try name.find_last('.')

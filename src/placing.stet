@@ -4,7 +4,7 @@
 // file and the old are exchanged in one step, and the old is examined afterward, under a hidden
 // name where nobody else will write to it. If it isn't the program's own, it's put back.
 import io
-import ./book { Book, key_of }
+import ./book { Book, Listing, key_of }
 import ./names
 import ./records { Made, Origin, Record, digest_of }
 import ./report
@@ -273,12 +273,43 @@ fn clear_aside(book: Book, at: Place, record: Record) {
 
 // Gives a correction a visible name of its own, when it can't have its old one back.
 fn keep_beside(book: Book, at: Place) {
+  name = keep_as(book, at.aside, "{at.chapter}.corrected") catch io.Error { reason: :invalid, .. } {
+    return recover(book, at.aside)  // The chapter's name leaves no room for more.
+  }
+
+  report.say("A hand correction of {at.braille} is kept as {name}.")
+}
+
+// Returns the displaced files that `tidy` won't find, as when their chapter was deleted or renamed.
+pub fn strays(book: Book, listing: Listing) -> List<Text> {
+  listing.asides.filter(
+    aside => not listing.chapters.any(chapter => Place.of(book, chapter).aside == aside)
+  )
+}
+
+// Gives a displaced file a visible name that isn't its chapter's. Whoever wrote it, it's kept.
+pub fn recover(book: Book, aside: Str) {
+  require names.is_hidden(aside)
+
+  // It replaces nothing, and neither name is a chapter's.
+  claim before io.Folder.rename_new(_, from, to) {
+    from == aside and not book.naming.is_chapter(from) and not book.naming.is_chapter(to)
+  }
+
+  claim never uses files except [files.read, io.Folder.rename_new]
+
+  name = keep_as(book, aside, names.beside(aside, "recovered"))
+  report.say("Braille that may hold hand corrections was found, and is kept as {name}.")
+}
+
+// Moves a displaced file to the first free name that has a number after `stem`, and returns that.
+fn keep_as(book: Book, aside: Str, stem: Str) -> Text {
   var number = 1
   loop {
-    name = book.naming.braille_of("{at.chapter}.corrected-{number}")
+    name = book.naming.braille_of("{stem}-{number}")
     if not book.folder.exists(name) {
-      book.folder.rename_new(at.aside, name)
-      return report.say("A hand correction of {at.braille} is kept as {name}.")
+      book.folder.rename_new(aside, name)
+      return name
     }
 
     number += 1

@@ -4,9 +4,10 @@ import io
 import system
 import tasks
 import unix
-import ./book { Book, Sight }
+import ./book { Book, Listing, Sight }
 import ./converter { Converter }
 import ./names
+import ./placing
 import ./records { Standing }
 import ./refresh { Outcome }
 import ./report
@@ -31,6 +32,8 @@ type Watcher {
   next_sweep: MonotonicTime,
   last_turns: Map<Text, LastTurn> = Map(),
   unreadable_folders: List<Text> = [],
+  // Displaced files that couldn't be given a visible name. A restart tries them again.
+  stuck_strays: Set<Text> = Set(),
   // The chapters that were there at the start, and haven't finished a turn yet.
   unvisited: Set<Text> = Set(),
 }
@@ -75,8 +78,9 @@ fn Watcher.say_tally(self) {
 }
 
 // Names what isn't fit to emboss. It looks afresh, since the last saves may not have had a turn.
-fn Watcher.sign_off(self) {
+fn Watcher.sign_off(edit self) {
   listing = @book.list()
+  @recover_strays(listing)
   for folder in listing.unreadable_folders { report.say_unreadable(folder) }
 
   // The listing leaves out a known chapter whose folder can no longer be read.
@@ -184,6 +188,7 @@ fn Watcher.sweep(edit self) {
   if not is_same { fail io.error(@top, :missing) }
 
   listing = @book.list()
+  @recover_strays(listing)
   for folder in listing.unreadable_folders {
     if not @unreadable_folders.has(folder) { report.say_unreadable(folder) }
   }
@@ -195,6 +200,19 @@ fn Watcher.sweep(edit self) {
   }
 
   @next_sweep = now + sweep_period
+}
+
+fn Watcher.recover_strays(edit self, listing: Listing) {
+  for stray in placing.strays(@book, listing) {
+    if @stuck_strays.has(stray) { continue }
+    placing.recover(@book, stray) catch e {
+      if e.reason is :missing | :canceled { continue }
+      @stuck_strays.add(stray)
+      report.say(
+        "Braille that may hold hand corrections can't be moved from the hidden file {stray}."
+      )
+    }
+  }
 }
 
 // Keeps a converter that failed from being run again and again. A save always tries again, so that
