@@ -398,6 +398,17 @@ test "stopping names what can't be read, but not a chapter that has just gone" w
   })
 }
 
+test "a chapter that's taken for the report is named, and isn't called gone" with scenarios {
+  with_book(() => {
+    watcher = start_watching()
+    skipped = "a.txt is skipped. It seems to hold this program's report."
+    expect heard_from(watcher, 5m, () => save("a.txt", "fresh-braille is watching as you work."))
+      == [skipped]
+    expect heard_from(watcher, () => watcher.signal(:int))
+      == [skipped, "Stopped. No chapters found."]
+  })
+}
+
 test "the types can be chosen, and -- may come before the converter" with scenarios {
   with_book(() => {
     _ = start_command(`--type png --braille-type pef book -- upper {in} {out}`)
