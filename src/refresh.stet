@@ -67,6 +67,10 @@ pub fn refresh(book: Book, using: Converter, chapter: Str) -> Outcome {
 // Judges a chapter as it is now, and changes nothing. Returns none if it's gone.
 pub fn standing(book: Book, using: Converter, chapter: Str) -> Standing? {
   claim never uses files except [files.read]
+  claim if succeeds and result is none {
+    last Book.read_chapter(_, name) returned none and name == chapter
+  }
+
   claim if succeeds and result is some(judged) {
     last Book.read_chapter(_, name) returned some(snapshot)
       and name == chapter
@@ -139,7 +143,7 @@ fn take_turn(book: Book, using: Converter, chapter: Str) -> Outcome {
       :already_fresh => last Record.standing returned :fresh
       :corrected => last Record.standing returned :corrected
       :converted => last placing.place returned :placed
-      :gone => last read_snapshot returned none
+      :gone => last Book.read_chapter(_, name) returned none and name == chapter
       :overtaken | :out_of_date(_) => true
     }
   }
