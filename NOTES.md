@@ -20,8 +20,10 @@
 7. My chapters are never changed.
 
 ## Other rules
-- Subfolders are watched too. Names that begin with `.` or `~$` are ignored, and so is a file that
-  holds this program's own report. A chapter that's a link is reported, and not followed.
+- Subfolders are watched too. Names that begin with `.` or `~$` are ignored. A chapter that's a link
+  is reported, and not followed.
+- A file that begins with the program's greeting is taken for its report. It's skipped and isn't
+  counted, and the program says so once, and again at a stop.
 - A chapter that was written to but is still open settles five times as long.
 - Chapters are converted one at a time, in the order they settle, so a converter that hangs delays
   the others until its time limit.

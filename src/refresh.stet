@@ -14,7 +14,8 @@ pub type Outcome =
   | already_fresh
   | corrected  // The braille was corrected by hand, and the chapter hasn't changed since.
   | gone
-  | overtaken  // Something changed during the turn, so the chapter needs another.
+  | own_report  // It seems to be this program's report, and not a chapter.
+  | overtaken   // Something changed during the turn, so the chapter needs another.
   | out_of_date(Obstacle)
 
 pub type Obstacle =
@@ -81,24 +82,16 @@ pub fn standing(book: Book, using: Converter, chapter: Str) -> Standing? {
       and judged == record.confirmed(found).standing(origin_of(snapshot, using), found)
   }
 
-  snapshot = try read_snapshot(book, chapter)
+  snapshot = try book.read_chapter(chapter)
   braille = book.naming.braille_of(chapter)
   found = book.look_at(braille)
   book.load_record(braille).confirmed(found).standing(origin_of(snapshot, using), found)
 }
 
-// The program's report may be redirected into the folder. If that counted as a chapter, each line
-// would set off a conversion, and each conversion another line.
-fn read_snapshot(book: Book, chapter: Str) -> List<u8>? {
-  // No other chapter is passed over.
-  claim if succeeds and result is none {
-    last Book.read_chapter(_, name) returned found
-      and name == chapter
-      and if found is some(contents) { contents.starts_with(report.greeting) }
-  }
-
-  contents = try book.read_chapter(chapter)
-  if contents.starts_with(report.greeting) { none } else { contents }
+// Returns false if the chapter can't be read.
+pub fn holds_report(book: Book, chapter: Str) -> Bool {
+  contents = book.read_chapter(chapter) catch _ { return false }
+  contents is some(text) and report.is_report(text)
 }
 
 fn origin_of(snapshot: [u8], using: Converter) -> Origin {
@@ -144,12 +137,16 @@ fn take_turn(book: Book, using: Converter, chapter: Str) -> Outcome {
       :corrected => last Record.standing returned :corrected
       :converted => last placing.place returned :placed
       :gone => last Book.read_chapter(_, name) returned none and name == chapter
+      :own_report => last Book.read_chapter(_, name) returned some(contents)
+        and name == chapter
+        and report.is_report(contents)
       :overtaken | :out_of_date(_) => true
     }
   }
 
   record = placing.tidy(book, chapter)
-  snapshot = read_snapshot(book, chapter) else return :gone
+  snapshot = book.read_chapter(chapter) else return :gone
+  if report.is_report(snapshot) { return :own_report }
   origin = origin_of(snapshot, using)
   match record.standing(origin, book.look_at(book.naming.braille_of(chapter))) {
     :fresh => return :already_fresh

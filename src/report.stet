@@ -16,6 +16,10 @@ pub fn say(line: Str) {
 // The first line that the program prints begins with this.
 pub const greeting = "fresh-braille is watching "
 
+// The report may be redirected into the folder. If it counted as a chapter, each line would set off
+// a conversion, and each conversion another line.
+pub fn is_report(contents: [u8]) -> Bool { contents.starts_with(greeting) }
+
 pub fn say_unreadable(folder: Str) {
   claim say called
 
@@ -42,7 +46,7 @@ pub fn is_news(outcome: Outcome, before: Outcome?, was_edited: Bool) -> Bool {
   match outcome {
     :converted | :overtaken => true
     :already_fresh => before is not some(:converted | :already_fresh)
-    :corrected => before != outcome
+    :corrected | :own_report => before != outcome
     :gone => before is not none
     :out_of_date(_) => was_edited or before != outcome
   }
@@ -68,6 +72,7 @@ fn lines_about(chapter: Str, braille: Str, outcome: Outcome) -> List<Text> {
     :converted | :already_fresh => ["{chapter} is ready."]
     :corrected => ["{chapter} has braille that was corrected by hand. It is kept."]
     :gone => ["{chapter} is gone."]
+    :own_report => ["{chapter} is skipped. It seems to hold this program's report."]
     :overtaken => ["{chapter} changed during conversion. Trying again."]
     :out_of_date(obstacle) =>
       ["{chapter} is out of date. {reason(obstacle)}"] + advice(braille, obstacle)

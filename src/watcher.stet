@@ -74,7 +74,8 @@ fn Watcher.watch(edit self, edit tree: TreeWatch) {
 
 fn Watcher.say_tally(self) {
   behind = @last_turns.count((_, last) => last.outcome is :out_of_date(_) | :overtaken)
-  report.say(report.tally(@last_turns.size, behind))
+  chapters = @last_turns.count((_, last) => last.outcome is not :own_report)
+  report.say(report.tally(chapters, behind))
 }
 
 // Names what isn't fit to emboss. It looks afresh, since the last saves may not have had a turn.
@@ -86,6 +87,11 @@ fn Watcher.sign_off(edit self) {
   // The listing leaves out a known chapter whose folder can no longer be read.
   var chapters = 0, behind = 0
   for chapter in Set.of(listing.chapters + @last_turns.keys()) {
+    if refresh.holds_report(@book, chapter) {
+      report.say_outcome(chapter, @book.naming.braille_of(chapter), :own_report)
+      continue
+    }
+
     standing = refresh.standing(@book, @converter, chapter) catch _ { Standing.out_of_date }
     if standing is none { continue }
     chapters += 1
@@ -250,7 +256,14 @@ fn Watcher.play(edit self, turn: Turn) {
       or is_stopping returned true
   }
 
-  // That relies on remembering how each chapter's latest turn ended.
+  // Nor is a chapter skipped in silence.
+  claim after refresh.refresh returned :own_report {
+    (old @last_turns).get(turn.chapter)?.outcome is some(:own_report)
+      or report.say_outcome called
+      or is_stopping returned true
+  }
+
+  // Both rely on remembering how each chapter's latest turn ended.
   claim after refresh.refresh returned outcome {
     remembered = @last_turns.get(turn.chapter)?.outcome
     remembered == (if outcome is :gone { none } else { some(outcome) }) or is_stopping returned true
