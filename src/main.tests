@@ -398,6 +398,34 @@ test "stopping names what can't be read, but not a chapter that has just gone" w
   })
 }
 
+// Adds what the program prints to book/log.txt for this many seconds, as `| tee -a` would.
+fn log_report(watcher: HostProcess, seconds: Int, stamp: Str = "") {
+  var logged = watcher.stdout().size
+  for _ in 0..seconds {
+    wait(1s)
+    printed = watcher.stdout()
+    for line in printed[logged..].lines() {
+      by_hand(() => io.append_lines("book/log.txt", "{stamp}{line}\n"))
+    }
+
+    logged = printed.size
+  }
+}
+
+test "a report that's added to a file in the folder doesn't set off conversions" with scenarios {
+  with_book(() => {
+    save("log.txt", "Monday\n")
+    watcher = start_command(command)
+    log_report(watcher, 90)
+    expect watcher.stdout().lines()[1..] == [
+      "a.txt is ready.",
+      "log.txt is ready.",
+      "2 chapters, none out of date.",
+      "log.txt is skipped. It seems to hold this program's report.",
+    ]
+  })
+}
+
 test "a chapter that's taken for the report is named, and isn't called gone" with scenarios {
   with_book(() => {
     watcher = start_watching()
