@@ -426,6 +426,30 @@ test "a report that's added to a file in the folder doesn't set off conversions"
   })
 }
 
+type Trouble = no_trouble | converter_fails | braille_by_hand | records_blocked
+
+test "the program falls quiet, however its report is kept in the folder" with scenarios {
+  with_book(() => {
+    trouble = each(Trouble.all)
+    heading = if trouble is :converter_fails { "fail\n" } else { each("", "Monday\n") }
+    save("log.txt", heading)
+    if trouble is :braille_by_hand { save("log.txt.brf", "by hand") }
+    if trouble is :records_blocked { save(".fresh-braille", "not a folder") }
+    stamp = each("", "[09:30] ")
+    watcher = start_command(command)
+    log_report(watcher, 20, stamp)
+    if each(true, false) {
+      save("log.txt", heading)  // Someone clears the log.
+      log_report(watcher, 20, stamp)
+    }
+
+    (said, converted) = (watcher.stdout(), read_file("runs"))
+    by_hand(() => io.append_lines("book/log.txt", "{stamp}a.txt is ready.\n"))
+    log_report(watcher, 130, stamp)
+    expect watcher.stdout() == said and read_file("runs") == converted
+  })
+}
+
 test "a chapter that's taken for the report is named, and isn't called gone" with scenarios {
   with_book(() => {
     watcher = start_watching()
