@@ -22,8 +22,9 @@
 ## Other rules
 - Subfolders are watched too. Names that begin with `.` or `~$` are ignored. A chapter that's a link
   is reported, and not followed.
-- A file that begins with the program's greeting is taken for its report. It's skipped and isn't
-  counted, and the program says so once, and again at a stop.
+- A file is taken for the program's report if it begins with the greeting, or holds a line that the
+  program says about that very file, such as "log.txt is ready." It's skipped and isn't counted, and
+  the program says so once, and again at a stop. So a log that begins otherwise is converted once.
 - A chapter that was written to but is still open settles five times as long.
 - Chapters are converted one at a time, in the order they settle, so a converter that hangs delays
   the others until its time limit.

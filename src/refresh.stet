@@ -59,8 +59,11 @@ pub fn refresh(book: Book, using: Converter, chapter: Str) -> Outcome {
   // A turn that fails is never passed off as one that went well.
   claim result is :overtaken | :out_of_date(_)
     or (last take_turn(_, _, name) returned outcome and name == chapter and result == outcome)
+    or (result is :own_report and holds_report(chapter: chapter) returned true)
 
   take_turn(book, using, chapter) catch e {
+    // Telling of this trouble would change the report, and so lead to the same trouble again.
+    if holds_report(book, chapter) { return :own_report }
     if e.reason is :changed { :overtaken } else { :out_of_date(:file_trouble(e.reason)) }
   }
 }
@@ -91,7 +94,7 @@ pub fn standing(book: Book, using: Converter, chapter: Str) -> Standing? {
 // Returns false if the chapter can't be read.
 pub fn holds_report(book: Book, chapter: Str) -> Bool {
   contents = book.read_chapter(chapter) catch _ { return false }
-  contents is some(text) and report.is_report(text)
+  contents is some(text) and report.is_report(chapter, text)
 }
 
 fn origin_of(snapshot: [u8], using: Converter) -> Origin {
@@ -139,14 +142,14 @@ fn take_turn(book: Book, using: Converter, chapter: Str) -> Outcome {
       :gone => last Book.read_chapter(_, name) returned none and name == chapter
       :own_report => last Book.read_chapter(_, name) returned some(contents)
         and name == chapter
-        and report.is_report(contents)
+        and report.is_report(chapter, contents)
       :overtaken | :out_of_date(_) => true
     }
   }
 
   record = placing.tidy(book, chapter)
   snapshot = book.read_chapter(chapter) else return :gone
-  if report.is_report(snapshot) { return :own_report }
+  if report.is_report(chapter, snapshot) { return :own_report }
   origin = origin_of(snapshot, using)
   match record.standing(origin, book.look_at(book.naming.braille_of(chapter))) {
     :fresh => return :already_fresh

@@ -16,9 +16,25 @@ pub fn say(line: Str) {
 // The first line that the program prints begins with this.
 pub const greeting = "fresh-braille is watching "
 
+// What can follow a chapter's name in the line that's said after converting it. They're long enough
+// that a person's own note is unlikely to match.
+const after_conversion: List<Text> = [
+  "is ready.\n",
+  "is ready.\r",
+  "is out of date. The converter ",
+  "is out of date. Its braille ",
+  "is out of date. File problem: ",
+  "changed during conversion. Trying again.",
+]
+
 // The report may be redirected into the folder. If it counted as a chapter, each line would set off
-// a conversion, and each conversion another line.
-pub fn is_report(contents: [u8]) -> Bool { contents.starts_with(greeting) }
+// a conversion, and each conversion another line. A log that doesn't begin with the greeting is
+// known once it has been converted, because it then holds a line about itself.
+pub fn is_report(chapter: Str, contents: [u8]) -> Bool {
+  name = printf.replace_control_chars(chapter)
+  contents.starts_with(greeting)
+    or after_conversion.any(words => contents.contains("{name} {words}"))
+}
 
 pub fn say_unreadable(folder: Str) {
   claim say called

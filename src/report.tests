@@ -21,3 +21,27 @@ test "a file's name can't add a line" with Console = FakeStdout.new() {
   say("a\nb\u{1b}.txt is ready.")
   expect Console.out == "a\u{fffd}b\u{fffd}.txt is ready.\n".bytes
 }
+
+test "a log is known by whatever was said after converting it" (
+  chapter: Text,
+  outcome: Outcome,
+  earlier: Text,
+  later: Text,
+) with Console = FakeStdout.new() {
+  // These are only said of a file that wasn't converted.
+  if outcome is :corrected | :gone | :own_report | :out_of_date(:file_trouble(:link)) { return }
+  say_outcome(chapter, "{chapter}.brf", outcome)
+  expect is_report(chapter, concat([earlier, Console.out, later]))
+}
+
+test "a chapter that quotes the program or has a note about itself isn't its report" {
+  expect not is_report(
+    "a.txt",
+    each(
+      "You hear:\nfresh-braille is watching book.\none.txt is ready.\n",
+      "a.txt is ready. Please proofread it.\n",
+      "a.txt is out of date. See the second edition.\n",
+      "",
+    ),
+  )
+}

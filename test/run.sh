@@ -115,6 +115,10 @@ wait_for heard '1 chapter, none out of date.'
 holds other/a.txt.brf CELLS
 test ! -e other/report.txt.brf
 
+# Nor is it once it has been cleared, when it no longer begins with the greeting.
+: > other/report.txt
+wait_for grep -qa 'report.txt is skipped' heard
+
 # An edit is found even if Linux dropped its event, and long before the minute's comparison.
 kill -STOP $watcher
 queue_size=$(cat /proc/sys/fs/inotify/max_queued_events)
