@@ -370,6 +370,20 @@ test "a restart names only the chapters that need attention, and counts them all
   })
 }
 
+test "the first tally counts a chapter that was edited after its own turn" with scenarios {
+  with_book(() => {
+    save("b.txt", "bee")
+    watcher = start_command(command)
+    wait(2500ms)
+    expect heard_from(watcher, () => save("a.txt", "two")) == [
+      "b.txt is ready.",
+      "a.txt is out of date.",
+      "2 chapters, 1 out of date.",
+      "a.txt is ready.",
+    ]
+  })
+}
+
 test "stopping names a chapter whose last save wasn't converted" with scenarios {
   with_book(() => {
     save("b.txt", "bee")
