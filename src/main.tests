@@ -7,8 +7,9 @@ import tasks
 import unix
 import ./book
 import ./names
+import ./report
 import server/scenarios {
-  CommandResult, HostProcess, main_host, read_file, run_command, start_command, wait,
+  CommandResult, HostProcess, becomes_true, main_host, read_file, run_command, start_command, wait,
 }
 
 // Stands in for a converter that's run as `upper {in} {out}`. It takes a second between writing
@@ -381,6 +382,30 @@ test "the first tally counts a chapter that was edited after its own turn" with 
       "2 chapters, 1 out of date.",
       "a.txt is ready.",
     ]
+  })
+}
+
+type Meanwhile = plain_edit | unseen_edit | add_chapter | delete_chapter | delete_braille
+
+test "the first tally is true when it's said, whatever happened since the start" with scenarios {
+  with_book(() => {
+    save("b.txt", "bee")
+    watcher = start_command(command)
+    wait(450ms + 500ms * each(0..6))
+    match each(Meanwhile.all) {
+      :plain_edit => save("a.txt", "two")
+      :unseen_edit => edit_unseen("two")
+      :add_chapter => save("c.txt", "sea")
+      :delete_chapter => by_hand(() => io.remove("book/a.txt"))
+      :delete_braille => by_hand(() => io.remove("book/a.txt.brf"))
+    }
+
+    expect becomes_true(10s, () => watcher.stdout().ends_with(" out of date.\n"))
+    chapters = ["a.txt", "b.txt", "c.txt"].filter(name => read_file("book/{name}") is not none)
+    behind = chapters.count(
+      name => read_file("book/{name}.brf") != read_file("book/{name}")?.upper_ascii()
+    )
+    expect watcher.stdout().lines().last() == report.tally(chapters.size, behind)
   })
 }
 
