@@ -400,7 +400,7 @@ test "the first tally is true when it's said, whatever happened since the start"
       :delete_braille => by_hand(() => io.remove("book/a.txt.brf"))
     }
 
-    expect becomes_true(10s, () => watcher.stdout().ends_with(" out of date.\n"))
+    expect becomes_true(10s, () => watcher.stdout().contains(" chapter"))
     chapters = ["a.txt", "b.txt", "c.txt"].filter(name => read_file("book/{name}") is not none)
     behind = chapters.count(
       name => read_file("book/{name}.brf") != read_file("book/{name}")?.upper_ascii()

@@ -42,6 +42,8 @@ pub fn say_unreadable(folder: Str) {
   say("The folder {folder} can't be read.")
 }
 
+pub fn say_behind(chapter: Str) { say("{chapter} is out of date.") }
+
 pub fn tally(chapters: Int, out_of_date: Int) -> Text {
   if chapters == 0 { return "No chapters found." }
   counted = chapters.with_noun("chapter", "chapters")

@@ -72,36 +72,54 @@ fn Watcher.watch(edit self, edit tree: TreeWatch) {
   }
 }
 
-fn Watcher.say_tally(self) {
-  behind = @last_turns.count((_, last) => last.outcome is :out_of_date(_) | :overtaken)
-  chapters = @last_turns.count((_, last) => last.outcome is not :own_report)
-  report.say(report.tally(chapters, behind))
+// How the book stands. Files that hold the program's report aren't among its chapters.
+data Survey { chapters: Int = 0, behind: List<Text> = [], reports: List<Text> = [] }
+
+fn Survey.tally(self) -> Text { report.tally(@chapters, @behind.size) }
+
+// Looks afresh at every chapter, since the last saves may not have had a turn.
+fn Watcher.survey(self, listing: Listing) -> Survey {
+  var survey = Survey {}
+
+  // The listing leaves out a known chapter whose folder can no longer be read.
+  for chapter in Set.of(listing.chapters + @last_turns.keys()) {
+    if refresh.holds_report(@book, chapter) {
+      survey.reports.push(chapter)
+      continue
+    }
+
+    standing = refresh.standing(@book, @converter, chapter) catch _ { Standing.out_of_date }
+    if standing is not none { survey.chapters += 1 }
+    if standing == :out_of_date { survey.behind.push(chapter) }
+  }
+
+  survey
 }
 
-// Names what isn't fit to emboss. It looks afresh, since the last saves may not have had a turn.
+// Ends the first round. A chapter whose turn left it out of date has been named already.
+fn Watcher.say_tally(self) {
+  survey = @survey(@book.list())
+  if is_stopping() { return }  // The survey was cut short.
+  for chapter in survey.behind {
+    if @last_turns.get(chapter)?.outcome is not some(:out_of_date(_)) { report.say_behind(chapter) }
+  }
+
+  report.say(survey.tally())
+}
+
+// Names what isn't fit to emboss.
 fn Watcher.sign_off(edit self) {
   listing = @book.list()
   @recover_strays(listing)
   for folder in listing.unreadable_folders { report.say_unreadable(folder) }
 
-  // The listing leaves out a known chapter whose folder can no longer be read.
-  var chapters = 0, behind = 0
-  for chapter in Set.of(listing.chapters + @last_turns.keys()) {
-    if refresh.holds_report(@book, chapter) {
-      report.say_outcome(chapter, @book.naming.braille_of(chapter), :own_report)
-      continue
-    }
-
-    standing = refresh.standing(@book, @converter, chapter) catch _ { Standing.out_of_date }
-    if standing is none { continue }
-    chapters += 1
-    if standing == :out_of_date {
-      behind += 1
-      report.say("{chapter} is out of date.")
-    }
+  survey = @survey(listing)
+  for file in survey.reports {
+    report.say_outcome(file, @book.naming.braille_of(file), :own_report)
   }
 
-  report.say("Stopped. {report.tally(chapters, behind)}")
+  for chapter in survey.behind { report.say_behind(chapter) }
+  report.say("Stopped. {survey.tally()}")
 }
 
 fn is_skipped(name: [u8], _is_folder: Bool) -> Bool {
