@@ -219,6 +219,7 @@ test "a deleted chapter's braille stays, even if nothing reported the deletion" 
     })
 
     expect heard == ["a.txt is gone."] and braille() == "ONE"
+    expect heard_from(watcher, () => save("a.txt", "one")) == ["a.txt is ready."]
   })
 }
 

@@ -1,5 +1,6 @@
 import file_details
 import system { FakeDisk, FakeStdout }
+import unix { FileControl }
 import ./names { Naming }
 
 with Fs, Disk, FileInfo, FileControl = FakeDisk.new(), Console = FakeStdout.new()
@@ -62,6 +63,12 @@ test "braille that's open for writing is left alone" {
   expect save_and_place("two") is :in_use
   editor.add(", by hand")
   expect braille() == "ONE, by hand" and is_tidy()
+}
+
+test "braille that's too busy to be exchanged counts as in use" {
+  expect save_and_place("one") is :placed
+  FileControl.swap_in.answer_next(:failed(:busy))
+  expect save_and_place("two") is :in_use and braille() == "ONE" and is_tidy()
 }
 
 test "a correction that a crash left aside is put back" {

@@ -15,7 +15,7 @@ wait_for() {
 holds() { [ "$(cat "$1" 2> /dev/null)" = "$2" ]; }
 heard() { grep -qxF -- "$1" heard; }
 
-mkdir book scratch
+mkdir book book/.git scratch
 cat > book/convert <<'END'
 #!/bin/sh
 text=$(cat "$1")
@@ -42,6 +42,9 @@ watcher=$!
 trap 'kill $watcher 2> /dev/null || true' EXIT
 wait_for heard 'a.txt is ready.'
 holds book/a.txt.brf ONE
+
+# Hidden folders, such as the program's own, don't use up Linux's watches.
+test "$(cat /proc/$watcher/fdinfo/* 2> /dev/null | grep -c '^inotify')" = 1
 
 # An edit that keeps the size and the timestamp.
 touch -r book/a.txt stamp
@@ -126,6 +129,14 @@ for _ in $(seq $((queue_size / 2 + 1))); do : > other/noise1; : > other/noise2; 
 echo unseen > other/a.txt
 kill -CONT $watcher
 wait_for holds other/a.txt.brf UNSEEN
+
+# Events that come without a pause don't hold up a chapter.
+timeout 30 dd if=/dev/zero of=other/noise1 bs=1 &
+noise=$!
+trap 'kill $watcher $noise 2> /dev/null || true' EXIT
+echo loud > other/a.txt
+wait_for holds other/a.txt.brf LOUD
+kill $noise
 
 # The program ends if its folder goes.
 mv other moved
