@@ -639,6 +639,21 @@ test "a stop at any instant leaves whole braille, or the correction saved with i
   })
 }
 
+test "a stop at any instant of a restart calls no fresh braille out of date" with scenarios {
+  with_book(() => {
+    start_watching().signal(:kill)
+    wait(1s)
+    watcher = start_command(command)
+    wait(500ms)
+    operation = each(1..=max_operations)
+    (_, stopped) =
+      sim.pause_at_file_operation(operation, 1m, () => wait(5s), _ => watcher.signal(:term))
+    if operation == 1 { expect stopped is not none }
+    if operation == max_operations { expect stopped is none }
+    expect watcher.stdout().lines()[1..].all(line => line.ends_with("1 chapter, none out of date."))
+  })
+}
+
 test "an edit is converted, at whatever instant it's saved" with scenarios {
   set_time_limit(120s)
   with_book(() => {
@@ -763,7 +778,7 @@ test "no braille is left hidden, at whatever instant its folder is renamed" with
     if operation == 1 { expect renamed is not none }
     if operation == 2 * max_operations { expect renamed is none }
     wait(70s)
-    expect not files_holding("BEE").any(name => names.is_hidden(name))
+    expect files_holding("BEE").all(name => name is "v2/b.txt.brf" | "v2/recovered-1.brf")
   })
 }
 

@@ -34,6 +34,9 @@ test "a log is known by whatever was said after converting it" (
   expect is_report(chapter, concat([earlier, Console.out, later]))
 }
 
+// A terminal's transcript ends its lines this way.
+expect is_report("log.txt", "Script started\r\nlog.txt is ready.\r\n")
+
 test "a chapter that quotes the program or has a note about itself isn't its report" {
   expect not is_report(
     "a.txt",
