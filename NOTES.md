@@ -7,7 +7,22 @@
   counts as corrected by hand, unless it's byte for byte what the converter makes from the chapter.
 - **What if a disk can't exchange two files in one step,** as NFS can't? Then "atomically" and "never
   overwritten" pull apart, and the correction wins: the old braille is moved aside and checked
-  before the new is moved in. For that instant there's no braille file, but never half of one.
+  before the new is moved in. For that instant there's no braille file, or after a crash until the
+  restart, but never half of one.
+- **What if a disk can't protect a correction?** README.md's "Not covered" has two such cases, and
+  both lose the correction without a word. The program carries on there. It could refuse to replace
+  braille on those disks, or keep every file that it displaces.
+- **Should a converter's own log count as a chapter?** It does if it's in the book and has a
+  chapter's type, and a converter that rewrites it on every run is then run again and again. The
+  program could start the converter in the private folder, but relative paths would stop working.
+- **Should a link to a folder be reported?** It's passed over in silence, so the tally leaves out
+  its chapters. It could be named, as a linked chapter is, or followed.
+- **Should a copy refuse a folder inside or around another copy's?** Both run, with records of their
+  own. Nothing is lost, but if their braille differs, one takes the other's for a hand correction.
+- **Should records follow a renamed chapter or folder?** They don't, so braille that moved with it
+  counts as having been there before. If the converter adds the date, it has to be deleted by hand.
+- **Should new braille be as private as its chapter?** A chapter's first braille gets the usual
+  permissions for a new file, and later braille keeps those of the one before.
 
 ## Rules that must always hold
 1. Braille that I corrected by hand is never overwritten, even if I save it at the last instant.
@@ -32,21 +47,25 @@
 - A converter that failed is run again when the chapter or its braille changes, at a save, or at a
   restart. A file problem other than denied access is also tried again each minute.
 - Another command line makes every chapter out of date. A change inside the converter or its tables
-  isn't noticed, so delete the braille to have it made again.
+  isn't noticed, nor is one to a file that a chapter includes. Delete the braille to have it made
+  again.
 - The converter starts in the program's working folder. Its snapshot is called `chapter`, with the
   real extension, and is in a private folder under TMPDIR, which only a kill leaves behind.
 - Blank braille from a chapter that isn't blank is a failure. So is a converter whose helpers are
   still running two seconds after it exits.
 - Braille that was corrected by hand counts as up to date until its chapter or the command changes.
+  So does older braille that an editor or a backup writes over the new.
 - Braille that another program has open for writing isn't replaced until it's closed.
 - A correction that was displaced at the last instant is put back. If that can't be done, as when
   another has its name by then, it's kept as `CHAPTER.corrected-1.brf`, and the program says so.
 - Displaced braille whose chapter is no longer there, as after a crash and a rename, is kept in its
-  folder as `recovered-1.brf` within a minute or at the next start, and the program says so.
+  folder as `recovered-1.brf` within a minute or at the next start, and the program says so. If
+  it can't be moved, its hidden name is given once.
 - A chapter that can't be read counts as out of date, and so does one whose braille can't be. That
   braille is kept. A folder that can't be read is named once, within a minute.
 - A deleted chapter's braille stays. Deleted braille is made again.
 - A lost or damaged record makes its braille count as having been there before the program.
+- Once every chapter has had its first turn, a tally says how the book stands at that moment.
 - One copy watches a folder at a time. It exits with 2 for a wrong command line or a missing
   converter, and with 1 if it can't watch the folder or the folder goes. At Ctrl-C, SIGTERM or
   SIGHUP it names the folders that it can't read and the chapters that are out of date, and ends by

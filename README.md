@@ -26,7 +26,7 @@ That writes book/one.txt.brf, and again after each edit, until you press Ctrl-C.
 
 With files in place of streams:
 
-    out/fresh-braille --timeout 5m book sh -c 'tr a-z A-Z < {in} > {out}'
+    out/fresh-braille --timeout 5m book sh -c 'tr a-z A-Z < "{in}" > "{out}"'
 
 | Option, before the folder | Meaning | Default |
 |-|-|-|
@@ -43,13 +43,14 @@ that chapter, rename or delete yours. The program remembers its work in the fold
 
 The numbers are those of the rules in NOTES.md. A proof is about what the program asks of Linux and
 what it's told. It takes equal SHA-256 checksums for equal contents, and says nothing about a crash.
+That your options and command reach the proved code as you typed them is only tested.
 
 1. **Hand corrections.**
    - *Proved:* a file that new braille displaced is only removed just after Linux didn't report it
      as open for writing, and it was then read and found to be braille that its own record lists.
      A file that can't be read never counts as missing. Placing adds nothing to a record but the
      braille that's being placed.
-   - *Only tested:* putting a correction back.
+   - *Only tested:* putting a correction back, and giving it a visible name if its chapter has gone.
 2. **Whole braille.**
    - *Proved:* new braille is read from the converter's output file, after a run under your time
      limit that finished and exited with 0. It's written in full under a hidden name, synced and
@@ -66,33 +67,36 @@ what it's told. It takes equal SHA-256 checksums for equal contents, and says no
 4. **Every edit.**
    - *Proved:* a change that Linux reports to a chapter starts its wait again, five times as long
      after a write as after a close. A sweep queues every chapter that it finds, and lost events
-     cause a sweep. The schedule gives no turn early, and forgets none. After a save, the turn
-     judges the chapter by its own contents, record and braille, which counts as fresh exactly when
-     its checksum, the chapter's and the command's are those in the record.
+     cause a sweep. The schedule gives no turn early, and forgets none. A save always gets a look,
+     unless the program is stopping. A chapter is judged by its own contents, record and braille,
+     which is fresh exactly when its checksum, the chapter's and the command's are in the record.
    - *Only tested:* listing the folder, the loop that reads events and starts turns and sweeps, and
      skipping a turn when there was no save and nothing changed.
 5. **No conversions of its own making.**
    - *Proved:* a braille file's name never counts as a chapter's, and no two chapters have the same
      one. A change to braille never counts as a save, and a chapter is only converted when it's
      judged out of date.
-   - *Only tested:* that it then falls quiet, and ignores its own report.
+   - *Only tested:* that it then falls quiet, and telling its own report from a chapter. A log in
+     the folder may be converted once before it's recognized.
 6. **Being told.**
    - *Proved:* a turn that leaves braille out of date names the chapter, unless the program is
      stopping, or the turn before did the same and there's been no save since. A turn only says
      "is ready" of braille that it judged fresh or saw in place. A sweep names each folder that its
-     listing couldn't read, unless the sweep before couldn't either.
+     listing couldn't read, unless the sweep before couldn't either. A chapter only counts as gone
+     if it couldn't be found, and one that's skipped as the program's report is named.
    - *Only tested:* the wording, the tallies, and what's said at a stop.
 7. **Chapters are never changed.**
    - *Proved:* in your folder, the program never writes, moves or removes a name that counts as a
      chapter's. Its only other writes are the two files in a new temporary folder.
    - *Only tested:* which names count as chapters. The converter itself isn't covered.
 
-**The tests** on a simulated machine put a hand correction, an edit or a stop before each file
-operation of a conversion. They also have slow saves, files and folders that can't be read, crashes,
-power cuts, failing and full disks, disks like NFS, and random sessions of edits and restarts. The
-scripts in test/ use real files and processes: an edit that keeps its timestamp, saves by renaming,
-lost events, converters that hang, signals, races with corrections, and a book of 500 chapters plus
-one of 50 MB. test/nfs.sh imitates NFS with strace, and is skipped without it.
+**The tests** on a simulated machine put a hand correction, an edit, a renamed folder, a stop or a
+kill before each file operation of a conversion. They also have slow saves, logs in the folder,
+files and folders that can't be read, power cuts, failing and full disks, disks like NFS, and random
+sessions of edits and restarts. The scripts in test/ use real files and processes: an edit that
+keeps its timestamp, saves by renaming, lost events, converters that hang, signals, races with
+corrections, and a book of 500 chapters plus one of 50 MB. test/nfs.sh imitates NFS with strace, and
+is skipped without it.
 
 **Not covered:**
 - The converter runs with your rights, and is trusted when it exits with 0 and writes something.
