@@ -5,10 +5,10 @@
   and editors' scratch files never reach the converter, and `--type` changes the list.
 - **What about a braille file that was there before the program?** Nothing says who wrote it, so it
   counts as corrected by hand, unless it's byte for byte what the converter makes from the chapter.
-- **What if a disk can't exchange two files in one step,** as NFS can't? Then "atomically" and "never
-  overwritten" pull apart, and the correction wins: the old braille is moved aside and checked
-  before the new is moved in. For that instant there's no braille file, or after a crash until the
-  restart, but never half of one.
+- **What if a disk can't exchange two files in one step,** as NFS can't? Then "atomically" and
+  "never overwritten" pull apart, and the correction wins: the old braille is moved aside and
+  checked before the new is moved in. For that instant there's no braille file, or after a crash
+  until the restart, but never half of one.
 - **What if a disk can't protect a correction?** README.md's "Not covered" has two such cases, and
   both lose the correction without a word. The program carries on there. It could refuse to replace
   braille on those disks, or keep every file that it displaces.
