@@ -848,3 +848,66 @@ test "after any day's work, the braille is the correction or else matches the ch
     expect conversions() == settled
   })
 }
+
+// Makes the disk a network disk, where Linux can't say whether a file is open.
+fn hide_open_files() { main_host().edit_disk(disk => disk.file_system = 0x6969) }
+
+// Opens the first braille for writing, and has it replaced twice.
+fn open_and_displace(watcher: HostProcess) -> io.File {
+  editor = open_by_hand("a.txt.brf")
+  for text in ["two", "six"] {
+    expect heard_from(watcher, () => save("a.txt", text)) == ["a.txt is ready."]
+  }
+
+  editor
+}
+
+const kept_as_first = "A hand correction of a.txt.brf is kept as a.txt.corrected-1.brf."
+
+test "a correction through a file that was open unseen is shown within a minute" with scenarios {
+  with_book(() => {
+    hide_open_files()
+    watcher = start_watching()
+    editor = open_and_displace(watcher)
+    expect heard_from(watcher, 1m, () => by_hand(() => editor.write_at(0, "by hand")))
+      == [kept_as_first]
+    expect files_holding("by hand") == ["a.txt.corrected-1.brf"] and braille() == "SIX"
+  })
+}
+
+test "a correction through a file that was open unseen is shown at the next start" with scenarios {
+  with_book(() => {
+    hide_open_files()
+    watcher = start_watching()
+    editor = open_and_displace(watcher)
+    watcher.signal(:kill)
+    wait(1s)
+    by_hand(() => editor.write_at(0, "by hand"))
+    expect start_watching().stdout().lines()[1..] == [kept_as_first, "1 chapter, none out of date."]
+    expect files_holding("by hand") == ["a.txt.corrected-1.brf"] and braille() == "SIX"
+  })
+}
+
+test "displaced braille that stays unchanged is kept for a day, and then goes in silence"
+    with scenarios {
+  with_book(() => {
+    hide_open_files()
+    watcher = start_watching()
+    var editor = some(open_and_displace(watcher))
+    by_hand(() => editor.take()?.close())
+    expect heard_from(watcher, 23h + 58m, () => {}) == []
+    kept = files_holding("ONE") + files_holding("TWO")
+    expect kept.size == 2 and kept.all(name => names.is_hidden(name))
+    expect heard_from(watcher, 4m, () => {}) == [] and is_tidy()
+    expect files_holding("ONE") + files_holding("TWO") == []
+  })
+}
+
+test "where Linux can say that displaced braille isn't open, none is kept" with scenarios {
+  with_book(() => {
+    watcher = start_watching()
+    save("a.txt", "two")
+    expect becomes_true(10s, () => watcher.stdout().ends_with("a.txt is ready.\n"))
+    expect files_holding("ONE") == [] and is_tidy()
+  })
+}
