@@ -9,7 +9,8 @@ import ./book
 import ./names
 import ./report
 import server/scenarios {
-  CommandResult, HostProcess, becomes_true, main_host, read_file, run_command, start_command, wait,
+  CommandResult, HostProcess, becomes_true, main_host, move_clock, read_file, run_command,
+  start_command, wait,
 }
 
 // Stands in for a converter that's run as `upper {in} {out}`. It takes a second between writing
@@ -909,5 +910,50 @@ test "where Linux can say that displaced braille isn't open, none is kept" with 
     save("a.txt", "two")
     expect becomes_true(10s, () => watcher.stdout().ends_with("a.txt is ready.\n"))
     expect files_holding("ONE") == [] and is_tidy()
+  })
+}
+
+// Whether the correction is in the book, and only under names that can be seen.
+fn is_correction_shown() -> Bool {
+  kept = files_holding("by hand")
+  not kept.is_empty() and kept.all(name => not names.is_hidden(name))
+}
+
+test "a correction through a file that was open unseen survives a crash at any instant"
+    with scenarios {
+  set_time_limit(120s)
+  with_book(() => {
+    use_disk(each(DiskKind.all))
+    hide_open_files()
+    watcher = start_watching()
+    editor = open_by_hand("a.txt.brf")
+    _ = meddle_at(each(1..=max_operations), () => watcher.signal(:kill))
+    watcher.signal(:kill)
+    wait(1s)
+    restarted = start_watching()
+    by_hand(() => editor.write_at(0, "by hand"))
+    _ = heard_from(restarted, () => restarted.signal(:int))
+    expect is_correction_shown() and braille() == "TWO"
+  })
+}
+
+test "a correction through a file that was open unseen is shown, however late in its day it comes"
+    with scenarios {
+  set_time_limit(120s)
+  with_book(() => {
+    use_disk(each(DiskKind.local, :nfs))
+    hide_open_files()
+    var watcher = start_watching()
+    editor = open_and_displace(watcher)
+    move_clock(each(0h, 23h + 55m, -48h))
+    wait(2m)
+    watcher.signal(each(unix.SignalKind.kill, :int))
+    wait(1s)
+    by_hand(() => editor.write_at(0, "by hand"))
+    move_clock(each(0h, 72h))  // Its day may be long over when it's next looked at.
+    watcher = start_command(rearrange(each(Rearranging.all)))
+    wait(5s)
+    expect is_correction_shown()
+    expect watcher.stdout().contains(" is kept as {files_holding("by hand")[0]}.\n")
   })
 }

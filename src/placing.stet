@@ -252,6 +252,13 @@ fn clear_aside(book: Book, at: Place, record: Record) {
       and known == record
   }
 
+  // Nor can anyone still write to it, and only Linux's own word for that will do.
+  claim before io.Folder.remove(_, removed, _) {
+    last io.Folder.is_open_for_writing(_, asked) returned is_open
+      and asked == removed
+      and is_open == false
+  }
+
   claim never uses files except [files.read, io.Folder.remove, io.Folder.rename_new, io.Folder.swap]
 
   folder = book.folder
