@@ -9,9 +9,6 @@
   "never overwritten" pull apart, and the correction wins: the old braille is moved aside and
   checked before the new is moved in. For that instant there's no braille file, or after a crash
   until the restart, but never half of one.
-- **What if a disk can't protect a correction?** README.md's "Not covered" has two such cases, and
-  both lose the correction without a word. The program carries on there. It could refuse to replace
-  braille on those disks, or keep every file that it displaces.
 - **Should a converter's own log count as a chapter?** It does if it's in the book and has a
   chapter's type, and a converter that rewrites it on every run is then run again and again. The
   program could start the converter in the private folder, but relative paths would stop working.
@@ -25,7 +22,8 @@
   permissions for a new file, and later braille keeps those of the one before.
 
 ## Rules that must always hold
-1. Braille that I corrected by hand is never overwritten, even if I save it at the last instant.
+1. Braille that I corrected by hand is never overwritten or removed, even if I save it at the last
+   instant, and doesn't stay hidden, within README.md's limits.
 2. My braille file is always whole. A converter that fails or hangs leaves the last good one, and
    so does a crash.
 3. Braille made from a chapter that I've changed since is thrown away, and made again.
@@ -58,6 +56,10 @@
 - Braille that another program has open for writing isn't replaced until it's closed.
 - A correction that was displaced at the last instant is put back. If that can't be done, as when
   another has its name by then, it's kept as `CHAPTER.corrected-1.brf`, and the program says so.
+- Where Linux can't say whether displaced braille is open, it's retained, hidden beside its chapter,
+  for 24 hours by the machine's clock. It's compared each minute between conversions, at a start and
+  at a stop. If it has changed or access to it is denied, it's a correction that can't be put back.
+  If it's unchanged after its day, it's removed in silence.
 - Displaced braille whose chapter is no longer there, as after a crash and a rename, is kept in its
   folder as `recovered-1.brf` within a minute or at the next start, and the program says so. If
   it can't be moved, its hidden name is given once.

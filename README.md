@@ -39,6 +39,10 @@ If the converter fails or hangs, the old braille stays, and you hear which chapt
 Save the chapter to try again. Braille that you corrected by hand is kept, so to get new braille for
 that chapter, rename or delete yours. The program remembers its work in the folder's .fresh-braille.
 
+Linux can't say whether a file is open on a network disk, or if it's another user's. There, braille
+that's replaced is kept, hidden, for a day. If your editor still saves a correction into it, that
+gets a name such as one.txt.corrected-1.brf, and you're told.
+
 ## How sure it is
 
 The numbers are those of the rules in NOTES.md. A proof is about what the program asks of Linux and
@@ -46,11 +50,13 @@ what it's told. It takes equal SHA-256 checksums for equal contents, and says no
 That your options and command reach the proved code as you typed them is only tested.
 
 1. **Hand corrections.**
-   - *Proved:* a file that new braille displaced is only removed just after Linux didn't report it
-     as open for writing, and it was then read and found to be braille that its own record lists.
+   - *Proved:* a turn only removes a displaced file just after Linux said that it isn't open for
+     writing, and it was then read and found to be braille that its own record lists. One that's
+     kept for a day is only removed if it's read after that day, and has the checksum in its name.
      A file that can't be read never counts as missing. Placing adds nothing to a record but the
      braille that's being placed.
-   - *Only tested:* putting a correction back, and giving it a visible name if its chapter has gone.
+   - *Only tested:* putting a correction back or giving it a visible name, finding the files that
+     are kept for a day, and reading the time and the checksum back from their names.
 2. **Whole braille.**
    - *Proved:* new braille is read from the converter's output file, after a run under your time
      limit that finished and exited with 0. It's written in full under a hidden name, synced and
@@ -95,13 +101,13 @@ kill before each file operation of a conversion. They also have slow saves, logs
 files and folders that can't be read, power cuts, failing and full disks, disks like NFS, and random
 sessions of edits and restarts. The scripts in test/ use real files and processes: an edit that
 keeps its timestamp, saves by renaming, lost events, converters that hang, signals, races with
-corrections, and a book of 500 chapters plus one of 50 MB. test/nfs.sh imitates NFS with strace, and
-is skipped without it.
+corrections, and a book of 500 chapters plus one of 50 MB. test/nfs.sh and test/unseen.sh imitate a
+network disk with strace, and are skipped without it.
 
 **Not covered:**
 - The converter runs with your rights, and is trusted when it exits with 0 and writes something.
   The tests use stand-ins, and no real braille translator.
-- Linux can't say whether a file is open for writing on a network disk, or if it's another user's.
-  There, what an editor writes through a file that it opened before a swap can be lost.
+- Where Linux can't say whether a file is open, a day is the limit. What an editor writes through
+  braille that was replaced more than a day before is lost.
 - A disk that has neither hard links nor a rename that refuses to replace can lose a correction
   that's saved in the instant when new braille takes a free name.

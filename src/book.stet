@@ -3,6 +3,7 @@ import io
 import json
 import ./names { Naming }
 import ./records { Digest, Found, Record, digest_of }
+import ./retention { Retained }
 
 const records_folder = ".fresh-braille"
 
@@ -13,6 +14,7 @@ pub data Listing {
   unreadable_folders: List<Text>,
   // Braille that a turn displaced, and didn't get to examine.
   asides: List<Text> = [],
+  retained: List<Retained> = [],
 }
 
 pub fn Book.list(self) -> Listing {
@@ -26,6 +28,7 @@ pub fn Book.list(self) -> Listing {
     chapters: chapters.map(entry => entry.name),
     unreadable_folders,
     asides: entries.map(entry => entry.name).filter(name => names.is_aside(name)),
+    retained: entries.filter_map(entry => Retained.of(entry.name)),
   }
 }
 

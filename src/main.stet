@@ -7,15 +7,17 @@ import ./converter { Converter }
 import ./names { Extension, Naming }
 import ./placing
 import ./refresh
+import ./retention
 import ./watcher
 
-// Only `refresh` and `recover` change any file, and they say which.
+// Only `refresh`, `show` and `review` change any file, and they say which.
 claim never uses files except [
   files.read,
   io.Folder.open_to_edit,
   io.Folder.lock,
   refresh.refresh,
-  placing.recover,
+  placing.show,
+  retention.review,
 ]
 
 // Keeps the braille beside each chapter in a folder up to date. Options come before the folder.

@@ -850,7 +850,8 @@ test "after any day's work, the braille is the correction or else matches the ch
   })
 }
 
-// Makes the disk a network disk, where Linux can't say whether a file is open.
+// Makes the disk a network disk, where Linux can't say that a file is open. This one does still say
+// when a file isn't.
 fn hide_open_files() { main_host().edit_disk(disk => disk.file_system = 0x6969) }
 
 // Opens the first braille for writing, and has it replaced twice.
@@ -894,8 +895,12 @@ test "displaced braille that stays unchanged is kept for a day, and then goes in
   with_book(() => {
     hide_open_files()
     watcher = start_watching()
-    var editor = some(open_and_displace(watcher))
-    by_hand(() => editor.take()?.close())
+    for text in ["two", "six"] {
+      var editor = some(open_by_hand("a.txt.brf"))
+      expect heard_from(watcher, () => save("a.txt", text)) == ["a.txt is ready."]
+      by_hand(() => editor.take()?.close())
+    }
+
     expect heard_from(watcher, 23h + 58m, () => {}) == []
     kept = files_holding("ONE") + files_holding("TWO")
     expect kept.size == 2 and kept.all(name => names.is_hidden(name))
@@ -955,5 +960,46 @@ test "a correction through a file that was open unseen is shown, however late in
     wait(5s)
     expect is_correction_shown()
     expect watcher.stdout().contains(" is kept as {files_holding("by hand")[0]}.\n")
+  })
+}
+
+test "a retained correction in a subfolder is named after its chapter, or else is recovered"
+    with scenarios {
+  with_book(() => {
+    hide_open_files()
+    by_hand(() => io.make_folders("book/v1"))
+    save("v1/a.txt", "bee")
+    watcher = start_watching()
+    editor = open_by_hand("v1/a.txt.brf")
+    _ = heard_from(watcher, () => save("v1/a.txt", "wasp"))
+    is_renamed = each(false, true)
+    if is_renamed {
+      _ = heard_from(watcher, () => by_hand(() => io.rename("book/v1", "book/v2")))
+    }
+
+    expect heard_from(watcher, 5m, () => by_hand(() => editor.write_at(0, "by hand"))) == [
+      if is_renamed {
+        "Braille that may hold hand corrections was found, and is kept as v2/recovered-1.brf."
+      } else {
+        "A hand correction of v1/a.txt.brf is kept as v1/a.txt.corrected-1.brf."
+      },
+    ]
+  })
+}
+
+test "a retained correction that can't be moved is named once, and outlasts its day"
+    with scenarios {
+  with_book(() => {
+    hide_open_files()
+    watcher = start_watching()
+    editor = open_and_displace(watcher)
+    by_hand(() => editor.write_at(0, "by hand"))
+    by_hand(() => file_details.chmod("book", 0o500))
+    [hidden] = files_holding("by hand") else panic("the correction is lost")
+    expect heard_from(watcher, 5m, () => {})
+      == ["Braille that may hold hand corrections can't be moved from the hidden file {hidden}."]
+    by_hand(() => file_details.chmod("book", 0o700))
+    expect heard_from(watcher, 5m, () => move_clock(48h)) == []
+    expect files_holding("by hand") == [hidden]
   })
 }

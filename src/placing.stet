@@ -3,11 +3,13 @@
 // A check followed by a rename would lose a correction that's saved between the two. So the new
 // file and the old are exchanged in one step, and the old is examined afterward, under a hidden
 // name where nobody else will write to it. If it isn't the program's own, it's put back.
+// If it is, but Linux can't say whether someone still has it open, it goes to retention.stet.
 import io
 import ./book { Book, Listing, key_of }
 import ./names
-import ./records { Made, Origin, Record, digest_of }
+import ./records { Digest, Made, Origin, Record, digest_of }
 import ./report
+import ./retention
 
 // The names that one chapter's braille passes through. They're all in one folder, so on one disk.
 type Place {
@@ -216,13 +218,22 @@ fn swap_in(book: Book, at: Place, snapshot: [u8], braille: [u8], record: Record)
   // This disk can't exchange two files, so the name is empty while the old one is examined.
   folder.rename_new(at.aside, at.draft)
   folder.rename(at.braille, at.aside)
-  if is_disposable(book, at.aside, record) { folder.rename_new(at.draft, at.braille) }
+  if examine(book, at.aside, record) is not :someones { folder.rename_new(at.draft, at.braille) }
 }
 
-// Whether the file is the program's own, and nobody is about to make it theirs.
-fn is_disposable(book: Book, name: Str, record: Record) -> Bool {
-  claim if succeeds and result {
+type Verdict =
+  | someones              // It may hold a person's work, or they have it open for writing.
+  | disposable            // It's the program's own, and nobody is about to make it theirs.
+  | perhaps_open(Digest)  // It's the program's own so far, but Linux can't say if it's open.
+  | missing
+
+fn examine(book: Book, name: Str, record: Record) -> Verdict {
+  claim if succeeds and result is not :someones {
     last Book.look_at(_, seen) returned found and seen == name and record.may_replace(found)
+  }
+
+  claim if succeeds and result is :perhaps_open(digest) {
+    last Book.look_at returned found and found == :file(digest)
   }
 
   // The other way around, a writer could finish and close it between the two looks.
@@ -232,9 +243,12 @@ fn is_disposable(book: Book, name: Str, record: Record) -> Bool {
       and is_open != true
   }
 
-  if book.folder.is_open_for_writing(name) == true { return false }
-  found = book.look_at(name) catch io.Error { reason: :denied, .. } { return false }
-  record.may_replace(found)
+  is_open = book.folder.is_open_for_writing(name)
+  if is_open == true { return :someones }
+  found = book.look_at(name) catch io.Error { reason: :denied, .. } { return :someones }
+  if not record.may_replace(found) { return :someones }
+  :file(digest) = found else return :missing
+  if is_open is none { :perhaps_open(digest) } else { :disposable }
 }
 
 fn remove_draft(book: Book, at: Place) {
@@ -247,7 +261,7 @@ fn clear_aside(book: Book, at: Place, record: Record) {
   // A displaced file is only destroyed just after it was found to be the program's own.
   claim before io.Folder.remove(_, removed, _) {
     removed == at.aside
-      and last is_disposable(_, name, known) returned true
+      and last examine(_, name, known) returned :disposable
       and name == removed
       and known == record
   }
@@ -259,32 +273,38 @@ fn clear_aside(book: Book, at: Place, record: Record) {
       and is_open == false
   }
 
+  // If Linux can't say, it's retained as what it was then seen to hold, so any later write shows.
+  claim before retention.retain(_, displaced, _, digest) {
+    last examine(_, name, known) returned verdict
+      and name == displaced
+      and known == record
+      and verdict == :perhaps_open(digest)
+  }
+
   claim never uses files except [files.read, io.Folder.remove, io.Folder.rename_new, io.Folder.swap]
 
   folder = book.folder
   while folder.exists(at.aside) {
     is_vacant = not folder.exists(at.braille)
-    if is_disposable(book, at.aside, record) {
-      is_last_good = is_vacant and record.is_placed(book.look_at(at.aside))
-      if not is_last_good { return folder.remove(at.aside) }
+    verdict = examine(book, at.aside, record)
+    is_last_good =
+      is_vacant and verdict is not :someones and record.is_placed(book.look_at(at.aside))
+    if not is_last_good {
+      match verdict {
+        :disposable => return folder.remove(at.aside)
+        :perhaps_open(digest) => return retention.retain(book, at.aside, at.braille, digest)
+        :missing => return
+        :someones => {}
+      }
     }
 
     if is_vacant { return folder.rename_new(at.aside, at.braille) }
 
     // After this exchange the loop examines what came out, which may have been corrected too.
-    if not (is_disposable(book, at.braille, record) and folder.swap(at.aside, at.braille)) {
-      return keep_beside(book, at)
+    if examine(book, at.braille, record) is :someones or not folder.swap(at.aside, at.braille) {
+      return show(book, at.aside, at.chapter)
     }
   }
-}
-
-// Gives a correction a visible name of its own, when it can't have its old one back.
-fn keep_beside(book: Book, at: Place) {
-  name = keep_as(book, at.aside, "{at.chapter}.corrected") catch io.Error { reason: :invalid, .. } {
-    return recover(book, at.aside)  // The chapter's name leaves no room for more.
-  }
-
-  report.say("A hand correction of {at.braille} is kept as {name}.")
 }
 
 // Returns the displaced files that `tidy` won't find, as when their chapter was deleted or renamed.
@@ -294,28 +314,39 @@ pub fn strays(book: Book, listing: Listing) -> List<Text> {
   )
 }
 
-// Gives a displaced file a visible name that isn't its chapter's. Whoever wrote it, it's kept.
-pub fn recover(book: Book, aside: Str) {
-  require names.is_hidden(aside)
+// Gives a displaced file a visible name of its own, which is after its chapter if that's known.
+// Whoever wrote it, it's kept.
+pub fn show(book: Book, displaced: Str, chapter: Text?) {
+  require names.is_hidden(displaced)
 
   // It replaces nothing, and neither name is a chapter's.
   claim before io.Folder.rename_new(_, from, to) {
-    from == aside and not book.naming.is_chapter(from) and not book.naming.is_chapter(to)
+    from == displaced and not book.naming.is_chapter(from) and not book.naming.is_chapter(to)
   }
 
+  claim if succeeds { io.Folder.rename_new returned _ and report.say called }
   claim never uses files except [files.read, io.Folder.rename_new]
 
-  name = keep_as(book, aside, names.beside(aside, "recovered"))
+  known = chapter else return recover(book, displaced)
+  name = keep_as(book, displaced, "{known}.corrected") catch io.Error { reason: :invalid, .. } {
+    return recover(book, displaced)  // The chapter's name leaves no room for more.
+  }
+
+  report.say("A hand correction of {book.naming.braille_of(known)} is kept as {name}.")
+}
+
+fn recover(book: Book, displaced: Str) {
+  name = keep_as(book, displaced, names.beside(displaced, "recovered"))
   report.say("Braille that may hold hand corrections was found, and is kept as {name}.")
 }
 
 // Moves a displaced file to the first free name that has a number after `stem`, and returns that.
-fn keep_as(book: Book, aside: Str, stem: Str) -> Text {
+fn keep_as(book: Book, displaced: Str, stem: Str) -> Text {
   var number = 1
   loop {
     name = book.naming.braille_of("{stem}-{number}")
     if not book.folder.exists(name) {
-      book.folder.rename_new(aside, name)
+      book.folder.rename_new(displaced, name)
       return name
     }
 

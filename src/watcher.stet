@@ -11,6 +11,7 @@ import ./placing
 import ./records { Standing }
 import ./refresh { Outcome }
 import ./report
+import ./retention
 import ./schedule { Hint, Schedule, Turn, Waiting }
 
 // Events pile up during a conversion. This many batches are read before the next one starts, so
@@ -226,16 +227,26 @@ fn Watcher.sweep(edit self) {
   @next_sweep = now + sweep_period
 }
 
+// Brings out each correction that's hidden where no turn would find it.
 fn Watcher.recover_strays(edit self, listing: Listing) {
-  for stray in placing.strays(@book, listing) {
-    if @stuck_strays.has(stray) { continue }
-    placing.recover(@book, stray) catch e {
-      if e.reason is :missing | :canceled { continue }
-      @stuck_strays.add(stray)
-      report.say(
-        "Braille that may hold hand corrections can't be moved from the hidden file {stray}."
-      )
-    }
+  for stray in placing.strays(@book, listing) { @show(stray, none) }
+  for retained in listing.retained {
+    review = retention.review(@book, retained) catch _ { continue }  // The next sweep tries again.
+    if review is not :may_be_corrected { continue }
+    chapter =
+      listing.chapters.first_where(name => retained.came_from(@book.naming.braille_of(name)))
+    @show(retained.name, chapter)
+  }
+}
+
+fn Watcher.show(edit self, stray: Str, chapter: Text?) {
+  if @stuck_strays.has(stray) { return }
+  placing.show(@book, stray, chapter) catch e {
+    if e.reason is :missing | :canceled { return }
+    @stuck_strays.add(stray)
+    report.say(
+      "Braille that may hold hand corrections can't be moved from the hidden file {stray}."
+    )
   }
 }
 
