@@ -1003,3 +1003,48 @@ test "a retained correction that can't be moved is named once, and outlasts its 
     expect files_holding("by hand") == [hidden]
   })
 }
+
+const from_earlier: List<Text> = [
+  "a.txt is out of date. Its braille is from an earlier version.",
+  "To get new braille, rename or delete a.txt.brf.",
+]
+
+fn save_and_convert(watcher: HostProcess, text: Str) {
+  expect heard_from(watcher, 3s, () => save("a.txt", text)) == ["a.txt is ready."]
+}
+
+fn restart(watcher: HostProcess) -> HostProcess {
+  watcher.signal(:kill)
+  wait(1s)
+  start_watching()
+}
+
+test "earlier braille is out of date, until it's just what the converter makes" with scenarios {
+  with_book(() => {
+    var watcher = start_watching()
+    for text in ["two", "six"] { save_and_convert(watcher, text) }
+    watcher = restart(watcher)
+    expect heard_from(watcher, 5m, () => save("a.txt.brf", "ONE")) == from_earlier
+    expect braille() == "ONE"
+    expect heard_from(watcher, () => watcher.signal(:int))
+      == ["a.txt is out of date.", "Stopped. 1 chapter, 1 out of date."]
+    watcher = start_watching()
+    expect watcher.stdout().lines()[1..]
+      == [from_earlier[0], from_earlier[1], "1 chapter, 1 out of date."]
+    save_and_convert(watcher, "one")
+  })
+}
+
+test "earlier braille is protected, and is a correction if it has any other change" with scenarios {
+  with_book(() => {
+    watcher = start_watching()
+    save_and_convert(watcher, "two")
+    expect heard_from(watcher, () => save("a.txt.brf", "ONE")) == from_earlier
+    expect heard_from(watcher, () => save("a.txt", "ten")) == from_earlier and braille() == "ONE"
+    expect heard_from(watcher, () => by_hand(() => io.remove("book/a.txt.brf")))
+      == ["a.txt is ready."]
+    expect braille() == "TEN"
+    expect heard_from(watcher, () => save("a.txt.brf", "ONE!"))
+      == ["a.txt has braille that was corrected by hand. It is kept."]
+  })
+}
