@@ -1048,3 +1048,80 @@ test "earlier braille is protected, and is a correction if it has any other chan
       == ["a.txt has braille that was corrected by hand. It is kept."]
   })
 }
+
+type Move = write | restore | fix_by_hand | remove_braille | start_again
+
+test "whatever its history, braille that was placed for other text is never up to date"
+    with scenarios {
+  set_time_limit(120s)
+  with_book(() => {
+    var watcher = start_watching(), text = "two", latest = "TWO"
+    var placed: List<Text> = ["ONE", "TWO"]
+    save_and_convert(watcher, text)
+    for _ in 0..3 {
+      var expected = braille()
+      match each(Move.all) {
+        :write => {
+          text = each("one", "two", "six")
+          if expected == latest { expected = text.upper_ascii() }
+          save("a.txt", text)
+        }
+        :restore => {
+          backup = placed[each(0..placed.size)]
+          expected = if backup == latest { text.upper_ascii() } else { backup }
+          save("a.txt.brf", backup)
+        }
+        :fix_by_hand => {
+          expected = "by hand"
+          save("a.txt.brf", "by hand")
+        }
+        :remove_braille => {
+          expected = text.upper_ascii()
+          by_hand(() => io.remove("book/a.txt.brf"))
+        }
+        :start_again => watcher = restart(watcher)
+      }
+
+      wait(5s)
+      expect braille() == expected
+      if expected == text.upper_ascii() {
+        latest = text.upper_ascii()
+        placed.push_unique(latest)
+      }
+    }
+
+    tally = heard_from(watcher, () => watcher.signal(:int)).last()
+    if braille() == text.upper_ascii() {
+      expect tally == "Stopped. 1 chapter, none out of date."
+    } else if braille() != "by hand" {
+      expect tally == "Stopped. 1 chapter, 1 out of date."
+    }
+  })
+}
+
+test "each of the last hundred results is known after a restart" with scenarios {
+  with_book(() => {
+    var watcher = start_watching()
+    for number in 1..=250 { save_and_convert(watcher, "draft {number}") }
+    watcher = restart(watcher)
+    for number in 150..250 {
+      expect heard_from(watcher, 3s, () => save("a.txt.brf", "DRAFT {number}")) == from_earlier
+      expect heard_from(watcher, 3s, () => save("a.txt.brf", "DRAFT 250")) == ["a.txt is ready."]
+    }
+  })
+}
+
+test "braille that was ever in place is known, at whatever instant a crash came" with scenarios {
+  set_time_limit(120s)
+  with_book(() => {
+    watcher = start_watching()
+    _ = meddle_at(each(1..=max_operations), () => watcher.signal(:kill))
+    watcher.signal(:kill)
+    backup = braille() else panic("the braille is missing")
+    if each(true, false) { by_hand(() => io.remove("book/a.txt.brf")) }
+    save("a.txt", "six")
+    wait(1s)
+    restarted = start_watching()
+    expect heard_from(restarted, () => save("a.txt.brf", backup)) == from_earlier
+  })
+}
