@@ -31,6 +31,8 @@
 5. The program's own writes never set off another conversion.
 6. When a chapter's braille can't be brought up to date, I'm told which chapter, in a plain line.
 7. My chapters are never changed.
+8. Braille that the program remembers making from an earlier version is never counted as up to date,
+   unless the converter would make just that now.
 
 ## Other rules
 - Subfolders are watched too. Names that begin with `.` or `~$` are ignored. A chapter that's a link
@@ -52,7 +54,10 @@
 - Blank braille from a chapter that isn't blank is a failure. So is a converter whose helpers are
   still running two seconds after it exits.
 - Braille that was corrected by hand counts as up to date until its chapter or the command changes.
-  So does older braille that an editor or a backup writes over the new.
+- A chapter's record has the 100 different results before its latest, and as many more that a
+  crash or a failure left in doubt. If one comes back, the chapter is converted for comparison, and
+  is ready if that makes just the same. Braille counts as the latest until its successor has been
+  seen in place, so if it comes back after a crash in that instant, it's replaced again.
 - Braille that another program has open for writing isn't replaced until it's closed.
 - A correction that was displaced at the last instant is put back. If that can't be done, as when
   another has its name by then, it's kept as `CHAPTER.corrected-1.brf`, and the program says so.

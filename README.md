@@ -39,6 +39,9 @@ If the converter fails or hangs, the old braille stays, and you hear which chapt
 Save the chapter to try again. Braille that you corrected by hand is kept, so to get new braille for
 that chapter, rename or delete yours. The program remembers its work in the folder's .fresh-braille.
 
+If a chapter's earlier braille comes back, as from a backup, it's kept too, but you hear that the
+chapter is out of date. At least the last 100 results are remembered for each chapter.
+
 Linux can't say whether a file is open on a network disk, or if it's another user's. There, braille
 that's replaced is kept, hidden, for a day. If your editor still saves a correction into it, that
 gets a name such as one.txt.corrected-1.brf, and you're told.
@@ -95,6 +98,11 @@ That your options and command reach the proved code as you typed them is only te
    - *Proved:* in your folder, the program never writes, moves or removes a name that counts as a
      chapter's. Its only other writes are the two files in a new temporary folder.
    - *Only tested:* which names count as chapters. The converter itself isn't covered.
+8. **Earlier braille.**
+   - *Proved:* braille that a record lists is judged out of date, unless it's the latest and was
+     made from this chapter and command. When new braille is recorded as placed, the one before it
+     joins that list.
+   - *Only tested:* that the list keeps the last 100 across restarts, and that the tallies count it.
 
 **The tests** on a simulated machine put a hand correction, an edit, a renamed folder, a stop or a
 kill before each file operation of a conversion. They also have slow saves, logs in the folder,
@@ -109,5 +117,7 @@ network disk with strace, and are skipped without it.
   The tests use stand-ins, and no real braille translator.
 - Where Linux can't say whether a file is open, a day is the limit. What an editor writes through
   braille that was replaced more than a day before is lost.
+- Earlier braille is only known byte for byte. With any other change it counts as a correction, and
+  so as up to date until its chapter changes.
 - A disk that has neither hard links nor a rename that refuses to replace can lose a correction
   that's saved in the instant when new braille takes a free name.

@@ -43,6 +43,14 @@ test "a file that can't be read isn't taken for a missing one" {
   expect book.read_chapter("v1/a.txt") fails io.Error { reason: :denied, .. }
 }
 
+test "a record that has no earlier braille still opens" {
+  book = book_with([])
+  Fs.files["book/{record_file("a.txt.brf")}"] =
+    `{"placed":{"origin":{"chapter":"1","command":"2"},"braille":"3"}}`.bytes
+  expect book.load_record("a.txt.brf")
+    == Record { placed: Made { origin: Origin { chapter: "1", command: "2" }, braille: "3" } }
+}
+
 test "a record reads back, and a damaged one is forgotten" {
   book = book_with([])
   record = Record { placed: Made { origin: Origin { chapter: "1", command: "2" }, braille: "3" } }

@@ -1103,6 +1103,7 @@ test "each of the last hundred results is known after a restart" with scenarios 
   with_book(() => {
     var watcher = start_watching()
     for number in 1..=250 { save_and_convert(watcher, "draft {number}") }
+    save_and_convert(watcher, "Draft 250")  // This makes the latest braille again.
     watcher = restart(watcher)
     for number in 150..250 {
       expect heard_from(watcher, 3s, () => save("a.txt.brf", "DRAFT {number}")) == from_earlier

@@ -37,6 +37,7 @@ fn Place.of(book: Book, chapter: Str) -> Place {
 pub type Placement =
   | placed
   | blocked    // A person's work has the braille file's name.
+  | restored   // Earlier braille has its name, and may have been put there on purpose.
   | in_use     // Another program has the braille file open for writing.
   | overtaken  // The chapter or its braille changed meanwhile.
 
@@ -106,6 +107,11 @@ pub fn place(book: Book, chapter: Str, snapshot: [u8], origin: Origin, braille: 
           or made == loaded.placed
           or made == loaded.pending
       }
+      and every digest in saved.earlier + saved.unconfirmed {
+        loaded.remembers(digest)
+          or loaded.placed?.braille == digest
+          or loaded.pending?.braille == digest
+      }
   }
 
   // It's only called placed if it was just seen there.
@@ -124,10 +130,11 @@ pub fn place(book: Book, chapter: Str, snapshot: [u8], origin: Origin, braille: 
 
   // A file that's just what the converter makes holds no correction, whoever put it there.
   if found == :file(made.braille) {
-    book.save_record(at.braille, Record { placed: made })
+    book.save_record(at.braille, before.with_placed(made))
     return :placed
   }
 
+  if before.is_earlier(found) { return :restored }
   if not before.may_replace(found) { return :blocked }
   if book.folder.is_open_for_writing(at.braille) == true { return :in_use }
 

@@ -17,7 +17,18 @@ pub data Made { origin: Origin, braille: Digest }
 
 // `placed` is the braille that was last put in place. `pending` is saved just before its successor
 // is, so that after a crash the file is recognized whichever of the two it holds.
-pub data Record { placed: Made? = none, pending: Made? = none }
+pub data Record {
+  placed: Made? = none,
+  pending: Made? = none,
+  // The braille that was placed before, oldest first. It has `placed` too, if that was made twice.
+  earlier: List<Digest> = [],
+  // Pending braille that wasn't found in place, though it may have been there before a crash. It's
+  // kept apart, so that tries that keep failing can't crowd out `earlier`.
+  unconfirmed: List<Digest> = [],
+}
+
+// A hundred earlier results, even if the latest is among them.
+const max_remembered = 101
 
 pub Record is Json { is_saved = true }
 
@@ -31,6 +42,33 @@ fn is_match(made: Made?, found: Found) -> Bool {
 }
 
 pub fn Record.is_placed(self, found: Found) -> Bool { is_match(@placed, found) }
+
+pub fn Record.remembers(self, braille: Digest) -> Bool {
+  @earlier.has(braille) or @unconfirmed.has(braille)
+}
+
+// Whether it's the program's own braille but not the latest, as when a backup has been restored.
+pub fn Record.is_earlier(self, found: Found) -> Bool {
+  found is :file(digest) and @remembers(digest) and not @is_placed(found)
+}
+
+// Adds this braille as the newest, or moves it there.
+fn with_newest(digests: [Digest], made: Made?) -> List<Digest> {
+  claim if made is some(newest) { result.has(newest.braille) }
+  claim every digest in result { digests.has(digest) or made?.braille == digest }
+
+  known = made else return digests
+  others = digests.filter(digest => digest != known.braille)
+  copy others.last_items(max_remembered - 1) + [known.braille]
+}
+
+// Returns the record once `made` is in place.
+pub fn Record.with_placed(self, made: Made) -> Record {
+  claim result.placed == made and result.pending is none
+  claim if @placed is some(replaced) { result.earlier.has(replaced.braille) }
+
+  Record { placed: made, earlier: with_newest(@earlier, @placed), unconfirmed: @unconfirmed }
+}
 
 // Whether losing what was found would lose nobody's work.
 pub fn Record.may_replace(self, found: Found) -> Bool {
@@ -54,22 +92,40 @@ pub fn Record.confirmed(self, found: Found) -> Record {
   // Settling never disowns the program's own braille, or takes a person's for it.
   claim result.may_replace(found) == @may_replace(found)
 
-  Record { placed: if is_match(@pending, found) { @pending } else { @placed } }
+  // Braille that was in place, or may have been, isn't forgotten.
+  claim if @placed is some(made) { result.placed == made or result.remembers(made.braille) }
+  claim if @pending is some(made) { result.placed == made or result.remembers(made.braille) }
+
+  if @pending is some(made) and is_match(made, found) { return @with_placed(made) }
+  Record { ..self, pending: none, unconfirmed: with_newest(@unconfirmed, @pending) }
 }
 
 // Braille that was corrected by hand counts as up to date until its chapter or the command changes.
 pub fn Record.standing(self, origin: Origin, found: Found) -> Standing {
   claim (result is :fresh) == (found is :file(braille) and @placed == Made { origin, braille })
-  claim (result is :out_of_date) == (@placed?.origin != origin or found is not :file(_))
+  claim (result is :corrected)
+    == (@placed?.origin == origin
+      and found is :file(braille)
+      and braille != @placed?.braille
+      and not @remembers(braille))
 
-  if @placed?.origin != origin or found is not :file(_) { return :out_of_date }
+  // Braille that's remembered only passes if it was made from just this chapter and command.
+  claim if found is :file(braille)
+      and (@earlier.has(braille) or @unconfirmed.has(braille) or @placed?.braille == braille) {
+    result is :out_of_date or @placed == Made { origin, braille }
+  }
+
+  if @placed?.origin != origin or found is not :file(_) or @is_earlier(found) {
+    return :out_of_date
+  }
+
   if @is_placed(found) { :fresh } else { :corrected }
 }
 
 // Once its own braille is in place the program has nothing more to do, even if it crashed before it
 // could say so in the record.
-pub proof fn own_braille_is_fresh(before: Made?, made: Made) {
-  claim Record { placed: before, pending: made }.confirmed(:file(made.braille))
+pub proof fn own_braille_is_fresh(before: Record, made: Made) {
+  claim Record { ..before, pending: made }.confirmed(:file(made.braille))
       .standing(made.origin, :file(made.braille))
     is :fresh
 }

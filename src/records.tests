@@ -23,8 +23,29 @@ test "with no record, no file may be replaced" (digest: Text) {
 
 test "after a crash, the file shows whether the pending braille got there" {
   record = Record { placed: made_from("a"), pending: made_from("b") }
-  expect record.confirmed(:file("A")) == Record { placed: made_from("a") }
-  expect record.confirmed(:file("B")) == Record { placed: made_from("b") }
+  expect record.confirmed(:file("A")) == Record { placed: made_from("a"), unconfirmed: ["B"] }
+  expect record.confirmed(:file("B")) == Record { placed: made_from("b"), earlier: ["A"] }
+}
+
+test "earlier braille may never be replaced, unless it's also the latest" {
+  record = Record { placed: made_from("a") }.with_placed(made_from("b"))
+  expect record.is_earlier(:file("A")) and not record.may_replace(:file("A"))
+  again = record.with_placed(made_from("a"))
+  expect again.standing(made_from("a").origin, :file("A")) is :fresh
+  expect again.may_replace(:file("A")) and not again.is_earlier(:file("A"))
+}
+
+test "neither making the same braille again nor failing to place any crowds out the rest" {
+  var record = Record { placed: made_from("first") }
+  for _ in 0..max_remembered {
+    record = record.with_placed(made_from("a")).with_placed(made_from("b"))
+  }
+
+  for number in 0..=max_remembered {
+    record = Record { ..record, pending: made_from("try {number}") }.confirmed(:missing)
+  }
+
+  expect record.earlier == ["FIRST", "B", "A"]
 }
 
 expect digest_of("abc") == "ba7816bf8f01cfea414140de5dae2223b00361a396177a9cb410ff61f20015ad"

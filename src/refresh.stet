@@ -21,6 +21,7 @@ pub type Outcome =
 pub type Obstacle =
   | converter_failed(converter.Failed)
   | hand_work
+  | earlier_braille
   | braille_in_use
   | file_trouble(system.FsError)
 
@@ -170,6 +171,7 @@ fn take_turn(book: Book, using: Converter, chapter: Str) -> Outcome {
   match tasks.uncanceled(forever, () => placing.place(book, chapter, snapshot, origin, braille)) {
     :placed => :converted
     :blocked => :out_of_date(:hand_work)
+    :restored => :out_of_date(:earlier_braille)
     :in_use => :out_of_date(:braille_in_use)
     :overtaken => :overtaken
   }

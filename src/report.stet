@@ -101,6 +101,7 @@ fn reason(obstacle: Obstacle) -> Text {
   match obstacle {
     :converter_failed(failed) => "The converter {fault_words(failed.fault)}."
     :hand_work => "Its braille may hold hand corrections."
+    :earlier_braille => "Its braille is from an earlier version."
     :braille_in_use => "Its braille is open in another program."
     :file_trouble(:link) => "Links are not followed."
     :file_trouble(cause) => "File problem: {cause}."
@@ -127,7 +128,7 @@ fn advice(braille: Str, obstacle: Obstacle) -> List<Text> {
     } else {
       []
     }
-    :hand_work => ["To get new braille, rename or delete {braille}."]
+    :hand_work | :earlier_braille => ["To get new braille, rename or delete {braille}."]
     :braille_in_use | :file_trouble(_) => []
   }
 }
