@@ -1126,3 +1126,27 @@ test "braille that was ever in place is known, at whatever instant a crash came"
     expect heard_from(restarted, () => save("a.txt.brf", backup)) == from_earlier
   })
 }
+
+// Makes a link in the book. Beside the book is a folder, outside, that holds b.txt.
+fn link(name: Str, target: Str) {
+  by_hand(() => {
+    io.make_folders("outside")
+    io.save("outside/b.txt", "bee")
+    file_details.make_symlink(system.any_path(target), system.any_path("book/{name}"))
+  })
+}
+
+fn linked_line(folder: Str) -> Text { "The folder {folder} is a link. Links are not followed." }
+
+test "a linked folder is named at the start and at the stop, and isn't followed" with scenarios {
+  with_book(() => {
+    for name in ["vol2", ".old"] { link(name, "../outside") }
+    watcher = start_watching()
+    wait(3m)
+    expect watcher.stdout().lines()[1..]
+      == [linked_line("vol2"), "a.txt is ready.", "1 chapter, none out of date."]
+    expect heard_from(watcher, () => watcher.signal(:int))
+      == [linked_line("vol2"), "Stopped. 1 chapter, none out of date."]
+    expect read_file("outside/b.txt.brf") is none and conversions() == 1
+  })
+}
