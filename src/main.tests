@@ -1150,3 +1150,81 @@ test "a linked folder is named at the start and at the stop, and isn't followed"
     expect read_file("outside/b.txt.brf") is none and conversions() == 1
   })
 }
+
+table Target     | path: Str         | may_be_folder: Bool {
+  folder         | "outside"         | true
+  the_book       | "book"            | true
+  hidden_folder  | "book/.drafts"    | true
+  another_link   | "book/.shortcut"  | true
+  out_of_reach   | "locked/volume"   | true
+  file           | "outside/b.txt"   | false
+  absent         | "nowhere"         | false
+  through_a_file | "outside/b.txt/c" | false
+  circle         | "book/.circle"    | false
+}
+
+type Timing = before_start | before_tally | later | before_stop
+
+test "a link that may hide chapters is named before each tally, and no other link is"
+    with scenarios {
+  with_book(() => {
+    by_hand(() => {
+      for folder in ["book/v1", "book/.drafts", "locked/volume"] {
+        io.make_folders(system.any_path(folder))
+      }
+
+      file_details.chmod("locked", 0)
+    })
+
+    link(".shortcut", "../outside")
+    link(".circle", ".circle")
+    (name, is_visible) = each(("vol2", true), ("v1/part 2", true), ("v1/.old", false))
+    (target, timing) = (each(Target.all), each(Timing.all))
+    if timing is :before_start { link(name, "/here/{target.path}") }
+    watcher = start_command(command)
+    for (pause, moment) in [
+      (1500ms, Timing.before_tally),
+      (5s, Timing.later),
+      (3m, Timing.before_stop),
+    ] {
+      wait(pause)
+      if timing == moment { link(name, "/here/{target.path}") }
+    }
+
+    named: List<Text> = if is_visible and target.may_be_folder { [linked_line(name)] } else { [] }
+    tally = "1 chapter, none out of date."
+    heard = watcher.stdout().lines()[1..].map(line => copy line)
+    expect heard.filter(line => line != "a.txt is ready.") == match timing {
+      :before_start | :before_tally => named + [tally]
+      :later => [tally] + named
+      :before_stop => [tally]
+    }
+
+    expect heard_from(watcher, () => watcher.signal(:int)) == named + ["Stopped. {tally}"]
+    expect conversions() == 1 and watcher.stderr() == ""
+  })
+}
+
+test "a linked folder is named as soon as it arrives, like one that can't be read" with scenarios {
+  with_book(() => {
+    watcher = start_watching()
+    expect heard_from(watcher, 1s, () => by_hand(() => file_details.make_folder("book/v1", 0)))
+      == ["The folder v1 can't be read."]
+    for _ in 0..2 {
+      expect heard_from(watcher, 1s, () => link("vol2", "../outside")) == [linked_line("vol2")]
+      expect heard_from(watcher, 70s, () => by_hand(() => io.remove("book/vol2"))) == []
+    }
+  })
+}
+
+test "a link to nothing is named once its folder is there, and before the tally" with scenarios {
+  with_book(() => {
+    for name in ["vol2", "vol3"] { link(name, "../{name}") }
+    watcher = start_command(command)
+    wait(1500ms)
+    expect heard_from(watcher, () => by_hand(() => io.make_folders("vol2")))
+      == ["a.txt is ready.", linked_line("vol2"), "1 chapter, none out of date."]
+    expect heard_from(watcher, 1m, () => by_hand(() => io.make_folders("vol3")))
+      == [linked_line("vol3")]
+  })
+}
