@@ -12,8 +12,6 @@
 - **Should a converter's own log count as a chapter?** It does if it's in the book and has a
   chapter's type, and a converter that rewrites it on every run is then run again and again. The
   program could start the converter in the private folder, but relative paths would stop working.
-- **Should a link to a folder be reported?** It's passed over in silence, so the tally leaves out
-  its chapters. It could be named, as a linked chapter is, or followed.
 - **Should a copy refuse a folder inside or around another copy's?** Both run, with records of their
   own. Nothing is lost, but if their braille differs, one takes the other's for a hand correction.
 - **Should records follow a renamed chapter or folder?** They don't, so braille that moved with it
@@ -33,10 +31,13 @@
 7. My chapters are never changed.
 8. Braille that the program remembers making from an earlier version is never counted as up to date,
    unless the converter would make just that now.
+9. No chapter is left out of the tally in silence because its folder is a link.
 
 ## Other rules
 - Subfolders are watched too. Names that begin with `.` or `~$` are ignored. A chapter that's a link
   is reported, and not followed.
+- A link is named as a folder if it leads to one, or if Linux won't say what it leads to. If it has
+  a chapter's name, it also counts as a chapter that's out of date. Other links are ignored.
 - A file is taken for the program's report if it begins with the greeting, or holds a line that the
   program says about that very file, such as "log.txt is ready." It's skipped and isn't counted, and
   the program says so once, and again at a stop. So a log that begins otherwise is converted once.
@@ -69,11 +70,12 @@
   folder as `recovered-1.brf` within a minute or at the next start, and the program says so. If
   it can't be moved, its hidden name is given once.
 - A chapter that can't be read counts as out of date, and so does one whose braille can't be. That
-  braille is kept. A folder that can't be read is named once, within a minute.
+  braille is kept. A folder that can't be read or is a link is named once, within a minute and
+  before the first tally.
 - A deleted chapter's braille stays. Deleted braille is made again.
 - A lost or damaged record makes its braille count as having been there before the program.
 - Once every chapter has had its first turn, a tally says how the book stands at that moment.
 - One copy watches a folder at a time. It exits with 2 for a wrong command line or a missing
   converter, and with 1 if it can't watch the folder or the folder goes. At Ctrl-C, SIGTERM or
-  SIGHUP it names the folders that it can't read and the chapters that are out of date, and ends by
-  that signal.
+  SIGHUP it names the folders that are links or can't be read and the chapters that are out of date,
+  and ends by that signal.

@@ -42,6 +42,8 @@ that chapter, rename or delete yours. The program remembers its work in the fold
 If a chapter's earlier braille comes back, as from a backup, it's kept too, but you hear that the
 chapter is out of date. At least the last 100 results are remembered for each chapter.
 
+A link to a folder isn't followed, so its chapters aren't converted or counted. You hear its name.
+
 Linux can't say whether a file is open on a network disk, or if it's another user's. There, braille
 that's replaced is kept, hidden, for a day. If your editor still saves a correction into it, that
 gets a name such as one.txt.corrected-1.brf, and you're told.
@@ -91,7 +93,7 @@ That your options and command reach the proved code as you typed them is only te
    - *Proved:* a turn that leaves braille out of date names the chapter, unless the program is
      stopping, or the turn before did the same and there's been no save since. A turn only says
      "is ready" of braille that it judged fresh or saw in place. A sweep names each folder that its
-     listing couldn't read, unless the sweep before couldn't either. A chapter only counts as gone
+     listing couldn't read, unless it has been named already. A chapter only counts as gone
      if it couldn't be found, and one that's skipped as the program's report is named.
    - *Only tested:* the wording, the tallies, and what's said at a stop.
 7. **Chapters are never changed.**
@@ -103,6 +105,11 @@ That your options and command reach the proved code as you typed them is only te
      made from this chapter and command. When new braille is recorded as placed, the one before it
      joins that list.
    - *Only tested:* that the list keeps the last 100 across restarts, and that the tallies count it.
+9. **Linked folders.**
+   - *Proved:* a sweep names each linked folder in its listing, unless it's on the list of those
+     that have been named.
+   - *Only tested:* telling which links lead to folders, and naming one as it arrives, before the
+     first tally and at a stop.
 
 **The tests** on a simulated machine put a hand correction, an edit, a renamed folder, a stop or a
 kill before each file operation of a conversion. They also have slow saves, logs in the folder,

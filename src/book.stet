@@ -1,17 +1,20 @@
 // The transcriber's folder: its chapters, their braille, and the records that are kept there.
 import io
 import json
+import system
 import ./names { Naming }
 import ./records { Digest, Found, Record, digest_of }
 import ./retention { Retained }
 
 const records_folder = ".fresh-braille"
 
-pub data Book { folder: io.Folder, naming: Naming }
+// `folder` was opened from the path `top`.
+pub data Book { top: Path, folder: io.Folder, naming: Naming }
 
 pub data Listing {
   chapters: List<Text>,
   unreadable_folders: List<Text>,
+  linked_folders: List<Text> = [],
   // Braille that a turn displaced, and didn't get to examine.
   asides: List<Text> = [],
   retained: List<Retained> = [],
@@ -24,12 +27,24 @@ pub fn Book.list(self) -> Listing {
     on_failure: (below, _) => unreadable_folders.push(below),
   )
   chapters = entries.filter(entry => entry.stat.kind != :folder and @naming.is_chapter(entry.name))
+  links = entries.filter(entry => @is_linked_folder(entry.name, entry.stat.kind))
   Listing {
     chapters: chapters.map(entry => entry.name),
     unreadable_folders,
+    linked_folders: links.map(entry => entry.name),
     asides: entries.map(entry => entry.name).filter(name => names.is_aside(name)),
     retained: entries.filter_map(entry => Retained.of(entry.name)),
   }
+}
+
+// Whether this is a visible link to a folder, or to something out of reach that may be one.
+pub fn Book.is_linked_folder(self, name: Str, kind: system.FileKind) -> Bool {
+  if kind != :link or names.is_hidden(name) { return false }
+  path = @top.inside(name) else panic("a link that was found in the book is inside it")
+
+  // Only the kind of the target is asked for. A circle of links is `invalid`, and leads to nothing.
+  target = io.stat(path.any_links()) catch e { return e.reason is not :invalid | :canceled }
+  target?.kind == :folder
 }
 
 // Returns none if the chapter is gone.

@@ -7,7 +7,7 @@ with Fs, Disk, FileInfo, FileControl = FakeDisk.new()
 fn book_with(files: [Str]) -> Book {
   for name in files { Fs.files["book/{name}"] = name.bytes }
   naming = Naming.of(names.usual_types, "brf") else panic("brf isn't a usual type")
-  Book { folder: io.Folder.open_or_create("book"), naming }
+  Book { top: "book", folder: io.Folder.open_or_create("book"), naming }
 }
 
 test "chapters are found in subfolders, but not in hidden ones" {

@@ -49,14 +49,14 @@ type Period = Duration where it > 0s, "has to be more than zero"
 const stop_grace = 30s
 
 fn serve(top: Path, naming: Naming, using: Converter, settle: Duration) -> u8 {
-  book = Book { folder: io.Folder.open_to_edit(top), naming }
+  book = Book { top, folder: io.Folder.open_to_edit(top), naming }
 
   // The system releases the lock however this process ends, so it's never left stale.
   _lock = book.folder.lock(0s) catch io.Error { reason: :busy, .. } {
     return io.report(1, "Another fresh-braille is already watching this folder.")
   }
 
-  watcher.run(top, book, using, settle)
+  watcher.run(book, using, settle)
   0
 }
 

@@ -1191,13 +1191,13 @@ test "a link that may hide chapters is named before each tally, and no other lin
       if timing == moment { link(name, "/here/{target.path}") }
     }
 
+    wait(100ms)
     named: List<Text> = if is_visible and target.may_be_folder { [linked_line(name)] } else { [] }
     tally = "1 chapter, none out of date."
     heard = watcher.stdout().lines()[1..].map(line => copy line)
     expect heard.filter(line => line != "a.txt is ready.") == match timing {
       :before_start | :before_tally => named + [tally]
-      :later => [tally] + named
-      :before_stop => [tally]
+      :later | :before_stop => [tally] + named
     }
 
     expect heard_from(watcher, () => watcher.signal(:int)) == named + ["Stopped. {tally}"]
@@ -1219,12 +1219,29 @@ test "a linked folder is named as soon as it arrives, like one that can't be rea
 
 test "a link to nothing is named once its folder is there, and before the tally" with scenarios {
   with_book(() => {
-    for name in ["vol2", "vol3"] { link(name, "../{name}") }
+    for name in ["vol2", "vol3", "vol4"] { link(name, "../{name}") }
     watcher = start_command(command)
     wait(1500ms)
     expect heard_from(watcher, () => by_hand(() => io.make_folders("vol2")))
       == ["a.txt is ready.", linked_line("vol2"), "1 chapter, none out of date."]
     expect heard_from(watcher, 1m, () => by_hand(() => io.make_folders("vol3")))
       == [linked_line("vol3")]
+    by_hand(() => io.make_folders("vol4"))
+    expect heard_from(watcher, () => watcher.signal(:int))[2..]
+      == [linked_line("vol4"), "Stopped. 1 chapter, none out of date."]
+  })
+}
+
+test "a link that has a chapter's name counts as a chapter, wherever it leads" with scenarios {
+  with_book(() => {
+    target = each(Target.folder, :file, :absent)
+    link("c.txt", "/here/{target.path}")
+    named: List<Text> = if target.may_be_folder { [linked_line("c.txt")] } else { [] }
+    expect start_watching().stdout().lines()[1..].map(line => copy line)
+      == named + [
+        "a.txt is ready.",
+        "c.txt is out of date. Links are not followed.",
+        "2 chapters, 1 out of date.",
+      ]
   })
 }

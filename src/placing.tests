@@ -7,7 +7,7 @@ with Fs, Disk, FileInfo, FileControl = FakeDisk.new(), Console = FakeStdout.new(
 
 fn open_book() -> Book {
   naming = Naming.of(["txt"], "brf") else panic("the types differ")
-  Book { folder: io.Folder.open_or_create("book"), naming }
+  Book { top: "book", folder: io.Folder.open_or_create("book"), naming }
 }
 
 fn origin_of(text: Str) -> Origin { Origin { chapter: digest_of(text), command: "upper" } }

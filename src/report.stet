@@ -42,6 +42,12 @@ pub fn say_unreadable(folder: Str) {
   say("The folder {folder} can't be read.")
 }
 
+pub fn say_linked(folder: Str) {
+  claim say called
+
+  say("The folder {folder} is a link. Links are not followed.")
+}
+
 pub fn say_behind(chapter: Str) { say("{chapter} is out of date.") }
 
 pub fn tally(chapters: Int, out_of_date: Int) -> Text {

@@ -26,25 +26,27 @@ const sweep_period = 1m
 data LastTurn { sight: Sight?, outcome: Outcome }
 
 type Watcher {
-  top: Path,
   book: Book,
   converter: Converter,
   schedule: Schedule,
   next_sweep: MonotonicTime,
   last_turns: Map<Text, LastTurn> = Map(),
+  // The folders that have been named as left out.
   unreadable_folders: List<Text> = [],
+  linked_folders: List<Text> = [],
   // Displaced files that couldn't be given a visible name. A restart tries them again.
   stuck_strays: Set<Text> = Set(),
   // The chapters that were there at the start, and haven't finished a turn yet.
   unvisited: Set<Text> = Set(),
 }
 
-// Keeps the braille up to date until the task is canceled. `top` is the book's folder.
-pub fn run(top: Path, take book: Book, using: Converter, settle: Duration) {
+// Keeps the braille up to date until the task is canceled.
+pub fn run(take book: Book, using: Converter, settle: Duration) {
+  top = book.top
+
   // The watch begins before the first listing, so that no save can fall between the two.
   var tree = file_watch.watch_tree_filtered(top, [], is_skipped)
   var watcher = Watcher {
-    top,
     book,
     converter: using,
     schedule: Schedule.new(settle),
@@ -98,9 +100,11 @@ fn Watcher.survey(self, listing: Listing) -> Survey {
 }
 
 // Ends the first round. A chapter whose turn left it out of date has been named already.
-fn Watcher.say_tally(self) {
-  survey = @survey(@book.list())
+fn Watcher.say_tally(edit self) {
+  listing = @book.list()
+  survey = @survey(listing)
   if is_stopping() { return }  // The survey was cut short.
+  @name_folders_left_out(listing)
   for chapter in survey.behind {
     if @last_turns.get(chapter)?.outcome is not some(:out_of_date(_)) { report.say_behind(chapter) }
   }
@@ -113,6 +117,7 @@ fn Watcher.sign_off(edit self) {
   listing = @book.list()
   @recover_strays(listing)
   for folder in listing.unreadable_folders { report.say_unreadable(folder) }
+  for folder in listing.linked_folders { report.say_linked(folder) }
 
   survey = @survey(listing)
   for file in survey.reports {
@@ -163,7 +168,7 @@ fn Watcher.handle(edit self, change: unix.Change) {
   }
 
   hint: Hint = match change.kind {
-    :watch_ended => fail io.error(@top, :missing)
+    :watch_ended => fail io.error(@book.top, :missing)
     :events_lost | :unreadable => return @sweep()
     :created | :written => :writing
     :closed_after_write | :moved_here => :saved
@@ -179,6 +184,18 @@ fn Watcher.handle(edit self, change: unix.Change) {
     }
   } else if @book.naming.chapter_of(name) is some(chapter) {
     @schedule.notice(chapter, if chapter == name { hint } else { :other }, now)
+  } else if change.kind is :created | :moved_here {
+    @name_if_linked(name)
+  }
+}
+
+fn Watcher.name_if_linked(edit self, name: Str) {
+  found = @book.folder.stat(name) catch _ { return }  // The next sweep looks again.
+  if found is some(stat)
+      and @book.is_linked_folder(name, stat.kind)
+      and not @linked_folders.has(name) {
+    report.say_linked(name)
+    @linked_folders.push(name)
   }
 }
 
@@ -194,7 +211,7 @@ fn Watcher.sweep(edit self) {
     @schedule.waiting.get(chapter) == waiting
   }
 
-  // A folder that can't be read is named, unless the sweep before found that too.
+  // A folder that can't be read is named, unless it has been already.
   claim if succeeds {
     last Book.list returned listing
       and @unreadable_folders == listing.unreadable_folders
@@ -203,28 +220,48 @@ fn Watcher.sweep(edit self) {
       }
   }
 
+  // So is one that's a link.
+  claim if succeeds {
+    last Book.list returned listing
+      and @linked_folders == listing.linked_folders
+      and every folder in listing.linked_folders {
+        (old @linked_folders).has(folder) or report.say_linked(folder) called
+      }
+  }
+
   claim if succeeds {
     last Clock.monotonic returned now and @next_sweep == now + 1m
   }
 
   // The watch stays with the old folder if another takes its place.
-  is_same =
-    io.stat(@top) is some(named) and @book.folder.stat() is some(held) and named.is_same_file(held)
-  if not is_same { fail io.error(@top, :missing) }
+  is_same = io.stat(@book.top) is some(named)
+    and @book.folder.stat() is some(held)
+    and named.is_same_file(held)
+  if not is_same { fail io.error(@book.top, :missing) }
 
   listing = @book.list()
   @recover_strays(listing)
-  for folder in listing.unreadable_folders {
-    if not @unreadable_folders.has(folder) { report.say_unreadable(folder) }
-  }
-
-  @unreadable_folders = listing.unreadable_folders
+  @name_folders_left_out(listing)
   now = Clock.monotonic()
   for chapter in listing.chapters + @last_turns.keys() {
     if not @schedule.waiting.has(chapter) { @schedule.notice(chapter, :other, now) }
   }
 
   @next_sweep = now + sweep_period
+}
+
+// Names each folder whose chapters can't be counted, once for as long as that lasts.
+fn Watcher.name_folders_left_out(edit self, listing: Listing) {
+  for folder in listing.unreadable_folders {
+    if not @unreadable_folders.has(folder) { report.say_unreadable(folder) }
+  }
+
+  for folder in listing.linked_folders {
+    if not @linked_folders.has(folder) { report.say_linked(folder) }
+  }
+
+  @unreadable_folders = listing.unreadable_folders
+  @linked_folders = listing.linked_folders
 }
 
 // Brings out each correction that's hidden where no turn would find it.

@@ -44,7 +44,19 @@ wait_for heard 'a.txt is ready.'
 holds book/a.txt.brf ONE
 
 # Hidden folders, such as the program's own, don't use up Linux's watches.
-test "$(cat /proc/$watcher/fdinfo/* 2> /dev/null | grep -c '^inotify')" = 1
+watches() { cat /proc/$watcher/fdinfo/* 2> /dev/null | grep -c '^inotify'; }
+test "$(watches)" = 1
+
+# A linked folder is named and isn't watched. Other links pass in silence.
+mkdir outside
+echo bee > outside/b.txt
+ln -s ../outside/b.txt book/file
+ln -s ../nothing book/dangling
+ln -s circle book/circle
+ln -s ../outside book/vol2
+wait_for heard 'The folder vol2 is a link. Links are not followed.'
+test "$(grep -c 'is a link' heard)" = 1
+test "$(watches)" = 1
 
 # An edit that keeps the size and the timestamp.
 touch -r book/a.txt stamp
