@@ -1245,3 +1245,26 @@ test "a link that has a chapter's name counts as a chapter, wherever it leads" w
       ]
   })
 }
+
+fn mode_of(name: Str) -> Int? {
+  main_host()
+    .run_function(
+      () => file_details.metadata(system.any_path("book/{name}"), follow: false)?.mode catch e {
+        panic("{e}")
+      }
+    )
+}
+
+test "first braille is as private as its chapter, and later braille keeps its own mode"
+    with scenarios {
+  with_book(() => {
+    (chapter_mode, braille_mode) =
+      each((0o600, 0o600), (0o640, 0o640), (0o604, 0o604), (0o444, 0o644), (0o666, 0o644))
+    set_mode("a.txt", chapter_mode)
+    watcher = start_watching()
+    expect mode_of("a.txt.brf") == braille_mode
+    set_mode("a.txt.brf", 0o644)
+    save_and_convert(watcher, "two")
+    expect mode_of("a.txt.brf") == 0o644
+  })
+}
