@@ -1268,3 +1268,58 @@ test "first braille is as private as its chapter, and later braille keeps its ow
     expect mode_of("a.txt.brf") == 0o644
   })
 }
+
+test "first braille has the usual permissions for just those who may read its chapter"
+    with scenarios {
+  with_book(() => {
+    (umask, usual) = each((0o022, (4, 4)), (0o002, (6, 4)), (0o000, (6, 6)), (0o077, (0, 0)))
+    (group, others) = (each(0..8), each(0..8))
+    main_host().edit_disk(disk => disk.default_umask = umask)
+    set_mode("a.txt", 0o400 + 8 * group + others)
+    _ = start_watching()
+    expect mode_of("a.txt.brf")
+      == 0o600 + 8 * (if group >= 4 { usual.0 } else { 0 }) + if others >= 4 { usual.1 } else { 0 }
+  })
+}
+
+test "a chapter that's for one group gives no braille to another" with scenarios {
+  with_book(() => {
+    (is_shared_folder, chapter_group, mode) = (each(false, true), each(0, 7), each(0o640, 0o644))
+    by_hand(() => {
+      file_details.chown("book", none, 7)
+      file_details.chmod("book", if is_shared_folder { 0o2755 } else { 0o755 })
+      file_details.chown("book/a.txt", none, chapter_group)
+    })
+
+    set_mode("a.txt", mode)
+    _ = start_watching()
+    braille_group = if is_shared_folder { 7 } else { 0 }
+    expect mode_of("a.txt.brf")
+      == if mode == 0o640 and braille_group != chapter_group { 0o600 } else { mode }
+  })
+}
+
+test "no file shows a private chapter's first braille, at any instant" with scenarios {
+  set_time_limit(120s)
+  with_book(() => {
+    use_disk(each(DiskKind.local, :nfs))
+    _ = start_watching()
+    set_mode("a.txt", 0o600)
+    by_hand(() => io.remove("book/a.txt.brf"))
+    _ = meddle_at(each(1..=max_operations), () => {
+      expect files_holding("TWO").all(name => mode_of(name) == 0o600)
+    })
+
+    expect braille() == "TWO" and mode_of("a.txt.brf") == 0o600
+  })
+}
+
+test "public braille that's deleted at any instant passes on no permissions" with scenarios {
+  set_time_limit(120s)
+  with_book(() => {
+    _ = start_watching()
+    set_mode("a.txt", 0o600)
+    meddled = meddle_at(each(1..=max_operations), () => by_hand(() => io.remove("book/a.txt.brf")))
+    expect braille() == "TWO" and mode_of("a.txt.brf") == if meddled { 0o600 } else { 0o644 }
+  })
+}
