@@ -16,8 +16,6 @@
   own. Nothing is lost, but if their braille differs, one takes the other's for a hand correction.
 - **Should records follow a renamed chapter or folder?** They don't, so braille that moved with it
   counts as having been there before. If the converter adds the date, it has to be deleted by hand.
-- **Should new braille be as private as its chapter?** A chapter's first braille gets the usual
-  permissions for a new file, and later braille keeps those of the one before.
 
 ## Rules that must always hold
 1. Braille that I corrected by hand is never overwritten or removed, even if I save it at the last
@@ -59,6 +57,10 @@
   crash or a failure left in doubt. If one comes back, the chapter is converted for comparison, and
   is ready if that makes just the same. Braille counts as the latest until its successor has been
   seen in place, so if it comes back after a crash in that instant, it's replaced again.
+- Braille that has none to replace gets the usual permissions for a new file, even as a draft, but
+  none for the group or for others if they may not read the chapter. If its group isn't the
+  chapter's, that group only gets any if everyone may read the chapter. Later braille keeps the
+  permissions of the one before.
 - Braille that another program has open for writing isn't replaced until it's closed.
 - A correction that was displaced at the last instant is put back. If that can't be done, as when
   another has its name by then, it's kept as `CHAPTER.corrected-1.brf`, and the program says so.
@@ -72,7 +74,8 @@
 - A chapter that can't be read counts as out of date, and so does one whose braille can't be. That
   braille is kept. A folder that can't be read or is a link is named once, within a minute and
   before the first tally.
-- A deleted chapter's braille stays. Deleted braille is made again.
+- A deleted chapter's braille stays. Deleted braille is made again. If it's deleted in the instant
+  after it was placed, the one before it is put back first, and passes on its permissions.
 - A lost or damaged record makes its braille count as having been there before the program.
 - Once every chapter has had its first turn, a tally says how the book stands at that moment.
 - One copy watches a folder at a time. It exits with 2 for a wrong command line or a missing

@@ -42,6 +42,9 @@ that chapter, rename or delete yours. The program remembers its work in the fold
 If a chapter's earlier braille comes back, as from a backup, it's kept too, but you hear that the
 chapter is out of date. At least the last 100 results are remembered for each chapter.
 
+A chapter's first braille gives nothing to the group, or to others, if they may not read the chapter.
+Later braille keeps the permissions of the one before, even if you make the chapter private.
+
 A link to a folder isn't followed, so its chapters aren't converted or counted. You hear its name.
 
 Linux can't say whether a file is open on a network disk, or if it's another user's. There, braille
@@ -111,6 +114,10 @@ That your options and command reach the proved code as you typed them is only te
    - *Only tested:* telling which links lead to folders, and naming one as it arrives, before the
      first tally and at a stop.
 
+**Private chapters.** It's proved that the mode which is worked out for first braille has nothing
+for a group or for others that the chapter's mode doesn't let read, and that the draft is asked for
+with it. Reading the chapter's mode and group, and what the files then get, are only tested.
+
 **The tests** on a simulated machine put a hand correction, an edit, a renamed folder, a stop or a
 kill before each file operation of a conversion. They also have slow saves, logs in the folder,
 files and folders that can't be read, power cuts, failing and full disks, disks like NFS, and random
@@ -126,5 +133,6 @@ network disk with strace, and are skipped without it.
   braille that was replaced more than a day before is lost.
 - Earlier braille is only known byte for byte. With any other change it counts as a correction, and
   so as up to date until its chapter changes.
+- Who may read a chapter is judged by its mode and group, and not by an access control list.
 - A disk that has neither hard links nor a rename that refuses to replace can lose a correction
   that's saved in the instant when new braille takes a free name.

@@ -1264,6 +1264,7 @@ test "first braille is as private as its chapter, and later braille keeps its ow
     watcher = start_watching()
     expect mode_of("a.txt.brf") == braille_mode
     set_mode("a.txt.brf", 0o644)
+    set_mode("a.txt", 0o600)
     save_and_convert(watcher, "two")
     expect mode_of("a.txt.brf") == 0o644
   })
@@ -1319,7 +1320,22 @@ test "public braille that's deleted at any instant passes on no permissions" wit
   with_book(() => {
     _ = start_watching()
     set_mode("a.txt", 0o600)
-    meddled = meddle_at(each(1..=max_operations), () => by_hand(() => io.remove("book/a.txt.brf")))
-    expect braille() == "TWO" and mode_of("a.txt.brf") == if meddled { 0o600 } else { 0o644 }
+    save("a.txt", "two")
+    operation = each(1..=max_operations)
+    (_, deleted) = sim.pause_at_file_operation(
+      operation,
+      1m,
+      () => wait(2500ms),
+      _ => { by_hand(() => io.remove("book/a.txt.brf")) },
+    )
+
+    if operation == 1 { expect deleted is not none }
+    if operation == max_operations { expect deleted is none }
+
+    // Just after the exchange, an empty name gets the old braille back, as it does after a crash.
+    has_predecessor = deleted is none or braille() == "ONE"
+    wait(10s)
+    expect braille() == "TWO"
+      and mode_of("a.txt.brf") == if has_predecessor { 0o644 } else { 0o600 }
   })
 }

@@ -7,6 +7,7 @@
 import io
 import ./book { Book, Listing, key_of }
 import ./names
+import ./privacy
 import ./records { Digest, Made, Origin, Record, digest_of }
 import ./report
 import ./retention
@@ -178,6 +179,13 @@ fn swap_in(book: Book, at: Place, snapshot: [u8], braille: [u8], record: Record)
       and is_synced
   }
 
+  // With nothing to replace, the draft is as private as its chapter from the start.
+  claim before io.Folder.stage(mode: given) {
+    last privacy.first_mode(_, name) returned some(allowed)
+      and name == at.chapter
+      and given == allowed
+  }
+
   // What's exchanged for the braille file is that draft.
   claim before io.Folder.swap(_, from, to, _) {
     last io.Folder.rename_new(_, drafted, moved, _, _) returned _
@@ -209,15 +217,21 @@ fn swap_in(book: Book, at: Place, snapshot: [u8], braille: [u8], record: Record)
   ]
 
   folder = book.folder
-  folder.stage(at.braille, braille, at: at.draft)
+  mode = privacy.first_mode(book, at.chapter) else return
+  is_first = not folder.exists(at.braille)
 
-  // The draft has the old file's permissions. Unless it can be read, it would pass for a
-  // correction.
+  // The mode mustn't come from another file that has taken the chapter's name.
+  if is_first and not book.still_matches(at.chapter, snapshot) { return }
+  folder.stage(at.braille, braille, at: at.draft, mode: mode)
+
+  // The draft has the old file's permissions, if there is one. Unless it can be read, it would pass
+  // for a correction.
   _ = folder.open(at.draft)
   folder.rename_new(at.draft, at.aside)
 
   // The slow writes are done, so these checks come as late as they can.
   found = book.look_at(at.braille)
+  if is_first != (found is :missing) { return }  // The draft may have the wrong permissions.
   if not record.may_replace(found) or not book.still_matches(at.chapter, snapshot) { return }
   if found is :missing { return folder.rename_new(at.aside, at.braille) }
   if folder.swap(at.aside, at.braille) { return }

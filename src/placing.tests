@@ -1,9 +1,11 @@
 import file_details
 import system { FakeDisk, FakeStdout }
-import unix { FileControl }
+import unix { FakeProcess, FileControl }
 import ./names { Naming }
 
-with Fs, Disk, FileInfo, FileControl = FakeDisk.new(), Console = FakeStdout.new()
+with Fs, Disk, FileInfo, FileControl = FakeDisk.new(),
+  Console = FakeStdout.new(),
+  Process = FakeProcess.new()
 
 fn open_book() -> Book {
   naming = Naming.of(["txt"], "brf") else panic("the types differ")
