@@ -35,9 +35,16 @@ fn fake_converter(_name: Str) -> u8 {
 
 const command = `book upper {in} {out}`
 
-fn with_book(scene: fn()) {
+fn with_book(settings: [Str] = [], scene: fn()) {
   files: List<(Str, [u8])> = [("book/a.txt", "one"), ("book/cover.png", "picture")]
-  scenarios.run(main, autostart: false, files: files, other_programs: fake_converter, scene)
+  scenarios.run(
+    main,
+    autostart: false,
+    settings: settings,
+    files: files,
+    other_programs: fake_converter,
+    scene,
+  )
 }
 
 fn braille() -> Text? { read_file("book/a.txt.brf") }
@@ -1337,5 +1344,21 @@ test "public braille that's deleted at any instant passes on no permissions" wit
     wait(10s)
     expect braille() == "TWO"
       and mode_of("a.txt.brf") == if has_predecessor { 0o644 } else { 0o600 }
+  })
+}
+
+const in_temp_folder = "The problem is in the temporary folder."
+
+test "a missing temporary folder is told apart from a missing chapter" with scenarios {
+  with_book(["TMPDIR=/here/scratch"], () => {
+    watcher = start_watching()
+    expect watcher.stdout().lines()[1..] == [
+      "a.txt is out of date. File problem: no such file or folder.",
+      in_temp_folder,
+      "1 chapter, 1 out of date.",
+    ]
+    expect heard_from(watcher, 3m, () => {}) == []
+    expect heard_from(watcher, 61s, () => by_hand(() => io.make_folders("scratch")))
+      == ["a.txt is ready."]
   })
 }
