@@ -1362,3 +1362,22 @@ test "a missing temporary folder is told apart from a missing chapter" with scen
       == ["a.txt is ready."]
   })
 }
+
+test "the temporary folder is blamed for its own troubles, and not for the book's" with scenarios {
+  with_book(["TMPDIR=/here/scratch"], () => {
+    by_hand(() => io.make_folders("scratch"))
+    watcher = start_watching()
+    folder = each("scratch", "book/.fresh-braille")
+    cause = each(system.FsError.denied, :not_folder)
+    by_hand(() => if cause is :denied {
+      file_details.chmod(system.any_path(folder), 0o500)
+    } else {
+      io.remove_tree(system.any_path(folder))
+      io.save(system.any_path(folder), "a file")
+    })
+
+    heard = heard_from(watcher, 5m, () => save("a.txt", "two"))
+    expect heard[0] == "a.txt is out of date. File problem: {cause}." and braille() == "ONE"
+    expect heard[1..].join("\n") == if folder == "scratch" { in_temp_folder } else { "" }
+  })
+}
