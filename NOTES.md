@@ -44,7 +44,8 @@
   the others until its time limit.
 - Every chapter is also compared once a minute, for edits that Linux doesn't report.
 - A converter that failed is run again when the chapter or its braille changes, at a save, or at a
-  restart. A file problem other than denied access is also tried again each minute.
+  restart. A file problem other than denied access is also tried again each minute. If it's in the
+  temporary folder, a second line says so.
 - Another command line makes every chapter out of date. A change inside the converter or its tables
   isn't noticed, nor is one to a file that a chapter includes. Delete the braille to have it made
   again.

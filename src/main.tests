@@ -311,7 +311,8 @@ test "a full disk is told once, and tried again until there's room" with scenari
       main_host().edit_disk(disk => disk.free_bytes = 0)
     })
 
-    expect heard.size == 1 and heard[0].starts_with("a.txt is out of date. File problem:")
+    expect heard.size == 2 and heard[0].starts_with("a.txt is out of date. File problem:")
+    expect heard[1] == in_temp_folder  // The snapshot is the first thing that's written.
     expect braille() == "ONE"
     later = heard_from(watcher, 70s, () => main_host().edit_disk(disk => disk.free_bytes = 1 << 20))
     expect later == ["a.txt is ready."] and braille() == "TWO"

@@ -24,12 +24,13 @@ pub type Obstacle =
   | earlier_braille
   | braille_in_use
   | file_trouble(system.FsError)
+  | temp_trouble(system.FsError)  // A file problem in the temporary folder.
 
 // Whether another turn could end differently even if the chapter and its braille stay as they are.
 pub fn Outcome.may_pass(self) -> Bool {
   // That takes a person to mend, and the runtime would print a line at every try.
-  if self is :out_of_date(:file_trouble(:denied)) { return false }
-  self is :overtaken | :out_of_date(:braille_in_use | :file_trouble(_))
+  if self is :out_of_date(:file_trouble(:denied) | :temp_trouble(:denied)) { return false }
+  self is :overtaken | :out_of_date(:braille_in_use | :file_trouble(_) | :temp_trouble(_))
 }
 
 spec fn spares_chapters(book: Book, from: Str, to: Str) -> Bool {
@@ -159,10 +160,19 @@ fn take_turn(book: Book, using: Converter, chapter: Str) -> Outcome {
   }
 
   extension = names.extension_of(chapter) else panic("every chapter has an extension")
-  braille = using.convert(snapshot, extension) catch converter.Failed(failed) {
-    // The converter may only have tripped over half of a save.
-    if not book.still_matches(chapter, snapshot) { return :overtaken }
-    return :out_of_date(:converter_failed(failed))
+  braille = using.convert(snapshot, extension) catch e {
+    match e {
+      converter.Failed(failed) => {
+        // The converter may only have tripped over half of a save.
+        if not book.still_matches(chapter, snapshot) { return :overtaken }
+        return :out_of_date(:converter_failed(failed))
+      }
+      io.Error(trouble) => {
+        // A conversion's files are all in the temporary folder, but these two aren't its fault.
+        if trouble.reason is :changed | :too_many { fail trouble }
+        return :out_of_date(:temp_trouble(trouble.reason))
+      }
+    }
   }
 
   if not book.still_matches(chapter, snapshot) { return :overtaken }

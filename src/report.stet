@@ -110,7 +110,7 @@ fn reason(obstacle: Obstacle) -> Text {
     :earlier_braille => "Its braille is from an earlier version."
     :braille_in_use => "Its braille is open in another program."
     :file_trouble(:link) => "Links are not followed."
-    :file_trouble(cause) => "File problem: {cause}."
+    :file_trouble(cause) | :temp_trouble(cause) => "File problem: {cause}."
   }
 }
 
@@ -135,6 +135,7 @@ fn advice(braille: Str, obstacle: Obstacle) -> List<Text> {
       []
     }
     :hand_work | :earlier_braille => ["To get new braille, rename or delete {braille}."]
+    :temp_trouble(_) => ["The problem is in the temporary folder."]
     :braille_in_use | :file_trouble(_) => []
   }
 }
