@@ -9,13 +9,6 @@
   "never overwritten" pull apart, and the correction wins: the old braille is moved aside and
   checked before the new is moved in. For that instant there's no braille file, or after a crash
   until the restart, but never half of one.
-- **Should a converter's own log count as a chapter?** It does if it's in the book and has a
-  chapter's type, and a converter that rewrites it on every run is then run again and again. The
-  program could start the converter in the private folder, but relative paths would stop working.
-- **Should a copy refuse a folder inside or around another copy's?** Both run, with records of their
-  own. Nothing is lost, but if their braille differs, one takes the other's for a hand correction.
-- **Should records follow a renamed chapter or folder?** They don't, so braille that moved with it
-  counts as having been there before. If the converter adds the date, it has to be deleted by hand.
 
 ## Rules that must always hold
 1. Braille that I corrected by hand is never overwritten or removed, even if I save it at the last
@@ -39,6 +32,7 @@
 - A file is taken for the program's report if it begins with the greeting, or holds a line that the
   program says about that very file, such as "log.txt is ready." It's skipped and isn't counted, and
   the program says so once, and again at a stop. So a log that begins otherwise is converted once.
+- A converter's own log is a chapter if it's in the book and has a chapter's type.
 - A chapter that was written to but is still open settles five times as long.
 - Chapters are converted one at a time, in the order they settle, so a converter that hangs delays
   the others until its time limit.
@@ -78,6 +72,9 @@
 - A deleted chapter's braille stays. Deleted braille is made again. If it's deleted in the instant
   after it was placed, the one before it is put back first, and passes on its permissions.
 - A lost or damaged record makes its braille count as having been there before the program.
+- Records don't follow a renamed chapter or folder, so the same goes for braille that moved with it.
+- A copy may watch a folder inside or around another copy's. Each has its own records, so if their
+  braille differs, one takes the other's for a hand correction.
 - Once every chapter has had its first turn, a tally says how the book stands at that moment.
 - One copy watches a folder at a time. It exits with 2 for a wrong command line or a missing
   converter, and with 1 if it can't watch the folder or the folder goes. At Ctrl-C, SIGTERM or

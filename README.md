@@ -39,6 +39,9 @@ If the converter fails or hangs, the old braille stays, and you hear which chapt
 Save the chapter to try again. Braille that you corrected by hand is kept, so to get new braille for
 that chapter, rename or delete yours. The program remembers its work in the folder's .fresh-braille.
 
+Keep your converter's log outside the book. If it has a chapter's type it counts as a chapter, so a
+converter that rewrites it would be run again and again.
+
 If a chapter's earlier braille comes back, as from a backup, it's kept too, but you hear that the
 chapter is out of date. At least the last 100 results are remembered for each chapter.
 
@@ -130,9 +133,11 @@ network disk with strace, and are skipped without it.
 - The converter runs with your rights, and is trusted when it exits with 0 and writes something.
   The tests use stand-ins, and no real braille translator.
 - Where Linux can't say whether a file is open, a day is the limit. What an editor writes through
-  braille that was replaced more than a day before is lost.
+  braille that was replaced more than a day before is lost. What it writes sooner is shown within a
+  minute, or when the conversion that's then running ends.
 - Earlier braille is only known byte for byte. With any other change it counts as a correction, and
-  so as up to date until its chapter changes.
+  so as up to date until its chapter changes. So does braille that an older version of this program
+  replaced, since that only recorded the latest.
 - Who may read a chapter is judged by its mode and group, and not by an access control list.
 - A disk that has neither hard links nor a rename that refuses to replace can lose a correction
   that's saved in the instant when new braille takes a free name.
