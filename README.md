@@ -45,8 +45,9 @@ converter that rewrites it would be run again and again.
 If a chapter's earlier braille comes back, as from a backup, it's kept too, but you hear that the
 chapter is out of date. At least the last 100 results are remembered for each chapter.
 
-A chapter's first braille gives nothing to the group, or to others, if they may not read the chapter.
-Later braille keeps the permissions of the one before, even if you make the chapter private.
+A chapter's first braille gives nothing to the group, or to others, if they may not read the
+chapter. Later braille keeps the permissions of the one before, even if you make the chapter
+private.
 
 A link to a folder isn't followed, so its chapters aren't converted or counted. You hear its name.
 
@@ -99,8 +100,9 @@ That your options and command reach the proved code as you typed them is only te
    - *Proved:* a turn that leaves braille out of date names the chapter, unless the program is
      stopping, or the turn before did the same and there's been no save since. A turn only says
      "is ready" of braille that it judged fresh or saw in place. A sweep names each folder that its
-     listing couldn't read, unless it has been named already. A chapter only counts as gone
-     if it couldn't be found, and one that's skipped as the program's report is named.
+     listing couldn't read, unless it's on the list of those that have been named. A chapter only
+     counts as gone if it couldn't be found, and one that's skipped as the program's report is
+     named.
    - *Only tested:* the wording, the tallies, and what's said at a stop.
 7. **Chapters are never changed.**
    - *Proved:* in your folder, the program never writes, moves or removes a name that counts as a
