@@ -1,30 +1,39 @@
 # Notes
 
 ## Open questions about the spec
-- **Which files are documents?** The spec doesn't say. They're chosen by extension, so that pictures
-  and editors' scratch files never reach the converter, and `--type` changes the list.
-- **What about a braille file that was there before the program?** Nothing says who wrote it, so it
-  counts as corrected by hand, unless it's byte for byte what the converter makes from the chapter.
-- **What if a disk can't exchange two files in one step,** as NFS can't? Then "atomically" and
-  "never overwritten" pull apart, and the correction wins: the old braille is moved aside and
-  checked before the new is moved in. For that instant there's no braille file, or after a crash
-  until the restart, but never half of one.
+- **May an accepted offer be up to date if it's byte for byte some earlier braille?** The ticket and
+  rule 8 pull apart there. It may, if the program wrote it from the chapter as it is now, or if it's
+  your braille that counts as accepted. An offer that you changed into earlier braille may not.
+- **What if earlier braille comes back while there's an offer?** It gets no offer, but the one that's
+  there stays, since it may now hold the only copy of your corrections. It can still be accepted.
+- **What about a correction whose last line has no line feed?** Anywhere but at the very end it would
+  join two lines, which is another change to the conversion. So there it isn't carried.
 
 ## Rules that must always hold
-1. Braille that I corrected by hand is never overwritten or removed, even if I save it at the last
-   instant, and doesn't stay hidden, within README.md's limits.
-2. My braille file is always whole. A converter that fails or hangs leaves the last good one, and
-   so does a crash.
-3. Braille made from a chapter that I've changed since is thrown away, and made again.
+1. Braille that I corrected by hand, or an offer that I changed, is never overwritten or removed,
+   even if I save it at the last instant, and doesn't stay hidden, within README.md's limits.
+2. My braille file is always whole, and so is an offer. A converter that fails or hangs leaves the
+   last good one, and so does a crash.
+3. Braille or an offer made from a chapter that I've changed since is thrown away, and made again.
 4. Every edit is converted once it has settled, whatever its timestamp and however it was saved.
 5. The program's own writes never set off another conversion.
 6. When a chapter's braille can't be brought up to date, I'm told which chapter, in a plain line.
 7. My chapters are never changed.
 8. Braille that the program remembers making from an earlier version is never counted as up to date,
-   unless the converter would make just that now.
+   unless the converter would make just that now, or I've accepted it as this version's offer.
 9. No chapter is left out of the tally in silence because its folder is a link.
+10. Each correction is either in the offer, byte for byte, or I'm told that it isn't. The program
+    makes no other change to the conversion.
+11. An accepted offer is only up to date if it came from the chapter and command as they are now.
+12. The copies that the program keeps are for me alone to read.
 
 ## Other rules
+- Documents are chosen by extension, and `--type` changes the list.
+- Braille that was there before the program counts as corrected by hand, unless it's byte for byte
+  what the converter makes from the chapter.
+- Where a disk can't exchange two files in one step, as NFS can't, the old braille or offer is moved
+  aside and checked before the new is moved in. For that instant there's none, or after a crash
+  until the restart, but never half of one.
 - Subfolders are watched too. Names that begin with `.` or `~$` are ignored. A chapter that's a link
   is reported, and not followed.
 - A link is named as a folder if it leads to one, or if Linux won't say what it leads to. If it has
@@ -56,7 +65,24 @@
   none for the group or for others if they may not read the chapter. If its group isn't the
   chapter's, that group only gets any if everyone may read the chapter. Later braille keeps the
   permissions of the one before.
-- Braille that another program has open for writing isn't replaced until it's closed.
+- Braille or an offer that another program has open for writing isn't replaced until it's closed.
+  An offer that's open when it would be removed is kept and announced, like a changed one.
+- A line includes its line feed. Where lines can be matched in several ways, two runs that could be
+  one count as one correction. Corrections overlap if they'd replace the same line, and not if they
+  only share a neighbor.
+- An offer takes your braille's permissions each time that it's written, and keeps its own when it's
+  accepted. A restart or a save of the chapter announces it again, without making it again.
+- A file that has the offer's name, and that the program has no record of, counts as a changed offer
+  that has gone stale, unless it's just what would be offered.
+- There's no offer if your braille or the offer's name is a link or a folder, if the offer can't be
+  read, or if its name would be too long. You then hear how to get new braille.
+- An offer that you made equal to your own braille isn't accepted. It's moved in if your braille is
+  missing, and is still a correction of the old conversion.
+- A stale offer with no corrections in it is moved in, and then replaced like any plain braille.
+- The last 100 superseded offers and corrections that an offer replaced are remembered, apart from
+  the results. An accepted offer joins them once the braille is from another conversion.
+- A conversion is only placed or offered once its copy is kept. A copy that's lost or damaged makes
+  it unknown. A deleted chapter's copies stay, like its record.
 - A correction that was displaced at the last instant is put back. If that can't be done, as when
   another has its name by then, it's kept as `CHAPTER.corrected-1.brf`, and the program says so.
 - Where Linux can't say whether displaced braille is open, it's retained, hidden beside its chapter,
