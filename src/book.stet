@@ -6,7 +6,7 @@ import ./names { Naming }
 import ./records { Digest, Found, Record, digest_of }
 import ./retention { Retained }
 
-const records_folder = ".fresh-braille"
+pub const records_folder = ".fresh-braille"
 
 // `folder` was opened from the path `top`.
 pub data Book { top: Path, folder: io.Folder, naming: Naming }

@@ -556,7 +556,7 @@ test "a mistake on the command line is explained" with scenarios {
 }
 
 // More than one conversion takes, which the tests below check.
-const max_operations = 240
+const max_operations = 360
 
 // Saves "two" as the chapter, and stops the program just before one of the file operations that
 // follow, to do `meddle`.
@@ -679,6 +679,11 @@ fn files_holding(text: Str) -> List<Text> {
   entries.map(entry => entry.name).filter(name => read_file("book/{name}") == text)
 }
 
+// The same, without the private copies that are kept with the records.
+fn braille_holding(text: Str) -> List<Text> {
+  files_holding(text).filter(name => not name.starts_with(".fresh-braille/"))
+}
+
 test "a correction that a crash left hidden is shown, even if its chapter has gone" with scenarios {
   with_book(() => {
     start_watching().signal(:kill)
@@ -760,7 +765,7 @@ test "a correction can be seen after any crash, however the book has changed" wi
     _ = meddle_at(each(1..=max_operations), () => watcher.signal(:kill))
 
     // Wherever the old braille is now, it could have been corrected just before it went there.
-    [displaced, ..] = files_holding("ONE") else return
+    [displaced, ..] = braille_holding("ONE") else return
     save(displaced, "by hand")
     _ = start_command(rearrange(each(Rearranging.all)))
     wait(5s)
@@ -787,7 +792,7 @@ test "no braille is left hidden, at whatever instant its folder is renamed" with
     if operation == 1 { expect renamed is not none }
     if operation == 2 * max_operations { expect renamed is none }
     wait(70s)
-    expect files_holding("BEE").all(name => name is "v2/b.txt.brf" | "v2/recovered-1.brf")
+    expect braille_holding("BEE").all(name => name is "v2/b.txt.brf" | "v2/recovered-1.brf")
   })
 }
 
@@ -1380,5 +1385,36 @@ test "the temporary folder is blamed for its own troubles, and not for the book'
     heard = heard_from(watcher, 5m, () => save("a.txt", "two"))
     expect heard[0] == "a.txt is out of date. File problem: {cause}." and braille() == "ONE"
     expect heard[1..].join("\n") == if folder == "scratch" { in_temp_folder } else { "" }
+  })
+}
+
+fn copies_of(text: Str) -> List<Text> {
+  files_holding(text).filter(name => name.starts_with(".fresh-braille/"))
+}
+
+test "a private copy is kept of the latest conversion, and of no other" with scenarios {
+  with_book(() => {
+    main_host().edit_disk(disk => disk.default_umask = 0)
+    save_and_convert(start_watching(), "two")
+    [kept] = copies_of("TWO") else panic("there isn't one copy")
+    expect mode_of(kept) == 0o600 and mode_of(kept.cut_last('/').0) == 0o700
+    expect copies_of("ONE") == []
+  })
+}
+
+test "braille that's found as it was placed is copied, if its copy is lost or damaged"
+    with scenarios {
+  with_book(() => {
+    watcher = start_watching()
+    [kept] = copies_of("ONE") else panic("there isn't one copy")
+    if each(true, false) {
+      save(kept, "damaged")
+    } else {
+      by_hand(() => io.remove_tree(system.any_path("book/{kept.cut_last('/').0}")))
+    }
+
+    save("a.txt", each("one", "fail"))
+    _ = restart(watcher)
+    expect copies_of("ONE") == [kept] and mode_of(kept) == 0o600
   })
 }

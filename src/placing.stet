@@ -6,6 +6,7 @@
 // If it is, but Linux can't say whether someone still has it open, it goes to retention.stet.
 import io
 import ./book { Book, Listing, key_of }
+import ./copies
 import ./names
 import ./privacy
 import ./records { Digest, Made, Origin, Record, digest_of }
@@ -122,7 +123,7 @@ pub fn place(book: Book, chapter: Str, snapshot: [u8], origin: Origin, braille: 
       and found == :file(digest_of(braille))
   }
 
-  claim never uses files except [files.read, Book.save_record, tidy, swap_in]
+  claim never uses files except [files.read, Book.save_record, copies.keep, tidy, swap_in]
 
   at = Place.of(book, chapter)
   made = Made { origin, braille: digest_of(braille) }
@@ -131,6 +132,7 @@ pub fn place(book: Book, chapter: Str, snapshot: [u8], origin: Origin, braille: 
 
   // A file that's just what the converter makes holds no correction, whoever put it there.
   if found == :file(made.braille) {
+    copies.keep(book, at.braille, braille)
     book.save_record(at.braille, before.with_placed(made))
     return :placed
   }
@@ -140,6 +142,7 @@ pub fn place(book: Book, chapter: Str, snapshot: [u8], origin: Origin, braille: 
   if book.folder.is_open_for_writing(at.braille) == true { return :in_use }
 
   record = Record { ..before, pending: made }
+  copies.keep(book, at.braille, braille)
   book.save_record(at.braille, record)
   swap_in(book, at, snapshot, braille, record) catch e {
     // If this fails too, the next look at the chapter tries again.

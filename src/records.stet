@@ -52,6 +52,11 @@ pub fn Record.is_earlier(self, found: Found) -> Bool {
   found is :file(digest) and @remembers(digest) and not @is_placed(found)
 }
 
+// Whether corrections may yet have to be found by comparing with this conversion.
+pub fn Record.needs_copy(self, conversion: Str) -> Bool {
+  [@placed, @pending].any(made => made?.braille == conversion)
+}
+
 // Adds this braille as the newest, or moves it there.
 fn with_newest(digests: [Digest], made: Made?) -> List<Digest> {
   claim if made is some(newest) { result.has(newest.braille) }

@@ -4,6 +4,7 @@ import system
 import tasks
 import ./book { Book }
 import ./converter { Converter }
+import ./copies
 import ./names
 import ./placing
 import ./records { Origin, Record, Standing, digest_of }
@@ -63,11 +64,14 @@ pub fn refresh(book: Book, using: Converter, chapter: Str) -> Outcome {
     or (last take_turn(_, _, name) returned outcome and name == chapter and result == outcome)
     or (result is :own_report and holds_report(chapter: chapter) returned true)
 
-  take_turn(book, using, chapter) catch e {
+  ended = take_turn(book, using, chapter) catch e {
     // Telling of this trouble would change the report, and so lead to the same trouble again.
     if holds_report(book, chapter) { return :own_report }
     if e.reason is :changed { :overtaken } else { :out_of_date(:file_trouble(e.reason)) }
   }
+
+  copies.prune(book, book.naming.braille_of(chapter)) catch _ {}  // The next turn tries again.
+  ended
 }
 
 // Judges a chapter as it is now, and changes nothing. Returns none if it's gone.
@@ -153,7 +157,14 @@ fn take_turn(book: Book, using: Converter, chapter: Str) -> Outcome {
   snapshot = book.read_chapter(chapter) else return :gone
   if report.is_report(chapter, snapshot) { return :own_report }
   origin = origin_of(snapshot, using)
-  match record.standing(origin, book.look_at(book.naming.braille_of(chapter))) {
+  name = book.naming.braille_of(chapter)
+  found = book.look_at(name)
+  if record.is_placed(found) and found is :file(digest) {
+    // Braille is no less ready for having no copy, and the next turn tries again.
+    copies.learn(book, name, digest) catch _ {}
+  }
+
+  match record.standing(origin, found) {
     :fresh => return :already_fresh
     :corrected => return :corrected
     :out_of_date => {}
