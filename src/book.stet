@@ -90,11 +90,22 @@ pub fn Book.look_at(self, name: Str) -> Found {
   :file(digest_of(contents))
 }
 
-// The contents of a chapter and of its braille at one moment.
-pub data Sight { chapter: Found, braille: Found }
+// An offer that can't be read, or whose name is too long, is no file that the program can use.
+pub fn Book.look_at_offer(self, chapter: Str) -> Found {
+  @look_at(@naming.offer_of(chapter)) catch io.Error { reason: :denied | :invalid, .. } {
+    :not_a_file
+  }
+}
+
+// The contents of a chapter, its braille and its offer at one moment.
+pub data Sight { chapter: Found, braille: Found, offer: Found }
 
 pub fn Book.sight(self, chapter: Str) -> Sight {
-  Sight { chapter: @look_at(chapter), braille: @look_at(@naming.braille_of(chapter)) }
+  Sight {
+    chapter: @look_at(chapter),
+    braille: @look_at(@naming.braille_of(chapter)),
+    offer: @look_at_offer(chapter),
+  }
 }
 
 // Stands for a braille file in the names of the program's own files, which mustn't grow too long.

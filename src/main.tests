@@ -183,7 +183,9 @@ test "a correction is kept until it's moved out of the way" with scenarios {
     save("a.txt.brf", "by hand")
     expect heard_from(watcher, () => save("a.txt", "two")) == [
       "a.txt is out of date. Its braille may hold hand corrections.",
-      "To get new braille, rename or delete a.txt.brf.",
+      "New braille is in a.txt.to-check.brf, with 0 of 1 correction.",
+      "Not carried, by line of a.txt.brf: 1.",
+      "To accept it, rename or delete a.txt.brf.",
     ]
     expect braille() == "by hand"
     expect heard_from(watcher, () => by_hand(() => io.remove("book/a.txt.brf")))
@@ -375,7 +377,8 @@ test "a restart names only the chapters that need attention, and counts them all
     wait(1s)
     expect start_watching().stdout().lines()[1..] == [
       "b.txt is out of date. Its braille may hold hand corrections.",
-      "To get new braille, rename or delete b.txt.brf.",
+      "New braille is in b.txt.to-check.brf, without your corrections.",
+      "To accept it, rename or delete b.txt.brf.",
       "2 chapters, 1 out of date.",
     ]
   })
@@ -569,10 +572,13 @@ fn meddle_at(operation: Int, meddle: concurrent fn()) -> Bool {
   meddled is not none
 }
 
-fn is_tidy() -> Bool {
+fn is_tidy(has_offer: Bool = false) -> Bool {
   listed = main_host().run_function(() => io.list_names("book") catch e { panic("{e}") })
-  listed == [".fresh-braille", "a.txt", "a.txt.brf", "cover.png"]
+  offers: List<Text> = if has_offer { ["a.txt.to-check.brf"] } else { [] }
+  listed == [".fresh-braille", "a.txt", "a.txt.brf"] + offers + ["cover.png"]
 }
+
+fn was_offered(watcher: HostProcess) -> Bool { watcher.stdout().contains("New braille is in ") }
 
 // What a disk can do in one step. NFS can't exchange two files, or rename only to a free name.
 table DiskKind | can_swap: Bool | can_rename_new: Bool {
@@ -606,9 +612,9 @@ test "a correction survives, at whatever instant it's saved" with scenarios {
   with_book(() => {
     use_disk(each(DiskKind.all))
     how = each(Saving.all)
-    _ = start_watching()
+    watcher = start_watching()
     meddled = meddle_at(each(1..=max_operations), () => correct(how))
-    expect braille() == (if meddled { "by hand" } else { "TWO" }) and is_tidy()
+    expect braille() == (if meddled { "by hand" } else { "TWO" }) and is_tidy(was_offered(watcher))
   })
 }
 
@@ -638,7 +644,9 @@ test "a stop at any instant leaves whole braille, or the correction saved with i
       watcher.signal(:term)
     })
 
-    expect is_tidy() and (watcher.exit_code() == 143) == meddled
+    // A turn that has begun to place its braille goes on to offer it.
+    has_offer = meddled and is_corrected and offer() == "TWO"
+    expect is_tidy(has_offer) and (watcher.exit_code() == 143) == meddled
     if meddled and is_corrected {
       expect braille() == "by hand"
     } else {
@@ -1416,5 +1424,183 @@ test "braille that's found as it was placed is copied, if its copy is lost or da
     save("a.txt", each("one", "fail"))
     _ = restart(watcher)
     expect copies_of("ONE") == [kept] and mode_of(kept) == 0o600
+  })
+}
+
+// Offers. A slash stands between lines, and each text ends in a line feed.
+fn lines(text: Str) -> Text { "{text.replace("/", "\n")}\n" }
+
+const offer_name = "a.txt.to-check.brf"
+const held_back = "a.txt is out of date. Its braille may hold hand corrections."
+const to_accept = "To accept it, rename or delete a.txt.brf."
+const with_corrections = "a.txt is ready, with hand corrections."
+
+const lacking: List<Text> = [
+  held_back,
+  "a.txt.to-check.brf was changed by hand, and lacks later changes.",
+  to_accept,
+]
+
+fn offer() -> Text? { read_file("book/{offer_name}") }
+
+fn offered(words: Str, missed: Str = "") -> List<Text> {
+  middle: List<Text> = if missed == "" {
+    []
+  } else {
+    ["Not carried, by line of a.txt.brf: {missed}."]
+  }
+
+  [held_back, "New braille is in {offer_name}, {words}."] + middle + [to_accept]
+}
+
+fn heard_saving(watcher: HostProcess, name: Str, text: Str) -> List<Text> {
+  heard_from(watcher, () => save(name, lines(text)))
+}
+
+// Converts a chapter, and corrects its braille.
+fn start_corrected(mine: Str, chapter: Str = "one/two/three/four/five") -> HostProcess {
+  save("a.txt", lines(chapter))
+  watcher = start_watching()
+  _ = heard_saving(watcher, "a.txt.brf", mine)
+  watcher
+}
+
+const first_mine = "ONE/2/THREE/FOUR/FIVE"
+const first_offer = "ZERO/ONE/2/THREE/FOUR/SIX"
+
+fn start_offered() -> HostProcess {
+  watcher = start_corrected(first_mine)
+  expect heard_saving(watcher, "a.txt", "zero/one/two/three/four/six")
+    == offered("with 1 of 1 correction")
+  watcher
+}
+
+test "new braille is offered with my correction, once, and the chapter stays out of date"
+    with scenarios {
+  with_book(() => {
+    watcher = start_offered()
+    expect offer() == lines(first_offer) and braille() == lines(first_mine)
+    runs = conversions()
+    expect heard_from(watcher, 10m, () => {}) == []
+    expect heard_from(watcher, () => watcher.signal(:int))
+      == ["a.txt is out of date.", "Stopped. 1 chapter, 1 out of date."]
+    expect start_watching().stdout().lines()[1..].map(line => copy line)
+      == offered("with 1 of 1 correction") + ["1 chapter, 1 out of date."]
+    expect conversions() == runs and is_tidy(has_offer: true)
+  })
+}
+
+test "an offer is remade when the chapter or my braille changes" with scenarios {
+  with_book(() => {
+    watcher = start_corrected("A/X/B/Y/C", "a/x/b/x/c")
+    expect heard_saving(watcher, "a.txt", "x/a/x/b/x/c") == offered("with 1 of 1 correction")
+    expect offer() == lines("X/A/X/B/Y/C")
+    expect heard_saving(watcher, "a.txt", "a/x/b/x/d") == offered("with 0 of 1 correction", "4")
+    expect offer() == lines("A/X/B/X/D")
+    expect heard_saving(watcher, "a.txt.brf", "Z/X/B/Y/C")
+      == offered("with 1 of 2 corrections", "4")
+    expect offer() == lines("Z/X/B/X/D")
+  })
+}
+
+test "an offer is remade when it's deleted, changed or not, and for another command"
+    with scenarios {
+  with_book(() => {
+    watcher = start_offered()
+    if each(true, false) { expect heard_saving(watcher, offer_name, "MINE") == [] }
+    expect heard_from(watcher, () => by_hand(() => io.remove("book/a.txt.to-check.brf")))
+      == offered("with 1 of 1 correction")
+    expect offer() == lines(first_offer)
+    watcher.signal(:kill)
+    wait(1s)
+    runs = conversions()
+    _ = start_command(`book other {in} {out}`)
+    wait(10s)
+    expect conversions() > runs and offer() == lines(first_offer)
+  })
+}
+
+test "an offer that I changed is left, and I hear of each later change that it lacks"
+    with scenarios {
+  with_book(() => {
+    watcher = start_offered()
+    expect heard_saving(watcher, offer_name, "MINE") == []
+    for text in ["1/2/THREE/FOUR/FIVE", "1/2/3/FOUR/FIVE"] {
+      expect heard_saving(watcher, "a.txt.brf", text) == lacking
+    }
+
+    expect heard_saving(watcher, "a.txt", "ten") == lacking
+    runs = conversions()
+    expect heard_from(watcher, 5m, () => {}) == [] and conversions() == runs
+    expect offer() == lines("MINE")
+  })
+}
+
+test "my braille is accepted if the offer would equal it, or the conversions are equal"
+    with scenarios {
+  with_book(() => {
+    save("a.txt", lines("one/two/three/four/five"))
+    start_watching().signal(:kill)
+    save("a.txt.brf", lines("ONE/2/THREE/FOUR/SIX"))
+    save("a.txt", lines("one/two/three/four/six"))
+    wait(1s)
+    watcher = start_watching()
+    expect watcher.stdout().lines()[1..] == [with_corrections, "1 chapter, none out of date."]
+    expect heard_saving(watcher, "a.txt", "One/two/three/four/six") == [with_corrections]
+    expect heard_from(watcher, 5m, () => {}) == []
+    expect braille() == lines("ONE/2/THREE/FOUR/SIX") and is_tidy()
+  })
+}
+
+test "with too many corrections or a damaged copy, the plain conversion is offered" with scenarios {
+  with_book(() => {
+    is_damaged = each(true, false)
+    watcher =
+      start_corrected(if is_damaged { "ONE/2" } else { "ONE/TWO{"/MORE".repeat(2001)}" }, "one/two")
+    if is_damaged { save(copies_of(lines("ONE/TWO"))[0], lines("ONE/TOO")) }
+    expect heard_saving(watcher, "a.txt", "six/two") == offered("without your corrections")
+    expect offer() == lines("SIX/TWO")
+  })
+}
+
+test "an offer gets my braille's permissions each time" with scenarios {
+  with_book(() => {
+    watcher = start_offered()
+    for mode in [0o600, 0o664, 0o440] {
+      set_mode("a.txt.brf", mode)
+      _ = heard_saving(watcher, "a.txt", "two/{mode}")
+      expect offer() == lines("2/{mode}") and mode_of(offer_name) == mode
+    }
+  })
+}
+
+test "a file with the offer's name is left if there's no record of it, unless it's the offer"
+    with scenarios {
+  with_book(() => {
+    save("a.txt.brf", "MINE")
+    text = each("ONE", "THEIRS")
+    save(offer_name, text)
+    watcher = start_watching()
+    expect watcher.stdout().lines()[1..4].map(line => copy line)
+      == if text == "ONE" { offered("without your corrections") } else { lacking }
+    _ = heard_from(watcher, () => save("a.txt", "two"))
+    expect offer() == if text == "ONE" { "TWO" } else { text }
+  })
+}
+
+test "where there can be no offer, I hear how to get new braille" with scenarios {
+  with_book(() => {
+    chapter = each("b.txt", "{"b".repeat(244)}.txt")
+    by_hand(() => io.make_folders("book/b.txt.to-check.brf"))
+    save("{chapter}.brf", "MINE")
+    watcher = start_watching()
+    expect heard_from(watcher, () => save(chapter, "bee")) == [
+      "{chapter} is out of date. Its braille may hold hand corrections.",
+      "To get new braille, rename or delete {chapter}.brf.",
+    ]
+    expect heard_from(
+      watcher,
+      () => by_hand(() => io.remove(system.any_path("book/{chapter}.brf"))),
+    ) == ["{chapter} is ready."]
   })
 }

@@ -67,11 +67,22 @@ pub fn Naming.braille_of(self, chapter: Str) -> Text {
   "{chapter}.{@braille_type}"
 }
 
-// Returns the chapter that a change to this file bears on: itself, or the one it's the braille of.
+const offer_mark = ".to-check"
+
+// Where new braille is offered while hand corrections hold it back.
+pub fn Naming.offer_of(self, chapter: Str) -> Text {
+  claim not @is_chapter(result)
+
+  @braille_of("{chapter}{offer_mark}")
+}
+
+// Returns the chapter that a change to this file bears on: itself, or the one it's the braille or
+// the offer of.
 pub fn Naming.chapter_of(self, name: Str) -> Text? {
   claim if @is_chapter(name) { result == name }
 
-  chapter = name.trim_suffix(".{@braille_type}")
+  chapter =
+    name.strip_suffix("{offer_mark}.{@braille_type}") else name.trim_suffix(".{@braille_type}")
   if @is_chapter(chapter) { chapter } else { none }
 }
 

@@ -39,3 +39,9 @@ test hidden_beside {
   "a.txt", "x"       => ".x"
   "v1/v2/a.txt", "x" => "v1/v2/.x"
 }
+
+test "an offer leads to its chapter" {
+  expect usual().offer_of("a/cells.txt") == "a/cells.txt.to-check.brf"
+  expect usual().chapter_of("a/cells.txt.to-check.brf") == "a/cells.txt"
+  expect usual().chapter_of(each("cells.txt.to-check", "cells.to-check.brf")) is none
+}

@@ -4,16 +4,20 @@
 // file and the old are exchanged in one step, and the old is examined afterward, under a hidden
 // name where nobody else will write to it. If it isn't the program's own, it's put back.
 // If it is, but Linux can't say whether someone still has it open, it goes to retention.stet.
+part offering
+
 import io
 import ./book { Book, Listing, key_of }
+import ./carrying { Tally }
 import ./copies
 import ./names
 import ./privacy
-import ./records { Digest, Made, Origin, Record, digest_of }
+import ./records { Digest, Found, Made, Offer, Origin, Record, digest_of }
 import ./report
 import ./retention
 
-// The names that one chapter's braille passes through. They're all in one folder, so on one disk.
+// The names that one chapter's braille, or its offer, passes through. They're all in one folder, so
+// on one disk.
 type Place {
   chapter: Text,
   braille: Text,
@@ -26,7 +30,10 @@ type Place {
   claim names.is_hidden(@draft) and names.is_hidden(@aside)
 
 fn Place.of(book: Book, chapter: Str) -> Place {
-  braille = book.naming.braille_of(chapter)
+  Place.for_file(chapter, book.naming.braille_of(chapter))
+}
+
+fn Place.for_file(chapter: Str, braille: Str) -> Place {
   stem = "fresh-braille-{key_of(braille)}"
   Place {
     chapter,
@@ -186,7 +193,7 @@ fn swap_in(book: Book, at: Place, snapshot: [u8], braille: [u8], record: Record)
   claim before io.Folder.stage(mode: given) {
     last privacy.first_mode(_, name) returned some(allowed)
       and name == at.chapter
-      and given == allowed
+      and given == if at.braille == book.naming.braille_of(at.chapter) { allowed } else { 0o600 }
   }
 
   // What's exchanged for the braille file is that draft.
@@ -225,10 +232,13 @@ fn swap_in(book: Book, at: Place, snapshot: [u8], braille: [u8], record: Record)
 
   // The mode mustn't come from another file that has taken the chapter's name.
   if is_first and not book.still_matches(at.chapter, snapshot) { return }
-  folder.stage(at.braille, braille, at: at.draft, mode: mode)
 
-  // The draft has the old file's permissions, if there is one. Unless it can be read, it would pass
-  // for a correction.
+  // An offer takes its permissions from the chapter's braille too, and is private if that has gone.
+  model = book.naming.braille_of(at.chapter)
+  folder.stage(model, braille, at: at.draft, mode: if at.braille == model { mode } else { 0o600 })
+
+  // The draft has the old braille's permissions, if there is any. Unless it can be read, it would
+  // pass for a correction.
   _ = folder.open(at.draft)
   folder.rename_new(at.draft, at.aside)
 
@@ -316,7 +326,8 @@ fn clear_aside(book: Book, at: Place, record: Record) {
     if not is_last_good {
       match verdict {
         :disposable => return folder.remove(at.aside)
-        :perhaps_open(digest) => return retention.retain(book, at.aside, at.braille, digest)
+        :perhaps_open(digest) =>
+          return retention.retain(book, at.aside, book.naming.braille_of(at.chapter), digest)
         :missing => return
         :someones => {}
       }
@@ -334,7 +345,10 @@ fn clear_aside(book: Book, at: Place, record: Record) {
 // Returns the displaced files that `tidy` won't find, as when their chapter was deleted or renamed.
 pub fn strays(book: Book, listing: Listing) -> List<Text> {
   listing.asides.filter(
-    aside => not listing.chapters.any(chapter => Place.of(book, chapter).aside == aside)
+    aside => not listing.chapters.any(
+      chapter => Place.of(book, chapter).aside == aside
+        or Place.of_offer(book, chapter).aside == aside
+    )
   )
 }
 

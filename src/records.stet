@@ -5,6 +5,7 @@ must not panic
 import codec
 import json { Json }
 import sha256
+import ./carrying { Tally }
 
 pub type Digest = Text
 
@@ -14,6 +15,14 @@ pub fn digest_of(contents: [u8]) -> Digest { codec.hex(sha256.sha256(contents)) 
 pub data Origin { chapter: Digest, command: Digest }
 
 pub data Made { origin: Origin, braille: Digest }
+
+// New braille with a person's corrections, which waits for them to accept it.
+pub data Offer {
+  made: Made,       // The plain conversion that it came from.
+  tally: Tally?,    // It has none if it's without their corrections.
+  written: Digest,  // What the program wrote.
+  basis: Digest,    // Their braille, which the corrections came from.
+}
 
 // `placed` is the braille that was last put in place. `pending` is saved just before its successor
 // is, so that after a crash the file is recognized whichever of the two it holds.
@@ -25,6 +34,9 @@ pub data Record {
   // Pending braille that wasn't found in place, though it may have been there before a crash. It's
   // kept apart, so that tries that keep failing can't crowd out `earlier`.
   unconfirmed: List<Digest> = [],
+  // These are to the offer's file what `placed` and `pending` are to the braille's.
+  offer: Offer? = none,
+  next_offer: Offer? = none,
 }
 
 // A hundred earlier results, even if the latest is among them.
@@ -54,7 +66,7 @@ pub fn Record.is_earlier(self, found: Found) -> Bool {
 
 // Whether corrections may yet have to be found by comparing with this conversion.
 pub fn Record.needs_copy(self, conversion: Str) -> Bool {
-  [@placed, @pending].any(made => made?.braille == conversion)
+  [@placed, @pending, @offer?.made, @next_offer?.made].any(made => made?.braille == conversion)
 }
 
 // Adds this braille as the newest, or moves it there.
@@ -72,7 +84,7 @@ pub fn Record.with_placed(self, made: Made) -> Record {
   claim result.placed == made and result.pending is none
   claim if @placed is some(replaced) { result.earlier.has(replaced.braille) }
 
-  Record { placed: made, earlier: with_newest(@earlier, @placed), unconfirmed: @unconfirmed }
+  Record { ..self, placed: made, pending: none, earlier: with_newest(@earlier, @placed) }
 }
 
 // Whether losing what was found would lose nobody's work.
@@ -84,6 +96,10 @@ pub fn Record.may_replace(self, found: Found) -> Bool {
   }
 
   found is :missing or is_match(@placed, found) or is_match(@pending, found)
+}
+
+pub fn Record.is_hand_work(self, found: Found) -> Bool {
+  not @may_replace(found) and not @is_earlier(found)
 }
 
 // Settles whether the pending braille got there.
@@ -133,4 +149,29 @@ pub proof fn own_braille_is_fresh(before: Record, made: Made) {
   claim Record { ..before, pending: made }.confirmed(:file(made.braille))
       .standing(made.origin, :file(made.braille))
     is :fresh
+}
+
+// Returns a record of the offer's file, by which only what the program wrote there may be replaced.
+pub fn Record.for_offer(self) -> Record {
+  Record { placed: as_written(@offer), pending: as_written(@next_offer) }
+}
+
+fn as_written(offer: Offer?) -> Made? {
+  offer.map(known => Made { origin: known.made.origin, braille: known.written })
+}
+
+// Settles whether the next offer got there.
+pub fn Record.noticing(self, offer_file: Found) -> Record {
+  if is_match(as_written(@next_offer), offer_file) {
+    Record { ..self, offer: @next_offer, next_offer: none }
+  } else {
+    Record { ..self, next_offer: none }
+  }
+}
+
+// Returns the offer if it's there, and was made from this origin and this braille.
+pub fn Record.current_offer(self, origin: Origin, braille: Found, offer_file: Found) -> Offer? {
+  offer = try @offer
+  is_current = offer.made.origin == origin and braille == :file(offer.basis)
+  if is_current and offer_file is :file(_) and @is_hand_work(braille) { offer } else { none }
 }

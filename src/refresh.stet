@@ -3,16 +3,18 @@ import io
 import system
 import tasks
 import ./book { Book }
+import ./carrying { Tally }
 import ./converter { Converter }
 import ./copies
 import ./names
 import ./placing
-import ./records { Origin, Record, Standing, digest_of }
+import ./records { Digest, Origin, Record, Standing, digest_of }
 import ./report
 
 pub type Outcome =
   | converted
   | already_fresh
+  | accepted(has_corrections: Bool)  // An offer, or braille that needed none, is up to date now.
   | corrected  // The braille was corrected by hand, and the chapter hasn't changed since.
   | gone
   | own_report  // It seems to be this program's report, and not a chapter.
@@ -21,7 +23,10 @@ pub type Outcome =
 
 pub type Obstacle =
   | converter_failed(converter.Failed)
-  | hand_work
+  | hand_work  // No offer can be made, unlike in the next three.
+  | offer_made(Tally?)
+  | offer_waiting(Tally?)
+  | offer_lacking(Digest)  // It was changed by hand, so it can't be remade for this braille.
   | earlier_braille
   | braille_in_use
   | file_trouble(system.FsError)
@@ -145,6 +150,7 @@ fn take_turn(book: Book, using: Converter, chapter: Str) -> Outcome {
       :already_fresh => last Record.standing returned :fresh
       :corrected => last Record.standing returned :corrected
       :converted => last placing.place returned :placed
+      :accepted(_) => last placing.offer returned :needless
       :gone => last Book.read_chapter(_, name) returned none and name == chapter
       :own_report => last Book.read_chapter(_, name) returned some(contents)
         and name == chapter
@@ -153,21 +159,26 @@ fn take_turn(book: Book, using: Converter, chapter: Str) -> Outcome {
     }
   }
 
-  record = placing.tidy(book, chapter)
+  placing.tidy_offer(book, chapter)
+  tidied = placing.tidy(book, chapter)
   snapshot = book.read_chapter(chapter) else return :gone
   if report.is_report(chapter, snapshot) { return :own_report }
   origin = origin_of(snapshot, using)
-  name = book.naming.braille_of(chapter)
-  found = book.look_at(name)
+  placing.Seen { record, braille: found, offer: offer_file } =
+    placing.take_note(book, chapter, tidied)
   if record.is_placed(found) and found is :file(digest) {
     // Braille is no less ready for having no copy, and the next turn tries again.
-    copies.learn(book, name, digest) catch _ {}
+    copies.learn(book, book.naming.braille_of(chapter), digest) catch _ {}
   }
 
   match record.standing(origin, found) {
     :fresh => return :already_fresh
     :corrected => return :corrected
     :out_of_date => {}
+  }
+
+  if record.current_offer(origin, found, offer_file) is some(offer) {
+    return :out_of_date(:offer_waiting(offer.tally))
   }
 
   extension = names.extension_of(chapter) else panic("every chapter has an extension")
@@ -191,8 +202,21 @@ fn take_turn(book: Book, using: Converter, chapter: Str) -> Outcome {
   // A signal mustn't stop this between the exchange and putting a correction back.
   match tasks.uncanceled(forever, () => placing.place(book, chapter, snapshot, origin, braille)) {
     :placed => :converted
-    :blocked => :out_of_date(:hand_work)
+    :blocked => outcome_of(
+      tasks.uncanceled(forever, () => placing.offer(book, chapter, snapshot, origin, braille))
+    )
     :restored => :out_of_date(:earlier_braille)
+    :in_use => :out_of_date(:braille_in_use)
+    :overtaken => :overtaken
+  }
+}
+
+fn outcome_of(offering: placing.Offering) -> Outcome {
+  match offering {
+    :made(tally) => :out_of_date(:offer_made(tally))
+    :lacking(mine) => :out_of_date(:offer_lacking(mine))
+    :needless => :accepted(true)
+    :impossible => :out_of_date(:hand_work)
     :in_use => :out_of_date(:braille_in_use)
     :overtaken => :overtaken
   }

@@ -1,7 +1,9 @@
 // Everything that the transcriber hears: short sentences, with no color, symbols or redrawing. A
 // line about a chapter begins with its name.
 import printf
+import ./carrying { Tally }
 import ./converter { Fault }
+import ./names { Naming }
 import ./refresh { Obstacle, Outcome }
 
 const max_quoted_bytes = 120
@@ -21,6 +23,7 @@ pub const greeting = "fresh-braille is watching "
 const after_conversion: List<Text> = [
   "is ready.\n",
   "is ready.\r",
+  "is ready, with hand corrections.",
   "is out of date. The converter ",
   "is out of date. Its braille ",
   "is out of date. File problem: ",
@@ -68,45 +71,52 @@ pub fn is_news(outcome: Outcome, before: Outcome?, was_edited: Bool) -> Bool {
   }
 
   match outcome {
-    :converted | :overtaken => true
-    :already_fresh => before is not some(:converted | :already_fresh)
-    :corrected | :own_report => before != outcome
+    :converted | :accepted(_) | :overtaken | :out_of_date(:offer_made(_)) => true
+    :already_fresh => before is not some(:converted | :already_fresh | :accepted(false))
+    :corrected => before is not some(:corrected | :accepted(true))
+    :own_report => before != outcome
     :gone => before is not none
+    :out_of_date(:offer_waiting(_)) =>
+      was_edited or before is not some(:out_of_date(:offer_made(_) | :offer_waiting(_)))
     :out_of_date(_) => was_edited or before != outcome
   }
 }
 
-pub fn say_outcome(chapter: Str, braille: Str, outcome: Outcome) {
+pub fn say_outcome(chapter: Str, naming: Naming, outcome: Outcome) {
   claim last lines_about(name, _, told) returned lines
     and name == chapter
     and told == outcome
     and every line in lines { say(line) called }
 
-  for line in lines_about(chapter, braille, outcome) { say(line) }
+  for line in lines_about(chapter, naming, outcome) { say(line) }
 }
 
-fn lines_about(chapter: Str, braille: Str, outcome: Outcome) -> List<Text> {
+fn lines_about(chapter: Str, naming: Naming, outcome: Outcome) -> List<Text> {
   claim if outcome is :out_of_date(_) {
     result.first() is some(line) and line.starts_with("{chapter} is out of date.")
   }
 
-  claim if result.first() == "{chapter} is ready." { outcome is :converted | :already_fresh }
+  claim if result.first() == "{chapter} is ready." {
+    outcome is :converted | :already_fresh | :accepted(false)
+  }
 
   match outcome {
-    :converted | :already_fresh => ["{chapter} is ready."]
+    :converted | :already_fresh | :accepted(false) => ["{chapter} is ready."]
+    :accepted(true) => ["{chapter} is ready, with hand corrections."]
     :corrected => ["{chapter} has braille that was corrected by hand. It is kept."]
     :gone => ["{chapter} is gone."]
     :own_report => ["{chapter} is skipped. It seems to hold this program's report."]
     :overtaken => ["{chapter} changed during conversion. Trying again."]
-    :out_of_date(obstacle) =>
-      ["{chapter} is out of date. {reason(obstacle)}"] + advice(braille, obstacle)
+    :out_of_date(obstacle) => ["{chapter} is out of date. {reason(obstacle)}"]
+      + advice(naming.braille_of(chapter), naming.offer_of(chapter), obstacle)
   }
 }
 
 fn reason(obstacle: Obstacle) -> Text {
   match obstacle {
     :converter_failed(failed) => "The converter {fault_words(failed.fault)}."
-    :hand_work => "Its braille may hold hand corrections."
+    :hand_work | :offer_made(_) | :offer_waiting(_) | :offer_lacking(_) =>
+      "Its braille may hold hand corrections."
     :earlier_braille => "Its braille is from an earlier version."
     :braille_in_use => "Its braille is open in another program."
     :file_trouble(:link) => "Links are not followed."
@@ -127,7 +137,8 @@ fn fault_words(fault: Fault) -> Text {
   }
 }
 
-fn advice(braille: Str, obstacle: Obstacle) -> List<Text> {
+fn advice(braille: Str, offer: Str, obstacle: Obstacle) -> List<Text> {
+  to_accept = "To accept it, rename or delete {braille}."
   match obstacle {
     :converter_failed(failed) => if last_words(failed.errors) is some(words) {
       ["The converter said: {words}"]
@@ -135,9 +146,21 @@ fn advice(braille: Str, obstacle: Obstacle) -> List<Text> {
       []
     }
     :hand_work | :earlier_braille => ["To get new braille, rename or delete {braille}."]
+    :offer_made(carried) | :offer_waiting(carried) =>
+      offer_lines(braille, offer, carried) + [to_accept]
+    :offer_lacking(_) => ["{offer} was changed by hand, and lacks later changes.", to_accept]
     :temp_trouble(_) => ["The problem is in the temporary folder."]
     :braille_in_use | :file_trouble(_) => []
   }
+}
+
+fn offer_lines(braille: Str, offer: Str, carried: Tally?) -> List<Text> {
+  Tally { total, missed } =
+    carried else return ["New braille is in {offer}, without your corrections."]
+  share = "{(total - missed.size).with_commas()} of {total.with_noun("correction")}"
+  summary = "New braille is in {offer}, with {share}."
+  if missed.is_empty() { return [summary] }
+  [summary, "Not carried, by line of {braille}: {missed.map(line => "{line}").join(", ")}."]
 }
 
 // Returns the last line that has anything in it, cut short if it would take long to hear.

@@ -1,8 +1,10 @@
 import system { FakeStdout }
 
+fn naming() -> Naming { Naming.of(["txt"], "brf") else panic("the types differ") }
+
 fn lines_for(errors: Str) -> List<Text> {
   failed = converter.Failed { fault: :exited(3), errors }
-  lines_about("a.txt", "a.txt.brf", :out_of_date(:converter_failed(failed)))
+  lines_about("a.txt", naming(), :out_of_date(:converter_failed(failed)))
 }
 
 test "only the converter's last words are passed on, without their colors" {
@@ -30,7 +32,7 @@ test "a log is known by whatever was said after converting it" (
 ) with Console = FakeStdout.new() {
   // These are only said of a file that wasn't converted.
   if outcome is :corrected | :gone | :own_report | :out_of_date(:file_trouble(:link)) { return }
-  say_outcome(chapter, "{chapter}.brf", outcome)
+  say_outcome(chapter, naming(), outcome)
   expect is_report(chapter, concat([earlier, Console.out, later]))
 }
 
@@ -47,4 +49,13 @@ test "a chapter that quotes the program or has a note about itself isn't its rep
       "",
     ),
   )
+}
+
+test "each correction that wasn't carried is numbered" {
+  tally = Tally { total: 3, missed: [4, 1700] }
+  expect lines_about("a.txt", naming(), :out_of_date(:offer_made(tally)))[1..] == [
+    "New braille is in a.txt.to-check.brf, with 1 of 3 corrections.",
+    "Not carried, by line of a.txt.brf: 4, 1700.",
+    "To accept it, rename or delete a.txt.brf.",
+  ]
 }

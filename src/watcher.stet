@@ -8,7 +8,7 @@ import ./book { Book, Listing, Sight }
 import ./converter { Converter }
 import ./names
 import ./placing
-import ./records { Standing }
+import ./records { Found, Standing }
 import ./refresh { Outcome }
 import ./report
 import ./retention
@@ -22,8 +22,9 @@ const max_batches = 100
 // So every chapter's contents are also compared this often.
 const sweep_period = 1m
 
-// How a chapter's latest turn ended. It has a sight if the files were the same before and after.
-data LastTurn { sight: Sight?, outcome: Outcome }
+// What a chapter held before its latest turn, and how that ended. It has a sight if the files were
+// the same before and after.
+data LastTurn { chapter: Found?, sight: Sight?, outcome: Outcome }
 
 type Watcher {
   book: Book,
@@ -120,9 +121,7 @@ fn Watcher.sign_off(edit self) {
   for folder in listing.linked_folders { report.say_linked(folder) }
 
   survey = @survey(listing)
-  for file in survey.reports {
-    report.say_outcome(file, @book.naming.braille_of(file), :own_report)
-  }
+  for file in survey.reports { report.say_outcome(file, @book.naming, :own_report) }
 
   for chapter in survey.behind { report.say_behind(chapter) }
   report.say("Stopped. {survey.tally()}")
@@ -346,25 +345,29 @@ fn Watcher.play(edit self, turn: Turn) {
   }
 
   chapter = turn.chapter
-  last = @last_turns.get(chapter)
+  last = copy @last_turns.get(chapter)
   sight = @sight(chapter)
   if is_stopping() or is_needless(turn, sight, last) { return }
   outcome = refresh.refresh(@book, @converter, chapter)
-  if is_stopping() and outcome is not :converted { return }
+  if is_stopping() and outcome is not :converted | :accepted(_) { return }
 
-  was_edited = turn.was_saved or last?.sight?.chapter != sight?.chapter
+  was_edited = turn.was_saved or last?.chapter != sight?.chapter
 
   // At the start, the tally speaks for the chapters that need nothing.
   is_in_tally = outcome is :already_fresh and last is none and @unvisited.has(chapter)
   if report.is_news(outcome, last?.outcome, was_edited) and not is_in_tally {
-    report.say_outcome(chapter, @book.naming.braille_of(chapter), outcome)
+    report.say_outcome(chapter, @book.naming, outcome)
   }
 
   if outcome is :gone {
     @last_turns.swap_remove(chapter)
   } else {
     is_steady = @sight(chapter) == sight
-    @last_turns[chapter] = LastTurn { sight: if is_steady { sight } else { none }, outcome }
+    @last_turns[chapter] = LastTurn {
+      chapter: sight?.chapter,
+      sight: if is_steady { sight } else { none },
+      outcome,
+    }
   }
 
   if outcome is :overtaken {

@@ -94,7 +94,7 @@ echo four > book/a.txt
 wait_for heard 'a.txt is out of date. Its braille is open in another program.'
 echo fixed >&3
 exec 3>&-
-wait_for heard 'To get new braille, rename or delete a.txt.brf.'
+wait_for heard 'To accept it, rename or delete a.txt.brf.'
 mv book/a.txt.brf corrected
 wait_for holds book/a.txt.brf FOUR
 grep -qx fixed corrected

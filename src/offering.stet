@@ -1,0 +1,119 @@
+// When hand corrections hold back new braille, it's offered under another name, with those
+// corrections. A person may change the offer too, so it's swapped in and examined as braille is.
+part of placing
+
+fn Place.of_offer(book: Book, chapter: Str) -> Place {
+  Place.for_file(chapter, book.naming.offer_of(chapter))
+}
+
+// Finishes or undoes whatever was left behind of an offer, even in a crash.
+pub fn tidy_offer(book: Book, chapter: Str) {
+  at = Place.of_offer(book, chapter)
+  remove_draft(book, at)
+  clear_aside(book, at, book.load_record(book.naming.braille_of(chapter)).for_offer())
+}
+
+// What a chapter's braille and offer were seen to hold, and its record in the light of that.
+pub data Seen { record: Record, braille: Found, offer: Found }
+
+pub fn take_note(book: Book, chapter: Str, before: Record) -> Seen {
+  name = book.naming.braille_of(chapter)
+  offer = book.look_at_offer(chapter)
+  braille = book.look_at(name)
+  record = before.noticing(offer)
+  if record != before { book.save_record(name, record) }
+  Seen { record, braille, offer }
+}
+
+pub type Offering =
+  | made(Tally?)
+  | lacking(Digest)  // The offer was changed by hand, so it can't be remade for this braille.
+  | needless         // Their braille needs no change, and now counts as accepted.
+  | impossible       // The braille or the offer's name is no file that can be used.
+  | in_use
+  | overtaken
+
+// Offers `conversion`, which was made from `snapshot`, with the corrections in the chapter's
+// braille.
+pub fn offer(
+  book: Book,
+  chapter: Str,
+  snapshot: [u8],
+  origin: Origin,
+  conversion: [u8],
+) -> Offering {
+  name = book.naming.braille_of(chapter)
+  made = Made { origin, braille: digest_of(conversion) }
+  seen = take_note(book, chapter, book.load_record(name))
+  if seen.braille is :not_a_file { return :impossible }
+  mine = book.folder.read(name) catch io.Error { reason: :missing, .. } { return :overtaken }
+  basis = digest_of(mine)
+  if seen.braille != :file(basis) or not seen.record.is_hand_work(seen.braille) {
+    return :overtaken
+  }
+
+  (contents, tally) = with_corrections(book, name, seen.record, mine, conversion)
+  if contents == mine {
+    copies.keep(book, name, conversion)
+    book.save_record(name, seen.record.with_placed(made))
+    return :needless
+  }
+
+  if seen.offer is :not_a_file { return :impossible }
+  next = Offer { made, tally, written: digest_of(contents), basis }
+
+  // With no record, a file that's just what would be offered holds no change.
+  is_adopted = seen.record.offer is none and seen.offer == :file(next.written)
+  if not is_adopted and not seen.record.for_offer().may_replace(seen.offer) {
+    return :lacking(basis)
+  }
+
+  copies.keep(book, name, conversion)
+  write_offer(book, chapter, snapshot, contents, Record { ..seen.record, next_offer: next })
+}
+
+// Returns the conversion with as many of the corrections in `mine` as can be carried. There's no
+// tally if they weren't tried.
+fn with_corrections(
+  book: Book,
+  name: Str,
+  record: Record,
+  mine: [u8],
+  conversion: [u8],
+) -> (List<u8>, Tally?) {
+  placed = record.placed else return (copy conversion, none)
+  if placed.braille == digest_of(conversion) { return (copy mine, none) }
+  corrected = copies.read(book, name, placed.braille) else return (copy conversion, none)
+  carried = carrying.carry(corrected, mine, conversion) else return (copy conversion, none)
+  (carried.braille, carried.tally)
+}
+
+// Puts the record's next offer, which holds `contents`, under the offer's name.
+fn write_offer(
+  book: Book,
+  chapter: Str,
+  snapshot: [u8],
+  contents: [u8],
+  record: Record,
+) -> Offering {
+  at = Place.of_offer(book, chapter)
+  name = book.naming.braille_of(chapter)
+  next = record.next_offer else panic("there's an offer to write")
+  if book.folder.is_open_for_writing(at.braille) == true { return :in_use }
+
+  book.save_record(name, record)
+  swap_in(book, at, snapshot, contents, record.for_offer()) catch e {
+    // If this fails too, the next look at the chapter tries again.
+    tidy_offer(book, chapter) catch _ { fail e }
+    if e.reason is :busy { return :in_use }
+    if e.reason is not :missing | :exists { fail e }
+  }
+
+  tidy_offer(book, chapter)
+  seen = take_note(book, chapter, record)
+  if seen.offer == :file(next.written) and seen.braille == :file(next.basis) {
+    :made(next.tally)
+  } else {
+    :overtaken
+  }
+}
