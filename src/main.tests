@@ -190,7 +190,7 @@ test "a correction is kept until it's moved out of the way" with scenarios {
     expect braille() == "by hand"
     expect heard_from(watcher, () => by_hand(() => io.remove("book/a.txt.brf")))
       == ["a.txt is ready."]
-    expect braille() == "TWO"
+    expect braille() == "TWO" and is_tidy()
   })
 }
 
@@ -1602,5 +1602,47 @@ test "where there can be no offer, I hear how to get new braille" with scenarios
       watcher,
       () => by_hand(() => io.remove(system.any_path("book/{chapter}.brf"))),
     ) == ["{chapter} is ready."]
+  })
+}
+
+const is_kept = "a.txt has braille that was corrected by hand. It is kept."
+
+test "once the chapter is up to date, an untouched offer goes and a changed one is kept"
+    with scenarios {
+  with_book(() => {
+    use_disk(each(DiskKind.all))
+    watcher = start_offered()
+    is_changed = each(false, true)
+    if is_changed { _ = heard_saving(watcher, offer_name, "MINE") }
+    heard = heard_saving(watcher, "a.txt", "one/two/three/four/five")
+    expect offer() is none and braille() == lines(first_mine)
+    expect copies_of(lines("ZERO/ONE/TWO/THREE/FOUR/SIX")) == []
+    if is_changed {
+      expect heard == [kept_as_first, is_kept]
+      expect files_holding(lines("MINE")) == ["a.txt.corrected-1.brf"]
+    } else {
+      expect heard == [is_kept] and is_tidy()
+    }
+  })
+}
+
+test "if I undo my corrections, the braille is replaced and the offer goes" with scenarios {
+  with_book(() => {
+    expect heard_saving(start_offered(), "a.txt.brf", "ONE/TWO/THREE/FOUR/FIVE")
+      == ["a.txt is ready."]
+    expect braille() == lines("ZERO/ONE/TWO/THREE/FOUR/SIX") and is_tidy()
+  })
+}
+
+test "a change through an offer that was open unseen is kept, after it's remade or removed"
+    with scenarios {
+  with_book(() => {
+    hide_open_files()
+    watcher = start_offered()
+    editor = open_by_hand(offer_name)
+    _ = heard_saving(watcher, "a.txt", each("two/ten", "one/two/three/four/five"))
+    expect heard_from(watcher, 1m, () => by_hand(() => editor.write_at(0, "HERO")))
+      == [kept_as_first]
+    expect read_file("book/a.txt.corrected-1.brf") == lines("HERO/ONE/2/THREE/FOUR/SIX")
   })
 }

@@ -117,3 +117,31 @@ fn write_offer(
     :overtaken
   }
 }
+
+// Takes the offer away from a chapter that's up to date. One that was changed is kept and
+// announced.
+pub fn withdraw(book: Book, chapter: Str) {
+  at = Place.of_offer(book, chapter)
+  name = book.naming.braille_of(chapter)
+  record = book.load_record(name)
+  if book.look_at_offer(chapter) is :file(_) and set_aside(book, at) {
+    match examine(book, at.aside, record.for_offer()) {
+      :disposable => book.folder.remove(at.aside)
+      :perhaps_open(digest) => retention.retain(book, at.aside, name, digest)
+      :someones => show(book, at.aside, chapter)
+      :missing => {}
+    }
+  }
+
+  if record.offer is not none { book.save_record(name, record.without_offer()) }
+}
+
+// Hides the offer where nobody will save over it, and returns false if it has gone. After a crash,
+// `tidy_offer` puts it back.
+fn set_aside(book: Book, at: Place) -> Bool {
+  if book.folder.exists(at.aside) { fail book.folder.error(at.aside, :exists) }
+
+  // On NFS, `rename_new` would lose an offer that's saved as it moves.
+  book.folder.rename(at.braille, at.aside) catch io.Error { reason: :missing, .. } { return false }
+  true
+}

@@ -160,6 +160,8 @@ fn as_written(offer: Offer?) -> Made? {
   offer.map(known => Made { origin: known.made.origin, braille: known.written })
 }
 
+pub fn Record.without_offer(self) -> Record { Record { ..self, offer: none } }
+
 // Settles whether the next offer got there.
 pub fn Record.noticing(self, offer_file: Found) -> Record {
   if is_match(as_written(@next_offer), offer_file) {

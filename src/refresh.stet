@@ -69,7 +69,14 @@ pub fn refresh(book: Book, using: Converter, chapter: Str) -> Outcome {
     or (last take_turn(_, _, name) returned outcome and name == chapter and result == outcome)
     or (result is :own_report and holds_report(chapter: chapter) returned true)
 
-  ended = take_turn(book, using, chapter) catch e {
+  ended = {
+    outcome = take_turn(book, using, chapter)
+    if outcome is :converted | :already_fresh | :accepted(_) | :corrected {
+      tasks.uncanceled(forever, () => placing.withdraw(book, chapter))
+    }
+
+    outcome
+  } catch e {
     // Telling of this trouble would change the report, and so lead to the same trouble again.
     if holds_report(book, chapter) { return :own_report }
     if e.reason is :changed { :overtaken } else { :out_of_date(:file_trouble(e.reason)) }
