@@ -76,8 +76,7 @@
   that has gone stale, unless it's just what would be offered.
 - There's no offer if your braille or the offer's name is a link or a folder, if the offer can't be
   read, or if its name would be too long. You then hear how to get new braille.
-- An offer that you made equal to your own braille isn't accepted. It's moved in if your braille is
-  missing, and is still a correction of the old conversion.
+- Copying your braille over the offer changes the offer, and doesn't accept it.
 - A stale offer with no corrections in it is moved in, and then replaced like any plain braille.
 - The last 100 superseded offers and corrections that an offer replaced are remembered, apart from
   the results. An accepted offer joins them once the braille is from another conversion.

@@ -1484,7 +1484,7 @@ test "new braille is offered with my correction, once, and the chapter stays out
     expect heard_from(watcher, 10m, () => {}) == []
     expect heard_from(watcher, () => watcher.signal(:int))
       == ["a.txt is out of date.", "Stopped. 1 chapter, 1 out of date."]
-    expect start_watching().stdout().lines()[1..].map(line => copy line)
+    expect heard_at_start(start_watching())
       == offered("with 1 of 1 correction") + ["1 chapter, 1 out of date."]
     expect conversions() == runs and is_tidy(has_offer: true)
   })
@@ -1644,5 +1644,155 @@ test "a change through an offer that was open unseen is kept, after it's remade 
     expect heard_from(watcher, 1m, () => by_hand(() => editor.write_at(0, "HERO")))
       == [kept_as_first]
     expect read_file("book/a.txt.corrected-1.brf") == lines("HERO/ONE/2/THREE/FOUR/SIX")
+  })
+}
+
+fn remove(name: Str) { by_hand(() => io.remove(system.any_path("book/{name}"))) }
+
+fn rename(from: Str, to: Str) {
+  by_hand(() => io.rename(system.any_path("book/{from}"), system.any_path("book/{to}")))
+}
+
+type Accepting = delete_mine | rename_mine | rename_offer | copy_offer
+
+fn accept(how: Accepting) {
+  match how {
+    :delete_mine => remove("a.txt.brf")
+    :rename_mine => by_hand(() => io.rename("book/a.txt.brf", "old.brf"))
+    :rename_offer => rename(offer_name, "a.txt.brf")
+    :copy_offer => save("a.txt.brf", offer() else panic("there's no offer"))
+  }
+}
+
+fn heard_at_start(watcher: HostProcess) -> List<Text> {
+  watcher.stdout().lines()[1..].map(line => copy line)
+}
+
+test "an accepted offer is my correction of its conversion, across restarts" with scenarios {
+  with_book(() => {
+    use_disk(each(DiskKind.all))
+    var watcher = start_offered()
+    (how, runs) = (each(Accepting.all), conversions())
+    if each(true, false) {
+      expect heard_from(watcher, 5m, () => accept(how)) == [with_corrections]
+    } else {
+      _ = heard_from(watcher, () => watcher.signal(:int))
+      accept(how)
+      watcher = start_watching()
+      expect heard_at_start(watcher) == [with_corrections, "1 chapter, none out of date."]
+    }
+
+    expect braille() == lines(first_offer) and is_tidy() and conversions() == runs
+    watcher = restart(watcher)
+    expect heard_at_start(watcher) == [is_kept, "1 chapter, none out of date."]
+    expect heard_saving(watcher, "a.txt", "zero/one/two/three/four/ten")
+      == offered("with 1 of 1 correction")
+    expect offer() == lines("ZERO/ONE/2/THREE/FOUR/TEN")
+  })
+}
+
+test "an offer is accepted with my changes" with scenarios {
+  with_book(() => {
+    mine = "ONE/2/THREE/NOTE/FOUR"
+    watcher = start_corrected(mine)
+    expect heard_saving(watcher, "a.txt", "one/too/three/four/five/six")
+      == offered("with 2 of 3 corrections", "2")
+    expect offer() == lines("ONE/TOO/THREE/NOTE/FOUR/SIX")
+    how = each(Accepting.all)
+    changed = lines("ONE/2/THREE/NOTE/FOUR/SIX")
+    save(offer_name, changed)
+    if how is :rename_offer | :copy_offer or each(true, false) { wait(5s) }
+    kept: List<Text> = if how is :copy_offer { [kept_as_first] } else { [] }
+    expect heard_from(watcher, () => accept(how)) == kept + [with_corrections]
+    expect braille() == changed and offer() is none
+    if how is :rename_mine { expect read_file("old.brf") == lines(mine) }
+  })
+}
+
+test "a stale offer is moved in, but is out of date and gets a new offer" with scenarios {
+  with_book(() => {
+    watcher = start_offered()
+    changed = "ZERO/1/2/THREE/FOUR/SIX"
+    expect heard_saving(watcher, offer_name, changed) == []
+    expect heard_saving(watcher, "a.txt", "zero/one/two/three/four/ten") == lacking
+    expect braille() == lines(first_mine) and offer() == lines(changed)
+    how = each(Accepting.delete_mine, :rename_offer)
+    expect heard_from(watcher, () => accept(how)) == offered("with 1 of 1 correction")
+    expect braille() == lines(changed) and offer() == lines("ZERO/1/2/THREE/FOUR/TEN")
+  })
+}
+
+test "an offer is stale for another command, or if the chapter went back" with scenarios {
+  with_book(() => {
+    start_offered().signal(:kill)
+    wait(1s)
+    accept(each(Accepting.all))
+    is_reverted = each(true, false)
+    if is_reverted { save("a.txt", lines("one/two/three/four/five")) }
+    watcher = start_command(if is_reverted { command } else { `book other {in} {out}` })
+    wait(each(500ms, 1500ms))  // No new conversion has been made yet.
+    expect heard_from(watcher, () => watcher.signal(:int)).last()
+      == "Stopped. 1 chapter, 1 out of date."
+  })
+}
+
+test "braille from before the program gets a plain offer, which is just as private" with scenarios {
+  with_book(() => {
+    for (name, text) in [("b.txt", "one"), ("b.txt.brf", "MINE")] {
+      save(name, lines(text))
+      set_mode(name, 0o600)
+    }
+
+    watcher = start_watching()
+    expect heard_at_start(watcher)[1..4] == [
+      "b.txt is out of date. Its braille may hold hand corrections.",
+      "New braille is in b.txt.to-check.brf, without your corrections.",
+      "To accept it, rename or delete b.txt.brf.",
+    ]
+    expect read_file("book/b.txt.to-check.brf") == lines("ONE")
+    expect (files_holding(lines("ONE")) + files_holding(lines("MINE"))).all(
+      name => mode_of(name) == 0o600
+    )
+    expect heard_from(watcher, 5m, () => remove("b.txt.brf")) == ["b.txt is ready."]
+    expect read_file("book/b.txt.brf") == lines("ONE") and mode_of("b.txt.brf") == 0o600
+  })
+}
+
+test "with no offer, deleted braille is made plain" with scenarios {
+  with_book(() => {
+    expect heard_from(start_offered(), () => for name in [offer_name, "a.txt.brf"] { remove(name) })
+      == ["a.txt is ready."]
+    expect braille() == lines("ZERO/ONE/TWO/THREE/FOUR/SIX") and is_tidy()
+  })
+}
+
+test "copying my braille over the offer accepts nothing" with scenarios {
+  with_book(() => {
+    watcher = start_offered()
+    expect heard_saving(watcher, offer_name, first_mine) == []
+    expect heard_at_start(restart(watcher)).last() == "1 chapter, 1 out of date."
+  })
+}
+
+test "an offer whose record is lost is moved in as out of date" with scenarios {
+  with_book(() => {
+    start_offered().signal(:kill)
+    by_hand(() => io.remove_tree("book/.fresh-braille"))
+    remove("a.txt.brf")
+    wait(1s)
+    expect heard_at_start(start_watching())
+      == offered("without your corrections") + ["1 chapter, 1 out of date."]
+    expect braille() == lines(first_offer)
+  })
+}
+
+test "braille that's deleted during a conversion gets the offer, and not plain braille"
+    with scenarios {
+  with_book(() => {
+    watcher = start_offered()
+    save("a.txt", lines("zero/one/two/three/four/ten"))
+    wait(1500ms)
+    expect heard_from(watcher, () => remove("a.txt.brf"))[1..] == offered("with 1 of 1 correction")
+    expect braille() == lines(first_offer) and offer() == lines("ZERO/ONE/2/THREE/FOUR/TEN")
   })
 }

@@ -20,7 +20,7 @@ pub fn take_note(book: Book, chapter: Str, before: Record) -> Seen {
   name = book.naming.braille_of(chapter)
   offer = book.look_at_offer(chapter)
   braille = book.look_at(name)
-  record = before.noticing(offer)
+  record = before.noticing(braille, offer)
   if record != before { book.save_record(name, record) }
   Seen { record, braille, offer }
 }
@@ -55,15 +55,16 @@ pub fn offer(
   (contents, tally) = with_corrections(book, name, seen.record, mine, conversion)
   if contents == mine {
     copies.keep(book, name, conversion)
-    book.save_record(name, seen.record.with_placed(made))
+    book.save_record(name, seen.record.with_accepted(made, basis))
     return :needless
   }
 
   if seen.offer is :not_a_file { return :impossible }
-  next = Offer { made, tally, written: digest_of(contents), basis }
+  written = digest_of(contents)
+  next = Offer { made, tally, written, basis, seen: written, mine: basis }
 
   // With no record, a file that's just what would be offered holds no change.
-  is_adopted = seen.record.offer is none and seen.offer == :file(next.written)
+  is_adopted = seen.record.offer is none and seen.offer == :file(written)
   if not is_adopted and not seen.record.for_offer().may_replace(seen.offer) {
     return :lacking(basis)
   }
@@ -116,6 +117,31 @@ fn write_offer(
   } else {
     :overtaken
   }
+}
+
+// Gives the offer the name of the braille, which is missing, and returns the record after that.
+pub fn move_in(book: Book, chapter: Str, before: Record) -> Record {
+  at = Place.of_offer(book, chapter)
+  name = book.naming.braille_of(chapter)
+  if not set_aside(book, at) { return before }
+
+  // Nothing says what an offer with no record came from, so it's moved in as out of date.
+  known = if before.offer is none { before.without_placed() } else { before }
+  noted = {
+    // After a crash, this tells the offer from other braille that has taken the name.
+    record = known.noticing(:missing, book.look_at(at.aside))
+    book.save_record(name, record)
+    book.folder.rename_new(at.aside, name)
+    record
+  } catch e {
+    tidy_offer(book, chapter) catch _ { fail e }
+    if e.reason is :exists { return book.load_record(name) }
+    fail e
+  }
+
+  accepted = noted.with_offer_accepted()
+  book.save_record(name, accepted)
+  accepted
 }
 
 // Takes the offer away from a chapter that's up to date. One that was changed is kept and

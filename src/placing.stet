@@ -144,6 +144,8 @@ pub fn place(book: Book, chapter: Str, snapshot: [u8], origin: Origin, braille: 
     return :placed
   }
 
+  // The name is for the offer, which has their corrections.
+  if found is :missing and book.look_at_offer(chapter) is :file(_) { return :overtaken }
   if before.is_earlier(found) { return :restored }
   if not before.may_replace(found) { return :blocked }
   if book.folder.is_open_for_writing(at.braille) == true { return :in_use }

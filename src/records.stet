@@ -22,6 +22,9 @@ pub data Offer {
   tally: Tally?,    // It has none if it's without their corrections.
   written: Digest,  // What the program wrote.
   basis: Digest,    // Their braille, which the corrections came from.
+  // What the offer and their braille held when they were last seen.
+  seen: Digest,
+  mine: Digest,
 }
 
 // `placed` is the braille that was last put in place. `pending` is saved just before its successor
@@ -160,15 +163,56 @@ fn as_written(offer: Offer?) -> Made? {
   offer.map(known => Made { origin: known.made.origin, braille: known.written })
 }
 
-pub fn Record.without_offer(self) -> Record { Record { ..self, offer: none } }
+pub fn Record.without_offer(take self) -> Record { Record { ..self, offer: none } }
 
-// Settles whether the next offer got there.
-pub fn Record.noticing(self, offer_file: Found) -> Record {
-  if is_match(as_written(@next_offer), offer_file) {
-    Record { ..self, offer: @next_offer, next_offer: none }
-  } else {
-    Record { ..self, next_offer: none }
+// Returns the record once `braille` has been accepted as a correction of the conversion `made`.
+pub fn Record.with_accepted(self, made: Made, braille: Digest) -> Record {
+  claim result.placed == made
+
+  record = @with_placed(made)
+  Record {
+    ..record,
+    earlier: record.earlier.filter(digest => digest != braille),
+    unconfirmed: record.unconfirmed.filter(digest => digest != braille),
   }
+}
+
+// Returns the record once the offer has taken the braille's name.
+pub fn Record.with_offer_accepted(self) -> Record {
+  claim result.placed == if @offer is some(offer) { some(offer.made) } else { @placed }
+
+  offer = @offer else return self
+  @with_accepted(offer.made, offer.written)
+}
+
+// Returns the record for braille whose conversion isn't known.
+pub fn Record.without_placed(self) -> Record {
+  Record { ..self, placed: none, earlier: with_newest(@earlier, @placed) }
+}
+
+// It isn't accepting an offer to make it equal to braille that stays as it was.
+fn Record.accepting(self, braille: Found) -> Record {
+  if @offer is some(offer) and braille == :file(offer.seen) and offer.seen != offer.mine {
+    @with_offer_accepted()
+  } else {
+    self
+  }
+}
+
+// Settles whether the next offer got there and whether an offer has been renamed or copied to the
+// braille's name, and notes what the two files hold now.
+pub fn Record.noticing(self, braille: Found, offer_file: Found) -> Record {
+  var record = Record { ..@accepting(braille), next_offer: none }
+  if [offer_file, braille].any(found => is_match(as_written(@next_offer), found)) {
+    record = Record { ..record.without_offer(), offer: @next_offer }.accepting(braille)
+  }
+
+  if edit record.offer is some(offer) {
+    if offer_file is :file(digest) { offer.seen = digest }
+    if braille is :file(digest) { offer.mine = digest }
+  }
+
+  record
 }
 
 // Returns the offer if it's there, and was made from this origin and this braille.

@@ -100,13 +100,18 @@ pub fn standing(book: Book, using: Converter, chapter: Str) -> Standing? {
       and braille == book.naming.braille_of(chapter)
       and last Book.load_record(_, key) returned record
       and key == braille
-      and judged == record.confirmed(found).standing(origin_of(snapshot, using), found)
+      and judged == record.confirmed(found)
+        .noticing(found, :missing)
+        .standing(origin_of(snapshot, using), found)
   }
 
   snapshot = try book.read_chapter(chapter)
   braille = book.naming.braille_of(chapter)
   found = book.look_at(braille)
-  book.load_record(braille).confirmed(found).standing(origin_of(snapshot, using), found)
+  book.load_record(braille)
+    .confirmed(found)
+    .noticing(found, :missing)
+    .standing(origin_of(snapshot, using), found)
 }
 
 // Returns false if the chapter can't be read.
@@ -157,7 +162,9 @@ fn take_turn(book: Book, using: Converter, chapter: Str) -> Outcome {
       :already_fresh => last Record.standing returned :fresh
       :corrected => last Record.standing returned :corrected
       :converted => last placing.place returned :placed
-      :accepted(_) => last placing.offer returned :needless
+      :accepted(false) => last Record.standing returned :fresh
+      :accepted(true) =>
+        last Record.standing returned :corrected or last placing.offer returned :needless
       :gone => last Book.read_chapter(_, name) returned none and name == chapter
       :own_report => last Book.read_chapter(_, name) returned some(contents)
         and name == chapter
@@ -171,16 +178,22 @@ fn take_turn(book: Book, using: Converter, chapter: Str) -> Outcome {
   snapshot = book.read_chapter(chapter) else return :gone
   if report.is_report(chapter, snapshot) { return :own_report }
   origin = origin_of(snapshot, using)
-  placing.Seen { record, braille: found, offer: offer_file } =
-    placing.take_note(book, chapter, tidied)
+  var seen = placing.take_note(book, chapter, tidied)
+  if seen.braille is :missing and seen.offer is :file(_) {
+    moved = tasks.uncanceled(forever, () => placing.move_in(book, chapter, seen.record))
+    seen = placing.take_note(book, chapter, moved)
+  }
+
+  placing.Seen { record, braille: found, offer: offer_file } = seen
   if record.is_placed(found) and found is :file(digest) {
     // Braille is no less ready for having no copy, and the next turn tries again.
     copies.learn(book, book.naming.braille_of(chapter), digest) catch _ {}
   }
 
+  was_accepted = record.placed != tidied.placed
   match record.standing(origin, found) {
-    :fresh => return :already_fresh
-    :corrected => return :corrected
+    :fresh => return if was_accepted { :accepted(false) } else { :already_fresh }
+    :corrected => return if was_accepted { :accepted(true) } else { :corrected }
     :out_of_date => {}
   }
 
