@@ -1796,3 +1796,68 @@ test "braille that's deleted during a conversion gets the offer, and not plain b
     expect braille() == lines(first_offer) and offer() == lines("ZERO/ONE/2/THREE/FOUR/TEN")
   })
 }
+
+test "braille that an accepted offer replaced is earlier braille, and gets no offer"
+    with scenarios {
+  with_book(() => {
+    var watcher = start_offered()
+    expect heard_from(watcher, () => accept(each(Accepting.all))) == [with_corrections]
+    watcher = restart(watcher)
+    expect heard_saving(watcher, "a.txt.brf", each(first_mine, "ONE/TWO/THREE/FOUR/FIVE"))
+      == from_earlier
+    expect is_tidy()
+    expect heard_from(watcher, () => remove("a.txt.brf")) == ["a.txt is ready."]
+    expect braille() == lines("ZERO/ONE/TWO/THREE/FOUR/SIX")
+  })
+}
+
+test "a superseded offer is earlier braille, under either name" with scenarios {
+  with_book(() => {
+    var watcher = start_offered()
+    is_changed = each(false, true)
+    if is_changed {
+      _ = heard_saving(watcher, offer_name, "MINE")
+      remove(offer_name)
+    }
+
+    _ = heard_saving(watcher, "a.txt", "zero/one/two/three/four/ten")
+    watcher = restart(watcher)
+    superseded = if is_changed { "MINE" } else { first_offer }
+    if each(true, false) {
+      expect heard_saving(watcher, "a.txt.brf", superseded) == from_earlier
+      expect heard_from(watcher, () => remove("a.txt.brf")) == [with_corrections]
+      expect braille() == lines("ZERO/ONE/2/THREE/FOUR/TEN")
+    } else {
+      _ = heard_saving(watcher, offer_name, superseded)
+      expect heard_from(watcher, () => remove("a.txt.brf")) == from_earlier
+    }
+  })
+}
+
+test "an offer that's the current one again isn't earlier braille" with scenarios {
+  with_book(() => {
+    watcher = start_offered()
+    text = each(first_offer, "MINE")
+    _ = heard_saving(watcher, offer_name, text)
+    remove(offer_name)
+    for chapter in ["two/ten", "zero/one/two/three/four/six"] {
+      _ = heard_saving(watcher, "a.txt", chapter)
+    }
+
+    _ = heard_saving(watcher, offer_name, text)
+    expect heard_from(watcher, () => accept(each(Accepting.all))).last() == with_corrections
+    expect heard_at_start(restart(watcher)).last() == "1 chapter, none out of date."
+  })
+}
+
+test "an accepted offer may come back until there's braille from another conversion"
+    with scenarios {
+  with_book(() => {
+    watcher = start_offered()
+    for _ in 0..2 { _ = heard_from(watcher, () => remove("a.txt.brf")) }
+    expect heard_saving(watcher, "a.txt.brf", first_offer) == [is_kept]
+    remove("a.txt.brf")
+    expect heard_saving(watcher, "a.txt", "ten") == ["a.txt is ready."]
+    expect heard_saving(watcher, "a.txt.brf", first_offer) == from_earlier
+  })
+}

@@ -117,7 +117,8 @@ pub fn place(book: Book, chapter: Str, snapshot: [u8], origin: Origin, braille: 
           or made == loaded.pending
       }
       and every digest in saved.earlier + saved.unconfirmed {
-        loaded.remembers(digest)
+        loaded.earlier.has(digest)
+          or loaded.unconfirmed.has(digest)
           or loaded.placed?.braille == digest
           or loaded.pending?.braille == digest
       }

@@ -27,6 +27,9 @@ pub data Offer {
   mine: Digest,
 }
 
+// An offer that wasn't accepted has the origin that it was offered for.
+pub data Superseded { braille: Digest, offered_for: Origin? = none }
+
 // `placed` is the braille that was last put in place. `pending` is saved just before its successor
 // is, so that after a crash the file is recognized whichever of the two it holds.
 pub data Record {
@@ -40,6 +43,10 @@ pub data Record {
   // These are to the offer's file what `placed` and `pending` are to the braille's.
   offer: Offer? = none,
   next_offer: Offer? = none,
+  // What was accepted as a correction of `placed`. It's superseded once another conversion is.
+  accepted: List<Digest> = [],
+  // Offers that were superseded, and braille that an accepted offer replaced, oldest first.
+  superseded: List<Superseded> = [],
 }
 
 // A hundred earlier results, even if the latest is among them.
@@ -59,7 +66,9 @@ fn is_match(made: Made?, found: Found) -> Bool {
 pub fn Record.is_placed(self, found: Found) -> Bool { is_match(@placed, found) }
 
 pub fn Record.remembers(self, braille: Digest) -> Bool {
-  @earlier.has(braille) or @unconfirmed.has(braille)
+  @earlier.has(braille)
+    or @unconfirmed.has(braille)
+    or @superseded.any(past => past.braille == braille)
 }
 
 // Whether it's the program's own braille but not the latest, as when a backup has been restored.
@@ -82,12 +91,25 @@ fn with_newest(digests: [Digest], made: Made?) -> List<Digest> {
   copy others.last_items(max_remembered - 1) + [known.braille]
 }
 
+// Adds these as the newest, or moves them there.
+fn with_superseded(
+  known: [Superseded],
+  digests: [Digest],
+  offered_for: Origin? = none,
+) -> List<Superseded> {
+  others = known.filter(past => not digests.has(past.braille))
+  newest = Set.of(digests).map(braille => Superseded { braille, offered_for })
+  copy others.last_items(max(max_remembered - newest.size, 0)) + newest
+}
+
 // Returns the record once `made` is in place.
 pub fn Record.with_placed(self, made: Made) -> Record {
   claim result.placed == made and result.pending is none
   claim if @placed is some(replaced) { result.earlier.has(replaced.braille) }
 
-  Record { ..self, placed: made, pending: none, earlier: with_newest(@earlier, @placed) }
+  record = Record { ..self, placed: made, pending: none, earlier: with_newest(@earlier, @placed) }
+  if @placed?.braille == made.braille { return record }
+  Record { ..record, accepted: [], superseded: with_superseded(@superseded, @accepted) }
 }
 
 // Whether losing what was found would lose nobody's work.
@@ -135,7 +157,10 @@ pub fn Record.standing(self, origin: Origin, found: Found) -> Standing {
 
   // Braille that's remembered only passes if it was made from just this chapter and command.
   claim if found is :file(braille)
-      and (@earlier.has(braille) or @unconfirmed.has(braille) or @placed?.braille == braille) {
+      and (@earlier.has(braille)
+        or @unconfirmed.has(braille)
+        or @superseded.any(past => past.braille == braille)
+        or @placed?.braille == braille) {
     result is :out_of_date or @placed == Made { origin, braille }
   }
 
@@ -163,7 +188,14 @@ fn as_written(offer: Offer?) -> Made? {
   offer.map(known => Made { origin: known.made.origin, braille: known.written })
 }
 
-pub fn Record.without_offer(take self) -> Record { Record { ..self, offer: none } }
+// Returns the record once the offer is superseded or gone.
+pub fn Record.without_offer(take self) -> Record {
+  offer = @offer else return self
+  unused =
+    [offer.written, offer.seen].filter(digest => digest != offer.mine and not @accepted.has(digest))
+  superseded = with_superseded(@superseded, unused, offer.made.origin)
+  Record { ..self, offer: none, superseded }
+}
 
 // Returns the record once `braille` has been accepted as a correction of the conversion `made`.
 pub fn Record.with_accepted(self, made: Made, braille: Digest) -> Record {
@@ -174,6 +206,8 @@ pub fn Record.with_accepted(self, made: Made, braille: Digest) -> Record {
     ..record,
     earlier: record.earlier.filter(digest => digest != braille),
     unconfirmed: record.unconfirmed.filter(digest => digest != braille),
+    accepted: with_newest(record.accepted, Made { ..made, braille }),
+    superseded: record.superseded.filter(past => past.braille != braille),
   }
 }
 
@@ -182,7 +216,19 @@ pub fn Record.with_offer_accepted(self) -> Record {
   claim result.placed == if @offer is some(offer) { some(offer.made) } else { @placed }
 
   offer = @offer else return self
-  @with_accepted(offer.made, offer.written)
+  record = @with_accepted(offer.made, offer.written)
+
+  // An offer that was changed into braille for other text is still that earlier braille.
+  others = record.superseded.filter(
+    past => past != Superseded { braille: offer.seen, offered_for: offer.made.origin }
+  )
+  replaced =
+    [offer.basis, offer.mine].filter(digest => digest != offer.seen and digest != offer.written)
+  Record {
+    ..record,
+    accepted: with_newest(record.accepted, Made { ..offer.made, braille: offer.seen }),
+    superseded: with_superseded(others, replaced),
+  }
 }
 
 // Returns the record for braille whose conversion isn't known.
@@ -205,6 +251,8 @@ pub fn Record.noticing(self, braille: Found, offer_file: Found) -> Record {
   var record = Record { ..@accepting(braille), next_offer: none }
   if [offer_file, braille].any(found => is_match(as_written(@next_offer), found)) {
     record = Record { ..record.without_offer(), offer: @next_offer }.accepting(braille)
+  } else if @next_offer is not none {
+    record.unconfirmed = with_newest(record.unconfirmed, as_written(@next_offer))
   }
 
   if edit record.offer is some(offer) {

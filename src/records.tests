@@ -49,3 +49,28 @@ test "neither making the same braille again nor failing to place any crowds out 
 }
 
 expect digest_of("abc") == "ba7816bf8f01cfea414140de5dae2223b00361a396177a9cb410ff61f20015ad"
+
+test "the last hundred offers are remembered, and crowd out no result" {
+  var record = Record { placed: made_from("a") }.with_placed(made_from("b"))
+  for number in 0..=200 {
+    written = "offer {number}"
+    next = Offer {
+      made: made_from(written),
+      tally: none,
+      written,
+      basis: "mine",
+      seen: written,
+      mine: "mine",
+    }
+
+    record = Record { ..record, next_offer: next }.noticing(:file("mine"), :file(written))
+  }
+
+  expect record.is_earlier(:file("offer {each(100..200)}")) and record.is_earlier(:file("A"))
+  expect record.is_hand_work(:file("mine"))
+}
+
+test "a record from before there were offers still opens" {
+  saved = `{"placed":{"origin":{"chapter":"a","command":"grade 2"},"braille":"A"},"pending":null,"earlier":["Z"],"unconfirmed":[]}`
+  expect json.decode_saved<Record>(saved) == Record { placed: made_from("a"), earlier: ["Z"] }
+}
