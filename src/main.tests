@@ -1861,3 +1861,120 @@ test "an accepted offer may come back until there's braille from another convers
     expect heard_saving(watcher, "a.txt.brf", first_offer) == from_earlier
   })
 }
+
+// More than any turn with an offer takes, which `meddle_in` checks.
+const max_offer_operations = 400
+
+// What the transcriber does to set off a turn that remakes, removes or moves in the offer.
+type Cause = remaking | removing | moving_in
+
+// Stops the program just before one of the file operations of that turn, to do `meddle`.
+fn meddle_in(cause: Cause, meddle: concurrent fn()) -> Bool {
+  match cause {
+    :remaking => save("a.txt", lines("zero/one/two/three/four/ten"))
+    :removing => save("a.txt", lines("one/two/three/four/five"))
+    :moving_in => remove("a.txt.brf")
+  }
+
+  operation = each(1..=max_offer_operations)
+  (_, meddled) = sim.pause_at_file_operation(operation, 1m, () => wait(5s), _ => meddle())
+  if operation == 1 { expect meddled is not none }
+  if operation == max_offer_operations { expect meddled is none }
+  wait(10s)
+  meddled is not none
+}
+
+fn has_nothing_hidden() -> Bool {
+  listed = main_host().run_function(() => io.list_names("book") catch e { panic("{e}") })
+  listed.filter(name => names.is_hidden(name)) == [".fresh-braille"]
+}
+
+test "a change to the offer survives, at whatever instant it's saved" with scenarios {
+  set_time_limit(300s)
+  with_book(() => {
+    use_disk(each(DiskKind.local, :nfs))
+    _ = start_offered()
+    cause = each(Cause.all)
+    meddled = meddle_in(cause, () => save(offer_name, "by hand"))
+    expect is_correction_shown() == meddled and has_nothing_hidden()
+    if cause is not :moving_in { expect braille() == lines(first_mine) }
+  })
+}
+
+test "braille that's saved at any instant of an offer's turn is kept, and the offer follows it"
+    with scenarios {
+  set_time_limit(300s)
+  with_book(() => {
+    _ = start_offered()
+    cause = each(Cause.remaking, :moving_in)
+    mine = lines("ONE/2/3/FOUR/FIVE")
+    if not meddle_in(cause, () => save("a.txt.brf", mine)) { return }
+    expect braille() == mine and has_nothing_hidden()
+    if cause is :remaking { expect offer() == lines("ZERO/ONE/2/3/FOUR/TEN") }
+  })
+}
+
+test "an offer that's accepted at any instant keeps my correction, and is only ready if it's new"
+    with scenarios {
+  set_time_limit(300s)
+  with_book(() => {
+    watcher = start_offered()
+    how = each(Accepting.delete_mine, :rename_offer, :copy_offer)
+    if not meddle_in(:remaking, () => accept(how)) { return }
+    newest = lines("ZERO/ONE/2/THREE/FOUR/TEN")
+    tally = heard_from(watcher, () => watcher.signal(:int)).last()
+    if braille() == newest {
+      expect tally == "Stopped. 1 chapter, none out of date." and is_tidy()
+    } else {
+      expect braille() == lines(first_offer) and offer() == newest
+      expect tally == "Stopped. 1 chapter, 1 out of date." and is_tidy(has_offer: true)
+    }
+  })
+}
+
+test "an offer follows an edit, at whatever instant it's saved" with scenarios {
+  set_time_limit(300s)
+  with_book(() => {
+    _ = start_offered()
+    meddled = meddle_in(:remaking, () => save("a.txt", lines("two/last")))
+    expect offer() == lines(if meddled { "2/LAST" } else { "ZERO/ONE/2/THREE/FOUR/TEN" })
+  })
+}
+
+test "after a kill at any instant of an offer's turn, a restart finishes it" with scenarios {
+  set_time_limit(300s)
+  with_book(() => {
+    use_disk(each(DiskKind.local, :nfs))
+    watcher = start_offered()
+    cause = each(Cause.all)
+    is_changed = cause is not :remaking and each(false, true)
+    if is_changed { save(offer_name, "by hand") }
+    _ = meddle_in(cause, () => watcher.signal(:kill))
+    tally = heard_at_start(restart(watcher)).last()
+    expect has_nothing_hidden() and is_correction_shown() == is_changed
+    if cause is :remaking {
+      expect offer() == lines("ZERO/ONE/2/THREE/FOUR/TEN") and tally == "1 chapter, 1 out of date."
+    } else {
+      expect offer() is none and tally == "1 chapter, none out of date."
+    }
+
+    accepted = if is_changed { "by hand" } else { lines(first_offer) }
+    expect braille() == if cause is :moving_in { accepted } else { lines(first_mine) }
+  })
+}
+
+test "after any crash or disk fault the offer is whole, and can be accepted" with scenarios {
+  with_book(() => {
+    watcher = start_offered()
+    save("a.txt", lines("two/ten"))
+    simulate(() => wait(5s))
+    expect offer() == lines(first_offer) or offer() == lines("2/TEN")
+    expect braille() == lines(first_mine)
+
+    watcher.signal(:kill)
+    wait(1m)
+    restarted = start_watching()
+    expect heard_from(restarted, () => remove("a.txt.brf")) == [with_corrections]
+    expect braille() == lines("2/TEN")
+  })
+}

@@ -9,8 +9,21 @@ fn Place.of_offer(book: Book, chapter: Str) -> Place {
 // Finishes or undoes whatever was left behind of an offer, even in a crash.
 pub fn tidy_offer(book: Book, chapter: Str) {
   at = Place.of_offer(book, chapter)
+  if book.folder.exists(at.aside) {
+    known = book.load_record(book.naming.braille_of(chapter)).for_offer()
+
+    // The new offer may be accepted as soon as it arrives, and the old one isn't then put back.
+    arrived = Record { placed: known.pending, pending: known.placed }
+    clear_aside(book, at, if has_arrived(book, at, known) { arrived } else { known })
+  }
+
   remove_draft(book, at)
-  clear_aside(book, at, book.load_record(book.naming.braille_of(chapter)).for_offer())
+}
+
+// Whether the old offer has been displaced by the next, which is then neither aside nor a draft.
+fn has_arrived(book: Book, at: Place, known: Record) -> Bool {
+  if known.pending is none or book.folder.exists(at.draft) { return false }
+  known.is_placed(book.look_at(at.aside) catch io.Error { reason: :denied, .. } { return false })
 }
 
 // What a chapter's braille and offer were seen to hold, and its record in the light of that.
