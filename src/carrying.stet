@@ -1,11 +1,9 @@
 // Carries hand corrections from the conversion that was corrected into a new one.
 import ./corrections { Correction, Line, Span }
+import ./records { Tally }
 
 // With more removed and added lines than this, no correction is carried.
 const max_edits = 2000
-
-// How many corrections there are, and the line of their braille for each that wasn't carried.
-pub data Tally { total: Int, missed: List<Int> }
 
 pub data Carried { braille: List<u8>, tally: Tally }
 
@@ -75,11 +73,23 @@ fn relocated(correction: Correction, before: [Line], after: [Line]) -> Correctio
   none
 }
 
+spec fn stands_at(lines: [Line], file: [Line], at: Int) -> Bool {
+  0 <= at <= file.size - lines.size and file[at..at + lines.size] == lines
+}
+
 // Returns where these lines stand together in a file, if that's exactly once.
 fn only_place(lines: [Line], file: [Line]) -> Int? {
+  claim if result is some(place) {
+    0 <= place < file.size
+      and every at in 0..file.size { stands_at(lines, file, at) == (at == place) }
+  }
+
   first = try lines.first()
   var place: Int? = none
   for at, line in file {
+    invariant if place is some(found) { 0 <= found < at }
+    invariant every other in 0..at { stands_at(lines, file, other) == (place == other) }
+
     if line != first or file[at..].first_items(lines.size) != lines { continue }
     if place is not none { return none }
     place = at

@@ -5,7 +5,11 @@ import ./book { Book, key_of, records_folder }
 import ./names
 import ./records { Digest, digest_of }
 
-fn folder_for(braille: Str) -> Text { "{records_folder}/{key_of(braille)}" }
+fn folder_for(braille: Str) -> Text {
+  claim names.is_hidden(result)
+
+  "{records_folder}/{key_of(braille)}"
+}
 
 fn copy_name(braille: Str, digest: Str) -> Text {
   claim names.is_hidden(result)

@@ -86,6 +86,11 @@ pub fn Naming.chapter_of(self, name: Str) -> Text? {
   if @is_chapter(chapter) { chapter } else { none }
 }
 
+pub proof fn offers_have_their_own_names(naming: Naming, first: Str, second: Str) {
+  claim if naming.offer_of(first) == naming.offer_of(second) { first == second }
+  claim naming.offer_of(first) != naming.braille_of(first)
+}
+
 pub proof fn chapters_never_share_braille(naming: Naming, first: Str, second: Str) {
   claim if naming.braille_of(first) == naming.braille_of(second) { first == second }
 }

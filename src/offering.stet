@@ -8,6 +8,18 @@ fn Place.of_offer(book: Book, chapter: Str) -> Place {
 
 // Finishes or undoes whatever was left behind of an offer, even in a crash.
 pub fn tidy_offer(book: Book, chapter: Str) {
+  // A displaced offer is judged by what this chapter's record says was written.
+  claim before clear_aside(_, target, known) {
+    last Book.load_record(_, name) returned loaded
+      and name == book.naming.braille_of(chapter)
+      and target.braille == book.naming.offer_of(chapter)
+      and every made in [known.placed, known.pending] {
+        made == loaded.for_offer().placed or made == loaded.for_offer().pending
+      }
+  }
+
+  claim never uses files except [files.read, remove_draft, clear_aside]
+
   at = Place.of_offer(book, chapter)
   if book.folder.exists(at.aside) {
     known = book.load_record(book.naming.braille_of(chapter)).for_offer()
@@ -30,6 +42,15 @@ fn has_arrived(book: Book, at: Place, known: Record) -> Bool {
 pub data Seen { record: Record, braille: Found, offer: Found }
 
 pub fn take_note(book: Book, chapter: Str, before: Record) -> Seen {
+  claim if succeeds {
+    last Book.look_at(_, name) returned found
+      and name == book.naming.braille_of(chapter)
+      and result.braille == found
+      and result.record == before.noticing(found, result.offer)
+  }
+
+  claim never uses files except [files.read, Book.save_record]
+
   name = book.naming.braille_of(chapter)
   offer = book.look_at_offer(chapter)
   braille = book.look_at(name)
@@ -55,6 +76,29 @@ pub fn offer(
   origin: Origin,
   conversion: [u8],
 ) -> Offering {
+  // What's offered is this conversion with their braille's corrections, and is recorded as that.
+  claim before write_offer(_, name, source, contents, record) {
+    name == chapter
+      and source == snapshot
+      and last with_corrections(_, _, _, mine, plain) returned carried
+      and plain == conversion
+      and contents == carried.0
+      and record.next_offer is some(next)
+      and next.made == Made { origin, braille: digest_of(conversion) }
+      and next.written == digest_of(contents)
+      and next.basis == digest_of(mine)
+      and next.tally == carried.1
+  }
+
+  // Their braille only counts as accepted if the offer would be just the same.
+  claim if succeeds and result is :needless {
+    last with_corrections(_, _, _, mine, plain) returned carried
+      and plain == conversion
+      and carried.0 == mine
+  }
+
+  claim never uses files except [files.read, Book.save_record, copies.keep, write_offer]
+
   name = book.naming.braille_of(chapter)
   made = Made { origin, braille: digest_of(conversion) }
   seen = take_note(book, chapter, book.load_record(name))
@@ -110,6 +154,23 @@ fn write_offer(
   contents: [u8],
   record: Record,
 ) -> Offering {
+  // It never goes to the braille's name, and is on record before it can reach its own.
+  claim before swap_in(_, target, source, written, known) {
+    target.chapter == chapter
+      and target.braille == book.naming.offer_of(chapter)
+      and source == snapshot
+      and written == contents
+      and known == record.for_offer()
+      and last Book.save_record(_, _, saved) returned _
+      and saved == record
+  }
+
+  claim if succeeds and result is :made(tally) {
+    record.next_offer is some(next) and tally == next.tally
+  }
+
+  claim never uses files except [files.read, Book.save_record, swap_in, tidy_offer]
+
   at = Place.of_offer(book, chapter)
   name = book.naming.braille_of(chapter)
   next = record.next_offer else panic("there's an offer to write")
@@ -134,6 +195,15 @@ fn write_offer(
 
 // Gives the offer the name of the braille, which is missing, and returns the record after that.
 pub fn move_in(book: Book, chapter: Str, before: Record) -> Record {
+  // It can't replace braille that has come back.
+  claim never uses files except [
+    files.read,
+    Book.save_record,
+    set_aside,
+    io.Folder.rename_new,
+    tidy_offer,
+  ]
+
   at = Place.of_offer(book, chapter)
   name = book.naming.braille_of(chapter)
   if not set_aside(book, at) { return before }
@@ -160,6 +230,36 @@ pub fn move_in(book: Book, chapter: Str, before: Record) -> Record {
 // Takes the offer away from a chapter that's up to date. One that was changed is kept and
 // announced.
 pub fn withdraw(book: Book, chapter: Str) {
+  // It's only destroyed just after it was found to be what the program wrote, and not open.
+  claim before io.Folder.remove(_, removed, _) {
+    last examine(_, name, known) returned :disposable
+      and name == removed
+      and names.is_hidden(removed)
+      and last Book.load_record(_, key) returned loaded
+      and key == book.naming.braille_of(chapter)
+      and known == loaded.for_offer()
+      and last io.Folder.is_open_for_writing(_, asked) returned is_open
+      and asked == removed
+      and is_open == false
+  }
+
+  claim before retention.retain(_, displaced, _, digest) {
+    last examine(_, name, known) returned verdict
+      and name == displaced
+      and verdict == :perhaps_open(digest)
+      and last Book.load_record returned loaded
+      and known == loaded.for_offer()
+  }
+
+  claim never uses files except [
+    files.read,
+    Book.save_record,
+    set_aside,
+    io.Folder.remove,
+    retention.retain,
+    show,
+  ]
+
   at = Place.of_offer(book, chapter)
   name = book.naming.braille_of(chapter)
   record = book.load_record(name)
@@ -178,6 +278,15 @@ pub fn withdraw(book: Book, chapter: Str) {
 // Hides the offer where nobody will save over it, and returns false if it has gone. After a crash,
 // `tidy_offer` puts it back.
 fn set_aside(book: Book, at: Place) -> Bool {
+  claim before io.Folder.rename(_, from, to, _, _) {
+    from == at.braille
+      and to == at.aside
+      and last io.Folder.exists(_, name) returned false
+      and name == to
+  }
+
+  claim never uses files except [files.read, io.Folder.rename]
+
   if book.folder.exists(at.aside) { fail book.folder.error(at.aside, :exists) }
 
   // On NFS, `rename_new` would lose an offer that's saved as it moves.

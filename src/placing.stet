@@ -8,11 +8,11 @@ part offering
 
 import io
 import ./book { Book, Listing, key_of }
-import ./carrying { Tally }
+import ./carrying
 import ./copies
 import ./names
 import ./privacy
-import ./records { Digest, Found, Made, Offer, Origin, Record, digest_of }
+import ./records { Digest, Found, Made, Offer, Origin, Record, Tally, digest_of }
 import ./report
 import ./retention
 
@@ -211,8 +211,11 @@ fn swap_in(book: Book, at: Place, snapshot: [u8], braille: [u8], record: Record)
   // On NFS `rename_new` links and then removes, which loses a save of `from` between the two. So it
   // only moves hidden files, and the braille file leaves by a plain rename, to a name just vacated.
   claim before io.Folder.rename_new(_, from, _, _, _) { from == at.draft or from == at.aside }
-  claim before io.Folder.rename(_, _, to, _, _) {
-    to == at.aside and last io.Folder.rename_new(_, vacated, _, _, _) returned _ and vacated == to
+  claim before io.Folder.rename(_, from, to, _, _) {
+    from == at.braille
+      and to == at.aside
+      and last io.Folder.rename_new(_, vacated, _, _, _) returned _
+      and vacated == to
   }
 
   // What was displaced stays aside for `tidy` to judge, and never becomes a draft to be removed.

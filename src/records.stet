@@ -5,7 +5,6 @@ must not panic
 import codec
 import json { Json }
 import sha256
-import ./carrying { Tally }
 
 pub type Digest = Text
 
@@ -15,6 +14,9 @@ pub fn digest_of(contents: [u8]) -> Digest { codec.hex(sha256.sha256(contents)) 
 pub data Origin { chapter: Digest, command: Digest }
 
 pub data Made { origin: Origin, braille: Digest }
+
+// How many corrections there are, and the line of their braille for each that wasn't carried.
+pub data Tally { total: Int, missed: List<Int> }
 
 // New braille with a person's corrections, which waits for them to accept it.
 pub data Offer {
@@ -181,6 +183,11 @@ pub proof fn own_braille_is_fresh(before: Record, made: Made) {
 
 // Returns a record of the offer's file, by which only what the program wrote there may be replaced.
 pub fn Record.for_offer(self) -> Record {
+  claim every digest: Digest {
+    result.may_replace(:file(digest))
+      == (@offer?.written == digest or @next_offer?.written == digest)
+  }
+
   Record { placed: as_written(@offer), pending: as_written(@next_offer) }
 }
 
@@ -248,6 +255,14 @@ fn Record.accepting(self, braille: Found) -> Record {
 // Settles whether the next offer got there and whether an offer has been renamed or copied to the
 // braille's name, and notes what the two files hold now.
 pub fn Record.noticing(self, braille: Found, offer_file: Found) -> Record {
+  // Braille only comes to stand for another conversion if it's byte for byte that one's offer.
+  claim result.placed == @placed
+    or [@offer, @next_offer].any(
+      known => known is some(offer)
+        and result.placed == offer.made
+        and (braille == :file(offer.seen) or braille == :file(offer.written))
+    )
+
   var record = Record { ..@accepting(braille), next_offer: none }
   if [offer_file, braille].any(found => is_match(as_written(@next_offer), found)) {
     record = Record { ..record.without_offer(), offer: @next_offer }.accepting(braille)
@@ -268,4 +283,10 @@ pub fn Record.current_offer(self, origin: Origin, braille: Found, offer_file: Fo
   offer = try @offer
   is_current = offer.made.origin == origin and braille == :file(offer.basis)
   if is_current and offer_file is :file(_) and @is_hand_work(braille) { offer } else { none }
+}
+
+// Whatever an accepted offer holds, it's only up to date for the chapter and command it came from.
+pub proof fn stale_offer_is_out_of_date(before: Record, offer: Offer, now: Origin, found: Found) {
+  claim offer.made.origin == now
+    or Record { ..before, offer }.with_offer_accepted().standing(now, found) is :out_of_date
 }

@@ -3,12 +3,11 @@ import io
 import system
 import tasks
 import ./book { Book }
-import ./carrying { Tally }
 import ./converter { Converter }
 import ./copies
 import ./names
 import ./placing
-import ./records { Digest, Origin, Record, Standing, digest_of }
+import ./records { Digest, Origin, Record, Standing, Tally, digest_of }
 import ./report
 
 pub type Outcome =
@@ -63,6 +62,12 @@ pub fn refresh(book: Book, using: Converter, chapter: Str) -> Outcome {
     io.Folder.rename_new,
     io.Folder.swap,
   ]
+
+  // An offer is only taken away from a chapter that's up to date.
+  claim before placing.withdraw(_, name) {
+    name == chapter
+      and last take_turn returned :converted | :already_fresh | :accepted(_) | :corrected
+  }
 
   // A turn that fails is never passed off as one that went well.
   claim result is :overtaken | :out_of_date(_)
@@ -135,6 +140,16 @@ fn take_turn(book: Book, using: Converter, chapter: Str) -> Outcome {
       and origin == Origin { chapter: digest_of(source), command: using.digest() }
   }
 
+  // So is what's offered.
+  claim before placing.offer(_, name, source, origin, offered) {
+    name == chapter
+      and last Converter.convert(used, contents, _) returned made
+      and used == using
+      and contents == source
+      and made == offered
+      and origin == Origin { chapter: digest_of(source), command: using.digest() }
+  }
+
   // What's converted is this chapter as it was just read, and only if it's out of date.
   claim before Converter.convert(_, contents, _) {
     last Book.read_chapter(_, name) returned some(snapshot)
@@ -145,15 +160,19 @@ fn take_turn(book: Book, using: Converter, chapter: Str) -> Outcome {
 
   // It's judged by its own record, contents and braille.
   claim before Record.standing(record, origin, found) {
-    last placing.tidy(_, tidied) returned settled
-      and tidied == chapter
-      and record == settled
+    last placing.take_note(_, noted, _) returned settled
+      and noted == chapter
+      and record == settled.record
       and last Book.read_chapter(_, name) returned some(snapshot)
       and name == chapter
       and origin == Origin { chapter: digest_of(snapshot), command: using.digest() }
-      and last Book.look_at(_, braille) returned seen
-      and braille == book.naming.braille_of(chapter)
-      and found == seen
+      and found == settled.braille
+  }
+
+  claim before placing.take_note(_, _, known) {
+    placing.place called
+      or (last placing.tidy(_, name) returned settled and name == chapter and known == settled)
+      or (last placing.move_in(_, name, _) returned moved and name == chapter and known == moved)
   }
 
   // A turn only ends well if the braille was judged to need nothing, or was placed.

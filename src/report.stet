@@ -1,9 +1,9 @@
 // Everything that the transcriber hears: short sentences, with no color, symbols or redrawing. A
 // line about a chapter begins with its name.
 import printf
-import ./carrying { Tally }
 import ./converter { Fault }
 import ./names { Naming }
+import ./records { Tally }
 import ./refresh { Obstacle, Outcome }
 
 const max_quoted_bytes = 120
