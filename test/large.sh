@@ -39,6 +39,18 @@ wait_for tallied
 stop
 test "$(grep -c 'is ready' heard)" = 0
 
+# The most corrections that are carried, in the largest chapter. Its lines are all alike, but for
+# those that are corrected.
+mkdir long
+awk 'BEGIN { for (n = 1; n <= 1700000; n++) print (n % 1700 ? "the cell is the unit of life" : "line " n) }' > long/a.txt
+start 100ms long
+wait_for grep -qx '1 chapter, none out of date.' heard
+sed -i 's/^LINE/MINE/' long/a.txt.brf
+sed -i '1i new' long/a.txt
+wait_for grep -qx 'New braille is in a.txt.to-check.brf, with 1,000 of 1,000 corrections.' heard
+stop
+{ echo NEW; cat long/a.txt.brf; } | cmp - long/a.txt.to-check.brf
+
 # Each correction is saved a little later in a conversion than the one before.
 mkdir race
 for number in $(seq 60); do echo one > race/$number.txt; done

@@ -99,6 +99,20 @@ mv book/a.txt.brf corrected
 wait_for holds book/a.txt.brf FOUR
 grep -qx fixed corrected
 
+# A correction is carried into an offer, which is as private as the braille, and can be renamed to it.
+printf 'left\nright\n' > book/b.txt
+wait_for heard 'b.txt is ready.'
+chmod 640 book/b.txt.brf
+sed -i s/RIGHT/R/ book/b.txt.brf
+sed -i s/left/up/ book/b.txt
+wait_for heard 'New braille is in b.txt.to-check.brf, with 1 of 1 correction.'
+holds book/b.txt.to-check.brf "$(printf 'UP\nR')"
+test "$(stat -c %a book/b.txt.to-check.brf)" = 640
+test "$(stat -c %a book/.fresh-braille/*/* | sort -u)" = 600
+mv book/b.txt.to-check.brf book/b.txt.brf
+wait_for heard 'b.txt is ready, with hand corrections.'
+rm book/b.txt
+
 # Awkward names.
 for name in '-n $(x) ⠃.txt' "$(printf 'latin\351.txt')"; do
   echo odd > "book/$name"
