@@ -3,11 +3,13 @@
 ## Open questions about the spec
 - **May an accepted offer be up to date if it's byte for byte some earlier braille?** The ticket and
   rule 8 pull apart there. It may, if the program wrote it from the chapter as it is now, or if it's
-  your braille that counts as accepted. An offer that you changed into earlier braille may not.
-- **What if earlier braille comes back while there's an offer?** It gets no offer, but the one that's
-  there stays, since it may now hold the only copy of your corrections. It can still be accepted.
-- **What about a correction whose last line has no line feed?** Anywhere but at the very end it would
-  join two lines, which is another change to the conversion. So there it isn't carried.
+  your braille that counts as accepted. An offer that you changed into braille for other text may
+  not.
+- **What if earlier braille comes back while there's an offer?** It gets no offer, but the one
+  that's there stays, since it may now hold the only copy of your corrections. It can still be
+  accepted.
+- **What about a correction whose last line has no line feed?** Anywhere but at the very end it
+  would join two lines, which is another change to the conversion. So there it isn't carried.
 
 ## Rules that must always hold
 1. Braille that I corrected by hand, or an offer that I changed, is never overwritten or removed,
@@ -75,7 +77,8 @@
 - A file that has the offer's name, and that the program has no record of, counts as a changed offer
   that has gone stale, unless it's just what would be offered.
 - There's no offer if your braille or the offer's name is a link or a folder, if the offer can't be
-  read, or if its name would be too long. You then hear how to get new braille.
+  read, or if its name would be too long. You then hear how to get new braille. What has the offer's
+  name is left there, and deleted braille is made plain.
 - Copying your braille over the offer changes the offer, and doesn't accept it.
 - A stale offer with no corrections in it is moved in, and then replaced like any plain braille.
 - The last 100 superseded offers and corrections that an offer replaced are remembered, apart from

@@ -36,8 +36,8 @@ With files in place of streams:
 | `--timeout DURATION` | The converter's time limit for one chapter | 1m |
 
 If the converter fails or hangs, the old braille stays, and you hear which chapter is out of date.
-Save the chapter to try again. Braille that you corrected by hand is kept, so to get new braille for
-that chapter, rename or delete yours. The program remembers its work in the folder's .fresh-braille.
+Save the chapter to try again. Braille that you corrected by hand is kept, and new braille is
+offered beside it. The program remembers its work in the folder's .fresh-braille.
 
 Keep your converter's log outside the book. If it has a chapter's type it counts as a chapter, so a
 converter that rewrites it would be run again and again.
@@ -55,6 +55,52 @@ Linux can't say whether a file is open on a network disk, or if it's another use
 that's replaced is kept, hidden, for a day. If your editor still saves a correction into it, that
 gets a name such as one.txt.corrected-1.brf, and you're told.
 
+## Carrying your corrections
+
+Correct one.txt.brf by hand, and later change one.txt. Your braille stays as it is, and the chapter
+is out of date. New braille, with your corrections and your braille's permissions, is *offered*:
+
+    one.txt is out of date. Its braille may hold hand corrections.
+    New braille is in one.txt.to-check.brf, with 1 of 3 corrections.
+    Not carried, by line of one.txt.brf: 4, 17.
+    To accept it, rename or delete one.txt.brf.
+
+A correction is numbered by its first line, and a removal by the line after it.
+
+**What's carried.** Your braille is compared with the conversion that you corrected, line by line
+and byte for byte. Each run of changed, added or removed lines is one correction. It's carried if
+the lines that it replaced stand together exactly once in both conversions, old and new. Failing
+that, or for added lines, the same is tried with one more line on each side, where a file's start
+and end count as lines. Two that would overlap are both left out. If the two conversions are equal,
+or the offer would equal your braille, there's no offer, and yours counts as accepted.
+
+**Until you accept,** you may change the offer. If you haven't, it's remade when the chapter, the
+command or your braille changes. If you have, it's left, and you hear "one.txt.to-check.brf was
+changed by hand, and lacks later changes." Delete it to get a new one. Once the chapter is up to
+date, an untouched offer is removed, and a changed one is kept as one.txt.corrected-1.brf.
+
+**To accept,** rename or delete your braille, and the offer takes its name. Or rename or copy the
+offer over it. You hear "one.txt is ready, with hand corrections.", or "one.txt is ready." if it has
+none, and its corrections are carried next time too. An offer that has gone stale is moved in, but
+is out of date and gets a new offer. For plain braille, delete the accepted braille as well. If a
+superseded offer or the braille that an offer replaced comes back, it's earlier braille, which gets
+no offer.
+
+**Limits:**
+- Pages aren't laid out again, so check page breaks and page numbers. A correction isn't carried if
+  its lines were rewrapped, or if its last line has no line feed and would run into the next.
+- The offer is plain, "without your corrections", if you removed and added over 2,000 lines in all,
+  or if the old conversion isn't known. A changed line counts as two. A conversion is known from a
+  copy in .fresh-braille that only you can read, which takes as much room as the braille. Braille
+  that an older version placed becomes known if it's found uncorrected.
+- Renaming or copying an offer only counts if it's just as the program last saw it. After changing
+  it, wait a few seconds with the program running, or accept it by deleting your braille.
+- The program can't carry a correction that it never saw, as when you correct your braille and then
+  delete it while it's stopped.
+- If your editor saves an old offer, with changes, over one that was remade meanwhile, that counts
+  as a change to the new one. So reopen the offer when you hear that it's been remade.
+- The last 100 superseded offers and replaced corrections are remembered for each chapter.
+
 ## How sure it is
 
 The numbers are those of the rules in NOTES.md. A proof is about what the program asks of Linux and
@@ -65,21 +111,22 @@ That your options and command reach the proved code as you typed them is only te
    - *Proved:* a turn only removes a displaced file just after Linux said that it isn't open for
      writing, and it was then read and found to be braille that its own record lists. One that's
      kept for a day is only removed if it's read after that day, and has the checksum in its name.
-     A file that can't be read never counts as missing. Placing adds nothing to a record but the
-     braille that's being placed.
+     A file that can't be read never counts as missing. Placing adds nothing to what may be
+     replaced but the braille that's being placed. An offer is removed on the same terms, and only
+     what the record says was written there counts as the program's own.
    - *Only tested:* putting a correction back or giving it a visible name, finding the files that
      are kept for a day, and reading the time and the checksum back from their names.
 2. **Whole braille.**
    - *Proved:* new braille is read from the converter's output file, after a run under your time
      limit that finished and exited with 0. It's written in full under a hidden name, synced and
-     recorded before it's moved into place.
+     recorded before it's moved into place. An offer is written in the same way.
    - *Only tested:* killing a converter that hangs, refusing blank braille, and recovering from a
      crash.
 3. **Stale results.**
    - *Proved:* the converter's input file holds the chapter just as it was read, and the record
-     has the checksums of those same contents and of your command. The braille is only moved into
-     place after the chapter was read again and matched. A turn that was overtaken is queued again,
-     unless the program is stopping.
+     has the checksums of those same contents and of your command. New braille or a new offer is
+     only moved into place after the chapter was read again and matched. A turn that was overtaken
+     is queued again, unless the program is stopping.
    - *Only tested:* filling in `{in}` and `{out}`, that each word of the command changes its
      checksum, and that an edit in the instant after the last check is caught by the next turn.
 4. **Every edit.**
@@ -99,7 +146,7 @@ That your options and command reach the proved code as you typed them is only te
 6. **Being told.**
    - *Proved:* a turn that leaves braille out of date names the chapter, unless the program is
      stopping, or the turn before did the same and there's been no save since. A turn only says
-     "is ready" of braille that it judged fresh or saw in place. A sweep names each folder that its
+     "is ready." of braille that it judged fresh or saw in place. A sweep names each folder that its
      listing couldn't read, unless it's on the list of those that have been named. A chapter only
      counts as gone if it couldn't be found, and one that's skipped as the program's report is
      named.
@@ -112,24 +159,42 @@ That your options and command reach the proved code as you typed them is only te
    - *Proved:* braille that a record lists is judged out of date, unless it's the latest and was
      made from this chapter and command. When new braille is recorded as placed, the one before it
      joins that list.
-   - *Only tested:* that the list keeps the last 100 across restarts, and that the tallies count it.
+   - *Only tested:* that the list keeps the last 100 across restarts, that the tallies count it, and
+     how offers and the braille that they replace join the list or leave it.
 9. **Linked folders.**
    - *Proved:* a sweep names each linked folder in its listing, unless it's on the list of those
      that have been named.
    - *Only tested:* telling which links lead to folders, and naming one as it arrives, before the
      first tally and at a stop.
+10. **Carried corrections.**
+    - *Proved:* when the search gives a place for some lines, they stand there and nowhere else.
+      What's written as the offer, and the count that's recorded with it, come from carrying into
+      the conversion that was just made.
+    - *Only tested:* finding the corrections, and choosing, applying and numbering them. They're
+      compared with slow, plain models on random files.
+11. **Accepted offers.**
+    - *Proved:* an offer is recorded with the chapter and command that it came from, and once it's
+      accepted it's out of date for any other. Braille that's renamed or copied in is only taken for
+      an offer if it's byte for byte that offer. An offer is only taken away after a turn that found
+      its chapter up to date.
+    - *Only tested:* moving an offer in, when it's remade, and its permissions.
+12. **Private copies.**
+    - *Proved:* a copy is asked for with mode 600, in a folder that's asked for with 700. It's only
+      used if it has the right checksum.
+    - *Only tested:* what the files then get, and copying braille that's found as it was placed.
 
 **Private chapters.** It's proved that the mode which is worked out for first braille has nothing
 for a group or for others that the chapter's mode doesn't let read, and that the draft is asked for
 with it. Reading the chapter's mode and group, and what the files then get, are only tested.
 
 **The tests** on a simulated machine put a hand correction, an edit, a renamed folder, a stop or a
-kill before each file operation of a conversion. They also have slow saves, logs in the folder,
-files and folders that can't be read, power cuts, failing and full disks, disks like NFS, and random
-sessions of edits and restarts. The scripts in test/ use real files and processes: an edit that
-keeps its timestamp, saves by renaming, lost events, converters that hang, signals, races with
-corrections, and a book of 500 chapters plus one of 50 MB. test/nfs.sh and test/unseen.sh imitate a
-network disk with strace, and are skipped without it.
+kill before each file operation of a conversion, and do much the same as an offer is remade, removed
+or moved in. They also have slow saves, logs in the folder, files and folders that can't be read,
+power cuts, failing and full disks, disks like NFS, and random sessions of edits and restarts. The
+scripts in test/ use real files and processes: an edit that keeps its timestamp, saves by renaming,
+lost events, converters that hang, signals, races with corrections, a book of 500 chapters plus one
+of 50 MB, and 1,000 corrections in 50 MB. test/nfs.sh and test/unseen.sh imitate a network disk with
+strace, and are skipped without it.
 
 **Not covered:**
 - The converter runs with your rights, and is trusted when it exits with 0 and writes something.
