@@ -1,15 +1,15 @@
 # Notes
 
 ## Open questions about the spec
-- **May an accepted offer be up to date if it's byte for byte some earlier braille?** The ticket and
-  rule 8 pull apart there. It may, if the program wrote it from the chapter as it is now, or if it's
-  your braille that counts as accepted. An offer that you changed into braille for other text may
-  not.
-- **What if earlier braille comes back while there's an offer?** It gets no offer, but the one
-  that's there stays, since it may now hold the only copy of your corrections. It can still be
-  accepted.
-- **What about a correction whose last line has no line feed?** Anywhere but at the very end it
-  would join two lines, which is another change to the conversion. So there it isn't carried.
+- **What if a gone chapter's braille was corrected by hand, or its offer was changed?** The ticket
+  says to remove them, and rule 1 forbids it. They stay under their names, where they'd still be
+  embossed, and you hear only "a.txt is gone." The same goes for all that's protected as a
+  correction: an accepted offer with corrections, braille from before the program, and earlier
+  braille that came back.
+- **What if a gone chapter's untouched offer holds the only copy of your corrections,** as when you
+  delete the chapter and its corrected braille together? It's removed, as the ticket says.
+- **Is "once" possible across a kill?** Not quite, since removing and telling are two steps. A
+  removal that wasn't told is told at the next start, so a kill just after the line repeats it.
 
 ## Rules that must always hold
 1. Braille that I corrected by hand, or an offer that I changed, is never overwritten or removed,
@@ -28,6 +28,8 @@
     makes no other change to the conversion.
 11. An accepted offer is only up to date if it came from the chapter and command as they are now.
 12. The copies that the program keeps are for me alone to read.
+13. A chapter that's still there isn't left without its braille by the clearing away of gone ones.
+14. When a gone chapter's braille is removed, I'm told which chapter, once.
 
 ## Other rules
 - Documents are chosen by extension, and `--type` changes the list.
@@ -68,7 +70,7 @@
   chapter's, that group only gets any if everyone may read the chapter. Later braille keeps the
   permissions of the one before.
 - Braille or an offer that another program has open for writing isn't replaced until it's closed.
-  An offer that's open when it would be removed is kept and announced, like a changed one.
+  An offer that's open when its chapter becomes up to date is kept and announced, as if changed.
 - A line includes its line feed. Where lines can be matched in several ways, two runs that could be
   one count as one correction. Corrections overlap if they'd replace the same line, and not if they
   only share a neighbor.
@@ -79,6 +81,11 @@
 - There's no offer if your braille or the offer's name is a link or a folder, if the offer can't be
   read, or if its name would be too long. You then hear how to get new braille. What has the offer's
   name is left there, and deleted braille is made plain.
+- A correction whose last line has no line feed is only carried at the very end.
+- An accepted offer that's byte for byte some earlier braille is up to date if the program wrote it
+  from the chapter as it is now, or if it's your braille that counts as accepted. One that you
+  changed into braille for other text isn't.
+- If earlier braille comes back while there's an offer, that offer stays, and can still be accepted.
 - Copying your braille over the offer changes the offer, and doesn't accept it.
 - A stale offer with no corrections in it is moved in, and then replaced like any plain braille.
 - The last 100 superseded offers and corrections that an offer replaced are remembered, apart from
@@ -97,8 +104,14 @@
 - A chapter that can't be read counts as out of date, and so does one whose braille can't be. That
   braille is kept. A folder that can't be read or is a link is named once, within a minute and
   before the first tally.
-- A deleted chapter's braille stays. Deleted braille is made again. If it's deleted in the instant
-  after it was placed, the one before it is put back first, and passes on its permissions.
+- A chapter is gone once its name has been missing, or a folder's, for the settling time. One that
+  can't be read, is a link or is behind a link isn't gone.
+- A file that `--type` now leaves out loses the braille that the program made for it when it goes.
+  Braille of another `--braille-type` stays.
+- A gone chapter's braille or offer that's open for writing is removed once it's closed unchanged.
+  After a file problem, removal is tried again each minute. Until then you hear at most "is gone."
+- Deleted braille is made again. If it's deleted in the instant after it was placed, the one before
+  it is put back first, and passes on its permissions.
 - A lost or damaged record makes its braille count as having been there before the program.
 - Records don't follow a renamed chapter or folder, so the same goes for braille that moved with it.
 - A copy may watch a folder inside or around another copy's. Each has its own records, so if their
