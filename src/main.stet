@@ -10,12 +10,13 @@ import ./refresh
 import ./retention
 import ./watcher
 
-// Only `refresh`, `show` and `review` change any file, and they say which.
+// Only the functions that are listed here change any file, and they say which.
 claim never uses files except [
   files.read,
   io.Folder.open_to_edit,
   io.Folder.lock,
   refresh.refresh,
+  placing.clear_away,
   placing.show,
   retention.review,
 ]

@@ -219,7 +219,8 @@ test "braille that's open for writing is replaced once it's closed unchanged" wi
   })
 }
 
-test "a deleted chapter's braille stays, even if nothing reported the deletion" with scenarios {
+test "a deleted chapter's braille is removed, even if nothing reported the deletion"
+    with scenarios {
   with_book(() => {
     watcher = start_watching()
     heard = heard_from(watcher, 5m, () => if each(true, false) {
@@ -228,7 +229,7 @@ test "a deleted chapter's braille stays, even if nothing reported the deletion" 
       main_host().edit_disk(disk => { _ = disk.files.swap_remove("book/a.txt") })
     })
 
-    expect heard == ["a.txt is gone."] and braille() == "ONE"
+    expect heard == [cleared("a.txt")] and braille() is none
     expect heard_from(watcher, () => save("a.txt", "one")) == ["a.txt is ready."]
   })
 }
@@ -1976,5 +1977,160 @@ test "after any crash or disk fault the offer is whole, and can be accepted" wit
     restarted = start_watching()
     expect heard_from(restarted, () => remove("a.txt.brf")) == [with_corrections]
     expect braille() == lines("2/TEN")
+  })
+}
+
+// Chapters that have gone.
+fn cleared(chapter: Str) -> Text { "{chapter} is gone. Its braille was removed." }
+
+// Returns the names of the files that would be embossed.
+fn embossed() -> List<Text> {
+  entries = main_host().run_function(() => io.walk("book", _ => true) catch e { panic("{e}") })
+  entries.map(entry => entry.name).filter(name => name.ends_with(".brf")).sorted()
+}
+
+fn start_with_two() -> HostProcess {
+  save("a.txt", lines("one"))
+  save("b.txt", lines("two"))
+  start_watching()
+}
+
+fn stop(watcher: HostProcess) -> List<Text> { heard_from(watcher, () => watcher.signal(:int)) }
+
+test "a deleted chapter's braille goes once that has settled, and is made again if it comes back"
+    with scenarios {
+  with_book(() => {
+    use_disk(each(DiskKind.all))
+    watcher = start_with_two()
+    expect heard_from(watcher, 900ms, () => remove("a.txt")) == [] and braille() == lines("ONE")
+    expect heard_from(watcher, 200ms, () => {}) == [cleared("a.txt")]
+    expect heard_from(watcher, 5m, () => {}) == [] and has_nothing_hidden()
+    expect embossed() == ["b.txt.brf"] and read_file("book/b.txt.brf") == lines("TWO")
+    expect read_file("runs") == "one\n\ntwo\n\n"
+    expect heard_saving(watcher, "a.txt", "one") == ["a.txt is ready."]
+    expect braille() == lines("ONE")
+  })
+}
+
+test "a renamed chapter only has braille under its new name" with scenarios {
+  with_book(() => {
+    watcher = start_with_two()
+    expect heard_from(watcher, () => rename("a.txt", "c.txt")).sorted()
+      == [cleared("a.txt"), "c.txt is ready."]
+    expect embossed() == ["b.txt.brf", "c.txt.brf"] and read_file("book/c.txt.brf") == lines("ONE")
+    expect stop(watcher) == ["Stopped. 2 chapters, none out of date."]
+  })
+}
+
+test "a chapter whose braille I deleted too is only gone" with scenarios {
+  with_book(() => {
+    heard = heard_from(start_with_two(), 5m, () => {
+      remove("a.txt")
+      wait(500ms)
+      remove("a.txt.brf")
+    })
+
+    expect heard == ["a.txt is gone."] and embossed() == ["b.txt.brf"]
+  })
+}
+
+test "braille stays while its chapter is saved by renaming" with scenarios {
+  with_book(() => {
+    heard = heard_from(start_with_two(), () => {
+      rename("a.txt", "a.txt~")
+      for tenth in 0..50 {
+        if tenth == 9 { save("a.txt", lines("six")) }
+        expect braille() == lines("ONE") or braille() == lines("SIX")
+        wait(100ms)
+      }
+    })
+
+    expect heard == ["a.txt is ready."] and braille() == lines("SIX")
+  })
+}
+
+test "braille that moved with its folder stays, and so does a folder that's left empty"
+    with scenarios {
+  with_book(() => {
+    watcher = start_with_two()
+    by_hand(() => io.make_folders("book/v"))
+    expect heard_saving(watcher, "v/e.txt", "ten") == ["v/e.txt is ready."]
+    expect heard_from(watcher, () => rename("v", "w")) == ["v/e.txt is gone.", "w/e.txt is ready."]
+    expect read_file("book/w/e.txt.brf") == lines("TEN")
+    expect heard_from(watcher, () => by_hand(() => io.rename("book/w/e.txt", "e.txt")))
+      == [cleared("w/e.txt")]
+    expect mode_of("w") is not none and embossed() == ["a.txt.brf", "b.txt.brf"]
+  })
+}
+
+test "a gone chapter's corrected or restored braille stays" with scenarios {
+  with_book(() => {
+    watcher = start_watching()
+    save_and_convert(watcher, "two")
+    mine = each("by hand", "ONE")
+    save("a.txt.brf", mine)
+    wait(each(0s, 5s))
+    expect heard_from(watcher, 5m, () => remove("a.txt")) == ["a.txt is gone."]
+    expect heard_at_start(restart(watcher)) == ["No chapters found."] and braille() == mine
+  })
+}
+
+test "a gone chapter's offer goes in silence, unless I changed it" with scenarios {
+  with_book(() => {
+    watcher = start_offered()
+    (is_changed, has_braille) = (each(false, true), each(false, true))
+    heard = heard_from(watcher, 5m, () => {
+      if is_changed { save(offer_name, "by hand") }
+      remove("a.txt")
+      if not has_braille { remove("a.txt.brf") }
+    })
+
+    expect heard == ["a.txt is gone."] and has_nothing_hidden()
+    expect offer() == if is_changed { some("by hand") } else { none }
+    expect braille() == if has_braille { some(lines(first_mine)) } else { none }
+    if has_braille and not is_changed {
+      expect heard_saving(watcher, "a.txt", "zero/one/two/three/four/six")
+        == offered("with 1 of 1 correction")
+      expect heard_from(watcher, () => accept(:delete_mine)) == [with_corrections]
+    }
+  })
+}
+
+test "an accepted offer only goes with its chapter if it has no corrections" with scenarios {
+  with_book(() => {
+    watcher = start_offered()
+    is_plain = each(false, true)
+    if is_plain { _ = heard_saving(watcher, "a.txt", "ten") }
+    accept(each(Accepting.rename_offer, :copy_offer))
+    wait(each(0s, 5s))
+    heard = heard_from(watcher, () => remove("a.txt"))
+    if is_plain {
+      expect heard == [cleared("a.txt")] and embossed() == []
+    } else {
+      expect heard == ["a.txt is gone."] and braille() == lines(first_offer) and offer() is none
+    }
+  })
+}
+
+test "a gone chapter's open braille is removed once it's closed unchanged" with scenarios {
+  with_book(() => {
+    watcher = start_watching()
+    var editor = some(open_by_hand("a.txt.brf"))
+    expect heard_from(watcher, 5m, () => remove("a.txt")) == ["a.txt is gone."]
+    expect braille() == "ONE"
+    expect heard_from(watcher, () => by_hand(() => editor.take()?.close())) == [cleared("a.txt")]
+    expect embossed() == []
+  })
+}
+
+test "a correction through removed braille that was open unseen is shown" with scenarios {
+  with_book(() => {
+    hide_open_files()
+    watcher = start_watching()
+    editor = open_by_hand("a.txt.brf")
+    expect heard_from(watcher, () => remove("a.txt")) == [cleared("a.txt")] and embossed() == []
+    expect heard_from(watcher, 1m, () => by_hand(() => editor.write_at(0, "by hand")))
+      == ["Braille that may hold hand corrections was found, and is kept as recovered-1.brf."]
+    expect is_correction_shown()
   })
 }

@@ -4,7 +4,7 @@
 // file and the old are exchanged in one step, and the old is examined afterward, under a hidden
 // name where nobody else will write to it. If it isn't the program's own, it's put back.
 // If it is, but Linux can't say whether someone still has it open, it goes to retention.stet.
-part offering
+part clearing, offering
 
 import io
 import ./book { Book, Listing, key_of }

@@ -4,15 +4,17 @@
 pub type Hint =
   | writing  // It was written to, and is still open.
   | saved    // It was closed, or renamed into place.
+  | missing  // It was deleted or moved away.
   | other    // Anything else that may bear on it, such as a change to its braille.
 
 // A file that's still open may be in the middle of a slow save, so it gets longer. It can't wait to
 // be closed, since some word processors keep a document open all day.
 const patience = 5
 
-pub data Waiting { noticed: MonotonicTime, is_open: Bool, was_saved: Bool }
+pub data Waiting { noticed: MonotonicTime, is_open: Bool, was_saved: Bool, was_missing: Bool }
 
-pub data Turn { chapter: Text, was_saved: Bool }
+// `was_missing` means that the chapter was known to be missing all through its wait.
+pub data Turn { chapter: Text, was_saved: Bool, was_missing: Bool = false }
 
 pub type Schedule { pub readonly settle: Duration, pub readonly waiting: Map<Text, Waiting> }
   claim @settle > 0s
@@ -31,7 +33,7 @@ pub fn Schedule.notice(edit self, chapter: Str, hint: Hint, now: MonotonicTime) 
   claim @waiting.get(chapter) is some(waiting) and match hint {
     :writing => waiting.is_open and waiting.was_saved
     :saved => not waiting.is_open and waiting.was_saved
-    :other => waiting.is_open == ((old @waiting).get(chapter)?.is_open else false)
+    :missing | :other => waiting.is_open == ((old @waiting).get(chapter)?.is_open else false)
       and waiting.was_saved == ((old @waiting).get(chapter)?.was_saved else false)
   }
 
@@ -42,8 +44,9 @@ pub fn Schedule.notice(edit self, chapter: Str, hint: Hint, now: MonotonicTime) 
   before = @waiting.get(chapter)
   @waiting[chapter] = Waiting {
     noticed: now,
-    is_open: hint is :writing or (hint is :other and before?.is_open == true),
-    was_saved: hint is not :other or before?.was_saved == true,
+    is_open: hint is :writing or (hint is not :saved and before?.is_open == true),
+    was_saved: hint is :writing | :saved or before?.was_saved == true,
+    was_missing: hint is :missing or (hint is :other and before?.was_missing == true),
   }
 }
 
@@ -96,5 +99,5 @@ pub fn Schedule.take_turn(edit self, now: MonotonicTime) -> Turn? {
   (chapter, time) = try @first()
   if time > now { return none }
   waiting = @waiting.swap_remove(chapter) else panic("the first chapter is waiting")
-  Turn { chapter, was_saved: waiting.was_saved }
+  Turn { chapter, was_saved: waiting.was_saved, was_missing: waiting.was_missing }
 }

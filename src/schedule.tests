@@ -27,3 +27,12 @@ test "a chapter that keeps changing doesn't hold up the others" {
   expect turns.map(turn => turn.chapter) == ["b", "c"]
   expect not turns.any(turn => turn.was_saved)
 }
+
+test "a chapter counts as missing until it's written or saved" {
+  start = Clock.monotonic()
+  var schedule = Schedule.new(1s)
+  schedule.notice("a", :missing, start)
+  later = each(Hint.all)
+  schedule.notice("a", later, start)
+  expect schedule.take_turn(start + 5s)?.was_missing == (later is :missing | :other)
+}

@@ -163,7 +163,7 @@ fn Watcher.handle(edit self, change: unix.Change) {
 
   // A change to braille, which may be the program's own, is never taken for a save.
   claim before Schedule.notice(_, chapter, hint, _) {
-    hint is :other or chapter == system.decode_file_name(change.name)
+    hint is :missing | :other or chapter == system.decode_file_name(change.name)
   }
 
   hint: Hint = match change.kind {
@@ -171,15 +171,17 @@ fn Watcher.handle(edit self, change: unix.Change) {
     :events_lost | :unreadable => return @sweep()
     :created | :written => :writing
     :closed_after_write | :moved_here => :saved
-    :removed | :moved_away | :metadata_changed => :other
+    :removed | :moved_away => :missing
+    :metadata_changed => :other
   }
 
   name = system.decode_file_name(change.name)
   now = Clock.monotonic()
   if change.is_folder {
     // When a folder goes, nothing is reported for what was in it.
+    inner_hint: Hint = if hint is :missing { :missing } else { :other }
     for chapter in @last_turns.keys() {
-      if chapter.starts_with("{name}/") { @schedule.notice(chapter, :other, now) }
+      if chapter.starts_with("{name}/") { @schedule.notice(chapter, inner_hint, now) }
     }
   } else if @book.naming.chapter_of(name) is some(chapter) {
     @schedule.notice(chapter, if chapter == name { hint } else { :other }, now)
@@ -305,6 +307,11 @@ fn Watcher.sight(self, chapter: Str) -> Sight? {
 
 fn is_stopping() -> Bool { tasks.is_canceled() }
 
+// Returns whether the gone chapter's braille was removed. A signal mustn't stop that halfway.
+fn Watcher.clear_away(self, chapter: Str) -> Bool {
+  tasks.uncanceled(forever, () => placing.clear_away(@book, chapter)) catch _ { false }
+}
+
 fn Watcher.play(edit self, turn: Turn) {
   // A save always leads to a fresh look at that chapter, unless the program is stopping.
   claim if turn.was_saved {
@@ -331,7 +338,12 @@ fn Watcher.play(edit self, turn: Turn) {
   // Both rely on remembering how each chapter's latest turn ended.
   claim after refresh.refresh returned outcome {
     remembered = @last_turns.get(turn.chapter)?.outcome
-    remembered == (if outcome is :gone { none } else { some(outcome) }) or is_stopping returned true
+    is_stopping returned true
+      or remembered == match outcome {
+        :gone if turn.was_missing => none
+        :gone => (old @last_turns).get(turn.chapter)?.outcome
+        else => some(outcome)
+      }
   }
 
   // What's reported is how this chapter's turn ended.
@@ -351,11 +363,17 @@ fn Watcher.play(edit self, turn: Turn) {
   outcome = refresh.refresh(@book, @converter, chapter)
   if is_stopping() and outcome is not :converted | :accepted(_) { return }
 
+  // It may only just have gone, in the middle of a save, so that has to settle too.
+  if outcome is :gone and not turn.was_missing {
+    return @schedule.notice(chapter, :missing, Clock.monotonic())
+  }
+
+  was_cleared = outcome is :gone and @clear_away(chapter)
   was_edited = turn.was_saved or last?.chapter != sight?.chapter
 
   // At the start, the tally speaks for the chapters that need nothing.
   is_in_tally = outcome is :already_fresh and last is none and @unvisited.has(chapter)
-  if report.is_news(outcome, last?.outcome, was_edited) and not is_in_tally {
+  if report.is_news(outcome, last?.outcome, was_edited) and not is_in_tally and not was_cleared {
     report.say_outcome(chapter, @book.naming, outcome)
   }
 
