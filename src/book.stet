@@ -15,6 +15,8 @@ pub data Listing {
   chapters: List<Text>,
   unreadable_folders: List<Text>,
   linked_folders: List<Text> = [],
+  // The files that aren't there, though something has the name of their braille or their offer.
+  absent: List<Text> = [],
   // Braille that a turn displaced, and didn't get to examine.
   asides: List<Text> = [],
   retained: List<Retained> = [],
@@ -28,10 +30,14 @@ pub fn Book.list(self) -> Listing {
   )
   chapters = entries.filter(entry => entry.stat.kind != :folder and @naming.is_chapter(entry.name))
   links = entries.filter(entry => @is_linked_folder(entry.name, entry.stat.kind))
+  present = Set.of(entries.filter(entry => entry.stat.kind != :folder).map(entry => entry.name))
   Listing {
     chapters: chapters.map(entry => entry.name),
     unreadable_folders,
     linked_folders: links.map(entry => entry.name),
+    absent: present
+      .filter_map(name => @naming.source_of(name))
+      .filter(name => not present.has(name)),
     asides: entries.map(entry => entry.name).filter(name => names.is_aside(name)),
     retained: entries.filter_map(entry => Retained.of(entry.name)),
   }
@@ -115,6 +121,11 @@ fn record_file(braille: Str) -> Text {
   claim names.is_hidden(result)
 
   "{records_folder}/{key_of(braille)}.json"
+}
+
+// Whether the program has worked on this file as a chapter. It's false if that can't be told.
+pub fn Book.has_record(self, chapter: Str) -> Bool {
+  @folder.exists(record_file(@naming.braille_of(chapter))) catch _ { false }
 }
 
 // A damaged record counts as none. That's the safe side, since without one no file is replaced.

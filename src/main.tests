@@ -700,10 +700,11 @@ test "a correction that a crash left hidden is shown, even if its chapter has go
     by_hand(() => io.rename("book/a.txt", "book/b.txt"))
     expect start_watching().stdout().lines()[1..] == [
       "Braille that may hold hand corrections was found, and is kept as recovered-1.brf.",
+      cleared("a.txt"),
       "b.txt is ready.",
       "1 chapter, none out of date.",
     ]
-    expect files_holding("by hand") == ["recovered-1.brf"] and braille() == "ONE"
+    expect files_holding("by hand") == ["recovered-1.brf"] and braille() is none
   })
 }
 
@@ -2132,5 +2133,108 @@ test "a correction through removed braille that was open unseen is shown" with s
     expect heard_from(watcher, 1m, () => by_hand(() => editor.write_at(0, "by hand")))
       == ["Braille that may hold hand corrections was found, and is kept as recovered-1.brf."]
     expect is_correction_shown()
+  })
+}
+
+test "a chapter that went while the program was stopped is cleared away before the first tally"
+    with scenarios {
+  with_book(() => {
+    _ = stop(start_with_two())
+    save("proof.brf", lines("ONE"))
+    remove("a.txt")
+    var watcher = start_watching()
+    expect heard_at_start(watcher) == [cleared("a.txt"), "1 chapter, none out of date."]
+    expect embossed() == ["b.txt.brf", "proof.brf"] and read_file("book/proof.brf") == lines("ONE")
+    watcher = restart(watcher)
+    expect heard_at_start(watcher) == ["1 chapter, none out of date."]
+    _ = stop(watcher)
+    remove("b.txt")
+    expect heard_at_start(start_watching()) == [cleared("b.txt"), "No chapters found."]
+  })
+}
+
+test "a start says nothing of an offer that it removes, or of braille that it never made"
+    with scenarios {
+  with_book(() => {
+    _ = stop(start_offered())
+    for name in ["a.txt", "a.txt.brf"] { remove(name) }
+    save("z.txt.brf", "ONE")
+    expect heard_at_start(start_watching()) == ["No chapters found."]
+    expect embossed() == ["z.txt.brf"]
+  })
+}
+
+test "a file that --type leaves out keeps its braille until it goes" with scenarios {
+  with_book(() => {
+    var watcher = start_with_two()
+    expect heard_saving(watcher, "d.md", "ten") == ["d.md is ready."]
+    _ = stop(watcher)
+    watcher = start_command("--type txt {command}")
+    wait(3m)
+    rename("d.md", "d.md~")
+    wait(500ms)
+    save("d.md", lines("six"))
+    wait(5s)
+    expect heard_at_start(watcher) == ["2 chapters, none out of date."]
+    expect read_file("book/d.md.brf") == lines("TEN")
+    if each(true, false) {
+      expect heard_from(watcher, 2s, () => remove("d.md")) == [cleared("d.md")]
+    } else {
+      _ = stop(watcher)
+      remove("d.md")
+      watcher = start_command("--type txt {command}")
+      wait(5s)
+      expect heard_at_start(watcher) == [cleared("d.md"), "2 chapters, none out of date."]
+    }
+
+    expect embossed() == ["a.txt.brf", "b.txt.brf"]
+  })
+}
+
+type Hiding = locked | locked_folder | dangling_link | linked_folder
+
+test "a chapter that's only out of reach keeps its braille" with scenarios {
+  with_book(() => {
+    by_hand(() => io.make_folders("book/v"))
+    save("v/e.txt", "ten")
+    watcher = start_watching()
+    how = each(Hiding.all)
+    match how {
+      :locked => set_mode("v/e.txt", 0)
+      :locked_folder => set_mode("v", 0o300)
+      :dangling_link => {
+        remove("v/e.txt")
+        link("v/e.txt", "nowhere")
+      }
+      :linked_folder => {
+        rename("v", ".v")
+        link("v", ".v")
+      }
+    }
+
+    wait(3m)
+    _ = restart(watcher)
+    folder = if how is :linked_folder { ".v" } else { "v" }
+    expect read_file("book/{folder}/e.txt.brf") == "TEN"
+  })
+}
+
+test "braille that can't be removed or read yet is tried again each minute" with scenarios {
+  with_book(() => {
+    by_hand(() => io.make_folders("book/v"))
+    save("v/e.txt", "ten")
+    var watcher = start_watching()
+    (name, mode) = each(("v", 0o500), ("v/e.txt.brf", 0), (".fresh-braille", 0))
+    heard = heard_from(watcher, () => {
+      remove("v/e.txt")
+      set_mode(name, mode)
+    })
+
+    expect heard == ["v/e.txt is gone."]
+    watcher = restart(watcher)
+    wait(3m)
+    expect not watcher.stdout().contains("v/e.txt") and watcher.stderr() == ""
+    expect heard_from(watcher, 70s, () => set_mode(name, 0o700)).has(cleared("v/e.txt"))
+    expect embossed() == ["a.txt.brf"]
   })
 }

@@ -76,13 +76,17 @@ pub fn Naming.offer_of(self, chapter: Str) -> Text {
   @braille_of("{chapter}{offer_mark}")
 }
 
+// Returns the file that this would be the braille or the offer of, whatever that file's type.
+pub fn Naming.source_of(self, name: Str) -> Text? {
+  name.strip_suffix("{offer_mark}.{@braille_type}") else name.strip_suffix(".{@braille_type}")
+}
+
 // Returns the chapter that a change to this file bears on: itself, or the one it's the braille or
 // the offer of.
 pub fn Naming.chapter_of(self, name: Str) -> Text? {
   claim if @is_chapter(name) { result == name }
 
-  chapter =
-    name.strip_suffix("{offer_mark}.{@braille_type}") else name.trim_suffix(".{@braille_type}")
+  chapter: Text = @source_of(name) else name
   if @is_chapter(chapter) { chapter } else { none }
 }
 

@@ -73,6 +73,7 @@ pub fn refresh(book: Book, using: Converter, chapter: Str) -> Outcome {
   claim result is :overtaken | :out_of_date(_)
     or (last take_turn(_, _, name) returned outcome and name == chapter and result == outcome)
     or (result is :own_report and holds_report(chapter: chapter) returned true)
+    or (result is :gone and last Book.read_chapter(_, name) returned none and name == chapter)
 
   ended = {
     outcome = take_turn(book, using, chapter)
@@ -84,6 +85,7 @@ pub fn refresh(book: Book, using: Converter, chapter: Str) -> Outcome {
   } catch e {
     // Telling of this trouble would change the report, and so lead to the same trouble again.
     if holds_report(book, chapter) { return :own_report }
+    if is_gone(book, chapter) { return :gone }
     if e.reason is :changed { :overtaken } else { :out_of_date(:file_trouble(e.reason)) }
   }
 
@@ -123,6 +125,12 @@ pub fn standing(book: Book, using: Converter, chapter: Str) -> Standing? {
 pub fn holds_report(book: Book, chapter: Str) -> Bool {
   contents = book.read_chapter(chapter) catch _ { return false }
   contents is some(text) and report.is_report(chapter, text)
+}
+
+// Returns false if the chapter can't be read.
+fn is_gone(book: Book, chapter: Str) -> Bool {
+  contents = book.read_chapter(chapter) catch _ { return false }
+  contents is none
 }
 
 fn origin_of(snapshot: [u8], using: Converter) -> Origin {

@@ -37,7 +37,7 @@ type Watcher {
   linked_folders: List<Text> = [],
   // Displaced files that couldn't be given a visible name. A restart tries them again.
   stuck_strays: Set<Text> = Set(),
-  // The chapters that were there at the start, and haven't finished a turn yet.
+  // The chapters that were there or had gone at the start, and haven't finished a turn yet.
   unvisited: Set<Text> = Set(),
 }
 
@@ -72,7 +72,8 @@ fn Watcher.watch(edit self, edit tree: TreeWatch) {
   while not is_stopping() {
     if Clock.monotonic() >= @next_sweep { @sweep() }
     @read_events(edit tree)
-    if @schedule.take_turn(Clock.monotonic()) is some(turn) { @play(turn) }
+    turn = @schedule.take_turn(Clock.monotonic()) else continue
+    if @book.naming.is_chapter(turn.chapter) { @play(turn) } else { @play_left_out(turn) }
   }
 }
 
@@ -187,6 +188,8 @@ fn Watcher.handle(edit self, change: unix.Change) {
     @schedule.notice(chapter, if chapter == name { hint } else { :other }, now)
   } else if change.kind is :created | :moved_here {
     @name_if_linked(name)
+  } else if hint is :missing and @book.has_record(name) {
+    @schedule.notice(name, :missing, now)
   }
 }
 
@@ -244,6 +247,12 @@ fn Watcher.sweep(edit self) {
   @recover_strays(listing)
   @name_folders_left_out(listing)
   now = Clock.monotonic()
+  for chapter in listing.absent {
+    if not @schedule.waiting.has(chapter) and @book.has_record(chapter) {
+      @schedule.notice(chapter, :missing, now)
+    }
+  }
+
   for chapter in listing.chapters + @last_turns.keys() {
     if not @schedule.waiting.has(chapter) { @schedule.notice(chapter, :other, now) }
   }
@@ -309,6 +318,7 @@ fn is_stopping() -> Bool { tasks.is_canceled() }
 
 // Returns whether the gone chapter's braille was removed. A signal mustn't stop that halfway.
 fn Watcher.clear_away(self, chapter: Str) -> Bool {
+  // After a failure, the next sweep tries again.
   tasks.uncanceled(forever, () => placing.clear_away(@book, chapter)) catch _ { false }
 }
 
@@ -390,7 +400,17 @@ fn Watcher.play(edit self, turn: Turn) {
 
   if outcome is :overtaken {
     @schedule.notice(chapter, :saved, Clock.monotonic())
-  } else if @unvisited.swap_remove(chapter) and @unvisited.is_empty() {
-    @say_tally()
+  } else {
+    @mark_visited(chapter)
   }
+}
+
+// The turn of a file that was once a chapter, and that `--type` now leaves out.
+fn Watcher.play_left_out(edit self, turn: Turn) {
+  if turn.was_missing { _ = @clear_away(turn.chapter) }
+  @mark_visited(turn.chapter)
+}
+
+fn Watcher.mark_visited(edit self, chapter: Str) {
+  if @unvisited.swap_remove(chapter) and @unvisited.is_empty() { @say_tally() }
 }
