@@ -2,6 +2,10 @@
 // set aside and examined first, like any braille that's displaced.
 part of placing
 
+// This file names the one that's being removed, until that has been told. After a crash, nothing
+// else would say which chapter it was for.
+const removal_note = "{records_folder}/removing"
+
 // Removes what the program made for a gone chapter, and leaves a person's work where it is. Returns
 // whether the braille was removed, in which case that has been said.
 pub fn clear_away(book: Book, chapter: Str) -> Bool {
@@ -18,11 +22,14 @@ pub fn clear_away(book: Book, chapter: Str) -> Bool {
 // Returns whether the file was removed.
 fn discard(book: Book, at: Place, record: Record) -> Bool {
   if examine(book, at.braille, record) is :someones | :missing { return false }
+
+  // The note is only for a crash, so a full disk doesn't hold up the removal.
+  book.folder.save(removal_note, at.braille, mode: 0o600) catch _ {}
   was_removed = (set_aside(book, at) and dispose(book, at, record)) catch e {
-    // If this fails too, the next look at the chapter tries again.
-    clear_aside(book, at, record) catch _ { fail e }
-    if e.reason is :missing or book.folder.exists(at.braille) { fail e }
-    true  // There was nothing to put back, so the failure came after the removal.
+    // It may only have been the sync after the removal that failed.
+    e.reason is not :missing
+      and not book.folder.exists(at.aside)
+      and not book.folder.exists(at.braille)
   }
 
   if not was_removed {
@@ -31,6 +38,7 @@ fn discard(book: Book, at: Place, record: Record) -> Bool {
     report.say_cleared(at.chapter)
   }
 
+  book.folder.remove(removal_note) catch _ {}
   was_removed
 }
 
@@ -46,4 +54,20 @@ fn dispose(book: Book, at: Place, record: Record) -> Bool {
   }
 
   true
+}
+
+// Tells of a removal that a crash left untold, or puts the file back to be judged again.
+pub fn resume_clearing(book: Book) {
+  file = book.folder.read_text(removal_note) catch io.Error { reason: :missing, .. } { return }
+  if book.naming.source_of(file) is some(chapter) {
+    tidy_offer(book, chapter)
+    _ = tidy(book, chapter)
+    if file == book.naming.braille_of(chapter)
+        and not book.folder.exists(file)
+        and book.read_chapter(chapter) is none {
+      report.say_cleared(chapter)
+    }
+  }
+
+  book.folder.remove(removal_note)
 }

@@ -2238,3 +2238,54 @@ test "braille that can't be removed or read yet is tried again each minute" with
     expect embossed() == ["a.txt.brf"]
   })
 }
+
+// More than clearing a chapter away takes, which `meddle_in_clearing` checks.
+const max_clearing_operations = 200
+
+// Deletes the chapter, and stops the program just before one of the file operations that follow.
+fn meddle_in_clearing(meddle: concurrent fn()) -> Bool {
+  remove("a.txt")
+  operation = each(1..=max_clearing_operations)
+  (_, meddled) = sim.pause_at_file_operation(operation, 1m, () => wait(1500ms), _ => meddle())
+  if operation == 1 { expect meddled is not none }
+  if operation == max_clearing_operations { expect meddled is none }
+  wait(10s)
+  meddled is not none
+}
+
+fn times_cleared(watcher: HostProcess) -> Int { watcher.stdout().count(cleared("a.txt")) }
+
+test "after a stop or a kill at any instant, a gone chapter's braille is removed and I'm told"
+    with scenarios {
+  set_time_limit(300s)
+  with_book(() => {
+    if each(true, false) {
+      use_disk(:nfs)
+      hide_open_files()
+    }
+
+    watcher = start_watching()
+    signal = each(unix.SignalKind.term, :kill)
+    _ = meddle_in_clearing(() => watcher.signal(signal))
+
+    // Only a kill between the line and the removal of its note makes it come again.
+    has_note = read_file("book/.fresh-braille/removing") is not none
+    if signal is :term { expect not has_note and has_nothing_hidden() }
+    restarted = restart(watcher)
+    expect times_cleared(watcher) <= 1
+    told: List<Text> = if has_note or times_cleared(watcher) == 0 { [cleared("a.txt")] } else { [] }
+    expect heard_at_start(restarted) == told + ["No chapters found."]
+    expect embossed() == [] and has_nothing_hidden()
+    expect heard_at_start(restart(restarted)) == ["No chapters found."]
+  })
+}
+
+test "after a kill at any instant, a gone chapter's offer is removed in silence" with scenarios {
+  set_time_limit(300s)
+  with_book(() => {
+    watcher = start_offered()
+    _ = meddle_in_clearing(() => watcher.signal(:kill))
+    expect heard_at_start(restart(watcher)) == ["No chapters found."]
+    expect embossed() == ["a.txt.brf"] and braille() == lines(first_mine) and has_nothing_hidden()
+  })
+}

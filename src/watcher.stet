@@ -65,6 +65,8 @@ pub fn run(take book: Book, using: Converter, settle: Duration) {
 }
 
 fn Watcher.watch(edit self, edit tree: TreeWatch) {
+  // If this fails, the sweep shows whatever is still hidden.
+  tasks.uncanceled(forever, () => placing.resume_clearing(@book)) catch _ {}
   @sweep()
   @unvisited = Set.of(@schedule.waiting.keys())
   if @unvisited.is_empty() { @say_tally() }
