@@ -4,7 +4,10 @@ part of placing
 
 // This file names the one that's being removed, until that has been told. After a crash, nothing
 // else would say which chapter it was for.
-const removal_note = "{records_folder}/removing"
+const untold_note = "{records_folder}/removing"
+
+// It then takes this name, since a power cut can bring back a file whose removal failed to sync.
+const last_note = "{records_folder}/last-removal"
 
 // Removes what the program made for a gone chapter, and leaves a person's work where it is. Returns
 // whether the braille was removed, in which case that has been said.
@@ -24,7 +27,7 @@ fn discard(book: Book, at: Place, record: Record) -> Bool {
   if examine(book, at.braille, record) is :someones | :missing { return false }
 
   // The note is only for a crash, so a full disk doesn't hold up the removal.
-  book.folder.save(removal_note, at.braille, mode: 0o600) catch _ {}
+  book.folder.save(untold_note, at.braille, mode: 0o600) catch _ {}
   was_removed = (set_aside(book, at) and dispose(book, at, record)) catch e {
     // It may only have been the sync after the removal that failed.
     e.reason is not :missing
@@ -32,14 +35,14 @@ fn discard(book: Book, at: Place, record: Record) -> Bool {
       and not book.folder.exists(at.braille)
   }
 
-  if not was_removed {
-    clear_aside(book, at, record)
-  } else if at.braille == book.naming.braille_of(at.chapter) {
-    report.say_cleared(at.chapter)
-  }
-
-  book.folder.remove(removal_note) catch _ {}
+  if was_removed { tell_removed(book, at) } else { clear_aside(book, at, record) }
+  book.folder.rename(untold_note, last_note) catch _ {}
   was_removed
+}
+
+// An offer's removal needs no line.
+fn tell_removed(book: Book, at: Place) {
+  if at.braille == book.naming.braille_of(at.chapter) { report.say_cleared(at.chapter) }
 }
 
 // Gets rid of the file that's aside, unless it was corrected or its chapter came back meanwhile.
@@ -56,18 +59,34 @@ fn dispose(book: Book, at: Place, record: Record) -> Bool {
   true
 }
 
-// Tells of a removal that a crash left untold, or puts the file back to be judged again.
-pub fn resume_clearing(book: Book) {
-  file = book.folder.read_text(removal_note) catch io.Error { reason: :missing, .. } { return }
-  if book.naming.source_of(file) is some(chapter) {
-    tidy_offer(book, chapter)
-    _ = tidy(book, chapter)
-    if file == book.naming.braille_of(chapter)
-        and not book.folder.exists(file)
-        and book.read_chapter(chapter) is none {
-      report.say_cleared(chapter)
-    }
+// Returns the place of the file that a note names, or none if there's no note that can be used.
+fn noted_place(book: Book, note: Str) -> Place? {
+  file = book.folder.read_text(note) catch e {
+    if e.reason is :missing | :not_folder | :denied | :not_utf8 { return none }
+    fail e
   }
 
-  book.folder.remove(removal_note)
+  chapter = try book.naming.source_of(file)
+  at = Place.of(book, chapter)
+  if at.braille == file { at } else { Place.of_offer(book, chapter) }
+}
+
+// Gives a stray its own name again if it was set aside to be removed. Returns whether it did.
+pub fn put_back(book: Book, stray: Str) -> Bool {
+  at = noted_place(book, untold_note) else noted_place(book, last_note) else return false
+  if at.aside != stray or book.folder.exists(at.braille) { return false }
+  book.folder.rename_new(at.aside, at.braille)
+  true
+}
+
+// Tells of a removal that a crash left untold, or puts the file back to be judged again.
+pub fn resume_clearing(book: Book) {
+  at = noted_place(book, untold_note) else return
+  if book.folder.exists(at.aside) {
+    _ = put_back(book, at.aside)
+  } else if not book.folder.exists(at.braille) and book.read_chapter(at.chapter) is none {
+    tell_removed(book, at)
+  }
+
+  book.folder.rename(untold_note, last_note)
 }

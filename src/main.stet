@@ -17,6 +17,7 @@ claim never uses files except [
   io.Folder.lock,
   refresh.refresh,
   placing.clear_away,
+  placing.put_back,
   placing.resume_clearing,
   placing.show,
   retention.review,

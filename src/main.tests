@@ -2268,7 +2268,7 @@ test "after a stop or a kill at any instant, a gone chapter's braille is removed
     signal = each(unix.SignalKind.term, :kill)
     _ = meddle_in_clearing(() => watcher.signal(signal))
 
-    // Only a kill between the line and the removal of its note makes it come again.
+    // Only a kill between the line and the renaming of its note makes it come again.
     has_note = read_file("book/.fresh-braille/removing") is not none
     if signal is :term { expect not has_note and has_nothing_hidden() }
     restarted = restart(watcher)
@@ -2287,5 +2287,106 @@ test "after a kill at any instant, a gone chapter's offer is removed in silence"
     _ = meddle_in_clearing(() => watcher.signal(:kill))
     expect heard_at_start(restart(watcher)) == ["No chapters found."]
     expect embossed() == ["a.txt.brf"] and braille() == lines(first_mine) and has_nothing_hidden()
+  })
+}
+
+test "a correction survives, at whatever instant of its chapter's clearing it's saved"
+    with scenarios {
+  set_time_limit(300s)
+  with_book(() => {
+    use_disk(each(DiskKind.local, :nfs))
+    how = each(Saving.all)
+    _ = start_watching()
+    meddled = meddle_in_clearing(() => correct(how))
+    expect braille() == (if meddled { some("by hand") } else { none }) and has_nothing_hidden()
+    expect embossed().all(name => name == "a.txt.brf")
+  })
+}
+
+test "a change to the offer survives, at whatever instant of its chapter's clearing it's saved"
+    with scenarios {
+  set_time_limit(300s)
+  with_book(() => {
+    _ = start_offered()
+    meddled = meddle_in_clearing(() => save(offer_name, "by hand"))
+    expect offer() == (if meddled { some("by hand") } else { none }) and has_nothing_hidden()
+  })
+}
+
+test "a chapter that comes back while its braille still has its name keeps it" with scenarios {
+  set_time_limit(300s)
+  with_book(() => {
+    watcher = start_watching()
+    text = each("six", "fail")
+    meddled = meddle_in_clearing(() => {
+      if braille() is not none { save("in time", "") }
+      save("a.txt", text)
+    })
+
+    if not meddled { return }
+    was_cleared = times_cleared(watcher) == 1
+    if read_file("book/in time") is not none { expect not was_cleared }
+    expect braille()
+      == if text == "six" { some("SIX") } else if was_cleared { none } else { some("ONE") }
+    expect has_nothing_hidden()
+  })
+}
+
+test "a save by renaming loses no braille, at whatever instant of a turn it begins" with scenarios {
+  set_time_limit(300s)
+  with_book(() => {
+    watcher = start_watching()
+    save("a.txt", "two")
+    operation = each(1..=max_operations)
+    _ = sim.pause_at_file_operation(
+      operation,
+      1m,
+      () => becomes_true(5s, () => read_file("book/a.txt") is none),
+      _ => rename("a.txt", "a.txt~"),
+    )
+
+    wait(500ms)
+    save("a.txt", "fail")
+    wait(5s)
+    expect braille() is some("ONE" | "TWO") and not watcher.stdout().contains("gone")
+  })
+}
+
+test "a full disk doesn't hold up a removal" with scenarios {
+  with_book(() => {
+    heard = heard_from(start_watching(), () => {
+      remove("a.txt")
+      main_host().edit_disk(disk => disk.free_bytes = 0)
+    })
+
+    expect heard == [cleared("a.txt")] and embossed() == []
+  })
+}
+
+test "after any crash or disk fault, only the gone chapter's braille is removed" with scenarios {
+  with_book(() => {
+    watcher = start_with_two()
+    remove("a.txt")
+    simulate(() => wait(5s))
+    watcher.signal(:kill)
+    wait(1m)
+    restarted = start_watching()
+    expect embossed() == ["b.txt.brf"] and has_nothing_hidden()
+    expect (times_cleared(watcher), times_cleared(restarted)) is (1, 0) | (0, 1) | (1, 1)
+  })
+}
+
+test "braille that a start couldn't put back gets its own name at a sweep, and is then removed"
+    with scenarios {
+  with_book(() => {
+    start_watching().signal(:kill)
+    for name in ["a.txt", "a.txt.brf"] { remove(name) }
+    wait(1s)
+    heard = heard_from(start_watching(), 70s, () => {
+      save(".fresh-braille/removing", "a.txt.brf")
+      save(".fresh-braille-{book.key_of("a.txt.brf")}.aside", "ONE")
+    })
+
+    expect heard == [cleared("a.txt")] and embossed() == [] and has_nothing_hidden()
   })
 }

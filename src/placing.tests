@@ -139,3 +139,15 @@ test "whichever change fails, the braille is whole and the next try works" {
   expect braille() is "ONE" | "TWO"
   expect save_and_place("three") is :placed and braille() == "THREE" and is_tidy()
 }
+
+test "whichever change fails, a gone chapter's braille is removed by the next try, and told once" {
+  expect save_and_place("one") is :placed
+  io.remove("book/a.txt")
+  Fs.failing_changes = [each(0..=30)]
+  was_removed = clear_away(open_book(), "a.txt") catch _ { false }
+  Fs.failing_changes = []
+
+  expect clear_away(open_book(), "a.txt") != was_removed
+  expect io.list_names("book") == [".fresh-braille"]
+  expect Console.out == "a.txt is gone. Its braille was removed.\n".bytes
+}

@@ -65,7 +65,7 @@ pub fn run(take book: Book, using: Converter, settle: Duration) {
 }
 
 fn Watcher.watch(edit self, edit tree: TreeWatch) {
-  // If this fails, the sweep shows whatever is still hidden.
+  // If this fails, the sweep brings out whatever is still hidden.
   tasks.uncanceled(forever, () => placing.resume_clearing(@book)) catch _ {}
   @sweep()
   @unvisited = Set.of(@schedule.waiting.keys())
@@ -290,7 +290,9 @@ fn Watcher.recover_strays(edit self, listing: Listing) {
 
 fn Watcher.show(edit self, stray: Str, chapter: Text?) {
   if @stuck_strays.has(stray) { return }
-  placing.show(@book, stray, chapter) catch e {
+  {
+    if not placing.put_back(@book, stray) { placing.show(@book, stray, chapter) }
+  } catch e {
     if e.reason is :missing | :canceled { return }
     @stuck_strays.add(stray)
     report.say(
