@@ -39,6 +39,14 @@ wait_for tallied
 stop
 test "$(grep -c 'is ready' heard)" = 0
 
+# Every chapter goes while the program is stopped.
+rm book/whole.txt book/*/*.txt
+start 100ms book
+wait_for grep -qx 'No chapters found.' heard
+stop
+test "$(grep -c 'is gone. Its braille was removed.$' heard)" = 501
+test -z "$(find book -name '*.brf')"
+
 # The most corrections that are carried, in the largest chapter. Its lines are all alike, but for
 # those that are corrected.
 mkdir long

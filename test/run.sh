@@ -111,7 +111,16 @@ test "$(stat -c %a book/b.txt.to-check.brf)" = 640
 test "$(stat -c %a book/.fresh-braille/*/* | sort -u)" = 600
 mv book/b.txt.to-check.brf book/b.txt.brf
 wait_for heard 'b.txt is ready, with hand corrections.'
+
+# A gone chapter's braille is removed, unless it has corrections.
 rm book/b.txt
+wait_for heard 'b.txt is gone.'
+holds book/b.txt.brf "$(printf 'UP\nR')"
+echo sea > book/c.txt
+wait_for heard 'c.txt is ready.'
+mv book/c.txt dropped.txt
+wait_for heard 'c.txt is gone. Its braille was removed.'
+test ! -e book/c.txt.brf
 
 # Awkward names.
 for name in '-n $(x) ⠃.txt' "$(printf 'latin\351.txt')"; do
