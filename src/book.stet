@@ -11,6 +11,10 @@ pub const records_folder = ".fresh-braille"
 // `folder` was opened from the path `top`.
 pub data Book { top: Path, folder: io.Folder, naming: Naming }
 
+pub spec fn spares_chapters(book: Book, from: Str, to: Str) -> Bool {
+  not book.naming.is_chapter(from) and not book.naming.is_chapter(to)
+}
+
 pub data Listing {
   chapters: List<Text>,
   unreadable_folders: List<Text>,

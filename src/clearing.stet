@@ -12,6 +12,30 @@ const last_note = "{records_folder}/last-removal"
 // Removes what the program made for a gone chapter, and leaves a person's work where it is. Returns
 // whether the braille was removed, in which case that has been said.
 pub fn clear_away(book: Book, chapter: Str) -> Bool {
+  // No name that's written, moved or removed is a chapter's.
+  claim before io.Folder.save(_, name) { not book.naming.is_chapter(name) }
+  claim before io.Folder.remove(_, name) { not book.naming.is_chapter(name) }
+  claim before io.Folder.rename(_, from, to) { spares_chapters(book, from, to) }
+  claim before io.Folder.rename_new(_, from, to) { spares_chapters(book, from, to) }
+  claim before io.Folder.swap(_, from, to) { spares_chapters(book, from, to) }
+  claim never uses files except [files.read, discard]
+
+  // Only this chapter's braille and offer are touched, and they're judged by its own record.
+  claim before discard(_, target, known) {
+    target.chapter == chapter
+      and last Book.load_record(_, name) returned loaded
+      and name == book.naming.braille_of(chapter)
+      and ((target.braille == book.naming.offer_of(chapter) and known == loaded.for_offer())
+        or (target.braille == name
+          and last Book.look_at(_, seen) returned found
+          and seen == name
+          and known == loaded.confirmed(found).noticing(found, :missing)))
+  }
+
+  // The chapter is named once if its braille was removed, and otherwise not at all.
+  claim before report.say_cleared(named) { named == chapter }
+  claim report.say_cleared.calls.size == if succeeds and result { 1 } else { 0 }
+
   if book.read_chapter(chapter) is not none { return false }
   at = Place.of(book, chapter)
   record = book.load_record(at.braille)
@@ -24,6 +48,11 @@ pub fn clear_away(book: Book, chapter: Str) -> Bool {
 
 // Returns whether the file was removed.
 fn discard(book: Book, at: Place, record: Record) -> Bool {
+  claim before dispose(_, target, known) { target == at and known == record }
+  claim before clear_aside(_, target, known) { target == at and known == record }
+  claim if dispose returned true { succeeds and result }
+  claim never uses files except [files.read, io.Folder.save, io.Folder.rename, dispose, clear_aside]
+
   if examine(book, at.braille, record) is :someones | :missing { return false }
 
   // The note is only for a crash, so a full disk doesn't hold up the removal.
@@ -45,8 +74,40 @@ fn tell_removed(book: Book, at: Place) {
   if at.braille == book.naming.braille_of(at.chapter) { report.say_cleared(at.chapter) }
 }
 
+spec fn was_found_gone(chapter: Str) -> Bool {
+  last Book.read_chapter(_, name) returned none and name == chapter
+}
+
 // Gets rid of the file that's aside, unless it was corrected or its chapter came back meanwhile.
 fn dispose(book: Book, at: Place, record: Record) -> Bool {
+  // It's only destroyed just after it was found to be the program's own, and not open.
+  claim before io.Folder.remove(_, removed, _) {
+    removed == at.aside
+      and last examine(_, name, known) returned :disposable
+      and name == removed
+      and known == record
+      and last io.Folder.is_open_for_writing(_, asked) returned is_open
+      and asked == removed
+      and is_open == false
+  }
+
+  claim before retention.retain(_, displaced, _, digest) {
+    last examine(_, name, known) returned verdict
+      and name == displaced
+      and known == record
+      and verdict == :perhaps_open(digest)
+  }
+
+  // A chapter that's there loses nothing.
+  claim before io.Folder.remove(_, _, _) { was_found_gone(at.chapter) }
+  claim before retention.retain(_, _, _, _) { was_found_gone(at.chapter) }
+
+  claim if succeeds {
+    result == (io.Folder.remove returned _ or retention.retain returned _)
+  }
+
+  claim never uses files except [files.read, io.Folder.remove, retention.retain]
+
   verdict = examine(book, at.aside, record)
   if book.read_chapter(at.chapter) is not none { return false }
   match verdict {
@@ -73,6 +134,9 @@ fn noted_place(book: Book, note: Str) -> Place? {
 
 // Gives a stray its own name again if it was set aside to be removed. Returns whether it did.
 pub fn put_back(book: Book, stray: Str) -> Bool {
+  claim before io.Folder.rename_new(_, from, to) { spares_chapters(book, from, to) }
+  claim never uses files except [files.read, io.Folder.rename_new]
+
   at = noted_place(book, untold_note) else noted_place(book, last_note) else return false
   if at.aside != stray or book.folder.exists(at.braille) { return false }
   book.folder.rename_new(at.aside, at.braille)
@@ -81,6 +145,9 @@ pub fn put_back(book: Book, stray: Str) -> Bool {
 
 // Tells of a removal that a crash left untold, or puts the file back to be judged again.
 pub fn resume_clearing(book: Book) {
+  claim before io.Folder.rename(_, from, to) { to == last_note and spares_chapters(book, from, to) }
+  claim never uses files except [files.read, io.Folder.rename, put_back]
+
   at = noted_place(book, untold_note) else return
   if book.folder.exists(at.aside) {
     _ = put_back(book, at.aside)

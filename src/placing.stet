@@ -7,7 +7,7 @@
 part clearing, offering
 
 import io
-import ./book { Book, Listing, key_of, records_folder }
+import ./book { Book, Listing, key_of, records_folder, spares_chapters }
 import ./carrying
 import ./copies
 import ./names

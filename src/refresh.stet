@@ -2,7 +2,7 @@
 import io
 import system
 import tasks
-import ./book { Book }
+import ./book { Book, spares_chapters }
 import ./converter { Converter }
 import ./copies
 import ./names
@@ -36,10 +36,6 @@ pub fn Outcome.may_pass(self) -> Bool {
   // That takes a person to mend, and the runtime would print a line at every try.
   if self is :out_of_date(:file_trouble(:denied) | :temp_trouble(:denied)) { return false }
   self is :overtaken | :out_of_date(:braille_in_use | :file_trouble(_) | :temp_trouble(_))
-}
-
-spec fn spares_chapters(book: Book, from: Str, to: Str) -> Bool {
-  not book.naming.is_chapter(from) and not book.naming.is_chapter(to)
 }
 
 pub fn refresh(book: Book, using: Converter, chapter: Str) -> Outcome {

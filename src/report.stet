@@ -53,7 +53,11 @@ pub fn say_linked(folder: Str) {
 
 pub fn say_behind(chapter: Str) { say("{chapter} is out of date.") }
 
-pub fn say_cleared(chapter: Str) { say("{chapter} is gone. Its braille was removed.") }
+pub fn say_cleared(chapter: Str) {
+  claim say called
+
+  say("{chapter} is gone. Its braille was removed.")
+}
 
 pub fn tally(chapters: Int, out_of_date: Int) -> Text {
   if chapters == 0 { return "No chapters found." }

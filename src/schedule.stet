@@ -37,6 +37,11 @@ pub fn Schedule.notice(edit self, chapter: Str, hint: Hint, now: MonotonicTime) 
       and waiting.was_saved == ((old @waiting).get(chapter)?.was_saved else false)
   }
 
+  // It only counts as missing if it was reported so, and hasn't been written since.
+  claim if @waiting.get(chapter)?.was_missing == true {
+    hint is :missing or (hint is :other and (old @waiting).get(chapter)?.was_missing == true)
+  }
+
   claim every name: Text {
     if name != chapter { @waiting.get(name) == (old @waiting).get(name) }
   }
@@ -85,6 +90,7 @@ pub fn Schedule.take_turn(edit self, now: MonotonicTime) -> Turn? {
       and waiting.noticed + @settle <= now
       and due(waiting, @settle) <= now
       and turn.was_saved == waiting.was_saved
+      and turn.was_missing == waiting.was_missing
   }
 
   // There's always a turn if some chapter is due, and no other chapter is forgotten.

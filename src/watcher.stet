@@ -365,6 +365,17 @@ fn Watcher.play(edit self, turn: Turn) {
     named == turn.chapter and last refresh.refresh returned outcome and told == outcome
   }
 
+  // A gone chapter is cleared away if that has settled, and otherwise waits again.
+  claim before placing.clear_away(_, name) { name == turn.chapter and turn.was_missing }
+  claim after refresh.refresh returned :gone {
+    is_stopping returned true
+      or if turn.was_missing {
+        placing.clear_away called
+      } else {
+        @schedule.waiting.has(turn.chapter)
+      }
+  }
+
   // A result that was thrown away is made again.
   claim after refresh.refresh returned :overtaken {
     @schedule.waiting.get(turn.chapter)?.was_saved == true or is_stopping returned true
