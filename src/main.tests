@@ -2390,3 +2390,15 @@ test "braille that a start couldn't put back gets its own name at a sweep, and i
     expect heard == [cleared("a.txt")] and embossed() == [] and has_nothing_hidden()
   })
 }
+
+test "on a disk that ignores case, a chapter whose capitals changed is neither gone nor two"
+    with scenarios {
+  with_book(() => {
+    main_host().edit_disk(disk => disk.ignores_case = true)
+    _ = stop(start_watching())
+    rename("a.txt", "a.txt~")
+    rename("a.txt~", "A.txt")
+    expect heard_at_start(start_watching()) == ["A.txt is ready.", "1 chapter, none out of date."]
+    expect embossed() == ["a.txt.brf"]
+  })
+}

@@ -124,7 +124,7 @@ pub fn holds_report(book: Book, chapter: Str) -> Bool {
 }
 
 // Returns false if the chapter can't be read.
-fn is_gone(book: Book, chapter: Str) -> Bool {
+pub fn is_gone(book: Book, chapter: Str) -> Bool {
   contents = book.read_chapter(chapter) catch _ { return false }
   contents is none
 }

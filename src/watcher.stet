@@ -250,9 +250,10 @@ fn Watcher.sweep(edit self) {
   @name_folders_left_out(listing)
   now = Clock.monotonic()
   for chapter in listing.absent {
-    if not @schedule.waiting.has(chapter) and @book.has_record(chapter) {
-      @schedule.notice(chapter, :missing, now)
-    }
+    if @schedule.waiting.has(chapter) or not @book.has_record(chapter) { continue }
+
+    // A disk that ignores case may have listed it with other capitals.
+    if refresh.is_gone(@book, chapter) { @schedule.notice(chapter, :missing, now) }
   }
 
   for chapter in listing.chapters + @last_turns.keys() {
