@@ -55,6 +55,25 @@ Linux can't say whether a file is open on a network disk, or if it's another use
 that's replaced is kept, hidden, for a day. If your editor still saves a correction into it, that
 gets a name such as one.txt.corrected-1.brf, and you're told.
 
+## When braille is removed
+
+When a chapter is deleted, renamed or moved away, and that has settled, the braille under its old
+name is removed, and so is any offer. You hear:
+
+    one.txt is gone. Its braille was removed.
+
+If no braille was removed, you hear just "one.txt is gone." A chapter that went while the program
+was stopped is cleared away at the next start, before the first tally, and is only named if its
+braille is removed. A gone chapter isn't counted, and is converted again if it comes back.
+
+**What stays,** and would still be embossed:
+- Braille that you corrected, an accepted offer with corrections, and an offer that you changed.
+  Earlier braille that came back, and braille that the program has no record of, are protected in
+  the same way. Delete these yourself if you don't want them.
+- Folders, and braille under any other name, such as braille that moved with its folder.
+- The braille of a file that's still there, even if `--type` leaves it out or it can't be read.
+- Braille that's open for writing, or that a file problem holds up. It's tried again each minute.
+
 ## Carrying your corrections
 
 Correct one.txt.brf by hand, and later change one.txt. Your braille stays as it is, and the chapter
@@ -175,13 +194,25 @@ That your options and command reach the proved code as you typed them is only te
 11. **Accepted offers.**
     - *Proved:* an offer is recorded with the chapter and command that it came from, and once it's
       accepted it's out of date for any other. Braille that's renamed or copied in is only taken for
-      an offer if it's byte for byte that offer. An offer is only taken away after a turn that found
-      its chapter up to date.
+      an offer if it's byte for byte that offer. An offer is only taken away after its chapter was
+      found to be up to date, or gone.
     - *Only tested:* moving an offer in, when it's remade, and its permissions.
 12. **Private copies.**
     - *Proved:* a copy is asked for with mode 600, in a folder that's asked for with 700. It's only
       used if it has the right checksum.
     - *Only tested:* what the files then get, and copying braille that's found as it was placed.
+13. **Clearing away.**
+    - *Proved:* a chapter's turn only clears it away if it was noted as missing for the whole
+      settling time. Only that chapter's braille and offer are set aside, and they're judged by its
+      own record, on the terms of rule 1. Either is only disposed of after a look for the chapter
+      that didn't find it.
+    - *Only tested:* putting them back if the chapter returns or a correction arrives, which events
+      count as going missing, finding gone chapters at a start, and files that `--type` leaves out.
+14. **Being told of a removal.**
+    - *Proved:* each try at clearing away names its chapter once if it counts the braille as
+      removed, and otherwise not at all. A removal that succeeds always counts.
+    - *Only tested:* the wording, that later tries say nothing more, and telling after a crash or a
+      disk fault.
 
 **Private chapters.** It's proved that the mode which is worked out for first braille has nothing
 for a group or for others that the chapter's mode doesn't let read, and that the draft is asked for
@@ -189,11 +220,13 @@ with it. Reading the chapter's mode and group, and what the files then get, are 
 
 **The tests** on a simulated machine put a hand correction, an edit, a renamed folder, a stop or a
 kill before each file operation of a conversion, and do much the same as an offer is remade, removed
-or moved in. They also have slow saves, logs in the folder, files and folders that can't be read,
-power cuts, failing and full disks, disks like NFS, and random sessions of edits and restarts. The
-scripts in test/ use real files and processes: an edit that keeps its timestamp, saves by renaming,
-lost events, converters that hang, signals, races with corrections, a book of 500 chapters plus one
-of 50 MB, and 1,000 corrections in 50 MB. test/nfs.sh and test/unseen.sh imitate a network disk with
+or moved in, and as a gone chapter is cleared away.
+
+They also have slow saves, logs in the folder, files and folders that can't be read, power cuts,
+failing and full disks, disks like NFS, and random sessions of edits and restarts. The scripts in
+test/ use real files and processes: an edit that keeps its timestamp, saves by renaming, lost
+events, converters that hang, signals, races with corrections, a book of 500 chapters plus one of 50
+MB, and 1,000 corrections in 50 MB. test/nfs.sh and test/unseen.sh imitate a network disk with
 strace, and are skipped without it.
 
 **Not covered:**
@@ -205,6 +238,9 @@ strace, and are skipped without it.
 - Earlier braille is only known byte for byte. With any other change it counts as a correction, and
   so as up to date until its chapter changes. So does braille that an older version of this program
   replaced, since that only recorded the latest.
+- A crash or a disk fault just after "Its braille was removed." makes the next start say it again.
+  After a crash during a removal on a full disk, the line may be lost, or the braille may be kept
+  and announced as recovered-1.brf.
 - Who may read a chapter is judged by its mode and group, and not by an access control list.
 - A disk that has neither hard links nor a rename that refuses to replace can lose a correction
   that's saved in the instant when new braille takes a free name.
