@@ -35,6 +35,9 @@ pub fn clear_away(book: Book, chapter: Str) -> Bool {
   // The chapter is named once if its braille was removed, and otherwise not at all.
   claim before report.say_cleared(named) { named == chapter }
   claim report.say_cleared.calls.size == if succeeds and result { 1 } else { 0 }
+  claim every discard(_, target, _) returned was_removed {
+    if target.braille == book.naming.braille_of(chapter) { succeeds and result == was_removed }
+  }
 
   if book.read_chapter(chapter) is not none { return false }
   at = Place.of(book, chapter)
@@ -50,6 +53,11 @@ pub fn clear_away(book: Book, chapter: Str) -> Bool {
 fn discard(book: Book, at: Place, record: Record) -> Bool {
   claim before dispose(_, target, known) { target == at and known == record }
   claim before clear_aside(_, target, known) { target == at and known == record }
+  claim before io.Folder.save(_, name) { name == untold_note }
+  claim before io.Folder.rename(_, from, to) {
+    (from == at.braille and to == at.aside) or (from == untold_note and to == last_note)
+  }
+
   claim if dispose returned true { succeeds and result }
   claim never uses files except [files.read, io.Folder.save, io.Folder.rename, dispose, clear_aside]
 
