@@ -122,19 +122,28 @@ no offer.
 
 ## How sure it is
 
-The numbers are those of the rules in NOTES.md. A proof is about what the program asks of Linux and
-what it's told. It takes equal SHA-256 checksums for equal contents, and says nothing about a crash.
-That your options and command reach the proved code as you typed them is only tested.
+The numbers are those of the rules in NOTES.md. No rule is proved in full, and REVIEWS.md has cases
+that break rules 4, 5 and 10. Three words are used below:
+- A *turn* is one look at a chapter, with a conversion if it needs one.
+- A *sweep* lists the whole folder, at the start and each minute.
+- A chapter's *record* holds checksums of the braille that was made for it, and of its sources.
+
+These gaps are shared by all the rules:
+- A proof is about what the program asks of Linux and what it's told. It takes equal SHA-256
+  checksums for equal contents, and says nothing about a crash.
+- The proofs mostly rule out a wrong step. That braille does get made, offered and cleared away is
+  only tested. So is passing on your options and command as you typed them.
+- The proofs trust the record. What's saved in it when an offer is accepted or taken away, or when
+  your braille needs no offer, is only tested.
 
 1. **Hand corrections.**
-   - *Proved:* a turn only removes a displaced file just after Linux said that it isn't open for
-     writing, and it was then read and found to be braille that its own record lists. One that's
-     kept for a day is only removed if it's read after that day, and has the checksum in its name.
-     A file that can't be read never counts as missing. Placing adds nothing to what may be
-     replaced but the braille that's being placed. An offer is removed on the same terms, and only
-     what the record says was written there counts as the program's own.
-   - *Only tested:* putting a correction back or giving it a visible name, finding the files that
-     are kept for a day, and reading the time and the checksum back from their names.
+   - *Proved:* old braille or an offer that was moved aside is only removed after Linux said that it
+     isn't open for writing, and it was then read and found to be the program's own, by its record.
+     One that's kept for a day is only removed if it's found unchanged after that day. A file that
+     can't be read never counts as missing. Placing new braille records nothing else as the
+     program's own.
+   - *Only tested:* that no other step writes over your braille, putting a correction back or giving
+     it a visible name, and keeping track of the files that are kept for a day.
 2. **Whole braille.**
    - *Proved:* new braille is read from the converter's output file, after a run under your time
      limit that finished and exited with 0. It's written in full under a hidden name, synced and
@@ -144,79 +153,79 @@ That your options and command reach the proved code as you typed them is only te
 3. **Stale results.**
    - *Proved:* the converter's input file holds the chapter just as it was read, and the record
      has the checksums of those same contents and of your command. New braille or a new offer is
-     only moved into place after the chapter was read again and matched. A turn that was overtaken
-     is queued again, unless the program is stopping.
+     only moved into place after the chapter was read again and matched. A turn that gives up
+     because of a change is queued again, unless the program is stopping.
    - *Only tested:* filling in `{in}` and `{out}`, that each word of the command changes its
      checksum, and that an edit in the instant after the last check is caught by the next turn.
 4. **Every edit.**
    - *Proved:* a change that Linux reports to a chapter starts its wait again, five times as long
      after a write as after a close. A sweep queues every chapter that it finds, and lost events
-     cause a sweep. The schedule gives no turn early, and forgets none. A save always gets a look,
-     unless the program is stopping. A chapter is judged by its own contents, record and braille,
-     which is fresh exactly when its checksum, the chapter's and the command's are in the record.
+     cause a sweep. The queue gives no turn early, and forgets none. The turn after a save is never
+     skipped, unless the program is stopping. Braille counts as the chapter's current conversion
+     exactly when the record says that it's the latest, and came from this text and command.
    - *Only tested:* listing the folder, the loop that reads events and starts turns and sweeps, and
      skipping a turn when there was no save and nothing changed.
 5. **No conversions of its own making.**
    - *Proved:* a braille file's name never counts as a chapter's, and no two chapters have the same
      one. A change to braille never counts as a save, and a chapter is only converted when it's
      judged out of date.
-   - *Only tested:* that it then falls quiet, and telling its own report from a chapter. A log in
-     the folder may be converted once before it's recognized.
+   - *Only tested:* that the program falls quiet, even if a chapter stays out of date, and telling
+     its own report from a chapter. A log in the folder may be converted once before it's
+     recognized, and a real chapter may be skipped as a report.
 6. **Being told.**
-   - *Proved:* a turn that leaves braille out of date names the chapter, unless the program is
-     stopping, or the turn before did the same and there's been no save since. A turn only says
-     "is ready." of braille that it judged fresh or saw in place. A sweep names each folder that its
-     listing couldn't read, unless it's on the list of those that have been named. A chapter only
-     counts as gone if it couldn't be found, and one that's skipped as the program's report is
-     named.
-   - *Only tested:* the wording, the tallies, and what's said at a stop.
+   - *Proved:* a turn that ends as out of date names the chapter, unless the program is stopping, or
+     it was out of date already and there's been no save since. A turn only says "is ready." of
+     braille that it found to be current, or had just placed. A chapter only counts as gone if it
+     couldn't be found, and one that's skipped as the program's report is named.
+   - *Only tested:* telling of a new reason or a remade offer when there was no save, the wording,
+     the tallies, and what's said at a stop.
 7. **Chapters are never changed.**
    - *Proved:* in your folder, the program never writes, moves or removes a name that counts as a
      chapter's. Its only other writes are the two files in a new temporary folder.
    - *Only tested:* which names count as chapters. The converter itself isn't covered.
 8. **Earlier braille.**
-   - *Proved:* braille that a record lists is judged out of date, unless it's the latest and was
-     made from this chapter and command. When new braille is recorded as placed, the one before it
-     joins that list.
-   - *Only tested:* that the list keeps the last 100 across restarts, that the tallies count it, and
-     how offers and the braille that they replace join the list or leave it.
+   - *Proved:* braille that a record lists as earlier is judged out of date, unless it's also the
+     latest and was made from this chapter and command.
+   - *Only tested:* that all replaced braille and offers get onto the saved list, when they leave
+     it, that it keeps the last 100 across restarts, and that the tallies count them.
 9. **Linked folders.**
-   - *Proved:* a sweep names each linked folder in its listing, unless it's on the list of those
-     that have been named.
+   - *Proved:* a sweep names each linked folder that it finds, unless it's noted as named already.
    - *Only tested:* telling which links lead to folders, and naming one as it arrives, before the
      first tally and at a stop.
 10. **Carried corrections.**
-    - *Proved:* when the search gives a place for some lines, they stand there and nowhere else.
-      What's written as the offer, and the count that's recorded with it, come from carrying into
-      the conversion that was just made.
-    - *Only tested:* finding the corrections, and choosing, applying and numbering them. They're
-      compared with slow, plain models on random files.
+    - *Proved:* when the search for a correction's lines finds a place, they stand there and nowhere
+      else. The step that carries corrections is given the conversion that was just made, and its
+      answer is what's offered and counted.
+    - *Only tested:* the rule itself, that each correction is carried or you're told, and that
+      nothing else changes. Finding, choosing, applying and numbering the corrections are compared
+      with slow, plain models on random files.
 11. **Accepted offers.**
     - *Proved:* an offer is recorded with the chapter and command that it came from, and once it's
-      accepted it's out of date for any other. Braille that's renamed or copied in is only taken for
-      an offer if it's byte for byte that offer. An offer is only taken away after its chapter was
-      found to be up to date, or gone.
+      recorded as accepted it's out of date for any other. Braille that's renamed or copied in is
+      only taken for an offer if it's byte for byte what the record has for that offer. An offer is
+      only taken away after its chapter was found to be up to date, or gone.
     - *Only tested:* moving an offer in, when it's remade, and its permissions.
 12. **Private copies.**
-    - *Proved:* a copy is asked for with mode 600, in a folder that's asked for with 700. It's only
-      used if it has the right checksum.
-    - *Only tested:* what the files then get, and copying braille that's found as it was placed.
+    - *Proved:* the program asks Linux to keep each copy of a conversion, and its folder, for you
+      alone (modes 600 and 700). A copy is only used if it has the right checksum.
+    - *Only tested:* the permissions that they then get, and making a missing copy from uncorrected
+      braille.
 13. **Clearing away.**
     - *Proved:* a chapter's turn only clears it away if it was noted as missing for the whole
-      settling time. Only that chapter's braille and offer are set aside, and they're judged by its
-      own record, on the terms of rule 1. Either is only disposed of after a look for the chapter
-      that didn't find it.
+      settling time. Only that chapter's braille and offer are moved aside, and they're judged by
+      its own record, on the terms of rule 1. The step that removes them first looks for the
+      chapter, and only goes on if it isn't there.
     - *Only tested:* putting them back if the chapter returns or a correction arrives, which events
       count as going missing, finding gone chapters at a start, and files that `--type` leaves out.
 14. **Being told of a removal.**
-    - *Proved:* each try at clearing away names its chapter once if it counts the braille as
-      removed, and otherwise not at all. A removal that succeeds always counts.
-    - *Only tested:* the wording, that later tries say nothing more, and telling after a crash or a
-      disk fault.
+    - *Proved:* when the step that removes a gone chapter's braille succeeds, that try names the
+      chapter exactly once.
+    - *Only tested:* that you don't hear it when nothing was removed, the wording, that later tries
+      say nothing more, and telling after a crash or a disk fault.
 
-**Private chapters.** It's proved that the mode which is worked out for first braille has nothing
-for a group or for others that the chapter's mode doesn't let read, and that the draft is asked for
-with it. Reading the chapter's mode and group, and what the files then get, are only tested.
+**Private chapters.** The formula for first braille's permissions is proved to give nothing to a
+group, or to others, who may not read the chapter. That it's applied to the chapter's real
+permissions and group, and what the braille then gets, are only tested.
 
 **The tests** on a simulated machine put a hand correction, an edit, a renamed folder, a stop or a
 kill before each file operation of a conversion, and do much the same as an offer is remade, removed
