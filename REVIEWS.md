@@ -73,3 +73,89 @@ README.md or NOTES.md allows each of these. I saw each happen, and each could hu
   as a.txt.corrected-1.brf, which would be embossed too.
 
 **Private text could be read:** make a chapter private and edit it. Its new braille is still public.
+
+## 2027-01-06, second review, of commit 83e0a37
+
+The code is the same, so I looked where the first review didn't. With the built program I tried:
+- denied access to chapters, braille, offers, records and folders (as root without its right to
+  ignore permissions), other groups, and access control lists
+- 282 runs with a full disk, a disk error or a kill injected by strace, as braille was replaced or
+  cleared away, or an offer was remade, accepted or removed. After a restart, the files were right
+  every time
+- 300 random sessions of edits, corrections, restarts and the three ways to accept. None lost a
+  correction or misjudged the chapter
+- odd paths to the book, replacing it while it's watched, hidden and very deep folders, and 1,500
+  folders that came and went
+- the converter's environment, arguments and odd output files, TMPDIR, extreme options, a terminal,
+  vim, git, and a chapter of 1.2 GB
+
+I didn't try a real full disk, network disk or braille translator.
+
+### Bugs, worst first
+
+None of these loses data. The converter and "the offer" are as in the first review.
+
+1. **A stop says that nothing is out of date, when the book was replaced and its braille is stale.**
+   - *Input:* watch p/book, where a.txt holds one. Run `mv p q; cp -a q p`, save two in
+     p/book/a.txt, and stop 40 seconds later, before the next sweep. Or watch a link to the book,
+     and point the link at a copy.
+   - *Right:* "a.txt is out of date." (rule 6), or "Can't watch p/book", which is what it says if
+     it's left running until the sweep.
+   - *Did:* only "Stopped. 1 chapter, none out of date." p/book/a.txt.brf still holds ONE.
+2. **If the records are lost while it's running, good braille isn't recognized, even by a sweep.**
+   - *Input:* once a.txt and b.txt are ready, delete .fresh-braille. Wait 62 seconds, rename b.txt
+     to c.txt, and stop when that's ready.
+   - *Right:* b.txt.brf is removed, and none is out of date. By NOTES.md, braille with no record
+     isn't protected if it's byte for byte what the converter makes, and every chapter is compared
+     once a minute.
+   - *Did:* "b.txt is gone.", and its braille stays, so the book has that chapter twice. The stop
+     says "a.txt is out of date.", though neither it nor its braille has changed.
+3. **A changed, stale offer that's accepted by copying gets no new offer.**
+   - *Input:* get the offer, and change SIX to fix2 in it. Add a line to a.txt, and wait for "lacks
+     later changes". Then run `cp a.txt.to-check.brf a.txt.brf`.
+   - *Right:* a new offer "with 2 of 2 corrections", as after `mv`. README.md says that copying
+     accepts, and that a stale offer then gets a new one.
+   - *Did:* the same three lines again, ending "To accept it, rename or delete a.txt.brf." No
+     braille has the new line, even after a save and a restart. Deleting either file gets one.
+4. **The program's own snapshot becomes a chapter, if TMPDIR is in the book.**
+   - *Input:* set TMPDIR to book/tmp, and use `sh -c 'echo HALF; sleep 2; tr a-z A-Z'`. Kill the
+     program during the conversion of a.txt, and start it again.
+   - *Right:* one chapter, since its own writes never set off a conversion (rule 5). NOTES.md allows
+     a kill to leave the folder behind, but not this.
+   - *Did:* "tmp/tmp-…~/chapter.txt is ready." and "2 chapters, none out of date." That folder has a
+     second copy of the braille, and half of one as chapter.brf.
+5. **The transcriber hears advice that's meant for a programmer.**
+   - *Input:* in a terminal, use `sh -c 'read x < /dev/tty; cat'`.
+   - *Right:* just "a.txt is out of date. The converter asked for the keyboard." SPEC.md asks for
+     short plain lines.
+   - *Did:* first, "Exec: the terminal stopped a child that used it from the background, in its own
+     process group. To keep the child in the foreground, use group: :inherit. (said once an hour)"
+
+### More known gaps, for the owner to decide
+
+README.md or NOTES.md allows each of these. I saw each happen, and each could hurt.
+
+**Wrong braille could be embossed:**
+- Change an offer, and accept it by copying. The same braille is also kept as a.txt.corrected-1.brf,
+  so the book has the chapter twice. You're told its name once, and not at a stop.
+- Move your braille away and delete the offer, to get plain braille. Then put yours back. It lacks
+  the chapter's last edit, and had been called out of date, but now counts as up to date.
+- A correction follows its line's text, even to another question. With the lines q1, true, q2 and
+  false, correct TRUE, and then swap the answers. It's offered under Q2, "with 1 of 1 correction".
+
+**Corrections could be lost:** accept an offer, and then restore both the chapter and its corrected
+braille, as `git checkout .` does. They belong together, but the braille is "from an earlier
+version". Deleting it, as you're advised, gives plain braille.
+
+**Private text could be read:**
+- While there's an offer, make the chapter and its braille private (600), and accept. The braille is
+  public again (644).
+- If an access control list shuts a chapter's group out, that group may still read its first braille.
+
+**Work could be held up:**
+- Edit a chapter in a read-only folder, and then make the folder writable. The chapter stays out of
+  date, even after a sweep, and nothing says to save it again.
+- A converter that prints without end is only stopped by the time limit. `yes` put 3 GB in the
+  temporary folder in three seconds, and the usual limit is a minute.
+- If Linux has no watch left for a new folder (injected), the program exits with "Can't watch book:
+  too many files are open." It doesn't name a chapter that was just edited.
