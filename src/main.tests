@@ -15,7 +15,7 @@ import server/scenarios {
 
 // Stands in for a converter that's run as `upper {in} {out}`. It takes a second between writing
 // half of its braille and writing all of it, and fails or hangs there if the chapter says so. It
-// also spoils the file that it was given, as a careless converter might.
+// also spoils the file that it was given, as a careless converter might. See `set_converter` too.
 fn fake_converter(_name: Str) -> u8 {
   [from, to] = Env.args() else return 2
   {
@@ -23,8 +23,9 @@ fn fake_converter(_name: Str) -> u8 {
     io.save("{from}", "spoiled")
     io.append_lines("runs", "{text}\n")
     io.save("{to}", text.first_bytes(text.size / 2).upper_ascii())
-    _ = tasks.sleep(if text.contains("hang") { 1h } else { 1s })
-    if text.contains("fail") { return io.report(3, "unknown symbol") }
+    state = io.read_text("converter") catch io.Error { reason: :missing, .. } { "" }
+    _ = tasks.sleep(if text.contains("hang") { 1h } else if state == "slow" { 5s } else { 1s })
+    if text.contains("fail") or state == "broken" { return io.report(3, "unknown symbol") }
     io.save("{to}", text.upper_ascii())
   } catch _ {
     return 1
@@ -32,6 +33,11 @@ fn fake_converter(_name: Str) -> u8 {
 
   0
 }
+
+type ConverterState = sound | slow | broken
+
+// Changes what the converter does, under the same command line.
+fn set_converter(state: ConverterState) { by_hand(() => io.save("converter", state.name)) }
 
 const command = `book upper {in} {out}`
 
@@ -2400,5 +2406,50 @@ test "on a disk that ignores case, a chapter whose capitals changed is neither g
     rename("a.txt~", "A.txt")
     expect heard_at_start(start_watching()) == ["A.txt is ready.", "1 chapter, none out of date."]
     expect embossed() == ["a.txt.brf"]
+  })
+}
+
+// Accepting an offer that lacks my latest changes.
+const not_carried = "Your latest changes to a.txt.brf were not carried."
+const second_mine = "ONE/2/THREE/FOUR/FIVE/NOTE"
+
+test "I'm told once that an accepted offer lacks a correction that the converter failed on"
+    with scenarios {
+  with_book(() => {
+    var watcher = start_offered()
+    set_converter(:broken)
+    expect heard_saving(watcher, "a.txt.brf", second_mine)[0]
+      == "a.txt is out of date. The converter failed with code 3."
+    how = each(Accepting.all)
+    if each(true, false) {
+      expect heard_from(watcher, 5m, () => accept(how)) == [with_corrections, not_carried]
+    } else {
+      _ = stop(watcher)
+      accept(how)
+      watcher = start_watching()
+      expect heard_at_start(watcher)
+        == [with_corrections, not_carried, "1 chapter, none out of date."]
+    }
+
+    expect braille() == lines(first_offer)
+    expect heard_at_start(restart(watcher)) == [is_kept, "1 chapter, none out of date."]
+  })
+}
+
+test "I'm told if I accept an offer while it's being remade, and not if I wait" with scenarios {
+  with_book(() => {
+    watcher = start_offered()
+    set_converter(:slow)
+    save("a.txt.brf", lines("ONE/2/THREE/4/FIVE"))
+    if each(true, false) {
+      wait(3s)
+      expect heard_from(watcher, () => accept(:delete_mine))
+        == ["a.txt changed during conversion. Trying again.", with_corrections, not_carried]
+      expect braille() == lines(first_offer)
+    } else {
+      expect heard_from(watcher, () => {}) == offered("with 2 of 2 corrections")
+      expect heard_from(watcher, () => accept(:delete_mine)) == [with_corrections]
+      expect braille() == lines("ZERO/ONE/2/THREE/4/SIX")
+    }
   })
 }
