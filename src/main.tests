@@ -2453,3 +2453,114 @@ test "I'm told if I accept an offer while it's being remade, and not if I wait" 
     }
   })
 }
+
+type WhileWaiting = correct_again | change_chapter | change_offer | open_offer | set(ConverterState)
+type Meantime = List<WhileWaiting> where it.size <= 4
+data Round { meantime: Meantime, pause: Tenths, how: Accepting, stopped_by: Stopping? }
+type Stopping = interrupt | kill
+type Rounds = List<Round> where it.size <= 3
+
+fn text_of(name: Str) -> Text { read_file("book/{name}") else panic("{name} is missing") }
+
+// Makes a correction that can always be carried, in a chapter of `spaced_lines`.
+fn correct_next_line() {
+  save("a.txt.brf", first_replaced(text_of("a.txt.brf"), "WRONG", "fixed"))
+}
+
+fn first_replaced(text: Str, word: Str, by: Str) -> Text {
+  (before, some(after)) = text.cut_text(word) else panic("there's no {word} left")
+  "{before}{by}{after}"
+}
+
+fn spaced_lines() -> Text {
+  List.filled_by(20, at => "right {at}\nwrong {at}\n").join("")
+}
+
+test "whatever came before, I'm told just when accepting loses a correction, and once" (
+  rounds: Rounds,
+) with scenarios {
+  set_time_limit(120s)
+  with_book(() => {
+    save("a.txt", spaced_lines())
+    var watcher = start_watching()
+    for round in rounds {
+      var editor: io.File? = none
+      for step in [WhileWaiting.correct_again, :change_chapter] + round.meantime {
+        wait(15s)
+        match step {
+          :correct_again => correct_next_line()
+          :change_chapter => save("a.txt", "more\n{text_of("a.txt")}")
+          :change_offer => if offer() is some(text) { save(offer_name, "{text}NOTE\n") }
+          :open_offer => if offer() is not none { editor = open_by_hand(offer_name) }
+          :set(state) => set_converter(state)
+        }
+      }
+
+      // The last step has to be seen. An open offer keeps the converter busy at each sweep.
+      wait(1100ms + 100ms * round.pause + if editor is none { 0s } else { 15s })
+      if offer() is none { continue }
+      corrections = text_of("a.txt.brf").lines().filter(line => line.starts_with("fixed"))
+      if round.stopped_by is some(signal) {
+        watcher.signal(if signal is :kill { :kill } else { :int })
+        wait(1s)
+      }
+
+      accept(round.how)
+      if round.stopped_by is not none { watcher = start_command(command) }
+      heard = heard_from(watcher, 70s, () => by_hand(() => editor.take()?.close()))
+      is_lost = corrections.any(line => not text_of("a.txt.brf").lines().has(line))
+      expect heard.count(line => line == not_carried) == if is_lost { 1 } else { 0 }
+      watcher = restart(watcher)
+      expect not watcher.stdout().contains(not_carried)
+    }
+  })
+}
+
+// The latest correction can't be carried, so the offer is remade just as it was, plain or not.
+test "a correction that was seen is carried or told of, at whatever instant I accept or it's cut off"
+    with scenarios {
+  set_time_limit(300s)
+  with_book(() => {
+    (before, latest) =
+      each((first_mine, "ONE/2/THREE/FOUR/5"), ("ONE/TWO/THREE/FOUR/5", "ONE/TWO/THREE/FOUR/55"))
+    watcher = start_corrected(before)
+    _ = heard_saving(watcher, "a.txt", "zero/one/two/three/four/six")
+    signal = each<unix.SignalKind?>(none, :term, :kill)
+    how: Accepting = if signal is none {
+      each(Accepting.delete_mine, :rename_offer)
+    } else {
+      :delete_mine
+    }
+
+    said = watcher.stdout().size
+    save("a.txt.brf", lines(latest))
+    wait(1500ms)
+    operation = each(1..=max_offer_operations)
+    (_, meddled) = sim.pause_at_file_operation(
+      operation,
+      1m,
+      () => wait(5s),
+      _ => {
+        if signal is some(kind) { watcher.signal(kind) } else { accept(how) }
+      },
+    )
+
+    if operation == 1 { expect meddled is not none }
+    if operation == max_offer_operations { expect meddled is none }
+    if meddled is none { return }
+    wait(10s)
+    if signal is not none { accept(how) }
+    heard = "{watcher.stdout()[said..]}{restart(watcher).stdout()}"
+    expect heard.count(not_carried) == 1 or heard.contains("Not carried, by line of a.txt.brf: 5.")
+  })
+}
+
+test "I'm told if I accept a file with the offer's name, which wasn't made from my braille"
+    with scenarios {
+  with_book(() => {
+    save("a.txt.brf", "MINE")
+    save(offer_name, "THEIRS")
+    expect heard_from(start_watching(), 5m, () => accept(:delete_mine))
+      == offered("without your corrections") + [not_carried]
+  })
+}
