@@ -30,6 +30,7 @@
 12. The copies that the program keeps are for me alone to read.
 13. A chapter that's still there isn't left without its braille by the clearing away of gone ones.
 14. When a gone chapter's braille is removed, I'm told which chapter, once.
+15. A correction that the program has seen is never lost without my being told.
 
 ## Other rules
 - Documents are chosen by extension, and `--type` changes the list.
@@ -86,6 +87,10 @@
   from the chapter as it is now, or if it's your braille that counts as accepted. One that you
   changed into braille for other text isn't.
 - If earlier braille comes back while there's an offer, that offer stays, and can still be accepted.
+  It wasn't made from that braille, so you then hear that your latest changes were not carried.
+- You also hear that if you accept an offer that the program has no record of, and it had seen your
+  braille beside it. So you do if an offer leaves corrections out, and is accepted before you were
+  told which.
 - Copying your braille over the offer changes the offer, and doesn't accept it.
 - A stale offer with no corrections in it is moved in, and then replaced like any plain braille.
 - The last 100 superseded offers and corrections that an offer replaced are remembered, apart from

@@ -105,6 +105,11 @@ is out of date and gets a new offer. For plain braille, delete the accepted brai
 superseded offer or the braille that an offer replaced comes back, it's earlier braille, which gets
 no offer.
 
+If the offer wasn't made from your braille as the program last saw it, you then hear one more line,
+once, even if you accepted while it was stopped:
+
+    Your latest changes to one.txt.brf were not carried.
+
 **Limits:**
 - Pages aren't laid out again, so check page breaks and page numbers. A correction isn't carried if
   its lines were rewrapped, or if its last line has no line feed and would run into the next.
@@ -114,8 +119,9 @@ no offer.
   that an older version placed becomes known if it's found uncorrected.
 - Renaming or copying an offer only counts if it's just as the program last saw it. After changing
   it, wait a few seconds with the program running, or accept it by deleting your braille.
-- The program can't carry a correction that it never saw, as when you correct your braille and then
-  delete it while it's stopped.
+- The program can't carry or tell of a correction that it never saw. It looks once your save has
+  settled and any conversion that's running has ended, so don't accept before then, or correct your
+  braille and accept while it's stopped.
 - If your editor saves an old offer, with changes, over one that was remade meanwhile, that counts
   as a change to the new one. So reopen the offer when you hear that it's been remade.
 - The last 100 superseded offers and replaced corrections are remembered for each chapter.
@@ -247,7 +253,7 @@ strace, and are skipped without it.
 - Earlier braille is only known byte for byte. With any other change it counts as a correction, and
   so as up to date until its chapter changes. So does braille that an older version of this program
   replaced, since that only recorded the latest.
-- A crash or a disk fault just after "Its braille was removed." makes the next start say it again.
+- A crash or a disk fault just after "Its braille was removed." or "were not carried." repeats it.
   After a crash during a removal on a full disk, the line may be lost, or the braille may be kept
   and announced as recovered-1.brf.
 - Who may read a chapter is judged by its mode and group, and not by an access control list.

@@ -20,6 +20,7 @@ claim never uses files except [
   placing.put_back,
   placing.resume_clearing,
   placing.show,
+  placing.tell_loss,
   retention.review,
 ]
 

@@ -1833,7 +1833,7 @@ test "a superseded offer is earlier braille, under either name" with scenarios {
     superseded = if is_changed { "MINE" } else { first_offer }
     if each(true, false) {
       expect heard_saving(watcher, "a.txt.brf", superseded) == from_earlier
-      expect heard_from(watcher, () => remove("a.txt.brf")) == [with_corrections]
+      expect heard_from(watcher, () => remove("a.txt.brf")) == [with_corrections, not_carried]
       expect braille() == lines("ZERO/ONE/2/THREE/FOUR/TEN")
     } else {
       _ = heard_saving(watcher, offer_name, superseded)

@@ -127,7 +127,7 @@ pub fn offer(
   }
 
   copies.keep(book, name, conversion)
-  write_offer(book, chapter, snapshot, contents, Record { ..seen.record, next_offer: next })
+  write_offer(book, chapter, snapshot, contents, seen.record.with_next_offer(next))
 }
 
 // Returns the conversion with as many of the corrections in `mine` as can be carried. There's no
@@ -225,6 +225,28 @@ pub fn move_in(book: Book, chapter: Str, before: Record) -> Record {
   accepted = noted.with_offer_accepted()
   book.save_record(name, accepted)
   accepted
+}
+
+// Tells of corrections that an accepted offer lacked. `was_announced` means that they've just heard
+// which ones the waiting offer lacks.
+pub fn tell_loss(book: Book, chapter: Str, was_announced: Bool) {
+  // It's said just when the record has it as untold, and only then saved as told.
+  claim every Book.load_record(_, name) returned loaded {
+    name == book.naming.braille_of(chapter)
+      and (loaded.loss is :untold) == report.say_not_carried called
+  }
+
+  claim before report.say_not_carried(_) { Book.save_record never called }
+  claim never uses files except [files.read, Book.save_record]
+
+  name = book.naming.braille_of(chapter)
+  record = book.load_record(name)
+  if record.loss is :untold {
+    report.say_not_carried(name)
+    book.save_record(name, Record { ..record, loss: :told })
+  } else if record.loss is :unannounced and was_announced {
+    book.save_record(name, Record { ..record, loss: :nothing })
+  }
 }
 
 // Takes the offer away from a chapter that's up to date. One that was changed is kept and

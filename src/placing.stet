@@ -141,7 +141,8 @@ pub fn place(book: Book, chapter: Str, snapshot: [u8], origin: Origin, braille: 
   // A file that's just what the converter makes holds no correction, whoever put it there.
   if found == :file(made.braille) {
     copies.keep(book, at.braille, braille)
-    book.save_record(at.braille, before.with_placed(made))
+    loss = before.loss_after(found, :missing)  // It may be a plain offer that was just accepted.
+    book.save_record(at.braille, Record { ..before.with_placed(made), loss })
     return :placed
   }
 

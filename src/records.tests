@@ -74,3 +74,16 @@ test "a record from before there were offers still opens" {
   saved = `{"placed":{"origin":{"chapter":"a","command":"grade 2"},"braille":"A"},"pending":null,"earlier":["Z"],"unconfirmed":[]}`
   expect json.decode_saved<Record>(saved) == Record { placed: made_from("a"), earlier: ["Z"] }
 }
+
+test "an older version's record shows that its offer lacks the latest changes" {
+  saved = `{"offer":{"made":{"origin":{"chapter":"b","command":"grade 2"},"braille":"B"},"tally":null,"written":"B","basis":"mine","seen":"B","mine":"latest"}}`
+  (braille, offer_file) = each((Found.missing, Found.file("B")), (:file("B"), :missing))
+  expect json.decode_saved<Record>(saved).noticing(braille, offer_file).loss is :untold
+}
+
+test "braille that the program placed isn't an accepted offer, though it equals one" {
+  made = made_from("b")
+  offer = Offer { made, tally: none, written: "B", basis: "mine", seen: "B", mine: "A" }
+  record = Record { placed: made_from("a"), offer }.with_placed(made)
+  expect record.noticing(:file("B"), :file("B")).loss is :nothing
+}

@@ -59,6 +59,12 @@ pub fn say_cleared(chapter: Str) {
   say("{chapter} is gone. Its braille was removed.")
 }
 
+pub fn say_not_carried(braille: Str) {
+  claim say called
+
+  say("Your latest changes to {braille} were not carried.")
+}
+
 pub fn tally(chapters: Int, out_of_date: Int) -> Text {
   if chapters == 0 { return "No chapters found." }
   counted = chapters.with_noun("chapter", "chapters")

@@ -327,6 +327,11 @@ fn Watcher.clear_away(self, chapter: Str) -> Bool {
   tasks.uncanceled(forever, () => placing.clear_away(@book, chapter)) catch _ { false }
 }
 
+fn Watcher.tell_loss(self, chapter: Str, was_announced: Bool = false) {
+  // After a failure, the chapter's next change or the next start tries again.
+  tasks.uncanceled(forever, () => placing.tell_loss(@book, chapter, was_announced)) catch _ {}
+}
+
 fn Watcher.play(edit self, turn: Turn) {
   // A save always leads to a fresh look at that chapter, unless the program is stopping.
   claim if turn.was_saved {
@@ -377,6 +382,11 @@ fn Watcher.play(edit self, turn: Turn) {
       }
   }
 
+  // Any turn may have found an offer accepted. A gone chapter's gets another turn.
+  claim after refresh.refresh returned outcome {
+    placing.tell_loss(chapter: turn.chapter) called or (outcome is :gone and not turn.was_missing)
+  }
+
   // A result that was thrown away is made again.
   claim after refresh.refresh returned :overtaken {
     @schedule.waiting.get(turn.chapter)?.was_saved == true or is_stopping returned true
@@ -387,7 +397,7 @@ fn Watcher.play(edit self, turn: Turn) {
   sight = @sight(chapter)
   if is_stopping() or is_needless(turn, sight, last) { return }
   outcome = refresh.refresh(@book, @converter, chapter)
-  if is_stopping() and outcome is not :converted | :accepted(_) { return }
+  if is_stopping() and outcome is not :converted | :accepted(_) { return @tell_loss(chapter) }
 
   // It may only just have gone, in the middle of a save, so that has to settle too.
   if outcome is :gone and not turn.was_missing {
@@ -403,6 +413,7 @@ fn Watcher.play(edit self, turn: Turn) {
     report.say_outcome(chapter, @book.naming, outcome)
   }
 
+  @tell_loss(chapter, was_announced: outcome is :out_of_date(:offer_made(_) | :offer_waiting(_)))
   if outcome is :gone {
     @last_turns.swap_remove(chapter)
   } else {
