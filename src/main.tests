@@ -2564,3 +2564,21 @@ test "I'm told if I accept a file with the offer's name, which wasn't made from 
       == offered("without your corrections") + [not_carried]
   })
 }
+
+test "an offer that I accept as I rename its chapter is kept, and moved in when that's back"
+    with scenarios {
+  with_book(() => {
+    var watcher = start_offered()
+    is_stopped = each(false, true)
+    if is_stopped { _ = stop(watcher) }
+    remove("a.txt.brf")
+    rename("a.txt", "c.txt")
+    if is_stopped { watcher = start_command(command) }
+    wait(3m)
+    expect offer() == lines(first_offer)
+    expect read_file("book/c.txt.brf") == lines("ZERO/ONE/TWO/THREE/FOUR/SIX")
+    expect heard_from(watcher, () => rename("c.txt", "a.txt")).sorted()
+      == [with_corrections, cleared("c.txt")]
+    expect embossed() == ["a.txt.brf"] and braille() == lines(first_offer)
+  })
+}
