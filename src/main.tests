@@ -2582,3 +2582,98 @@ test "an offer that I accept as I rename its chapter is kept, and moved in when 
     expect embossed() == ["a.txt.brf"] and braille() == lines(first_offer)
   })
 }
+
+// What becomes of my corrected braille as its chapter goes.
+type Fate =
+  | stays
+  | deleted
+  | offer_renamed
+  | offer_copied
+  | undone
+  | earlier_restored
+  | made_a_link
+  | made_a_folder
+
+fn meet(fate: Fate) {
+  match fate {
+    :stays => {}
+    :deleted => accept(:delete_mine)
+    :offer_renamed => accept(:rename_offer)
+    :offer_copied => accept(:copy_offer)
+    :undone => save("a.txt.brf", lines("ONE/TWO/THREE/FOUR/FIVE"))
+    :earlier_restored => save("a.txt.brf", "ONE")
+    :made_a_link => {
+      remove("a.txt.brf")
+      link("a.txt.brf", "nowhere")
+    }
+    :made_a_folder => {
+      remove("a.txt.brf")
+      by_hand(() => io.make_folders("book/a.txt.brf"))
+    }
+  }
+}
+
+// Returns the files to be embossed that have the correction in `first_mine`.
+fn holding_correction() -> List<Text> {
+  embossed().filter(name => (read_file("book/{name}") else "").contains("\n2\n"))
+}
+
+test "whatever becomes of my braille, a gone chapter leaves one copy of my correction"
+    with scenarios {
+  with_book(() => {
+    var watcher = start_watching()
+    _ = heard_saving(watcher, "a.txt", "one/two/three/four/five")
+    _ = heard_saving(watcher, "a.txt.brf", first_mine)
+    is_plain = each(false, true)
+    _ = heard_saving(watcher, "a.txt", if is_plain { "ten" } else { "two/six" })
+    (fate, is_stopped) = (each(Fate.all), each(false, true))
+    if is_stopped { _ = stop(watcher) }
+    meet(fate)
+    was_held = not holding_correction().is_empty()
+    remove("a.txt")
+    if is_stopped { watcher = start_command(command) }
+    wait(3m)
+    _ = restart(watcher)
+    if is_plain { expect offer() is none } else { expect holding_correction().size == 1 }
+    expect holding_correction().is_empty() != was_held and has_nothing_hidden()
+  })
+}
+
+test "a gone chapter's offer stays, at whatever instant I delete my braille to accept it"
+    with scenarios {
+  set_time_limit(300s)
+  with_book(() => {
+    _ = start_offered()
+    _ = meddle_in_clearing(() => if offer() is not none { remove("a.txt.brf") })
+    expect holding_correction().size == 1 and has_nothing_hidden()
+  })
+}
+
+test "after a kill at any instant, a gone chapter's offer still has my only correction"
+    with scenarios {
+  set_time_limit(300s)
+  with_book(() => {
+    watcher = start_offered()
+    remove("a.txt.brf")
+    _ = meddle_in_clearing(() => watcher.signal(:kill))
+    _ = restart(watcher)
+    expect holding_correction() == [offer_name]
+  })
+}
+
+test "I'm told once of a lost correction, if the chapter goes as I accept" with scenarios {
+  with_book(() => {
+    watcher = start_corrected(each(first_mine, "ONE/TWO/THREE/FOUR/5"))
+    _ = heard_saving(watcher, "a.txt", "zero/one/two/three/four/six")
+    set_converter(:broken)
+    _ = heard_saving(watcher, "a.txt.brf", second_mine)
+    set_converter(:sound)
+    has_corrections = offer() == lines(first_offer)
+    accept(each(Accepting.all))
+    expect heard_from(watcher, 3m, () => rename("a.txt", "a.txt~"))
+        .count(line => line == not_carried)
+      == 1
+    expect heard_from(watcher, () => rename("a.txt~", "a.txt"))
+      == [if has_corrections { with_corrections } else { "a.txt is ready." }]
+  })
+}
