@@ -6,8 +6,6 @@
   embossed, and you hear only "a.txt is gone." The same goes for all that's protected as a
   correction: an accepted offer with corrections, braille from before the program, and earlier
   braille that came back.
-- **What if a gone chapter's untouched offer holds the only copy of your corrections,** as when you
-  delete the chapter and its corrected braille together? It's removed, as the ticket says.
 - **Is "once" possible across a kill?** Not quite, since removing and telling are two steps. A
   removal that wasn't told is told at the next start, so a kill just after the line repeats it.
 
@@ -111,6 +109,10 @@
   before the first tally.
 - A chapter is gone once its name has been missing, or a folder's, for the settling time. One that
   can't be read, is a link or is behind a link isn't gone.
+- Earlier braille, a link or braille that can't be read doesn't count as a gone chapter's corrected
+  braille, so an offer with corrections stays beside it.
+- If you accept an offer as its chapter goes, you hear of changes that weren't carried after "is
+  gone.", and that it's ready when the chapter is back.
 - A file that `--type` now leaves out loses the braille that the program made for it when it goes.
   Braille of another `--braille-type` stays.
 - A gone chapter's braille or offer that's open for writing is removed once it's closed unchanged.

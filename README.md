@@ -70,6 +70,7 @@ braille is removed. A gone chapter isn't counted, and is converted again if it c
 - Braille that you corrected, an accepted offer with corrections, and an offer that you changed.
   Earlier braille that came back, and braille that the program has no record of, are protected in
   the same way. Delete these yourself if you don't want them.
+- An offer that has corrections in it, unless your corrected braille stays too.
 - Folders, and braille under any other name, such as braille that moved with its folder.
 - The braille of a file that's still there, even if `--type` leaves it out or it can't be read.
 - Braille that's open for writing, or that a file problem holds up. It's tried again each minute.

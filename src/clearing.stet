@@ -18,7 +18,7 @@ pub fn clear_away(book: Book, chapter: Str) -> Bool {
   claim before io.Folder.rename(_, from, to) { spares_chapters(book, from, to) }
   claim before io.Folder.rename_new(_, from, to) { spares_chapters(book, from, to) }
   claim before io.Folder.swap(_, from, to) { spares_chapters(book, from, to) }
-  claim never uses files except [files.read, discard]
+  claim never uses files except [files.read, note_loss, discard]
 
   // Only this chapter's braille and offer are touched, and they're judged by its own record.
   claim before discard(_, target, known) {
@@ -41,12 +41,62 @@ pub fn clear_away(book: Book, chapter: Str) -> Bool {
 
   if book.read_chapter(chapter) is not none { return false }
   at = Place.of(book, chapter)
+  note_loss(book, chapter) catch _ {}  // A full disk doesn't hold up the removal.
   record = book.load_record(at.braille)
 
   // An offer that can't be removed is no reason to leave the braille.
   _ = discard(book, Place.of_offer(book, chapter), record.for_offer()) catch _ { false }
   found = book.look_at(at.braille)
   discard(book, at, record.confirmed(found).noticing(found, :missing))
+}
+
+// They may still correct their braille, or accept the offer, when its chapter has gone.
+fn note_loss(book: Book, chapter: Str) {
+  claim never uses files except [files.read, Book.save_record]
+
+  name = book.naming.braille_of(chapter)
+  before = book.load_record(name)
+  offer = book.look_at_offer(chapter)
+  if before.offer is none and offer is :missing { return }
+  braille = book.look_at(name)
+
+  // It isn't accepting when the program has cleared away its own braille.
+  if braille is :missing and before.offer is some(known) and before.is_placed(:file(known.mine)) {
+    return
+  }
+
+  // The acceptance itself is left for the chapter's return, which announces it.
+  noticed = before.noticing(braille, offer)
+  record = if before.is_accepting(braille) {
+    Record { ..before, loss: noticed.loss }
+  } else {
+    noticed
+  }
+
+  if record != before { book.save_record(name, record) }
+}
+
+// Whether this is an offer with corrections in it, and their corrected braille isn't there.
+fn is_only_copy(book: Book, at: Place) -> Bool {
+  claim if succeeds and not result and at.braille != book.naming.braille_of(at.chapter) {
+    last Book.load_record(_, name) returned record
+      and name == book.naming.braille_of(at.chapter)
+      and ((every known in [record.offer, record.next_offer] {
+        known?.written == known?.made.braille
+      })
+        or (last Book.look_at(_, seen) returned :file(digest)
+          and seen == name
+          and record.placed?.braille != digest
+          and record.pending?.braille != digest
+          and not record.remembers(digest)))
+  }
+
+  name = book.naming.braille_of(at.chapter)
+  if at.braille == name { return false }
+  record = book.load_record(name)
+  if not record.offers_corrections() { return false }
+  braille = book.look_at(name)
+  braille is not :file(_) or not record.is_hand_work(braille)
 }
 
 // Returns whether the file was removed.
@@ -61,7 +111,9 @@ fn discard(book: Book, at: Place, record: Record) -> Bool {
   claim if dispose returned true { succeeds and result }
   claim never uses files except [files.read, io.Folder.save, io.Folder.rename, dispose, clear_aside]
 
-  if examine(book, at.braille, record) is :someones | :missing { return false }
+  if examine(book, at.braille, record) is :someones | :missing or is_only_copy(book, at) {
+    return false
+  }
 
   // The note is only for a crash, so a full disk doesn't hold up the removal.
   book.folder.save(untold_note, at.braille, mode: 0o600) catch _ {}
@@ -86,7 +138,12 @@ spec fn was_found_gone(chapter: Str) -> Bool {
   last Book.read_chapter(_, name) returned none and name == chapter
 }
 
-// Gets rid of the file that's aside, unless it was corrected or its chapter came back meanwhile.
+spec fn was_found_spare(at: Place) -> Bool {
+  last is_only_copy(_, target) returned false and target == at
+}
+
+// Gets rid of the file that's aside, unless meanwhile it was corrected, became the only copy of
+// their corrections, or its chapter came back.
 fn dispose(book: Book, at: Place, record: Record) -> Bool {
   // It's only destroyed just after it was found to be the program's own, and not open.
   claim before io.Folder.remove(_, removed, _) {
@@ -106,9 +163,9 @@ fn dispose(book: Book, at: Place, record: Record) -> Bool {
       and verdict == :perhaps_open(digest)
   }
 
-  // A chapter that's there loses nothing.
-  claim before io.Folder.remove(_, _, _) { was_found_gone(at.chapter) }
-  claim before retention.retain(_, _, _, _) { was_found_gone(at.chapter) }
+  // A chapter that's there loses nothing, and one that's gone doesn't lose its corrections.
+  claim before io.Folder.remove(_, _, _) { was_found_gone(at.chapter) and was_found_spare(at) }
+  claim before retention.retain(_, _, _, _) { was_found_gone(at.chapter) and was_found_spare(at) }
 
   claim if succeeds {
     result == (io.Folder.remove returned _ or retention.retain returned _)
@@ -116,6 +173,7 @@ fn dispose(book: Book, at: Place, record: Record) -> Bool {
 
   claim never uses files except [files.read, io.Folder.remove, retention.retain]
 
+  if is_only_copy(book, at) { return false }
   verdict = examine(book, at.aside, record)
   if book.read_chapter(at.chapter) is not none { return false }
   match verdict {

@@ -2082,7 +2082,8 @@ test "a gone chapter's corrected or restored braille stays" with scenarios {
   })
 }
 
-test "a gone chapter's offer goes in silence, unless I changed it" with scenarios {
+test "a gone chapter's offer goes in silence, unless I changed it or my braille went too"
+    with scenarios {
   with_book(() => {
     watcher = start_offered()
     (is_changed, has_braille) = (each(false, true), each(false, true))
@@ -2093,7 +2094,15 @@ test "a gone chapter's offer goes in silence, unless I changed it" with scenario
     })
 
     expect heard == ["a.txt is gone."] and has_nothing_hidden()
-    expect offer() == if is_changed { some("by hand") } else { none }
+    expect offer()
+      == if is_changed {
+        some("by hand")
+      } else if has_braille {
+        none
+      } else {
+        some(lines(first_offer))
+      }
+
     expect braille() == if has_braille { some(lines(first_mine)) } else { none }
     if has_braille and not is_changed {
       expect heard_saving(watcher, "a.txt", "zero/one/two/three/four/six")
@@ -2162,7 +2171,9 @@ test "a chapter that went while the program was stopped is cleared away before t
 test "a start says nothing of an offer that it removes, or of braille that it never made"
     with scenarios {
   with_book(() => {
-    _ = stop(start_offered())
+    watcher = start_offered()
+    expect heard_saving(watcher, "a.txt", "ten") == offered("with 0 of 1 correction", "2")
+    _ = stop(watcher)
     for name in ["a.txt", "a.txt.brf"] { remove(name) }
     save("z.txt.brf", "ONE")
     expect heard_at_start(start_watching()) == ["No chapters found."]
@@ -2615,7 +2626,7 @@ fn meet(fate: Fate) {
 
 // Returns the files to be embossed that have the correction in `first_mine`.
 fn holding_correction() -> List<Text> {
-  embossed().filter(name => (read_file("book/{name}") else "").contains("\n2\n"))
+  embossed().filter(name => (read_file("book/{name}") else "").lines().has("2"))
 }
 
 test "whatever becomes of my braille, a gone chapter leaves one copy of my correction"
@@ -2633,6 +2644,7 @@ test "whatever becomes of my braille, a gone chapter leaves one copy of my corre
     remove("a.txt")
     if is_stopped { watcher = start_command(command) }
     wait(3m)
+    expect not watcher.stdout().contains(not_carried)
     _ = restart(watcher)
     if is_plain { expect offer() is none } else { expect holding_correction().size == 1 }
     expect holding_correction().is_empty() != was_held and has_nothing_hidden()

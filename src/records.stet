@@ -199,6 +199,10 @@ pub fn Record.for_offer(self) -> Record {
   Record { placed: as_written(@offer), pending: as_written(@next_offer) }
 }
 
+pub fn Record.offers_corrections(self) -> Bool {
+  [@offer, @next_offer].any(offer => offer is some(known) and known.written != known.made.braille)
+}
+
 fn as_written(offer: Offer?) -> Made? {
   offer.map(known => Made { origin: known.made.origin, braille: known.written })
 }

@@ -434,7 +434,11 @@ fn Watcher.play(edit self, turn: Turn) {
 
 // The turn of a file that was once a chapter, and that `--type` now leaves out.
 fn Watcher.play_left_out(edit self, turn: Turn) {
-  if turn.was_missing { _ = @clear_away(turn.chapter) }
+  if turn.was_missing {
+    _ = @clear_away(turn.chapter)
+    @tell_loss(turn.chapter)
+  }
+
   @mark_visited(turn.chapter)
 }
 
