@@ -2585,7 +2585,14 @@ test "an offer that I accept as I rename its chapter is kept, and moved in when 
     remove("a.txt.brf")
     rename("a.txt", "c.txt")
     if is_stopped { watcher = start_command(command) }
-    wait(3m)
+    (gone, others): (List<Text>, List<Text>) = if is_stopped {
+      ([], ["1 chapter, none out of date."])
+    } else {
+      (["a.txt is gone."], [])
+    }
+
+    heard = heard_from(watcher, 3m, () => {}).filter(line => not line.starts_with(report.greeting))
+    expect heard == gone + [no_chapter(offer_name), "c.txt is ready."] + others
     expect offer() == lines(first_offer)
     expect read_file("book/c.txt.brf") == lines("ZERO/ONE/TWO/THREE/FOUR/SIX")
     expect heard_from(watcher, () => rename("c.txt", "a.txt")).sorted()
@@ -2687,5 +2694,40 @@ test "I'm told once of a lost correction, if the chapter goes as I accept" with 
       == 1
     expect heard_from(watcher, () => rename("a.txt~", "a.txt"))
       == [if has_corrections { with_corrections } else { "a.txt is ready." }]
+  })
+}
+
+// Braille that's kept without its chapter.
+fn no_chapter(file: Str) -> Text {
+  "{file} has no chapter. It is kept, as it may hold hand corrections."
+}
+
+test "a renamed chapter's corrected braille is named once, and at each stop and start"
+    with scenarios {
+  with_book(() => {
+    var watcher = start_corrected(first_mine)
+    (kept, tally) = (no_chapter("a.txt.brf"), "1 chapter, none out of date.")
+    expect heard_from(watcher, 2m, () => rename("a.txt", "c.txt"))
+      == ["a.txt is gone.", kept, "c.txt is ready."]
+    expect stop(watcher) == [kept, "Stopped. {tally}"]
+    watcher = start_watching()
+    expect heard_at_start(watcher) == [kept, tally]
+    remove("a.txt.brf")
+    expect stop(watcher) == ["Stopped. {tally}"]
+  })
+}
+
+test "a start names braille that has no chapter, with or without a record" with scenarios {
+  with_book(() => {
+    _ = stop(start_offered())
+    remove("a.txt")
+    others = ["z.txt.brf", "proof.brf", "z.png.brf", "z.txt.corrected-1.brf", ".z.txt.brf"]
+    for name in others { save(name, "OLD") }
+    watcher = start_watching()
+    wait(3m)
+    expect heard_at_start(watcher)
+      == [no_chapter("a.txt.brf"), no_chapter("z.txt.brf"), "No chapters found."]
+    expect offer() is none and braille() == lines(first_mine)
+    expect others.all(name => read_file("book/{name}") == "OLD")
   })
 }
