@@ -2731,3 +2731,73 @@ test "a start names braille that has no chapter, with or without a record" with 
     expect others.all(name => read_file("book/{name}") == "OLD")
   })
 }
+
+table Title | file: Str {
+  near      | "a.txt"
+  nested    | "v/e.txt"
+}
+
+type Chore = write | correct | change_offer | open_braille | delete_braille | delete | lose_records
+data Errand { title: Title, chore: Chore }
+type Errands = List<Errand> where it.size <= 12
+
+// Returns the line for each file that would be embossed as a chapter that isn't there.
+fn lines_owed() -> List<Text> {
+  gone = Title.all.map(title => title.file).filter(chapter => read_file("book/{chapter}") is none)
+  files = embossed().filter(
+    name => gone.any(chapter => name == "{chapter}.brf" or name == "{chapter}.to-check.brf")
+  )
+  files.map(name => no_chapter(name))
+}
+
+fn about_no_chapter(heard: [Text]) -> List<Text> {
+  heard.filter(line => line.contains("has no chapter")).sorted()
+}
+
+test "whatever a gone chapter leaves to be embossed is named as it goes, at a stop and at a start" (
+  errands: Errands,
+) with scenarios {
+  set_time_limit(120s)
+  with_book(() => {
+    by_hand(() => io.make_folders("book/v"))
+    save("v/e.txt", "ten")
+    watcher = start_watching()
+    var editors = List<io.File>()
+    last_errands = Title.all.map(title => Errand { title, chore: :delete })
+    for number, errand in errands + last_errands {
+      (chapter, owed) = (errand.title.file, lines_owed())
+      is_there = read_file("book/{chapter}") is not none
+      heard = heard_from(watcher, 70s, () => match errand.chore {
+        :write => save(chapter, "same\ntext {number}\n")
+        :correct => if is_there {
+          save("{chapter}.brf", "fixed {number}\n{read_file("book/{chapter}.brf") else ""}")
+        }
+        :change_offer => if is_there { save("{chapter}.to-check.brf", "by hand") }
+        :open_braille => if is_there { editors.push(open_by_hand("{chapter}.brf")) }
+        :delete_braille => remove("{chapter}.brf")
+        :delete => remove(chapter)
+        :lose_records => by_hand(() => io.remove_tree("book/.fresh-braille"))
+      })
+
+      expect about_no_chapter(heard) == lines_owed().filter(line => not owed.has(line))
+    }
+
+    expect stop(watcher).last_items(lines_owed().size + 1).sorted()
+      == (lines_owed() + ["Stopped. No chapters found."]).sorted()
+    heard = heard_at_start(start_watching())
+    expect about_no_chapter(heard) == lines_owed() and heard.last() == "No chapters found."
+  })
+}
+
+test "a stop names what will be kept of a chapter that has only just gone" with scenarios {
+  with_book(() => {
+    watcher = start_offered()
+    (fate, is_changed) = (each(Fate.stays, :deleted, :undone), each(false, true))
+    meet(fate)
+    if is_changed { save(offer_name, "by hand") }
+    remove("a.txt")
+    heard = about_no_chapter(stop(watcher))
+    _ = start_watching()
+    expect heard == lines_owed()
+  })
+}
