@@ -1,13 +1,9 @@
 # Notes
 
 ## Open questions about the spec
-- **What if a gone chapter's braille was corrected by hand, or its offer was changed?** The ticket
-  says to remove them, and rule 1 forbids it. They stay under their names, where they'd still be
-  embossed, and you hear only "a.txt is gone." The same goes for all that's protected as a
-  correction: an accepted offer with corrections, braille from before the program, and earlier
-  braille that came back.
-- **Is "once" possible across a kill?** Not quite, since removing and telling are two steps. A
-  removal that wasn't told is told at the next start, so a kill just after the line repeats it.
+- **Is a gone chapter's braille "kept for its possible corrections" if it's only open for writing, or
+  a file problem holds up its removal?** It would still be embossed, so it gets the "has no chapter"
+  line too, by rule 16, though it may have no corrections.
 
 ## Rules that must always hold
 1. Braille that I corrected by hand, or an offer that I changed, is never overwritten or removed,
@@ -29,6 +25,7 @@
 13. A chapter that's still there isn't left without its braille by the clearing away of gone ones.
 14. When a gone chapter's braille is removed, I'm told which chapter, once.
 15. A correction that the program has seen is never lost without my being told.
+16. Braille that's kept for a gone chapter is never left to be embossed in silence.
 
 ## Other rules
 - Documents are chosen by extension, and `--type` changes the list.
@@ -116,7 +113,14 @@
 - A file that `--type` now leaves out loses the braille that the program made for it when it goes.
   Braille of another `--braille-type` stays.
 - A gone chapter's braille or offer that's open for writing is removed once it's closed unchanged.
-  After a file problem, removal is tried again each minute. Until then you hear at most "is gone."
+  After a file problem, removal is tried again each minute.
+- Braille that turns up without a chapter is named once that has settled if the program has a record
+  of the chapter, and otherwise at the next stop or start. A name counts as a chapter's if it has a
+  chapter's type or a record.
+- A stop doesn't name the program's own braille if its chapter's going hasn't settled. The next start
+  removes it.
+- A kill just after a line that's said once, about a removal or changes that weren't carried, may
+  repeat it at the next start.
 - Deleted braille is made again. If it's deleted in the instant after it was placed, the one before
   it is put back first, and passes on its permissions.
 - A lost or damaged record makes its braille count as having been there before the program.

@@ -75,6 +75,11 @@ braille is removed. A gone chapter isn't counted, and is converted again if it c
 - The braille of a file that's still there, even if `--type` leaves it out or it can't be read.
 - Braille that's open for writing, or that a file problem holds up. It's tried again each minute.
 
+Each braille file or offer that stays under a gone chapter's name is named once when the chapter
+goes, and at each start and stop, even if the program has no record of it. The tallies leave it out.
+
+    one.txt.brf has no chapter. It is kept, as it may hold hand corrections.
+
 ## Carrying your corrections
 
 Correct one.txt.brf by hand, and later change one.txt. Your braille stays as it is, and the chapter

@@ -99,6 +99,22 @@ fn is_only_copy(book: Book, at: Place) -> Bool {
   braille is not :file(_) or not record.is_hand_work(braille)
 }
 
+// Whether clearing away would leave this file, a gone chapter's braille or offer, as a person's
+// work.
+pub fn is_kept(book: Book, chapter: Str, file: Str) -> Bool {
+  claim never uses files except [files.read]
+
+  name = book.naming.braille_of(chapter)
+  record = book.load_record(name)
+  if file != name {
+    return examine(book, file, record.for_offer()) is :someones
+      or is_only_copy(book, Place.of_offer(book, chapter))
+  }
+
+  found = book.look_at(name)
+  examine(book, name, record.confirmed(found).noticing(found, :missing)) is :someones
+}
+
 // Returns whether the file was removed.
 fn discard(book: Book, at: Place, record: Record) -> Bool {
   claim before dispose(_, target, known) { target == at and known == record }

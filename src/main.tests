@@ -2077,8 +2077,10 @@ test "a gone chapter's corrected or restored braille stays" with scenarios {
     mine = each("by hand", "ONE")
     save("a.txt.brf", mine)
     wait(each(0s, 5s))
-    expect heard_from(watcher, 5m, () => remove("a.txt")) == ["a.txt is gone."]
-    expect heard_at_start(restart(watcher)) == ["No chapters found."] and braille() == mine
+    expect heard_from(watcher, 5m, () => remove("a.txt"))
+      == ["a.txt is gone.", no_chapter("a.txt.brf")]
+    expect heard_at_start(restart(watcher)) == [no_chapter("a.txt.brf"), "No chapters found."]
+      and braille() == mine
   })
 }
 
@@ -2093,7 +2095,7 @@ test "a gone chapter's offer goes in silence, unless I changed it or my braille 
       if not has_braille { remove("a.txt.brf") }
     })
 
-    expect heard == ["a.txt is gone."] and has_nothing_hidden()
+    expect heard == ["a.txt is gone."] + lines_owed() and has_nothing_hidden()
     expect offer()
       == if is_changed {
         some("by hand")
@@ -2123,7 +2125,8 @@ test "an accepted offer only goes with its chapter if it has no corrections" wit
     if is_plain {
       expect heard == [cleared("a.txt")] and embossed() == []
     } else {
-      expect heard == ["a.txt is gone."] and braille() == lines(first_offer) and offer() is none
+      expect heard == ["a.txt is gone.", no_chapter("a.txt.brf")]
+      expect braille() == lines(first_offer) and offer() is none
     }
   })
 }
@@ -2132,7 +2135,8 @@ test "a gone chapter's open braille is removed once it's closed unchanged" with 
   with_book(() => {
     watcher = start_watching()
     var editor = some(open_by_hand("a.txt.brf"))
-    expect heard_from(watcher, 5m, () => remove("a.txt")) == ["a.txt is gone."]
+    expect heard_from(watcher, 5m, () => remove("a.txt"))
+      == ["a.txt is gone.", no_chapter("a.txt.brf")]
     expect braille() == "ONE"
     expect heard_from(watcher, () => by_hand(() => editor.take()?.close())) == [cleared("a.txt")]
     expect embossed() == []
@@ -2168,7 +2172,7 @@ test "a chapter that went while the program was stopped is cleared away before t
   })
 }
 
-test "a start says nothing of an offer that it removes, or of braille that it never made"
+test "a start says nothing of an offer that it removes, and keeps braille that it never made"
     with scenarios {
   with_book(() => {
     watcher = start_offered()
@@ -2176,7 +2180,7 @@ test "a start says nothing of an offer that it removes, or of braille that it ne
     _ = stop(watcher)
     for name in ["a.txt", "a.txt.brf"] { remove(name) }
     save("z.txt.brf", "ONE")
-    expect heard_at_start(start_watching()) == ["No chapters found."]
+    expect heard_at_start(start_watching()) == [no_chapter("z.txt.brf"), "No chapters found."]
     expect embossed() == ["z.txt.brf"]
   })
 }
@@ -2247,10 +2251,12 @@ test "braille that can't be removed or read yet is tried again each minute" with
       set_mode(name, mode)
     })
 
-    expect heard == ["v/e.txt is gone."]
+    kept = no_chapter("v/e.txt.brf")
+    expect heard == ["v/e.txt is gone.", kept]
     watcher = restart(watcher)
     wait(3m)
-    expect not watcher.stdout().contains("v/e.txt") and watcher.stderr() == ""
+    expect heard_at_start(watcher).filter(line => line.contains("v/e.txt")) == [kept]
+    expect watcher.stderr() == ""
     expect heard_from(watcher, 70s, () => set_mode(name, 0o700)).has(cleared("v/e.txt"))
     expect embossed() == ["a.txt.brf"]
   })
@@ -2302,7 +2308,7 @@ test "after a kill at any instant, a gone chapter's offer is removed in silence"
   with_book(() => {
     watcher = start_offered()
     _ = meddle_in_clearing(() => watcher.signal(:kill))
-    expect heard_at_start(restart(watcher)) == ["No chapters found."]
+    expect heard_at_start(restart(watcher)) == [no_chapter("a.txt.brf"), "No chapters found."]
     expect embossed() == ["a.txt.brf"] and braille() == lines(first_mine) and has_nothing_hidden()
   })
 }
@@ -2799,5 +2805,17 @@ test "a stop names what will be kept of a chapter that has only just gone" with 
     heard = about_no_chapter(stop(watcher))
     _ = start_watching()
     expect heard == lines_owed()
+  })
+}
+
+test "the corrected braille of a file that --type leaves out is named once that has gone"
+    with scenarios {
+  with_book(() => {
+    _ = stop(start_corrected(first_mine))
+    watcher = start_command("--type md {command}")
+    wait(5s)
+    expect heard_at_start(watcher) == ["No chapters found."]
+    expect heard_from(watcher, 3m, () => remove("a.txt")) == [no_chapter("a.txt.brf")]
+    expect stop(watcher) == [no_chapter("a.txt.brf"), "Stopped. No chapters found."]
   })
 }

@@ -76,6 +76,11 @@ pub fn Naming.offer_of(self, chapter: Str) -> Text {
   @braille_of("{chapter}{offer_mark}")
 }
 
+// Returns the names under which a chapter would be embossed.
+pub fn Naming.outputs_of(self, chapter: Str) -> List<Text> {
+  [@braille_of(chapter), @offer_of(chapter)]
+}
+
 // Returns the file that this would be the braille or the offer of, whatever that file's type.
 pub fn Naming.source_of(self, name: Str) -> Text? {
   name.strip_suffix("{offer_mark}.{@braille_type}") else name.strip_suffix(".{@braille_type}")

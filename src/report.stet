@@ -59,6 +59,12 @@ pub fn say_cleared(chapter: Str) {
   say("{chapter} is gone. Its braille was removed.")
 }
 
+pub fn say_leftover(file: Str) {
+  claim say called
+
+  say("{file} has no chapter. It is kept, as it may hold hand corrections.")
+}
+
 pub fn say_not_carried(braille: Str) {
   claim say called
 

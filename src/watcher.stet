@@ -35,6 +35,8 @@ type Watcher {
   // The folders that have been named as left out.
   unreadable_folders: List<Text> = [],
   linked_folders: List<Text> = [],
+  // The braille and offers that have been named as having no chapter.
+  named_leftovers: Set<Text> = Set(),
   // Displaced files that couldn't be given a visible name. A restart tries them again.
   stuck_strays: Set<Text> = Set(),
   // The chapters that were there or had gone at the start, and haven't finished a turn yet.
@@ -103,12 +105,51 @@ fn Watcher.survey(self, listing: Listing) -> Survey {
   survey
 }
 
+// Returns the files that a chapter has left to be embossed, if it's gone.
+fn Watcher.leftovers(self, chapter: Str) -> List<Text> {
+  if not refresh.is_gone(@book, chapter) { return [] }
+  @book.naming.outputs_of(chapter).filter(file => {
+    found = @book.folder.stat(file) catch _ { none }  // An offer's name may be too long.
+    found is some(stat) and stat.kind != :folder
+  })
+}
+
+// Returns those of every gone chapter, apart from the program's own that are yet to be cleared
+// away.
+fn Watcher.kept_leftovers(self, listing: Listing) -> List<Text> {
+  gone = Set.of(listing.absent)
+    .keys()
+    .filter(name => @book.naming.is_chapter(name) or @book.has_record(name))
+  gone.flat_map(
+    chapter => @leftovers(chapter).filter(
+      file => @named_leftovers.has(file) or (placing.is_kept(@book, chapter, file) catch _ { true })
+    )
+  )
+}
+
+// Names whatever is left after clearing a chapter away, once for as long as it's there.
+fn Watcher.name_leftovers(edit self, chapter: Str) {
+  files = @leftovers(chapter)
+  for file in @book.naming.outputs_of(chapter) {
+    if not files.has(file) {
+      @named_leftovers.swap_remove(file)
+    } else if @named_leftovers.add(file) {
+      report.say_leftover(file)
+    }
+  }
+}
+
 // Ends the first round. A chapter whose turn left it out of date has been named already.
 fn Watcher.say_tally(edit self) {
   listing = @book.list()
   survey = @survey(listing)
+  leftovers = @kept_leftovers(listing)
   if is_stopping() { return }  // The survey was cut short.
   @name_folders_left_out(listing)
+  for file in leftovers {
+    if @named_leftovers.add(file) { report.say_leftover(file) }
+  }
+
   for chapter in survey.behind {
     if @last_turns.get(chapter)?.outcome is not some(:out_of_date(_)) { report.say_behind(chapter) }
   }
@@ -118,10 +159,16 @@ fn Watcher.say_tally(edit self) {
 
 // Names what isn't fit to emboss.
 fn Watcher.sign_off(edit self) {
+  claim if succeeds {
+    last Watcher.kept_leftovers returned files
+      and every file in files { report.say_leftover(file) called }
+  }
+
   listing = @book.list()
   @recover_strays(listing)
   for folder in listing.unreadable_folders { report.say_unreadable(folder) }
   for folder in listing.linked_folders { report.say_linked(folder) }
+  for file in @kept_leftovers(listing) { report.say_leftover(file) }
 
   survey = @survey(listing)
   for file in survey.reports { report.say_outcome(file, @book.naming, :own_report) }
@@ -413,6 +460,15 @@ fn Watcher.play(edit self, turn: Turn) {
     report.say_outcome(chapter, @book.naming, outcome)
   }
 
+  // If the chapter is here, or was until now, what it leaves is news again.
+  if outcome is not :gone or last is not none {
+    for file in @book.naming.outputs_of(chapter) { @named_leftovers.swap_remove(file) }
+  }
+
+  if outcome is :gone and (last is not none or @book.has_record(chapter)) {
+    @name_leftovers(chapter)
+  }
+
   @tell_loss(chapter, was_announced: outcome is :out_of_date(:offer_made(_) | :offer_waiting(_)))
   if outcome is :gone {
     @last_turns.swap_remove(chapter)
@@ -436,6 +492,7 @@ fn Watcher.play(edit self, turn: Turn) {
 fn Watcher.play_left_out(edit self, turn: Turn) {
   if turn.was_missing {
     _ = @clear_away(turn.chapter)
+    @name_leftovers(turn.chapter)
     @tell_loss(turn.chapter)
   }
 

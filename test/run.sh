@@ -115,6 +115,7 @@ wait_for heard 'b.txt is ready, with hand corrections.'
 # A gone chapter's braille is removed, unless it has corrections.
 rm book/b.txt
 wait_for heard 'b.txt is gone.'
+wait_for heard 'b.txt.brf has no chapter. It is kept, as it may hold hand corrections.'
 holds book/b.txt.brf "$(printf 'UP\nR')"
 echo sea > book/c.txt
 wait_for heard 'c.txt is ready.'
