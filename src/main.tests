@@ -2819,3 +2819,26 @@ test "the corrected braille of a file that --type leaves out is named once that 
     expect stop(watcher) == [no_chapter("a.txt.brf"), "Stopped. No chapters found."]
   })
 }
+
+// Braille that's made private while an offer waits.
+test "a waiting offer becomes as private as my braille, with no line and no conversion"
+    with scenarios {
+  with_book(() => {
+    var watcher = start_offered()
+    expect mode_of("a.txt.brf") == 0o644 and mode_of(offer_name) == 0o644
+    (mode, runs) = (each(0o600, 0o640), conversions())
+    if each(true, false) {
+      expect heard_from(watcher, 1100ms, () => set_mode("a.txt.brf", mode)) == []
+    } else {
+      _ = stop(watcher)
+      set_mode("a.txt.brf", mode)
+      watcher = start_command(command)
+      expect becomes_true(5s, () => watcher.stdout().contains("1 chapter"))
+    }
+
+    expect mode_of(offer_name) == mode and offer() == lines(first_offer)
+    expect heard_from(watcher, 3m, () => {}) == [] and conversions() == runs
+    expect heard_from(watcher, () => accept(:delete_mine)) == [with_corrections]
+    expect mode_of("a.txt.brf") == mode
+  })
+}
