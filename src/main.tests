@@ -2842,3 +2842,91 @@ test "a waiting offer becomes as private as my braille, with no line and no conv
     expect mode_of("a.txt.brf") == mode
   })
 }
+
+fn offer_conversions() -> Int { (read_file("runs") else "").count("zero") }
+
+type Bits = Int where 0 <= it <= 0o77
+
+// What else is going on while the offer waits.
+type Circumstance =
+  | all_well
+  | offer_changed
+  | offer_unknown
+  | offer_open
+  | converter_down
+  | chapter_locked
+  | chapter_gone
+
+test "a waiting offer loses just what my braille lacks, whatever else is going on" (
+  mine: Bits,
+  offered_bits: Bits,
+) with scenarios {
+  set_time_limit(120s)
+  with_book(() => {
+    var watcher = start_offered(), editor: io.File? = none
+    circumstance = each(Circumstance.all)
+    match circumstance {
+      :all_well => {}
+      :offer_changed => save(offer_name, "by hand")
+      :offer_unknown => by_hand(() => io.remove_tree("book/.fresh-braille"))
+      :offer_open => editor = open_by_hand(offer_name)
+      :converter_down => set_converter(:broken)
+      :chapter_locked => set_mode("a.txt", 0)
+      :chapter_gone => {
+        save(offer_name, "by hand")
+        remove("a.txt")
+      }
+    }
+
+    save("a.txt.brf", lines(second_mine))
+    watcher = restart(watcher)
+    wait(5s)
+    (contents, runs) = (offer(), offer_conversions())
+    heard = heard_from(watcher, () => {
+      set_mode("a.txt.brf", 0o400 + mine)
+      set_mode(offer_name, 0o700 + offered_bits)
+    })
+
+    expect mode_of(offer_name) == 0o700 + (mine & offered_bits) and offer() == contents
+    expect mode_of("a.txt.brf") == 0o400 + mine and heard == []
+
+    // Any change of mine tries again to remake an offer that's open, but the program's own doesn't.
+    expect offer_conversions() == runs + if editor is none { 0 } else { 1 }
+  })
+}
+
+test "accepting gives nobody more than my braille did, even if I've just opened the offer up" (
+  mine: Bits,
+) with scenarios {
+  set_time_limit(120s)
+  with_book(() => {
+    var watcher = start_corrected(each(first_mine, "ONE/TWO/THREE/FOUR/5"))
+    set_mode("a.txt.brf", 0o600 + mine)
+    _ = heard_saving(watcher, "a.txt", "zero/one/two/three/four/six")
+    match each("at rest", "converting", "stopped") {
+      "converting" => {
+        save("a.txt.brf", lines(second_mine))
+        wait(1500ms)
+      }
+      "stopped" => _ = stop(watcher)
+      else => {}
+    }
+
+    set_mode(offer_name, 0o666)
+    accept(each(Accepting.delete_mine, :rename_offer))
+    if watcher.exit_code() is not none { watcher = start_command(command) }
+    wait(10s)
+    expect mode_of("a.txt.brf") == 0o600 + (mine & 0o66) and offer() is none
+  })
+}
+
+test "an offer gives nothing to its group if my braille is for another" with scenarios {
+  with_book(() => {
+    _ = start_offered()
+    mode = each(0o640, 0o604, 0o644)
+    by_hand(() => file_details.chown("book/a.txt.brf", none, 7))
+    set_mode("a.txt.brf", mode)
+    wait(2s)
+    expect mode_of(offer_name) == if mode == 0o644 { mode } else { 0o600 }
+  })
+}
