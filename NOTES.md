@@ -26,6 +26,8 @@
 14. When a gone chapter's braille is removed, I'm told which chapter, once.
 15. A correction that the program has seen is never lost without my being told.
 16. Braille that's kept for a gone chapter is never left to be embossed in silence.
+17. Accepting an offer never gives the group or others more than my braille did, as the program last
+    saw it.
 
 ## Other rules
 - Documents are chosen by extension, and `--type` changes the list.
@@ -70,8 +72,10 @@
 - A line includes its line feed. Where lines can be matched in several ways, two runs that could be
   one count as one correction. Corrections overlap if they'd replace the same line, and not if they
   only share a neighbor.
-- An offer takes your braille's permissions each time that it's written, and keeps its own when it's
-  accepted. A restart or a save of the chapter announces it again, without making it again.
+- An offer takes your braille's permissions each time that it's written. In between it only loses
+  them, even ones that you gave it. If the two have different groups, its group and others only keep
+  what your braille gives to both.
+- A restart or a save of the chapter announces an offer again, without making it again.
 - A file that has the offer's name, and that the program has no record of, counts as a changed offer
   that has gone stale, unless it's just what would be offered.
 - There's no offer if your braille or the offer's name is a link or a folder, if the offer can't be

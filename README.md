@@ -104,6 +104,9 @@ command or your braille changes. If you have, it's left, and you hear "one.txt.t
 changed by hand, and lacks later changes." Delete it to get a new one. Once the chapter is up to
 date, an untouched offer is removed, and a changed one is kept as one.txt.corrected-1.brf.
 
+A waiting offer, changed or not, loses any permission for the group or others that your braille
+lacks, once your change has settled or at the next start. So does one that you've just accepted.
+
 **To accept,** rename or delete your braille, and the offer takes its name. Or rename or copy the
 offer over it. You hear "one.txt is ready, with hand corrections.", or "one.txt is ready." if it has
 none, and its corrections are carried next time too. An offer that has gone stale is moved in, but
@@ -128,6 +131,8 @@ once, even if you accepted while it was stopped:
 - The program can't carry or tell of a correction that it never saw. It looks once your save has
   settled and any conversion that's running has ended, so don't accept before then, or correct your
   braille and accept while it's stopped.
+- The same goes for a change of permissions. If you make your braille private and accept before the
+  program has looked, the offer may be as public as your braille was before.
 - If your editor saves an old offer, with changes, over one that was remade meanwhile, that counts
   as a change to the new one. So reopen the offer when you hear that it's been remade.
 - The last 100 superseded offers and replaced corrections are remembered for each chapter.

@@ -15,10 +15,11 @@ pub fn clear_away(book: Book, chapter: Str) -> Bool {
   // No name that's written, moved or removed is a chapter's.
   claim before io.Folder.save(_, name) { not book.naming.is_chapter(name) }
   claim before io.Folder.remove(_, name) { not book.naming.is_chapter(name) }
+  claim before file_details.set_metadata(_, name) { not book.naming.is_chapter(name) }
   claim before io.Folder.rename(_, from, to) { spares_chapters(book, from, to) }
   claim before io.Folder.rename_new(_, from, to) { spares_chapters(book, from, to) }
   claim before io.Folder.swap(_, from, to) { spares_chapters(book, from, to) }
-  claim never uses files except [files.read, note_loss, discard]
+  claim never uses files except [files.read, note_offer, discard]
 
   // Only this chapter's braille and offer are touched, and they're judged by its own record.
   claim before discard(_, target, known) {
@@ -41,7 +42,7 @@ pub fn clear_away(book: Book, chapter: Str) -> Bool {
 
   if book.read_chapter(chapter) is not none { return false }
   at = Place.of(book, chapter)
-  note_loss(book, chapter) catch _ {}  // A full disk doesn't hold up the removal.
+  note_offer(book, chapter) catch _ {}  // A full disk doesn't hold up the removal.
   record = book.load_record(at.braille)
 
   // An offer that can't be removed is no reason to leave the braille.
@@ -51,14 +52,15 @@ pub fn clear_away(book: Book, chapter: Str) -> Bool {
 }
 
 // They may still correct their braille, or accept the offer, when its chapter has gone.
-fn note_loss(book: Book, chapter: Str) {
-  claim never uses files except [files.read, Book.save_record]
+fn note_offer(book: Book, chapter: Str) {
+  claim never uses files except [files.read, Book.save_record, restrict_if_accepted]
 
   name = book.naming.braille_of(chapter)
   before = book.load_record(name)
   offer = book.look_at_offer(chapter)
   if before.offer is none and offer is :missing { return }
   braille = book.look_at(name)
+  restrict_if_accepted(book, name, before, braille)
 
   // It isn't accepting when the program has cleared away its own braille.
   if braille is :missing and before.offer is some(known) and before.is_placed(:file(known.mine)) {

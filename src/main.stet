@@ -18,6 +18,7 @@ claim never uses files except [
   refresh.refresh,
   placing.clear_away,
   placing.put_back,
+  placing.restrict_offer,
   placing.resume_clearing,
   placing.show,
   placing.tell_loss,

@@ -49,14 +49,38 @@ pub fn take_note(book: Book, chapter: Str, before: Record) -> Seen {
       and result.record == before.noticing(found, result.offer)
   }
 
-  claim never uses files except [files.read, Book.save_record]
+  claim never uses files except [files.read, Book.save_record, restrict_if_accepted]
 
   name = book.naming.braille_of(chapter)
   offer = book.look_at_offer(chapter)
   braille = book.look_at(name)
+  restrict_if_accepted(book, name, before, braille)
   record = before.noticing(braille, offer)
   if record != before { book.save_record(name, record) }
   Seen { record, braille, offer }
+}
+
+// An offer that's renamed to the braille's name brings its own permissions.
+fn restrict_if_accepted(book: Book, name: Str, before: Record, braille: Found) {
+  if before.is_accepting(braille) { _ = privacy.restrict(book, name, before.access) }
+}
+
+// Keeps a waiting offer as private as their braille, and returns whether that changed its mode.
+pub fn restrict_offer(book: Book, chapter: Str) -> Bool {
+  claim before file_details.set_metadata(_, name) { name == book.naming.offer_of(chapter) }
+  claim never uses files except [files.read, Book.save_record, privacy.restrict]
+
+  (name, offer_name) = (book.naming.braille_of(chapter), book.naming.offer_of(chapter))
+  if not book.folder.exists(offer_name) { return false }
+  access = privacy.access_to(book, name) else return false
+  was_restricted = privacy.restrict(book, offer_name, access)
+  record = book.load_record(name)
+  if record.access != access {
+    braille = book.look_at(name) catch io.Error { reason: :denied, .. } { Found.not_a_file }
+    if not record.is_accepting(braille) { book.save_record(name, Record { ..record, access }) }
+  }
+
+  was_restricted
 }
 
 pub type Offering =
@@ -97,7 +121,13 @@ pub fn offer(
       and carried.0 == mine
   }
 
-  claim never uses files except [files.read, Book.save_record, copies.keep, write_offer]
+  claim never uses files except [
+    files.read,
+    Book.save_record,
+    restrict_if_accepted,
+    copies.keep,
+    write_offer,
+  ]
 
   name = book.naming.braille_of(chapter)
   made = Made { origin, braille: digest_of(conversion) }
@@ -127,7 +157,8 @@ pub fn offer(
   }
 
   copies.keep(book, name, conversion)
-  write_offer(book, chapter, snapshot, contents, seen.record.with_next_offer(next))
+  record = seen.record.with_next_offer(next, privacy.access_to(book, name))
+  write_offer(book, chapter, snapshot, contents, record)
 }
 
 // Returns the conversion with as many of the corrections in `mine` as can be carried. There's no
@@ -169,7 +200,13 @@ fn write_offer(
     record.next_offer is some(next) and tally == next.tally
   }
 
-  claim never uses files except [files.read, Book.save_record, swap_in, tidy_offer]
+  claim never uses files except [
+    files.read,
+    Book.save_record,
+    restrict_if_accepted,
+    swap_in,
+    tidy_offer,
+  ]
 
   at = Place.of_offer(book, chapter)
   name = book.naming.braille_of(chapter)
@@ -200,9 +237,18 @@ pub fn move_in(book: Book, chapter: Str, before: Record) -> Record {
     files.read,
     Book.save_record,
     set_aside,
+    privacy.restrict,
     io.Folder.rename_new,
     tidy_offer,
   ]
+
+  // It only takes that name once it's as private as their braille was.
+  claim before io.Folder.rename_new(_, from, to, _, _) {
+    to != book.naming.braille_of(chapter)
+      or (last privacy.restrict(_, name, limit) returned _
+        and name == from
+        and limit == before.access)
+  }
 
   at = Place.of_offer(book, chapter)
   name = book.naming.braille_of(chapter)
@@ -214,6 +260,7 @@ pub fn move_in(book: Book, chapter: Str, before: Record) -> Record {
     // After a crash, this tells the offer from other braille that has taken the name.
     record = known.noticing(:missing, book.look_at(at.aside))
     book.save_record(name, record)
+    _ = privacy.restrict(book, at.aside, before.access)
     book.folder.rename_new(at.aside, name)
     record
   } catch e {

@@ -6,6 +6,7 @@
 // If it is, but Linux can't say whether someone still has it open, it goes to retention.stet.
 part clearing, offering
 
+import file_details
 import io
 import ./book { Book, Listing, key_of, records_folder, spares_chapters }
 import ./carrying
@@ -131,7 +132,14 @@ pub fn place(book: Book, chapter: Str, snapshot: [u8], origin: Origin, braille: 
       and found == :file(digest_of(braille))
   }
 
-  claim never uses files except [files.read, Book.save_record, copies.keep, tidy, swap_in]
+  claim never uses files except [
+    files.read,
+    Book.save_record,
+    copies.keep,
+    restrict_if_accepted,
+    tidy,
+    swap_in,
+  ]
 
   at = Place.of(book, chapter)
   made = Made { origin, braille: digest_of(braille) }
@@ -141,7 +149,10 @@ pub fn place(book: Book, chapter: Str, snapshot: [u8], origin: Origin, braille: 
   // A file that's just what the converter makes holds no correction, whoever put it there.
   if found == :file(made.braille) {
     copies.keep(book, at.braille, braille)
-    loss = before.loss_after(found, :missing)  // It may be a plain offer that was just accepted.
+
+    // It may be a plain offer that was just accepted.
+    restrict_if_accepted(book, at.braille, before, found)
+    loss = before.loss_after(found, :missing)
     book.save_record(at.braille, Record { ..before.with_placed(made), loss })
     return :placed
   }

@@ -29,6 +29,9 @@ pub data Offer {
   mine: Digest,
 }
 
+// Who may use a file, apart from its owner.
+pub data Access { mode: Int, group: Int }
+
 // What a person has still to hear about corrections that the offer lacks.
 pub type Loss =
   | nothing      // Nothing, unless their braille has changed since the offer was made.
@@ -57,6 +60,8 @@ pub data Record {
   // Offers that were superseded, and braille that an accepted offer replaced, oldest first.
   superseded: List<Superseded> = [],
   loss: Loss = :nothing,
+  // Their braille's, when it was last seen beside an offer. An accepted offer gets no more.
+  access: Access? = none,
 }
 
 // A hundred earlier results, even if the latest is among them.
@@ -291,11 +296,11 @@ pub fn Record.loss_after(self, braille: Found, offer_file: Found) -> Loss {
   if is_unknown { :unannounced } else { :nothing }
 }
 
-// Returns the record for just before this offer is written.
-pub fn Record.with_next_offer(self, next: Offer) -> Record {
+// Returns the record for just before this offer is written, beside braille that has this access.
+pub fn Record.with_next_offer(self, next: Offer, access: Access?) -> Record {
   is_whole = next.tally is some(tally) and tally.missed.is_empty()
   loss: Loss = if is_whole or @loss is :untold { @loss } else { :unannounced }
-  Record { ..self, next_offer: next, loss }
+  Record { ..self, next_offer: next, loss, access: access else @access }
 }
 
 // Settles whether the next offer got there and whether an offer has been renamed or copied to the

@@ -1,4 +1,5 @@
 // One turn for one chapter: see whether its braille is up to date, and make it so if it isn't.
+import file_details
 import io
 import system
 import tasks
@@ -44,12 +45,14 @@ pub fn refresh(book: Book, using: Converter, chapter: Str) -> Outcome {
   claim before io.Folder.save(_, name) { not book.naming.is_chapter(name) }
   claim before io.Folder.stage(at: name) { not book.naming.is_chapter(name) }
   claim before io.Folder.remove(_, name) { not book.naming.is_chapter(name) }
+  claim before file_details.set_metadata(_, name) { not book.naming.is_chapter(name) }
   claim before io.Folder.rename(_, from, to) { spares_chapters(book, from, to) }
   claim before io.Folder.rename_new(_, from, to) { spares_chapters(book, from, to) }
   claim before io.Folder.swap(_, from, to) { spares_chapters(book, from, to) }
   claim never uses files except [
     files.read,
     Converter.convert,
+    file_details.set_metadata,
     io.Folder.make_folders,
     io.Folder.save,
     io.Folder.stage,

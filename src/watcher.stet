@@ -37,6 +37,8 @@ type Watcher {
   linked_folders: List<Text> = [],
   // The braille and offers that have been named as having no chapter.
   named_leftovers: Set<Text> = Set(),
+  // Offers whose mode the program has changed, until Linux reports that.
+  restricted_offers: Set<Text> = Set(),
   // Displaced files that couldn't be given a visible name. A restart tries them again.
   stuck_strays: Set<Text> = Set(),
   // The chapters that were there or had gone at the start, and haven't finished a turn yet.
@@ -234,6 +236,13 @@ fn Watcher.handle(edit self, change: unix.Change) {
       if chapter.starts_with("{name}/") { @schedule.notice(chapter, inner_hint, now) }
     }
   } else if @book.naming.chapter_of(name) is some(chapter) {
+    // Another turn could set off a conversion, if the last one is to be tried again.
+    if chapter != name
+        and change.kind is :metadata_changed
+        and @restricted_offers.swap_remove(name) {
+      return
+    }
+
     @schedule.notice(chapter, if chapter == name { hint } else { :other }, now)
   } else if change.kind is :created | :moved_here {
     @name_if_linked(name)
@@ -374,6 +383,12 @@ fn Watcher.clear_away(self, chapter: Str) -> Bool {
   tasks.uncanceled(forever, () => placing.clear_away(@book, chapter)) catch _ { false }
 }
 
+fn Watcher.restrict_offer(edit self, chapter: Str) {
+  // After a failure, the next sweep tries again.
+  was_restricted = placing.restrict_offer(@book, chapter) catch _ { false }
+  if was_restricted { @restricted_offers.add(@book.naming.offer_of(chapter)) }
+}
+
 fn Watcher.tell_loss(self, chapter: Str, was_announced: Bool = false) {
   // After a failure, the chapter's next change or the next start tries again.
   tasks.uncanceled(forever, () => placing.tell_loss(@book, chapter, was_announced)) catch _ {}
@@ -429,6 +444,9 @@ fn Watcher.play(edit self, turn: Turn) {
       }
   }
 
+  // Even a turn that's skipped looks at the offer's permissions.
+  claim placing.restrict_offer(chapter: turn.chapter) called
+
   // Any turn may have found an offer accepted. A gone chapter's gets another turn.
   claim after refresh.refresh returned outcome {
     placing.tell_loss(chapter: turn.chapter) called or (outcome is :gone and not turn.was_missing)
@@ -440,6 +458,7 @@ fn Watcher.play(edit self, turn: Turn) {
   }
 
   chapter = turn.chapter
+  @restrict_offer(chapter)
   last = copy @last_turns.get(chapter)
   sight = @sight(chapter)
   if is_stopping() or is_needless(turn, sight, last) { return }

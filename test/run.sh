@@ -109,6 +109,9 @@ wait_for heard 'New braille is in b.txt.to-check.brf, with 1 of 1 correction.'
 holds book/b.txt.to-check.brf "$(printf 'UP\nR')"
 test "$(stat -c %a book/b.txt.to-check.brf)" = 640
 test "$(stat -c %a book/.fresh-braille/*/* | sort -u)" = 600
+chmod 600 book/b.txt.brf
+has_mode() { [ "$(stat -c %a "$1")" = "$2" ]; }
+wait_for has_mode book/b.txt.to-check.brf 600
 mv book/b.txt.to-check.brf book/b.txt.brf
 wait_for heard 'b.txt is ready, with hand corrections.'
 
