@@ -2930,3 +2930,22 @@ test "an offer gives nothing to its group if my braille is for another" with sce
     expect mode_of(offer_name) == if mode == 0o644 { mode } else { 0o600 }
   })
 }
+
+test "a chapter that mentions a longer name is converted, and a log is still skipped"
+    with scenarios {
+  with_book(() => {
+    watcher = start_watching()
+    for (name, text) in [
+      ("notes.txt", "Tell Ann that footnotes.txt is ready.\n"),
+      ("1.txt", "The file 11.txt is ready.\n"),
+      ("b.txt", "v/b.txt is ready.\n"),
+    ] {
+      expect heard_from(watcher, () => save(name, text)) == ["{name} is ready."]
+      expect read_file("book/{name}.brf") == text.upper_ascii()
+    }
+
+    skipped = "log.txt is skipped. It seems to hold this program's report."
+    expect heard_saving(watcher, "log.txt", "Monday/[09:30] log.txt is ready.") == [skipped]
+    expect stop(watcher) == [skipped, "Stopped. 4 chapters, none out of date."]
+  })
+}
