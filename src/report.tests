@@ -36,6 +36,27 @@ test "a log is known by whatever was said after converting it" (
   expect is_report(chapter, concat([earlier, Console.out, later]))
 }
 
+test "nothing that's said of a chapter with a longer name makes a file a report" (
+  outcome: Outcome,
+  times: u8,
+) with Console = FakeStdout.new() {
+  start = each("foot", "Z", "1", "v/", "1.", "old-", "old_", "é", "e\u{301}", "序", "\u{663}")
+  for _ in 0..=times % 3 { say_outcome("{start}a.txt", naming(), outcome) }
+  expect not is_report("a.txt", Console.out)
+
+  // Nor does it hide a line about the file itself.
+  say_outcome("a.txt", naming(), :converted)
+  expect is_report("a.txt", Console.out)
+}
+
+test "after any byte that isn't part of a name, a file's name is its own" {
+  byte = u8(each(0..256))
+  in_names = "abcdefghijklmnopqrstuvwxyzABCDEFGHIJKLMNOPQRSTUVWXYZ0123456789/.-_"
+  expect is_report("a.txt", concat([[byte], "a.txt is ready.\n"])) != in_names.bytes.has(byte)
+}
+
+expect is_report("a.txt", "{each("“", "→", "\u{feff}")}a.txt is ready.\n")
+
 // A terminal's transcript ends its lines this way.
 expect is_report("log.txt", "Script started\r\nlog.txt is ready.\r\n")
 
