@@ -4,6 +4,9 @@
 - **Is a gone chapter's braille "kept for its possible corrections" if it's only open for writing, or
   a file problem holds up its removal?** It would still be embossed, so it gets the "has no chapter"
   line too, by rule 16, though it may have no corrections.
+- **What if a log in the book has stamps that run into its lines,** as in "09:30-log.txt is ready."?
+  By the ticket that name isn't its own, so it would be converted without end, against rule 5. It
+  still counts if a stamp runs into the greeting too. A log that lacks the greeting does run on.
 
 ## Rules that must always hold
 1. Braille that I corrected by hand, or an offer that I changed, is never overwritten or removed,
@@ -43,6 +46,8 @@
 - A file is taken for the program's report if it begins with the greeting, or holds a line that the
   program says about that very file, such as "log.txt is ready." It's skipped and isn't counted, and
   the program says so once, and again at a stop. So a log that begins otherwise is converted once.
+- The letters and digits that make a name part of a longer one are those of any script, in UTF-8,
+  with their accents.
 - A converter's own log is a chapter if it's in the book and has a chapter's type.
 - A chapter that was written to but is still open settles five times as long.
 - Chapters are converted one at a time, in the order they settle, so a converter that hangs delays

@@ -42,6 +42,11 @@ offered beside it. The program remembers its work in the folder's .fresh-braille
 Keep your converter's log outside the book. If it has a chapter's type it counts as a chapter, so a
 converter that rewrites it would be run again and again.
 
+This program's own report is skipped if you keep it in the book. So is any chapter that begins with
+the greeting, or has one of its lines about that very file, such as "one.txt is ready." at the end of
+a line. A name isn't the file's own just after a letter, a digit, `/`, `.`, `-` or `_`. So put a space
+after any stamp on a log's lines, or the log may be converted again and again.
+
 If a chapter's earlier braille comes back, as from a backup, it's kept too, but you hear that the
 chapter is out of date. At least the last 100 results are remembered for each chapter.
 

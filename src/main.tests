@@ -2949,3 +2949,13 @@ test "a chapter that mentions a longer name is converted, and a log is still ski
     expect stop(watcher) == [skipped, "Stopped. 4 chapters, none out of date."]
   })
 }
+
+test "a log whose stamps run into its lines doesn't set off conversions" with scenarios {
+  with_book(() => {
+    watcher = start_command(command)
+    log_report(watcher, 90, "09:30-")
+    expect watcher.stdout().count("log.txt is ready.") == 1
+    expect watcher.stdout()
+      .ends_with("log.txt is skipped. It seems to hold this program's report.\n")
+  })
+}

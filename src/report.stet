@@ -1,6 +1,7 @@
 // Everything that the transcriber hears: short sentences, with no color, symbols or redrawing. A
 // line about a chapter begins with its name.
 import printf
+import unicode
 import ./converter { Fault }
 import ./names { Naming }
 import ./records { Tally }
@@ -35,8 +36,36 @@ const after_conversion: List<Text> = [
 // known once it has been converted, because it then holds a line about itself.
 pub fn is_report(chapter: Str, contents: [u8]) -> Bool {
   name = printf.replace_control_chars(chapter)
-  contents.starts_with(greeting)
-    or after_conversion.any(words => contents.contains("{name} {words}"))
+  if contents.starts_with(greeting) { return true }
+
+  // A log's stamps may run into its lines, as in "09:30-log.txt". Then one runs into the greeting
+  // too.
+  is_stamped = has_after(contents, greeting, ends_in_name)
+  after_conversion.any(
+    words => has_after(contents, "{name} {words}", before => is_stamped or not ends_in_name(before))
+  )
+}
+
+// Whether `words` stand anywhere in `contents` after text that passes the test.
+fn has_after(contents: [u8], words: Str, is_wanted: fn([u8]) -> Bool) -> Bool {
+  var from = 0
+  while contents[from..].find_bytes(words) is some(distance) {
+    if is_wanted(contents[..from + distance]) { return true }
+    from += distance + 1
+  }
+
+  false
+}
+
+const max_char_bytes = 4
+
+// Whether a name that came next would only be the end of a longer one. An accent is part of its
+// letter.
+fn ends_in_name(text: [u8]) -> Bool {
+  last = text.last_items(max_char_bytes).utf8_lossy().chars.last() else return false
+  last is '/' | '.' | '-' | '_'
+    or unicode.is_letter(last)
+    or unicode.category(last) is :decimal_number | :nonspacing_mark | :spacing_mark
 }
 
 pub fn say_unreadable(folder: Str) {

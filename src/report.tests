@@ -33,7 +33,8 @@ test "a log is known by whatever was said after converting it" (
   // These are only said of a file that wasn't converted.
   if outcome is :corrected | :gone | :own_report | :out_of_date(:file_trouble(:link)) { return }
   say_outcome(chapter, naming(), outcome)
-  expect is_report(chapter, concat([earlier, Console.out, later]))
+  before = each("", "{earlier}\n", "{earlier} ", "09:30-{greeting}book.\n{earlier}")
+  expect is_report(chapter, concat([before, Console.out, later]))
 }
 
 test "nothing that's said of a chapter with a longer name makes a file a report" (
