@@ -43,10 +43,11 @@ pub fn clear_away(book: Book, chapter: Str) -> Bool {
   if book.read_chapter(chapter) is not none { return false }
   at = Place.of(book, chapter)
   note_offer(book, chapter) catch _ {}  // A full disk doesn't hold up the removal.
-  record = book.load_record(at.braille)
+  for_offer = book.load_record(at.braille).for_offer()
 
   // An offer that can't be removed is no reason to leave the braille.
-  _ = discard(book, Place.of_offer(book, chapter), record.for_offer()) catch _ { false }
+  _ = discard(book, Place.of_offer(book, chapter), for_offer) catch _ { false }
+  record = book.load_record(at.braille)
   found = book.look_at(at.braille)
   discard(book, at, record.confirmed(found).noticing(found, :missing))
 }

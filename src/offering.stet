@@ -243,12 +243,15 @@ pub fn move_in(book: Book, chapter: Str, before: Record) -> Record {
   ]
 
   // It only takes that name once it's as private as their braille was.
-  claim before io.Folder.rename_new(_, from, to, _, _) {
-    to != book.naming.braille_of(chapter)
-      or (last privacy.restrict(_, name, limit) returned _
-        and name == from
-        and limit == before.access)
-  }
+  claim before privacy.restrict(_, _, _) { io.Folder.rename_new never called }
+  claim fails
+    or set_aside returned false
+    or tidy_offer called
+    or (last privacy.restrict(_, name, limit) returned _
+      and limit == before.access
+      and last io.Folder.rename_new(_, from, to, _, _) returned _
+      and from == name
+      and to == book.naming.braille_of(chapter))
 
   at = Place.of_offer(book, chapter)
   name = book.naming.braille_of(chapter)

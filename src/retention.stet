@@ -41,6 +41,7 @@ pub fn retain(book: Book, displaced: Str, braille: Str, digest: Digest) {
       and since >= time
   }
 
+  claim before io.Folder.rename_new(_, _, to) { names.is_hidden(to) }
   claim never uses files except [files.read, io.Folder.rename_new]
 
   now = Clock.now()
