@@ -80,6 +80,8 @@
 - An offer takes your braille's permissions each time that it's written. In between it only loses
   them, even ones that you gave it. If the two have different groups, its group and others only keep
   what your braille gives to both.
+- An offer that can't be made private, as when it's another user's, waits as it is. Accepting it is
+  then a file problem, and its chapter is out of date.
 - A restart or a save of the chapter announces an offer again, without making it again.
 - A file that has the offer's name, and that the program has no record of, counts as a changed offer
   that has gone stale, unless it's just what would be offered.

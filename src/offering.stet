@@ -73,14 +73,17 @@ pub fn restrict_offer(book: Book, chapter: Str) -> Bool {
   (name, offer_name) = (book.naming.braille_of(chapter), book.naming.offer_of(chapter))
   if not book.folder.exists(offer_name) { return false }
   access = privacy.access_to(book, name) else return false
-  was_restricted = privacy.restrict(book, offer_name, access)
-  record = book.load_record(name)
-  if record.access != access {
-    braille = book.look_at(name) catch io.Error { reason: :denied, .. } { Found.not_a_file }
-    if not record.is_accepting(braille) { book.save_record(name, Record { ..record, access }) }
-  }
+  note_access(book, name, access) catch _ {}  // A full disk mustn't leave the offer public.
+  privacy.restrict(book, offer_name, access)
+}
 
-  was_restricted
+fn note_access(book: Book, name: Str, access: Access) {
+  record = book.load_record(name)
+  if record.access == access { return }
+  braille = book.look_at(name) catch io.Error { reason: :denied, .. } { Found.not_a_file }
+
+  // An offer that has just taken the name doesn't say what their braille allowed.
+  if not record.is_accepting(braille) { book.save_record(name, Record { ..record, access }) }
 }
 
 pub type Offering =

@@ -13,7 +13,7 @@ import ./carrying
 import ./copies
 import ./names
 import ./privacy
-import ./records { Digest, Found, Made, Offer, Origin, Record, Tally, digest_of }
+import ./records { Access, Digest, Found, Made, Offer, Origin, Record, Tally, digest_of }
 import ./report
 import ./retention
 

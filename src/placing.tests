@@ -151,3 +151,21 @@ test "whichever change fails, a gone chapter's braille is removed by the next tr
   expect io.list_names("book") == [".fresh-braille"]
   expect Console.out == "a.txt is gone. Its braille was removed.\n".bytes
 }
+
+test "an offer that couldn't be made private while it waited isn't moved in until it is" {
+  expect save_and_place("one") is :placed
+  book = open_book()
+  book.folder.save("a.txt.brf", "by hand")
+  book.folder.save("a.txt", "two")
+  expect offer(book, "a.txt", "two", origin_of("two"), "TWO") is :made(_)
+  file_details.chmod("book/a.txt.brf", 0o600)
+  for _ in 0..2 { FileControl.chmod_in.answer_next(:failed(:denied)) }
+  expect restrict_offer(book, "a.txt") fails io.Error { reason: :denied, .. }
+
+  io.remove("book/a.txt.brf")
+  record = book.load_record("a.txt.brf")
+  expect move_in(book, "a.txt", record) fails io.Error { reason: :denied, .. }
+  expect not io.exists("book/a.txt.brf")
+  _ = move_in(book, "a.txt", record)
+  expect file_details.metadata("book/a.txt.brf", follow: false)?.mode == 0o600
+}
