@@ -13,6 +13,7 @@ const last_note = "{records_folder}/last-removal"
 // whether the braille was removed, in which case that has been said.
 pub fn clear_away(book: Book, chapter: Str) -> Bool {
   // No name that's written, moved or removed is a chapter's.
+  claim before io.Folder.make_folders(_, name) { not book.naming.is_chapter(name) }
   claim before io.Folder.save(_, name) { not book.naming.is_chapter(name) }
   claim before io.Folder.remove(_, name) { not book.naming.is_chapter(name) }
   claim before file_details.set_metadata(_, name) { not book.naming.is_chapter(name) }

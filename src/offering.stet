@@ -62,11 +62,15 @@ pub fn take_note(book: Book, chapter: Str, before: Record) -> Seen {
 
 // An offer that's renamed to the braille's name brings its own permissions.
 fn restrict_if_accepted(book: Book, name: Str, before: Record, braille: Found) {
+  claim never uses files except [files.read, privacy.restrict]
+
   if before.is_accepting(braille) { _ = privacy.restrict(book, name, before.access) }
 }
 
 // Keeps a waiting offer as private as their braille, and returns whether that changed its mode.
 pub fn restrict_offer(book: Book, chapter: Str) -> Bool {
+  claim before io.Folder.make_folders(_, name) { not book.naming.is_chapter(name) }
+  claim before io.Folder.save(_, name) { not book.naming.is_chapter(name) }
   claim before file_details.set_metadata(_, name) { name == book.naming.offer_of(chapter) }
   claim never uses files except [files.read, Book.save_record, privacy.restrict]
 
@@ -290,6 +294,8 @@ pub fn tell_loss(book: Book, chapter: Str, was_announced: Bool) {
   }
 
   claim before report.say_not_carried(_) { Book.save_record never called }
+  claim before io.Folder.make_folders(_, name) { not book.naming.is_chapter(name) }
+  claim before io.Folder.save(_, name) { not book.naming.is_chapter(name) }
   claim never uses files except [files.read, Book.save_record]
 
   name = book.naming.braille_of(chapter)
