@@ -1,9 +1,9 @@
 # Notes
 
 ## Open questions about the spec
-- **Is a gone chapter's braille "kept for its possible corrections" if it's only open for writing, or
-  a file problem holds up its removal?** It would still be embossed, so it gets the "has no chapter"
-  line too, by rule 16, though it may have no corrections.
+- **Is a gone chapter's braille "kept for its possible corrections" if it's only open for writing,
+  or a file problem holds up its removal?** It would still be embossed, so it gets the "has no
+  chapter" line too, by rule 16, though it may have no corrections.
 - **What if a log in the book has stamps that run into its lines,** as in "09:30-log.txt is ready."?
   By the ticket that name isn't its own, so it would be converted without end, against rule 5. It
   still counts if a stamp runs into the greeting too. A log that lacks the greeting does run on.
@@ -128,10 +128,8 @@
 - Braille that turns up without a chapter is named once that has settled if the program has a record
   of the chapter, and otherwise at the next stop or start. A name counts as a chapter's if it has a
   chapter's type or a record.
-- A stop doesn't name the program's own braille if its chapter's going hasn't settled. The next start
-  removes it.
-- A kill just after a line that's said once, about a removal or changes that weren't carried, may
-  repeat it at the next start.
+- A stop doesn't name the program's own braille if its chapter's going hasn't settled. The next
+  start removes it.
 - Deleted braille is made again. If it's deleted in the instant after it was placed, the one before
   it is put back first, and passes on its permissions.
 - A lost or damaged record makes its braille count as having been there before the program.

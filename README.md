@@ -43,9 +43,10 @@ Keep your converter's log outside the book. If it has a chapter's type it counts
 converter that rewrites it would be run again and again.
 
 This program's own report is skipped if you keep it in the book. So is any chapter that begins with
-the greeting, or has one of its lines about that very file, such as "one.txt is ready." at the end of
-a line. A name isn't the file's own just after a letter, a digit, `/`, `.`, `-` or `_`. So put a space
-after any stamp on a log's lines, or the log may be converted again and again.
+the greeting, or has one of its lines about that very file, such as "one.txt is ready." at the end
+of a line. A name isn't the file's own just after a letter, a digit, `/`, `.`, `-` or `_`, unless
+the greeting comes just after one too. So put a space after any stamp on a log's lines, or the log
+may be converted again and again.
 
 If a chapter's earlier braille comes back, as from a backup, it's kept too, but you hear that the
 chapter is out of date. At least the last 100 results are remembered for each chapter.
@@ -145,7 +146,7 @@ once, even if you accepted while it was stopped:
 ## How sure it is
 
 The numbers are those of the rules in NOTES.md. No rule is proved in full, and REVIEWS.md has cases
-that break rules 4, 5 and 10. Three words are used below:
+that break rules 5 and 6. Three words are used below:
 - A *turn* is one look at a chapter, with a conversion if it needs one.
 - A *sweep* lists the whole folder, at the start and each minute.
 - A chapter's *record* holds checksums of the braille that was made for it, and of its sources.
@@ -155,8 +156,8 @@ These gaps are shared by all the rules:
   checksums for equal contents, and says nothing about a crash.
 - The proofs mostly rule out a wrong step. That braille does get made, offered and cleared away is
   only tested. So is passing on your options and command as you typed them.
-- The proofs trust the record. What's saved in it when an offer is accepted or taken away, or when
-  your braille needs no offer, is only tested.
+- The proofs trust the record. What's saved in it when an offer is accepted or taken away, when your
+  braille needs no offer or changes its permissions, or when its chapter is gone, is only tested.
 
 1. **Hand corrections.**
    - *Proved:* old braille or an offer that was moved aside is only removed after Linux said that it
@@ -236,7 +237,8 @@ These gaps are shared by all the rules:
     - *Proved:* a chapter's turn only clears it away if it was noted as missing for the whole
       settling time. Only that chapter's braille and offer are moved aside, and they're judged by
       its own record, on the terms of rule 1. The step that removes them first looks for the
-      chapter, and only goes on if it isn't there.
+      chapter, and only goes on if it isn't there. It only removes an offer that the record says has
+      corrections after finding braille that's neither the program's own nor earlier braille.
     - *Only tested:* putting them back if the chapter returns or a correction arrives, which events
       count as going missing, finding gone chapters at a start, and files that `--type` leaves out.
 14. **Being told of a removal.**
@@ -244,6 +246,25 @@ These gaps are shared by all the rules:
       chapter exactly once.
     - *Only tested:* that you don't hear it when nothing was removed, the wording, that later tries
       say nothing more, and telling after a crash or a disk fault.
+15. **Being told of a lost correction.**
+    - *Proved:* a look that finds an offer accepted notes a loss if the record has your braille as
+      changed since the offer was made. That leaves out a loss that you've been told of, an offer
+      that's being remade, and one that equals your braille or the program's own. No later look
+      clears the note. The step that tells you says the line exactly when the record has the note,
+      and saves nothing before that. It follows every turn, unless that's skipped or the chapter has
+      only just gone.
+    - *Only tested:* that the note is saved and outlasts the rest of the turn, that you hear it once
+      and only when it's due, the cases that are left out, and offers that have no record or weren't
+      announced.
+16. **Braille with no chapter.**
+    - *Proved:* a stop names each such file that it finds.
+    - *Only tested:* finding them, and naming them as the chapter goes and at a start.
+17. **Private offers.**
+    - *Proved:* the formula for an offer's mode adds nothing, and leaves the group and others
+      nothing that your braille's mode lacks. If the two have one group, it takes away nothing else.
+      The program only moves an offer in after the step that applies it, with the mode on record.
+    - *Only tested:* reading and recording your braille's mode, applying it to an offer that waits
+      or that you renamed, and what a different group gets.
 
 **Private chapters.** The formula for first braille's permissions is proved to give nothing to a
 group, or to others, who may not read the chapter. That it's applied to the chapter's real
@@ -251,7 +272,8 @@ permissions and group, and what the braille then gets, are only tested.
 
 **The tests** on a simulated machine put a hand correction, an edit, a renamed folder, a stop or a
 kill before each file operation of a conversion, and do much the same as an offer is remade, removed
-or moved in, and as a gone chapter is cleared away.
+or moved in, and as a gone chapter is cleared away. Random sessions check that you're told just when
+accepting loses a correction, and that whatever a gone chapter leaves behind is named.
 
 They also have slow saves, logs in the folder, files and folders that can't be read, power cuts,
 failing and full disks, disks like NFS, and random sessions of edits and restarts. The scripts in
@@ -272,6 +294,7 @@ strace, and are skipped without it.
 - A crash or a disk fault just after "Its braille was removed." or "were not carried." repeats it.
   After a crash during a removal on a full disk, the line may be lost, or the braille may be kept
   and announced as recovered-1.brf.
-- Who may read a chapter is judged by its mode and group, and not by an access control list.
+- Who may read a chapter or braille is judged by its mode and group, and not by an access control
+  list.
 - A disk that has neither hard links nor a rename that refuses to replace can lose a correction
   that's saved in the instant when new braille takes a free name.

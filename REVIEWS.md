@@ -19,6 +19,8 @@ six, ten and end. Change ONE to fix in a.txt.brf, then end to fin in a.txt, and 
 braille is in a.txt.to-check.brf, with 1 of 1 correction."
 
 1. **A correction that the program saw is lost without a word when an offer is accepted.**
+   - *Fixed:* you now hear "Your latest changes to a.txt.brf were not carried." Braille that you put
+     back afterward is still earlier braille.
    - *Input:* with `sh -c 'sleep 5; tr a-z A-Z'` and the usual settling time, get the offer. Change
      SIX to fix2 in a.txt.brf. Three seconds later, delete a.txt.brf to accept.
    - *Right:* fix2 is carried, or I'm told that it isn't (rule 10). README.md only excuses a
@@ -29,6 +31,7 @@ braille is in a.txt.to-check.brf, with 1 of 1 correction."
      offer is open for writing. That trouble is told, but the missing correction isn't. If I rename
      my braille to accept, and then put it back, it's "from an earlier version" and gets no offer.
 2. **A chapter that mentions another file is skipped as the program's report.**
+   - *Fixed:* the end of a longer name no longer counts as the file's own.
    - *Input:* once notes.txt is ready, add the line "Tell Ann that footnotes.txt is ready." Or add
      "The file 11.txt is ready." to 1.txt.
    - *Right:* it's converted (rule 4). NOTES.md only skips a file for a line that the program says
@@ -54,6 +57,7 @@ README.md or NOTES.md allows each of these. I saw each happen, and each could hu
 - Rename a chapter whose braille you corrected, and the book has it twice: corrected under the old
   name, and plain under the new. You hear only "a.txt is gone." and "c.txt is ready." A gone
   chapter's restored earlier braille stays too. No start or stop names what's left.
+  **Fixed:** what's left is named as the chapter goes, and at each start and stop.
 - Delete a chapter and stop within the settling time. Its braille stays until the next start, and
   the stop doesn't mention it.
 - Save a correction from an editor that still shows the braille from before the chapter's last edit.
@@ -65,6 +69,7 @@ README.md or NOTES.md allows each of these. I saw each happen, and each could hu
 **Corrections could be lost:**
 - Delete your braille to accept an offer, and rename the chapter within the settling time. The offer
   is removed with the only copy of your corrections, and no line says so.
+  **Fixed:** the offer stays, and is named.
 - While there's an offer, make a second correction, accept the remade offer, and then undo that
   correction by hand. The braille is right, but equals the first offer, so it's "from an earlier
   version". It gets no more offers, and deleting it, as you're advised, loses the first correction.
@@ -150,6 +155,7 @@ version". Deleting it, as you're advised, gives plain braille.
 **Private text could be read:**
 - While there's an offer, make the chapter and its braille private (600), and accept. The braille is
   public again (644).
+  **Fixed:** the offer loses the permissions that your braille lacks.
 - If an access control list shuts a chapter's group out, that group may still read its first braille.
 
 **Work could be held up:**
