@@ -1,13 +1,5 @@
 # Notes
 
-## Open questions about the spec
-- **Is a gone chapter's braille "kept for its possible corrections" if it's only open for writing,
-  or a file problem holds up its removal?** It would still be embossed, so it gets the "has no
-  chapter" line too, by rule 16, though it may have no corrections.
-- **What if a log in the book has stamps that run into its lines,** as in "09:30-log.txt is ready."?
-  By the ticket that name isn't its own, so it would be converted without end, against rule 5. It
-  still counts if a stamp runs into the greeting too. A log that lacks the greeting does run on.
-
 ## Rules that must always hold
 1. Braille that I corrected by hand, or an offer that I changed, is never overwritten or removed,
    even if I save it at the last instant, and doesn't stay hidden, within README.md's limits.
@@ -48,6 +40,8 @@
   the program says so once, and again at a stop. So a log that begins otherwise is converted once.
 - The letters and digits that make a name part of a longer one are those of any script, in UTF-8,
   with their accents.
+- Such a name still counts as the file's own if a stamp runs into the greeting too, as in
+  "09:30-log.txt is ready." A log with such stamps and no greeting is converted without end.
 - A converter's own log is a chapter if it's in the book and has a chapter's type.
 - A chapter that was written to but is still open settles five times as long.
 - Chapters are converted one at a time, in the order they settle, so a converter that hangs delays
@@ -124,7 +118,8 @@
 - A file that `--type` now leaves out loses the braille that the program made for it when it goes.
   Braille of another `--braille-type` stays.
 - A gone chapter's braille or offer that's open for writing is removed once it's closed unchanged.
-  After a file problem, removal is tried again each minute.
+  After a file problem, removal is tried again each minute. Until then it gets the "has no chapter"
+  line, though it may have no corrections.
 - Braille that turns up without a chapter is named once that has settled if the program has a record
   of the chapter, and otherwise at the next stop or start. A name counts as a chapter's if it has a
   chapter's type or a record.
