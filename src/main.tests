@@ -558,6 +558,8 @@ test "a mistake on the command line is explained" with scenarios {
   with_book(() => {
     expect run_command("--type brf {command}")
       == CommandResult { exit_code: 2, stderr: "The braille type can't also be a chapter type.\n" }
+    expect run_command("book --")
+      == CommandResult { exit_code: 2, stderr: "Name a converter after the folder.\n" }
     expect run_command("nowhere upper")
       == CommandResult { exit_code: 1, stderr: "Can't watch nowhere: no such file or folder.\n" }
     expect run_command(each("book", "--timeout 0s book upper", "--type .txt book upper")).exit_code
@@ -2957,5 +2959,119 @@ test "a log whose stamps run into its lines doesn't set off conversions" with sc
     expect watcher.stdout().count("log.txt is ready.") == 1
     expect watcher.stdout()
       .ends_with("log.txt is skipped. It seems to hold this program's report.\n")
+  })
+}
+
+const five_lines = "one/two/six/ten/end"
+
+test "braille of another type is corrected, offered and kept under its own names" with scenarios {
+  with_book(() => {
+    by_hand(() => io.make_folders("book/v"))
+    remove("a.txt")
+    save("v/a.txt", lines(five_lines))
+    _ = stop(start_watching())
+    watcher = start_command("--braille-type pef {command}")
+    wait(5s)
+    expect watcher.stdout().lines()
+      == ["fresh-braille is watching book.", "v/a.txt is ready.", "1 chapter, none out of date."]
+    expect heard_saving(watcher, "v/a.txt.pef", "fix/TWO/SIX/TEN/END")
+      == ["v/a.txt has braille that was corrected by hand. It is kept."]
+    expect heard_saving(watcher, "v/a.txt", "one/two/six/ten/fin") == [
+      "v/a.txt is out of date. Its braille may hold hand corrections.",
+      "New braille is in v/a.txt.to-check.pef, with 1 of 1 correction.",
+      "To accept it, rename or delete v/a.txt.pef.",
+    ]
+    expect heard_from(watcher, () => remove("v/a.txt"))
+      == ["v/a.txt is gone.", no_chapter("v/a.txt.pef")]
+    listed = main_host().run_function(() => io.list_names("book/v") catch e { panic("{e}") })
+    expect listed == ["a.txt.brf", "a.txt.pef"]
+    expect text_of("v/a.txt.brf") == lines("ONE/TWO/SIX/TEN/END")
+    expect text_of("v/a.txt.pef") == lines("fix/TWO/SIX/TEN/END")
+  })
+}
+
+test "an offer that's open when its chapter becomes up to date is kept, as if changed"
+    with scenarios {
+  with_book(() => {
+    watcher = start_corrected("fix/TWO/SIX/TEN/END", five_lines)
+    expect heard_saving(watcher, "a.txt", "one/two/six/ten/fin")
+      == offered("with 1 of 1 correction")
+    var editor = some(open_by_hand(offer_name))
+    expect heard_saving(watcher, "a.txt", five_lines) == [kept_as_first, is_kept]
+    expect offer() is none and braille() == lines("fix/TWO/SIX/TEN/END")
+    expect text_of("a.txt.corrected-1.brf") == lines("fix/TWO/SIX/TEN/FIN")
+    expect heard_from(watcher, 2m, () => by_hand(() => editor.take()?.close())) == []
+  })
+}
+
+test "braille that's a link gets no offer, and is made again once the link goes" with scenarios {
+  with_book(() => {
+    save("a.txt", lines(five_lines))
+    watcher = start_watching()
+    heard = heard_from(watcher, () => {
+      by_hand(() => io.rename("book/a.txt.brf", "moved.brf"))
+      link("a.txt.brf", "../moved.brf")
+    })
+
+    expect heard == [held_back, "To get new braille, rename or delete a.txt.brf."]
+    expect offer() is none
+    expect heard_from(watcher, () => remove("a.txt.brf")) == ["a.txt is ready."]
+  })
+}
+
+// An earlier version wrote this record. Don't bring it up to date.
+const record_with_offer = `{"placed":{"origin":{"chapter":"a8661117a1065a8210c4daaf7f77d8f88e2e2fddb8be1006c8543b68c457f8af","command":"84345cfb0d1af8b05c268577593679e0ee13db3d85ce522c6683ea474fd389c5"},"braille":"5ed3b62ed1be6de9f89eb768518728a73a40a8bf5d75270e3dee07ea6c597434"},"earlier":[],"unconfirmed":[],"offer":{"made":{"origin":{"chapter":"aef5d1c2a226b6813eadc925acf51ce8bf92c1be37e6f13ec671900cea2c2492","command":"84345cfb0d1af8b05c268577593679e0ee13db3d85ce522c6683ea474fd389c5"},"braille":"e0b9bdbd241c616fa7c988e1aaa7fcfae72c844e4ff3ed9efb376b170955094d"},"tally":{"total":1,"missed":[]},"written":"615b44f1edf0092b46dc9a01271f183b4c65e4dd849c60c319d0be719cb82ad8","basis":"e1e9912d31501ba3f4e7e468347f4c58967d071a565c404ad4e9577234329f07","seen":"615b44f1edf0092b46dc9a01271f183b4c65e4dd849c60c319d0be719cb82ad8","mine":"81a83c4770e42e7a3d9dfe0e55077cbfd201d5ab96f8ac588cb895681d37eb3a"},"accepted":[],"superseded":[],"loss":"nothing","access":{"mode":384,"group":0}}`
+
+// Leaves the book as that version did: it made an offer, and then saw a second correction that the
+// converter failed on, and that the braille was made private.
+fn leave_book_with_offer() {
+  records = ".fresh-braille/50fae440501bb3db685d3391b3f99a9587ebda9f8f37a2b04b8dc45287f508c8"
+  by_hand(() => io.make_folders(system.any_path("book/{records}")))
+  save("{records}.json", record_with_offer)
+  save("a.txt", lines("one/two/six/ten/fin"))
+  for (name, text) in [
+    ("a.txt.brf", "fix/TWO/fix2/TEN/END"),
+    (offer_name, "fix/TWO/SIX/TEN/FIN"),
+    (
+      "{records}/5ed3b62ed1be6de9f89eb768518728a73a40a8bf5d75270e3dee07ea6c597434",
+      "ONE/TWO/SIX/TEN/END",
+    ),
+    (
+      "{records}/e0b9bdbd241c616fa7c988e1aaa7fcfae72c844e4ff3ed9efb376b170955094d",
+      "ONE/TWO/SIX/TEN/FIN",
+    ),
+  ] {
+    save(name, lines(text))
+    set_mode(name, 0o600)
+  }
+}
+
+test "an offer that an earlier version left is accepted as private, and its loss is told"
+    with scenarios {
+  with_book(() => {
+    leave_book_with_offer()
+    set_mode(offer_name, 0o644)
+    remove("a.txt.brf")
+    watcher = start_watching()
+    expect watcher.stdout().lines() == [
+      "fresh-braille is watching book.",
+      with_corrections,
+      not_carried,
+      "1 chapter, none out of date.",
+    ]
+    expect braille() == lines("fix/TWO/SIX/TEN/FIN") and mode_of("a.txt.brf") == 0o600
+    expect heard_saving(watcher, "a.txt", "one/two/six/ten/last")
+      == offered("with 1 of 1 correction")
+    expect offer() == lines("fix/TWO/SIX/TEN/LAST") and mode_of(offer_name) == 0o600
+  })
+}
+
+test "an offer that an earlier version left is announced with its count" with scenarios {
+  with_book(() => {
+    leave_book_with_offer()
+    save("a.txt.brf", lines("fix/TWO/SIX/TEN/END"))
+    expect heard_at_start(start_watching())
+      == offered("with 1 of 1 correction") + ["1 chapter, 1 out of date."]
+    expect conversions() == 0
   })
 }
