@@ -70,11 +70,10 @@ fn note_offer(book: Book, chapter: Str) {
   }
 
   // The acceptance itself is left for the chapter's return, which announces it.
-  noticed = before.noticing(braille, offer)
   record = if before.is_accepting(braille) {
-    Record { ..before, loss: noticed.loss }
+    before.with_loss_noted(braille, offer)
   } else {
-    noticed
+    before.noticing(braille, offer)
   }
 
   if record != before { book.save_record(name, record) }

@@ -302,9 +302,10 @@ pub fn tell_loss(book: Book, chapter: Str, was_announced: Bool) {
   record = book.load_record(name)
   if record.loss is :untold {
     report.say_not_carried(name)
-    book.save_record(name, Record { ..record, loss: :told })
-  } else if record.loss is :unannounced and was_announced {
-    book.save_record(name, Record { ..record, loss: :nothing })
+    book.save_record(name, record.with_loss_event(:loss_told))
+  } else if was_announced {
+    announced = record.with_loss_event(:offer_announced)
+    if announced != record { book.save_record(name, announced) }
   }
 }
 

@@ -152,8 +152,7 @@ pub fn place(book: Book, chapter: Str, snapshot: [u8], origin: Origin, braille: 
 
     // It may be a plain offer that was just accepted.
     restrict_if_accepted(book, at.braille, before, found)
-    loss = before.loss_after(found, :missing)
-    book.save_record(at.braille, Record { ..before.with_placed(made), loss })
+    book.save_record(at.braille, before.with_loss_noted(found, :missing).with_placed(made))
     return :placed
   }
 

@@ -2,6 +2,8 @@
 // by content, so there are no timestamps here.
 must not panic
 
+part losses
+
 import codec
 import json { Json }
 import sha256
@@ -31,13 +33,6 @@ pub data Offer {
 
 // Who may use a file, apart from its owner.
 pub data Access { mode: Int, group: Int }
-
-// What a person has still to hear about corrections that the offer lacks.
-pub type Loss =
-  | nothing      // Nothing, unless their braille has changed since the offer was made.
-  | unannounced  // It may lack some that no line has numbered.
-  | untold       // They've accepted it without them.
-  | told         // They've heard that, and their braille hasn't been seen on its own since.
 
 // An offer that wasn't accepted has the origin that it was offered for.
 pub data Superseded { braille: Digest, offered_for: Origin? = none }
@@ -276,31 +271,11 @@ pub fn Record.is_accepting(self, braille: Found) -> Bool {
     and not @is_placed(braille)
 }
 
-// Returns what they have to hear, now that the braille and the offer were found like this.
-pub fn Record.loss_after(self, braille: Found, offer_file: Found) -> Loss {
-  if @loss is :untold { return :untold }
-  if @is_accepting(braille) or (braille is :missing and offer_file is :file(_)) {
-    taken = if braille is :missing { offer_file } else { braille }
-    offer = if is_match(as_written(@next_offer), taken) { @next_offer } else { @offer }
-    is_behind = offer is some(known) and known.mine != known.basis and taken != :file(known.mine)
-    return if @loss is :unannounced or (is_behind and @loss is not :told) { :untold } else { @loss }
-  }
-
-  if braille is not :file(_) { return @loss }
-  if @offer is not none or @next_offer is not none {
-    return if @loss is :told { :nothing } else { @loss }
-  }
-
-  // Nothing says what an offer with no record was made from.
-  is_unknown = offer_file is :file(_) and offer_file != braille and @is_hand_work(braille)
-  if is_unknown { :unannounced } else { :nothing }
-}
-
 // Returns the record for just before this offer is written, beside braille that has this access.
 pub fn Record.with_next_offer(self, next: Offer, access: Access?) -> Record {
   is_whole = next.tally is some(tally) and tally.missed.is_empty()
-  loss: Loss = if is_whole or @loss is :untold { @loss } else { :unannounced }
-  Record { ..self, next_offer: next, loss, access: access else @access }
+  record = Record { ..self, next_offer: next, access: access else @access }
+  if is_whole { record } else { record.with_loss_event(:partial_offer_made) }
 }
 
 // Settles whether the next offer got there and whether an offer has been renamed or copied to the
@@ -314,22 +289,13 @@ pub fn Record.noticing(self, braille: Found, offer_file: Found) -> Record {
         and (braille == :file(offer.seen) or braille == :file(offer.written))
     )
 
-  // A loss is never forgotten before it's told.
-  claim if @loss is :untold { result.loss is :untold }
+  claim result.loss == @with_loss_noted(braille, offer_file).loss
 
-  // It's one to accept an offer that wasn't made from their braille as that was last seen.
-  claim if @offer is some(offer)
-      and @next_offer is none
-      and offer.mine != offer.basis
-      and @loss is not :told {
-    is_deleted = braille is :missing and offer_file is :file(held) and held != offer.mine
-    is_replaced =
-      braille == :file(offer.seen) and offer.seen != offer.mine and not @may_replace(braille)
-    if is_deleted or is_replaced { result.loss is :untold }
+  var record = Record {
+    ..@with_loss_noted(braille, offer_file).accepting(braille),
+    next_offer: none,
   }
 
-  loss = @loss_after(braille, offer_file)
-  var record = Record { ..@accepting(braille), next_offer: none, loss }
   if [offer_file, braille].any(found => is_match(as_written(@next_offer), found)) {
     record = Record { ..record.without_offer(), offer: @next_offer }.accepting(braille)
   } else if @next_offer is not none {
