@@ -31,7 +31,7 @@ pub fn clear_away(book: Book, chapter: Str) -> Bool {
         or (target.braille == name
           and last Book.look_at(_, seen) returned found
           and seen == name
-          and known == loaded.confirmed(found).noticing(found, :missing)))
+          and known == loaded.confirmed(found).with_offer_followed(found, :missing)))
   }
 
   // The chapter is named once if its braille was removed, and otherwise not at all.
@@ -50,7 +50,7 @@ pub fn clear_away(book: Book, chapter: Str) -> Bool {
   _ = discard(book, Place.of_offer(book, chapter), for_offer) catch _ { false }
   record = book.load_record(at.braille)
   found = book.look_at(at.braille)
-  discard(book, at, record.confirmed(found).noticing(found, :missing))
+  discard(book, at, record.for_judging(found))
 }
 
 // They may still correct their braille, or accept the offer, when its chapter has gone.
@@ -70,10 +70,11 @@ fn note_offer(book: Book, chapter: Str) {
   }
 
   // The acceptance itself is left for the chapter's return, which announces it.
-  record = if before.is_accepting(braille) {
-    before.with_loss_noted(braille, offer)
+  noted = before.with_loss_noted(braille, offer)
+  record = if before.is_newly_accepted(braille) {
+    noted
   } else {
-    before.noticing(braille, offer)
+    noted.with_offer_followed(braille, offer)
   }
 
   if record != before { book.save_record(name, record) }
@@ -115,7 +116,7 @@ pub fn is_kept(book: Book, chapter: Str, file: Str) -> Bool {
   }
 
   found = book.look_at(name)
-  examine(book, name, record.confirmed(found).noticing(found, :missing)) is :someones
+  examine(book, name, record.for_judging(found)) is :someones
 }
 
 // Returns whether the file was removed.

@@ -61,7 +61,7 @@ pub fn Record.with_loss_noted(self, braille: Found, offer_file: Found) -> Record
 
 // Returns none if there's no braille, and no offer that's to take its place.
 fn Record.loss_event(self, braille: Found, offer_file: Found) -> LossEvent? {
-  if @is_accepting(braille) or (braille is :missing and offer_file is :file(_)) {
+  if @is_newly_accepted(braille) or (braille is :missing and offer_file is :file(_)) {
     taken = if braille is :missing { offer_file } else { braille }
     offer = if is_match(as_written(@next_offer), taken) { @next_offer } else { @offer }
     is_behind = offer is some(known) and known.mine != known.basis and taken != :file(known.mine)

@@ -46,7 +46,8 @@ pub fn take_note(book: Book, chapter: Str, before: Record) -> Seen {
     last Book.look_at(_, name) returned found
       and name == book.naming.braille_of(chapter)
       and result.braille == found
-      and result.record == before.noticing(found, result.offer)
+      and result.record
+        == before.with_loss_noted(found, result.offer).with_offer_followed(found, result.offer)
   }
 
   claim never uses files except [files.read, Book.save_record, restrict_if_accepted]
@@ -55,7 +56,7 @@ pub fn take_note(book: Book, chapter: Str, before: Record) -> Seen {
   offer = book.look_at_offer(chapter)
   braille = book.look_at(name)
   restrict_if_accepted(book, name, before, braille)
-  record = before.noticing(braille, offer)
+  record = before.with_loss_noted(braille, offer).with_offer_followed(braille, offer)
   if record != before { book.save_record(name, record) }
   Seen { record, braille, offer }
 }
@@ -64,7 +65,7 @@ pub fn take_note(book: Book, chapter: Str, before: Record) -> Seen {
 fn restrict_if_accepted(book: Book, name: Str, before: Record, braille: Found) {
   claim never uses files except [files.read, privacy.restrict]
 
-  if before.is_accepting(braille) { _ = privacy.restrict(book, name, before.access) }
+  if before.is_newly_accepted(braille) { _ = privacy.restrict(book, name, before.access) }
 }
 
 // Keeps a waiting offer as private as their braille, and returns whether that changed its mode.
@@ -87,7 +88,7 @@ fn note_access(book: Book, name: Str, access: Access) {
   braille = book.look_at(name) catch io.Error { reason: :denied, .. } { Found.not_a_file }
 
   // An offer that has just taken the name doesn't say what their braille allowed.
-  if not record.is_accepting(braille) { book.save_record(name, Record { ..record, access }) }
+  if not record.is_newly_accepted(braille) { book.save_record(name, Record { ..record, access }) }
 }
 
 pub type Offering =
@@ -149,7 +150,7 @@ pub fn offer(
   (contents, tally) = with_corrections(book, name, seen.record, mine, conversion)
   if contents == mine {
     copies.keep(book, name, conversion)
-    book.save_record(name, seen.record.with_accepted(made, basis))
+    book.save_record(name, seen.record.with_corrected(made, basis))
     return :needless
   }
 
@@ -268,7 +269,8 @@ pub fn move_in(book: Book, chapter: Str, before: Record) -> Record {
   known = if before.offer is none { before.without_placed() } else { before }
   noted = {
     // After a crash, this tells the offer from other braille that has taken the name.
-    record = known.noticing(:missing, book.look_at(at.aside))
+    offer = book.look_at(at.aside)
+    record = known.with_loss_noted(:missing, offer).with_offer_followed(:missing, offer)
     book.save_record(name, record)
     _ = privacy.restrict(book, at.aside, before.access)
     book.folder.rename_new(at.aside, name)

@@ -2,7 +2,7 @@
 // by content, so there are no timestamps here.
 must not panic
 
-part losses
+part losses, offer_records
 
 import codec
 import json { Json }
@@ -189,35 +189,8 @@ pub proof fn own_braille_is_fresh(before: Record, made: Made) {
     is :fresh
 }
 
-// Returns a record of the offer's file, by which only what the program wrote there may be replaced.
-pub fn Record.for_offer(self) -> Record {
-  claim every digest: Digest {
-    result.may_replace(:file(digest))
-      == (@offer?.written == digest or @next_offer?.written == digest)
-  }
-
-  Record { placed: as_written(@offer), pending: as_written(@next_offer) }
-}
-
-pub fn Record.offers_corrections(self) -> Bool {
-  [@offer, @next_offer].any(offer => offer is some(known) and known.written != known.made.braille)
-}
-
-fn as_written(offer: Offer?) -> Made? {
-  offer.map(known => Made { origin: known.made.origin, braille: known.written })
-}
-
-// Returns the record once the offer is superseded or gone.
-pub fn Record.without_offer(take self) -> Record {
-  offer = @offer else return self
-  unused =
-    [offer.written, offer.seen].filter(digest => digest != offer.mine and not @accepted.has(digest))
-  superseded = with_superseded(@superseded, unused, offer.made.origin)
-  Record { ..self, offer: none, superseded }
-}
-
-// Returns the record once `braille` has been accepted as a correction of the conversion `made`.
-pub fn Record.with_accepted(self, made: Made, braille: Digest) -> Record {
+// Returns the record once `braille` counts as their correction of the conversion `made`.
+pub fn Record.with_corrected(self, made: Made, braille: Digest) -> Record {
   claim result.placed == made
 
   record = @with_placed(made)
@@ -230,95 +203,7 @@ pub fn Record.with_accepted(self, made: Made, braille: Digest) -> Record {
   }
 }
 
-// Returns the record once the offer has taken the braille's name.
-pub fn Record.with_offer_accepted(self) -> Record {
-  claim result.placed == if @offer is some(offer) { some(offer.made) } else { @placed }
-
-  offer = @offer else return self
-  record = @with_accepted(offer.made, offer.written)
-
-  // An offer that was changed into braille for other text is still that earlier braille.
-  others = record.superseded.filter(
-    past => past != Superseded { braille: offer.seen, offered_for: offer.made.origin }
-  )
-  replaced =
-    [offer.basis, offer.mine].filter(digest => digest != offer.seen and digest != offer.written)
-  Record {
-    ..record,
-    accepted: with_newest(record.accepted, Made { ..offer.made, braille: offer.seen }),
-    superseded: with_superseded(others, replaced),
-  }
-}
-
 // Returns the record for braille whose conversion isn't known.
 pub fn Record.without_placed(self) -> Record {
   Record { ..self, placed: none, earlier: with_newest(@earlier, @placed) }
-}
-
-// It isn't accepting an offer to make it equal to braille that stays as it was.
-fn is_accepted_as(offer: Offer?, braille: Found) -> Bool {
-  offer is some(known) and braille == :file(known.seen) and known.seen != known.mine
-}
-
-fn Record.accepting(self, braille: Found) -> Record {
-  if is_accepted_as(@offer, braille) { @with_offer_accepted() } else { self }
-}
-
-// Whether they've renamed or copied an offer to the braille's name since the last look. Braille
-// that the program placed may also equal a plain offer.
-pub fn Record.is_accepting(self, braille: Found) -> Bool {
-  (is_accepted_as(@offer, braille) or is_accepted_as(@next_offer, braille))
-    and not @is_placed(braille)
-}
-
-// Returns the record for just before this offer is written, beside braille that has this access.
-pub fn Record.with_next_offer(self, next: Offer, access: Access?) -> Record {
-  is_whole = next.tally is some(tally) and tally.missed.is_empty()
-  record = Record { ..self, next_offer: next, access: access else @access }
-  if is_whole { record } else { record.with_loss_event(:partial_offer_made) }
-}
-
-// Settles whether the next offer got there and whether an offer has been renamed or copied to the
-// braille's name, and notes what the two files hold now.
-pub fn Record.noticing(self, braille: Found, offer_file: Found) -> Record {
-  // Braille only comes to stand for another conversion if it's byte for byte that one's offer.
-  claim result.placed == @placed
-    or [@offer, @next_offer].any(
-      known => known is some(offer)
-        and result.placed == offer.made
-        and (braille == :file(offer.seen) or braille == :file(offer.written))
-    )
-
-  claim result.loss == @with_loss_noted(braille, offer_file).loss
-
-  var record = Record {
-    ..@with_loss_noted(braille, offer_file).accepting(braille),
-    next_offer: none,
-  }
-
-  if [offer_file, braille].any(found => is_match(as_written(@next_offer), found)) {
-    record = Record { ..record.without_offer(), offer: @next_offer }.accepting(braille)
-  } else if @next_offer is not none {
-    record.unconfirmed = with_newest(record.unconfirmed, as_written(@next_offer))
-  }
-
-  if edit record.offer is some(offer) {
-    if offer_file is :file(digest) { offer.seen = digest }
-    if braille is :file(digest) { offer.mine = digest }
-  }
-
-  record
-}
-
-// Returns the offer if it's there, and was made from this origin and this braille.
-pub fn Record.current_offer(self, origin: Origin, braille: Found, offer_file: Found) -> Offer? {
-  offer = try @offer
-  is_current = offer.made.origin == origin and braille == :file(offer.basis)
-  if is_current and offer_file is :file(_) and @is_hand_work(braille) { offer } else { none }
-}
-
-// Whatever an accepted offer holds, it's only up to date for the chapter and command it came from.
-pub proof fn stale_offer_is_out_of_date(before: Record, offer: Offer, now: Origin, found: Found) {
-  claim offer.made.origin == now
-    or Record { ..before, offer }.with_offer_accepted().standing(now, found) is :out_of_date
 }

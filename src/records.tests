@@ -50,6 +50,10 @@ test "neither making the same braille again nor failing to place any crowds out 
 
 expect digest_of("abc") == "ba7816bf8f01cfea414140de5dae2223b00361a396177a9cb410ff61f20015ad"
 
+fn after_look(record: Record, braille: Found, offer_file: Found) -> Record {
+  record.with_loss_noted(braille, offer_file).with_offer_followed(braille, offer_file)
+}
+
 test "the last hundred offers are remembered, and crowd out no result" {
   var record = Record { placed: made_from("a") }.with_placed(made_from("b"))
   for number in 0..=200 {
@@ -63,7 +67,7 @@ test "the last hundred offers are remembered, and crowd out no result" {
       mine: "mine",
     }
 
-    record = Record { ..record, next_offer: next }.noticing(:file("mine"), :file(written))
+    record = after_look(Record { ..record, next_offer: next }, :file("mine"), :file(written))
   }
 
   expect record.is_earlier(:file("offer {each(100..200)}")) and record.is_earlier(:file("A"))
@@ -78,12 +82,12 @@ test "a record from before there were offers still opens" {
 test "an older version's record shows that its offer lacks the latest changes" {
   saved = `{"offer":{"made":{"origin":{"chapter":"b","command":"grade 2"},"braille":"B"},"tally":null,"written":"B","basis":"mine","seen":"B","mine":"latest"}}`
   (braille, offer_file) = each((Found.missing, Found.file("B")), (:file("B"), :missing))
-  expect json.decode_saved<Record>(saved).noticing(braille, offer_file).loss is :untold
+  expect after_look(json.decode_saved<Record>(saved), braille, offer_file).loss is :untold
 }
 
 test "braille that the program placed isn't an accepted offer, though it equals one" {
   made = made_from("b")
   offer = Offer { made, tally: none, written: "B", basis: "mine", seen: "B", mine: "A" }
   record = Record { placed: made_from("a"), offer }.with_placed(made)
-  expect record.noticing(:file("B"), :file("B")).loss is :nothing
+  expect after_look(record, :file("B"), :file("B")).loss is :nothing
 }

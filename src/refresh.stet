@@ -107,17 +107,14 @@ pub fn standing(book: Book, using: Converter, chapter: Str) -> Standing? {
       and last Book.load_record(_, key) returned record
       and key == braille
       and judged == record.confirmed(found)
-        .noticing(found, :missing)
+        .with_offer_followed(found, :missing)
         .standing(origin_of(snapshot, using), found)
   }
 
   snapshot = try book.read_chapter(chapter)
   braille = book.naming.braille_of(chapter)
   found = book.look_at(braille)
-  book.load_record(braille)
-    .confirmed(found)
-    .noticing(found, :missing)
-    .standing(origin_of(snapshot, using), found)
+  book.load_record(braille).for_judging(found).standing(origin_of(snapshot, using), found)
 }
 
 // Returns false if the chapter can't be read.
