@@ -20,7 +20,7 @@ pub fn clear_away(book: Book, chapter: Str) -> Bool {
   claim before io.Folder.rename(_, from, to) { spares_chapters(book, from, to) }
   claim before io.Folder.rename_new(_, from, to) { spares_chapters(book, from, to) }
   claim before io.Folder.swap(_, from, to) { spares_chapters(book, from, to) }
-  claim never uses files except [files.read, note_offer, discard]
+  claim never uses files except [files.read, take_note_while_gone, discard]
 
   // Only this chapter's braille and offer are touched, and they're judged by its own record.
   claim before discard(_, target, known) {
@@ -43,7 +43,7 @@ pub fn clear_away(book: Book, chapter: Str) -> Bool {
 
   if book.read_chapter(chapter) is not none { return false }
   at = Place.of(book, chapter)
-  note_offer(book, chapter) catch _ {}  // A full disk doesn't hold up the removal.
+  take_note_while_gone(book, chapter) catch _ {}  // A full disk doesn't hold up the removal.
   for_offer = book.load_record(at.braille).for_offer()
 
   // An offer that can't be removed is no reason to leave the braille.
@@ -51,33 +51,6 @@ pub fn clear_away(book: Book, chapter: Str) -> Bool {
   record = book.load_record(at.braille)
   found = book.look_at(at.braille)
   discard(book, at, record.for_judging(found))
-}
-
-// They may still correct their braille, or accept the offer, when its chapter has gone.
-fn note_offer(book: Book, chapter: Str) {
-  claim never uses files except [files.read, Book.save_record, restrict_if_accepted]
-
-  name = book.naming.braille_of(chapter)
-  before = book.load_record(name)
-  offer = book.look_at_offer(chapter)
-  if before.offer is none and offer is :missing { return }
-  braille = book.look_at(name)
-  restrict_if_accepted(book, name, before, braille)
-
-  // It isn't accepting when the program has cleared away its own braille.
-  if braille is :missing and before.offer is some(known) and before.is_placed(:file(known.mine)) {
-    return
-  }
-
-  // The acceptance itself is left for the chapter's return, which announces it.
-  noted = before.with_loss_noted(braille, offer)
-  record = if before.is_newly_accepted(braille) {
-    noted
-  } else {
-    noted.with_offer_followed(braille, offer)
-  }
-
-  if record != before { book.save_record(name, record) }
 }
 
 // Whether this is an offer with corrections in it, and their corrected braille isn't there.

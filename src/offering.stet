@@ -38,36 +38,6 @@ fn has_arrived(book: Book, at: Place, known: Record) -> Bool {
   known.is_placed(book.look_at(at.aside) catch io.Error { reason: :denied, .. } { return false })
 }
 
-// What a chapter's braille and offer were seen to hold, and its record in the light of that.
-pub data Seen { record: Record, braille: Found, offer: Found }
-
-pub fn take_note(book: Book, chapter: Str, before: Record) -> Seen {
-  claim if succeeds {
-    last Book.look_at(_, name) returned found
-      and name == book.naming.braille_of(chapter)
-      and result.braille == found
-      and result.record
-        == before.with_loss_noted(found, result.offer).with_offer_followed(found, result.offer)
-  }
-
-  claim never uses files except [files.read, Book.save_record, restrict_if_accepted]
-
-  name = book.naming.braille_of(chapter)
-  offer = book.look_at_offer(chapter)
-  braille = book.look_at(name)
-  restrict_if_accepted(book, name, before, braille)
-  record = before.with_loss_noted(braille, offer).with_offer_followed(braille, offer)
-  if record != before { book.save_record(name, record) }
-  Seen { record, braille, offer }
-}
-
-// An offer that's renamed to the braille's name brings its own permissions.
-fn restrict_if_accepted(book: Book, name: Str, before: Record, braille: Found) {
-  claim never uses files except [files.read, privacy.restrict]
-
-  if before.is_newly_accepted(braille) { _ = privacy.restrict(book, name, before.access) }
-}
-
 // Keeps a waiting offer as private as their braille, and returns whether that changed its mode.
 pub fn restrict_offer(book: Book, chapter: Str) -> Bool {
   claim before io.Folder.make_folders(_, name) { not book.naming.is_chapter(name) }
@@ -129,13 +99,7 @@ pub fn offer(
       and carried.0 == mine
   }
 
-  claim never uses files except [
-    files.read,
-    Book.save_record,
-    restrict_if_accepted,
-    copies.keep,
-    write_offer,
-  ]
+  claim never uses files except [files.read, Book.save_record, safeguard, copies.keep, write_offer]
 
   name = book.naming.braille_of(chapter)
   made = Made { origin, braille: digest_of(conversion) }
@@ -208,13 +172,7 @@ fn write_offer(
     record.next_offer is some(next) and tally == next.tally
   }
 
-  claim never uses files except [
-    files.read,
-    Book.save_record,
-    restrict_if_accepted,
-    swap_in,
-    tidy_offer,
-  ]
+  claim never uses files except [files.read, Book.save_record, safeguard, swap_in, tidy_offer]
 
   at = Place.of_offer(book, chapter)
   name = book.naming.braille_of(chapter)
@@ -235,79 +193,6 @@ fn write_offer(
     :made(next.tally)
   } else {
     :overtaken
-  }
-}
-
-// Gives the offer the name of the braille, which is missing, and returns the record after that.
-pub fn move_in(book: Book, chapter: Str, before: Record) -> Record {
-  // It can't replace braille that has come back.
-  claim never uses files except [
-    files.read,
-    Book.save_record,
-    set_aside,
-    privacy.restrict,
-    io.Folder.rename_new,
-    tidy_offer,
-  ]
-
-  // It only takes that name once it's as private as their braille was.
-  claim before privacy.restrict(_, _, _) { io.Folder.rename_new never called }
-  claim fails
-    or set_aside returned false
-    or tidy_offer called
-    or (last privacy.restrict(_, name, limit) returned _
-      and limit == before.access
-      and last io.Folder.rename_new(_, from, to, _, _) returned _
-      and from == name
-      and to == book.naming.braille_of(chapter))
-
-  at = Place.of_offer(book, chapter)
-  name = book.naming.braille_of(chapter)
-  if not set_aside(book, at) { return before }
-
-  // Nothing says what an offer with no record came from, so it's moved in as out of date.
-  known = if before.offer is none { before.without_placed() } else { before }
-  noted = {
-    // After a crash, this tells the offer from other braille that has taken the name.
-    offer = book.look_at(at.aside)
-    record = known.with_loss_noted(:missing, offer).with_offer_followed(:missing, offer)
-    book.save_record(name, record)
-    _ = privacy.restrict(book, at.aside, before.access)
-    book.folder.rename_new(at.aside, name)
-    record
-  } catch e {
-    tidy_offer(book, chapter) catch _ { fail e }
-    if e.reason is :exists { return book.load_record(name) }
-    fail e
-  }
-
-  accepted = noted.with_offer_accepted()
-  book.save_record(name, accepted)
-  accepted
-}
-
-// Tells of corrections that an accepted offer lacked. `was_announced` means that they've just heard
-// which ones the waiting offer lacks.
-pub fn tell_loss(book: Book, chapter: Str, was_announced: Bool) {
-  // It's said just when the record has it as untold, and only then saved as told.
-  claim every Book.load_record(_, name) returned loaded {
-    name == book.naming.braille_of(chapter)
-      and (loaded.loss is :untold) == report.say_not_carried called
-  }
-
-  claim before report.say_not_carried(_) { Book.save_record never called }
-  claim before io.Folder.make_folders(_, name) { not book.naming.is_chapter(name) }
-  claim before io.Folder.save(_, name) { not book.naming.is_chapter(name) }
-  claim never uses files except [files.read, Book.save_record]
-
-  name = book.naming.braille_of(chapter)
-  record = book.load_record(name)
-  if record.loss is :untold {
-    report.say_not_carried(name)
-    book.save_record(name, record.with_loss_event(:loss_told))
-  } else if was_announced {
-    announced = record.with_loss_event(:offer_announced)
-    if announced != record { book.save_record(name, announced) }
   }
 }
 

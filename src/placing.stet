@@ -4,7 +4,7 @@
 // file and the old are exchanged in one step, and the old is examined afterward, under a hidden
 // name where nobody else will write to it. If it isn't the program's own, it's put back.
 // If it is, but Linux can't say whether someone still has it open, it goes to retention.stet.
-part clearing, offering
+part accepting, clearing, offering
 
 import file_details
 import io
@@ -136,7 +136,7 @@ pub fn place(book: Book, chapter: Str, snapshot: [u8], origin: Origin, braille: 
     files.read,
     Book.save_record,
     copies.keep,
-    restrict_if_accepted,
+    safeguard,
     tidy,
     swap_in,
   ]
@@ -149,10 +149,7 @@ pub fn place(book: Book, chapter: Str, snapshot: [u8], origin: Origin, braille: 
   // A file that's just what the converter makes holds no correction, whoever put it there.
   if found == :file(made.braille) {
     copies.keep(book, at.braille, braille)
-
-    // It may be a plain offer that was just accepted.
-    restrict_if_accepted(book, at.braille, before, found)
-    book.save_record(at.braille, before.with_loss_noted(found, :missing).with_placed(made))
+    adopt(book, chapter, before, made)
     return :placed
   }
 
