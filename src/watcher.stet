@@ -1,4 +1,6 @@
 // The event loop. An event only says which chapter to look at, and its contents decide the rest.
+part tallies
+
 import file_watch { TreeWatch }
 import io
 import system
@@ -6,13 +8,14 @@ import tasks
 import unix
 import ./book { Book, Listing, Sight }
 import ./converter { Converter }
+import ./leftovers { Leftovers }
 import ./names
 import ./placing
 import ./records { Found, Standing }
 import ./refresh { Outcome }
 import ./report
-import ./retention
 import ./schedule { Hint, Schedule, Turn, Waiting }
+import ./strays { Strays }
 
 // Events pile up during a conversion. This many batches are read before the next one starts, so
 // that a file that never stops changing can't hold up the other chapters.
@@ -32,15 +35,13 @@ type Watcher {
   schedule: Schedule,
   next_sweep: MonotonicTime,
   last_turns: Map<Text, LastTurn> = Map(),
+  leftovers: Leftovers = Leftovers.new(),
+  strays: Strays = Strays.new(),
   // The folders that have been named as left out.
   unreadable_folders: List<Text> = [],
   linked_folders: List<Text> = [],
-  // The braille and offers that have been named as having no chapter.
-  named_leftovers: Set<Text> = Set(),
   // Offers whose mode the program has changed, until Linux reports that.
   restricted_offers: Set<Text> = Set(),
-  // Displaced files that couldn't be given a visible name. A restart tries them again.
-  stuck_strays: Set<Text> = Set(),
   // The chapters that were there or had gone at the start, and haven't finished a turn yet.
   unvisited: Set<Text> = Set(),
 }
@@ -81,102 +82,6 @@ fn Watcher.watch(edit self, edit tree: TreeWatch) {
     turn = @schedule.take_turn(Clock.monotonic()) else continue
     if @book.naming.is_chapter(turn.chapter) { @play(turn) } else { @play_left_out(turn) }
   }
-}
-
-// How the book stands. Files that hold the program's report aren't among its chapters.
-data Survey { chapters: Int = 0, behind: List<Text> = [], reports: List<Text> = [] }
-
-fn Survey.tally(self) -> Text { report.tally(@chapters, @behind.size) }
-
-// Looks afresh at every chapter, since the last saves may not have had a turn.
-fn Watcher.survey(self, listing: Listing) -> Survey {
-  var survey = Survey {}
-
-  // The listing leaves out a known chapter whose folder can no longer be read.
-  for chapter in Set.of(listing.chapters + @last_turns.keys()) {
-    if refresh.holds_report(@book, chapter) {
-      survey.reports.push(chapter)
-      continue
-    }
-
-    standing = refresh.standing(@book, @converter, chapter) catch _ { Standing.out_of_date }
-    if standing is not none { survey.chapters += 1 }
-    if standing == :out_of_date { survey.behind.push(chapter) }
-  }
-
-  survey
-}
-
-// Returns the files that a chapter has left to be embossed, if it's gone.
-fn Watcher.leftovers(self, chapter: Str) -> List<Text> {
-  if not refresh.is_gone(@book, chapter) { return [] }
-  @book.naming.outputs_of(chapter).filter(file => {
-    found = @book.folder.stat(file) catch _ { none }  // An offer's name may be too long.
-    found is some(stat) and stat.kind != :folder
-  })
-}
-
-// Returns those of every gone chapter, apart from the program's own that are yet to be cleared
-// away.
-fn Watcher.kept_leftovers(self, listing: Listing) -> List<Text> {
-  gone = Set.of(listing.absent)
-    .keys()
-    .filter(name => @book.naming.is_chapter(name) or @book.has_record(name))
-  gone.flat_map(
-    chapter => @leftovers(chapter).filter(
-      file => @named_leftovers.has(file) or (placing.is_kept(@book, chapter, file) catch _ { true })
-    )
-  )
-}
-
-// Names whatever is left after clearing a chapter away, once for as long as it's there.
-fn Watcher.name_leftovers(edit self, chapter: Str) {
-  files = @leftovers(chapter)
-  for file in @book.naming.outputs_of(chapter) {
-    if not files.has(file) {
-      @named_leftovers.swap_remove(file)
-    } else if @named_leftovers.add(file) {
-      report.say_leftover(file)
-    }
-  }
-}
-
-// Ends the first round. A chapter whose turn left it out of date has been named already.
-fn Watcher.say_tally(edit self) {
-  listing = @book.list()
-  survey = @survey(listing)
-  leftovers = @kept_leftovers(listing)
-  if is_stopping() { return }  // The survey was cut short.
-  @name_folders_left_out(listing)
-  for file in leftovers {
-    if @named_leftovers.add(file) { report.say_leftover(file) }
-  }
-
-  for chapter in survey.behind {
-    if @last_turns.get(chapter)?.outcome is not some(:out_of_date(_)) { report.say_behind(chapter) }
-  }
-
-  report.say(survey.tally())
-}
-
-// Names what isn't fit to emboss.
-fn Watcher.sign_off(edit self) {
-  claim if succeeds {
-    last Watcher.kept_leftovers returned files
-      and every file in files { report.say_leftover(file) called }
-  }
-
-  listing = @book.list()
-  @recover_strays(listing)
-  for folder in listing.unreadable_folders { report.say_unreadable(folder) }
-  for folder in listing.linked_folders { report.say_linked(folder) }
-  for file in @kept_leftovers(listing) { report.say_leftover(file) }
-
-  survey = @survey(listing)
-  for file in survey.reports { report.say_outcome(file, @book.naming, :own_report) }
-
-  for chapter in survey.behind { report.say_behind(chapter) }
-  report.say("Stopped. {survey.tally()}")
 }
 
 fn is_skipped(name: [u8], _is_folder: Bool) -> Bool {
@@ -251,16 +156,6 @@ fn Watcher.handle(edit self, change: unix.Change) {
   }
 }
 
-fn Watcher.name_if_linked(edit self, name: Str) {
-  found = @book.folder.stat(name) catch _ { return }  // The next sweep looks again.
-  if found is some(stat)
-      and @book.is_linked_folder(name, stat.kind)
-      and not @linked_folders.has(name) {
-    report.say_linked(name)
-    @linked_folders.push(name)
-  }
-}
-
 // Gives every chapter a turn, including those that may have gone.
 fn Watcher.sweep(edit self) {
   // Every chapter that's found is waiting afterward, and a save that's settling isn't hurried.
@@ -302,7 +197,7 @@ fn Watcher.sweep(edit self) {
   if not is_same { fail io.error(@book.top, :missing) }
 
   listing = @book.list()
-  @recover_strays(listing)
+  @strays.recover(@book, listing)
   @name_folders_left_out(listing)
   now = Clock.monotonic()
   for chapter in listing.absent {
@@ -317,45 +212,6 @@ fn Watcher.sweep(edit self) {
   }
 
   @next_sweep = now + sweep_period
-}
-
-// Names each folder whose chapters can't be counted, once for as long as that lasts.
-fn Watcher.name_folders_left_out(edit self, listing: Listing) {
-  for folder in listing.unreadable_folders {
-    if not @unreadable_folders.has(folder) { report.say_unreadable(folder) }
-  }
-
-  for folder in listing.linked_folders {
-    if not @linked_folders.has(folder) { report.say_linked(folder) }
-  }
-
-  @unreadable_folders = listing.unreadable_folders
-  @linked_folders = listing.linked_folders
-}
-
-// Brings out each correction that's hidden where no turn would find it.
-fn Watcher.recover_strays(edit self, listing: Listing) {
-  for stray in placing.strays(@book, listing) { @show(stray, none) }
-  for retained in listing.retained {
-    review = retention.review(@book, retained) catch _ { continue }  // The next sweep tries again.
-    if review is not :may_be_corrected { continue }
-    chapter =
-      listing.chapters.first_where(name => retained.came_from(@book.naming.braille_of(name)))
-    @show(retained.name, chapter)
-  }
-}
-
-fn Watcher.show(edit self, stray: Str, chapter: Text?) {
-  if @stuck_strays.has(stray) { return }
-  {
-    if not placing.put_back(@book, stray) { placing.show(@book, stray, chapter) }
-  } catch e {
-    if e.reason is :missing | :canceled { return }
-    @stuck_strays.add(stray)
-    report.say(
-      "Braille that may hold hand corrections can't be moved from the hidden file {stray}."
-    )
-  }
 }
 
 // Keeps a converter that failed from being run again and again. A save always tries again, so that
@@ -480,12 +336,10 @@ fn Watcher.play(edit self, turn: Turn) {
   }
 
   // If the chapter is here, or was until now, what it leaves is news again.
-  if outcome is not :gone or last is not none {
-    for file in @book.naming.outputs_of(chapter) { @named_leftovers.swap_remove(file) }
-  }
+  if outcome is not :gone or last is not none { @leftovers.forget(@book, chapter) }
 
   if outcome is :gone and (last is not none or @book.has_record(chapter)) {
-    @name_leftovers(chapter)
+    @leftovers.note_cleared(@book, chapter)
   }
 
   @tell_loss(chapter, was_announced: outcome is :out_of_date(:offer_made(_) | :offer_waiting(_)))
@@ -511,13 +365,9 @@ fn Watcher.play(edit self, turn: Turn) {
 fn Watcher.play_left_out(edit self, turn: Turn) {
   if turn.was_missing {
     _ = @clear_away(turn.chapter)
-    @name_leftovers(turn.chapter)
+    @leftovers.note_cleared(@book, turn.chapter)
     @tell_loss(turn.chapter)
   }
 
   @mark_visited(turn.chapter)
-}
-
-fn Watcher.mark_visited(edit self, chapter: Str) {
-  if @unvisited.swap_remove(chapter) and @unvisited.is_empty() { @say_tally() }
 }
