@@ -104,7 +104,7 @@ pub fn move_in(book: Book, chapter: Str, before: Record) -> Record {
       and from == name
       and to == book.naming.braille_of(chapter))
 
-  at = Place.of_offer(book, chapter)
+  at = Place.of(book, chapter, :offer)
   name = book.naming.braille_of(chapter)
   if not set_aside(book, at) { return before }
 

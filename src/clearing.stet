@@ -24,11 +24,10 @@ pub fn clear_away(book: Book, chapter: Str) -> Bool {
 
   // Only this chapter's braille and offer are touched, and they're judged by its own record.
   claim before discard(_, target, known) {
-    target.chapter == chapter
-      and last Book.load_record(_, name) returned loaded
+    last Book.load_record(_, name) returned loaded
       and name == book.naming.braille_of(chapter)
-      and ((target.braille == book.naming.offer_of(chapter) and known == loaded.for_offer())
-        or (target.braille == name
+      and ((is_offer_of(book, chapter, target) and known == loaded.for_offer())
+        or (is_braille_of(book, chapter, target)
           and last Book.look_at(_, seen) returned found
           and seen == name
           and known == loaded.confirmed(found).with_offer_followed(found, :missing)))
@@ -38,24 +37,24 @@ pub fn clear_away(book: Book, chapter: Str) -> Bool {
   claim before report.say_cleared(named) { named == chapter }
   claim report.say_cleared.calls.size == if succeeds and result { 1 } else { 0 }
   claim every discard(_, target, _) returned was_removed {
-    if target.braille == book.naming.braille_of(chapter) { succeeds and result == was_removed }
+    if target.name == book.naming.braille_of(chapter) { succeeds and result == was_removed }
   }
 
   if book.read_chapter(chapter) is not none { return false }
-  at = Place.of(book, chapter)
+  at = Place.of(book, chapter, :braille)
   take_note_while_gone(book, chapter) catch _ {}  // A full disk doesn't hold up the removal.
-  for_offer = book.load_record(at.braille).for_offer()
+  for_offer = book.load_record(at.name).for_offer()
 
   // An offer that can't be removed is no reason to leave the braille.
-  _ = discard(book, Place.of_offer(book, chapter), for_offer) catch _ { false }
-  record = book.load_record(at.braille)
-  found = book.look_at(at.braille)
+  _ = discard(book, Place.of(book, chapter, :offer), for_offer) catch _ { false }
+  record = book.load_record(at.name)
+  found = book.look_at(at.name)
   discard(book, at, record.for_judging(found))
 }
 
 // Whether this is an offer with corrections in it, and their corrected braille isn't there.
 fn is_only_copy(book: Book, at: Place) -> Bool {
-  claim if succeeds and not result and at.braille != book.naming.braille_of(at.chapter) {
+  claim if succeeds and not result and at.output is :offer {
     last Book.load_record(_, name) returned record
       and name == book.naming.braille_of(at.chapter)
       and ((every known in [record.offer, record.next_offer] {
@@ -68,28 +67,26 @@ fn is_only_copy(book: Book, at: Place) -> Bool {
           and not record.remembers(digest)))
   }
 
+  if at.output is :braille { return false }
   name = book.naming.braille_of(at.chapter)
-  if at.braille == name { return false }
   record = book.load_record(name)
   if not record.offers_corrections() { return false }
   braille = book.look_at(name)
   braille is not :file(_) or not record.is_hand_work(braille)
 }
 
-// Whether clearing away would leave this file, a gone chapter's braille or offer, as a person's
-// work.
-pub fn is_kept(book: Book, chapter: Str, file: Str) -> Bool {
+// Whether clearing away would leave a gone chapter's braille or offer, as a person's work.
+pub fn is_kept(book: Book, chapter: Str, output: Output) -> Bool {
   claim never uses files except [files.read]
 
-  name = book.naming.braille_of(chapter)
-  record = book.load_record(name)
-  if file != name {
-    return examine(book, file, record.for_offer()) is :someones
-      or is_only_copy(book, Place.of_offer(book, chapter))
+  at = Place.of(book, chapter, output)
+  record = book.load_record(book.naming.braille_of(chapter))
+  known = match output {
+    :braille => record.for_judging(book.look_at(at.name))
+    :offer => record.for_offer()
   }
 
-  found = book.look_at(name)
-  examine(book, name, record.for_judging(found)) is :someones
+  examine(book, at.name, known) is :someones or is_only_copy(book, at)
 }
 
 // Returns whether the file was removed.
@@ -98,33 +95,33 @@ fn discard(book: Book, at: Place, record: Record) -> Bool {
   claim before clear_aside(_, target, known) { target == at and known == record }
   claim before io.Folder.save(_, name) { name == untold_note }
   claim before io.Folder.rename(_, from, to) {
-    (from == at.braille and to == at.aside) or (from == untold_note and to == last_note)
+    (from == at.name and to == at.aside) or (from == untold_note and to == last_note)
   }
 
   claim if dispose returned true { succeeds and result }
   claim never uses files except [files.read, io.Folder.save, io.Folder.rename, dispose, clear_aside]
 
-  if examine(book, at.braille, record) is :someones | :missing or is_only_copy(book, at) {
+  if examine(book, at.name, record) is :someones | :missing or is_only_copy(book, at) {
     return false
   }
 
   // The note is only for a crash, so a full disk doesn't hold up the removal.
-  book.folder.save(untold_note, at.braille, mode: 0o600) catch _ {}
+  book.folder.save(untold_note, at.name, mode: 0o600) catch _ {}
   was_removed = (set_aside(book, at) and dispose(book, at, record)) catch e {
     // It may only have been the sync after the removal that failed.
     e.reason is not :missing
       and not book.folder.exists(at.aside)
-      and not book.folder.exists(at.braille)
+      and not book.folder.exists(at.name)
   }
 
-  if was_removed { tell_removed(book, at) } else { clear_aside(book, at, record) }
+  if was_removed { tell_removed(at) } else { clear_aside(book, at, record) }
   book.folder.rename(untold_note, last_note) catch _ {}
   was_removed
 }
 
 // An offer's removal needs no line.
-fn tell_removed(book: Book, at: Place) {
-  if at.braille == book.naming.braille_of(at.chapter) { report.say_cleared(at.chapter) }
+fn tell_removed(at: Place) {
+  if at.output is :braille { report.say_cleared(at.chapter) }
 }
 
 spec fn was_found_gone(chapter: Str) -> Bool {
@@ -187,8 +184,8 @@ fn noted_place(book: Book, note: Str) -> Place? {
   }
 
   chapter = try book.naming.source_of(file)
-  at = Place.of(book, chapter)
-  if at.braille == file { at } else { Place.of_offer(book, chapter) }
+  at = Place.of(book, chapter, :braille)
+  if at.name == file { at } else { Place.of(book, chapter, :offer) }
 }
 
 // Gives a stray its own name again if it was set aside to be removed. Returns whether it did.
@@ -197,8 +194,8 @@ pub fn put_back(book: Book, stray: Str) -> Bool {
   claim never uses files except [files.read, io.Folder.rename_new]
 
   at = noted_place(book, untold_note) else noted_place(book, last_note) else return false
-  if at.aside != stray or book.folder.exists(at.braille) { return false }
-  book.folder.rename_new(at.aside, at.braille)
+  if at.aside != stray or book.folder.exists(at.name) { return false }
+  book.folder.rename_new(at.aside, at.name)
   true
 }
 
@@ -210,8 +207,8 @@ pub fn resume_clearing(book: Book) {
   at = noted_place(book, untold_note) else return
   if book.folder.exists(at.aside) {
     _ = put_back(book, at.aside)
-  } else if not book.folder.exists(at.braille) and book.read_chapter(at.chapter) is none {
-    tell_removed(book, at)
+  } else if not book.folder.exists(at.name) and book.read_chapter(at.chapter) is none {
+    tell_removed(at)
   }
 
   book.folder.rename(untold_note, last_note)

@@ -1,6 +1,7 @@
 // A leftover is braille, or an offer, that stays under a gone chapter's name. It would still be
 // embossed, so the transcriber hears of it.
 import ./book { Book, Listing }
+import ./names { Output }
 import ./placing
 import ./refresh
 import ./report
@@ -17,14 +18,15 @@ pub fn Leftovers.add(edit self, file: Str) {
 
 // Makes whatever this chapter leaves from now on news again.
 pub fn Leftovers.forget(edit self, book: Book, chapter: Str) {
-  for file in book.naming.outputs_of(chapter) { @staying.swap_remove(file) }
+  for output in Output.all { @staying.swap_remove(book.naming.name_of(chapter, output)) }
 }
 
 // Notes what's left of a chapter that has just been cleared away.
 pub fn Leftovers.note_cleared(edit self, book: Book, chapter: Str) {
-  files = left_by(book, chapter)
-  for file in book.naming.outputs_of(chapter) {
-    if files.has(file) { @add(file) } else { @staying.swap_remove(file) }
+  left = left_by(book, chapter)
+  for output in Output.all {
+    file = book.naming.name_of(chapter, output)
+    if left.has(output) { @add(file) } else { @staying.swap_remove(file) }
   }
 }
 
@@ -34,17 +36,19 @@ pub fn Leftovers.find(self, book: Book, listing: Listing) -> List<Text> {
   gone = Set.of(listing.absent)
     .keys()
     .filter(name => book.naming.is_chapter(name) or book.has_record(name))
-  gone.flat_map(
-    chapter => left_by(book, chapter)
-      .filter(file => @staying.has(file) or (placing.is_kept(book, chapter, file) catch _ { true }))
-  )
+  gone.flat_map(chapter => left_by(book, chapter).filter_map(output => {
+    file = book.naming.name_of(chapter, output)
+    stays = @staying.has(file) or (placing.is_kept(book, chapter, output) catch _ { true })
+    if stays { file } else { none }
+  }))
 }
 
-// Returns the files that a chapter has left to be embossed, if it's gone.
-fn left_by(book: Book, chapter: Str) -> List<Text> {
+// Returns what a chapter has left to be embossed, if it's gone.
+fn left_by(book: Book, chapter: Str) -> List<Output> {
   if not refresh.is_gone(book, chapter) { return [] }
-  book.naming.outputs_of(chapter).filter(file => {
-    found = book.folder.stat(file) catch _ { none }  // An offer's name may be too long.
+  Output.all.filter(output => {
+    // An offer's name may be too long.
+    found = book.folder.stat(book.naming.name_of(chapter, output)) catch _ { none }
     found is some(stat) and stat.kind != :folder
   })
 }

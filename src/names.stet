@@ -76,9 +76,16 @@ pub fn Naming.offer_of(self, chapter: Str) -> Text {
   @braille_of("{chapter}{offer_mark}")
 }
 
-// Returns the names under which a chapter would be embossed.
-pub fn Naming.outputs_of(self, chapter: Str) -> List<Text> {
-  [@braille_of(chapter), @offer_of(chapter)]
+// The two files that may be embossed for a chapter.
+pub type Output = braille | offer
+
+pub fn Naming.name_of(self, chapter: Str, output: Output) -> Text {
+  claim not @is_chapter(result)
+
+  match output {
+    :braille => @braille_of(chapter)
+    :offer => @offer_of(chapter)
+  }
 }
 
 // Returns the file that this would be the braille or the offer of, whatever that file's type.

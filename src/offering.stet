@@ -2,17 +2,13 @@
 // corrections. A person may change the offer too, so it's swapped in and examined as braille is.
 part of placing
 
-fn Place.of_offer(book: Book, chapter: Str) -> Place {
-  Place.for_file(chapter, book.naming.offer_of(chapter))
-}
-
 // Finishes or undoes whatever was left behind of an offer, even in a crash.
 pub fn tidy_offer(book: Book, chapter: Str) {
   // A displaced offer is judged by what this chapter's record says was written.
   claim before clear_aside(_, target, known) {
     last Book.load_record(_, name) returned loaded
       and name == book.naming.braille_of(chapter)
-      and target.braille == book.naming.offer_of(chapter)
+      and is_offer_of(book, chapter, target)
       and every made in [known.placed, known.pending] {
         made == loaded.for_offer().placed or made == loaded.for_offer().pending
       }
@@ -20,7 +16,7 @@ pub fn tidy_offer(book: Book, chapter: Str) {
 
   claim never uses files except [files.read, remove_draft, clear_aside]
 
-  at = Place.of_offer(book, chapter)
+  at = Place.of(book, chapter, :offer)
   if book.folder.exists(at.aside) {
     known = book.load_record(book.naming.braille_of(chapter)).for_offer()
 
@@ -159,8 +155,7 @@ fn write_offer(
 ) -> Offering {
   // It never goes to the braille's name, and is on record before it can reach its own.
   claim before swap_in(_, target, source, written, known) {
-    target.chapter == chapter
-      and target.braille == book.naming.offer_of(chapter)
+    is_offer_of(book, chapter, target)
       and source == snapshot
       and written == contents
       and known == record.for_offer()
@@ -174,10 +169,10 @@ fn write_offer(
 
   claim never uses files except [files.read, Book.save_record, safeguard, swap_in, tidy_offer]
 
-  at = Place.of_offer(book, chapter)
+  at = Place.of(book, chapter, :offer)
   name = book.naming.braille_of(chapter)
   next = record.next_offer else panic("there's an offer to write")
-  if book.folder.is_open_for_writing(at.braille) == true { return :in_use }
+  if book.folder.is_open_for_writing(at.name) == true { return :in_use }
 
   book.save_record(name, record)
   swap_in(book, at, snapshot, contents, record.for_offer()) catch e {
@@ -229,7 +224,7 @@ pub fn withdraw(book: Book, chapter: Str) {
     show,
   ]
 
-  at = Place.of_offer(book, chapter)
+  at = Place.of(book, chapter, :offer)
   name = book.naming.braille_of(chapter)
   record = book.load_record(name)
   if book.look_at_offer(chapter) is :file(_) and set_aside(book, at) {
@@ -248,7 +243,7 @@ pub fn withdraw(book: Book, chapter: Str) {
 // `tidy_offer` puts it back.
 fn set_aside(book: Book, at: Place) -> Bool {
   claim before io.Folder.rename(_, from, to, _, _) {
-    from == at.braille
+    from == at.name
       and to == at.aside
       and last io.Folder.exists(_, name) returned false
       and name == to
@@ -259,6 +254,6 @@ fn set_aside(book: Book, at: Place) -> Bool {
   if book.folder.exists(at.aside) { fail book.folder.error(at.aside, :exists) }
 
   // On NFS, `rename_new` would lose an offer that's saved as it moves.
-  book.folder.rename(at.braille, at.aside) catch io.Error { reason: :missing, .. } { return false }
+  book.folder.rename(at.name, at.aside) catch io.Error { reason: :missing, .. } { return false }
   true
 }

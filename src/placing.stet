@@ -11,7 +11,7 @@ import io
 import ./book { Book, Listing, key_of, records_folder, spares_chapters }
 import ./carrying
 import ./copies
-import ./names
+import ./names { Output }
 import ./privacy
 import ./records { Access, Digest, Found, Made, Offer, Origin, Record, Tally, digest_of }
 import ./report
@@ -21,27 +21,34 @@ import ./retention
 // on one disk.
 type Place {
   chapter: Text,
-  braille: Text,
-  // New braille as it's being written. It may be half a file, and can always be removed.
+  output: Output,
+  name: Text,
+  // The new file as it's being written. It may be half a file, and can always be removed.
   draft: Text,
-  // Whole new braille before the exchange, and whatever it displaced afterward.
+  // The whole new file before the exchange, and whatever it displaced afterward.
   aside: Text,
 }
   claim @draft != @aside
   claim names.is_hidden(@draft) and names.is_hidden(@aside)
 
-fn Place.of(book: Book, chapter: Str) -> Place {
-  Place.for_file(chapter, book.naming.braille_of(chapter))
-}
-
-fn Place.for_file(chapter: Str, braille: Str) -> Place {
-  stem = "fresh-braille-{key_of(braille)}"
+fn Place.of(book: Book, chapter: Str, output: Output) -> Place {
+  name = book.naming.name_of(chapter, output)
+  stem = "fresh-braille-{key_of(name)}"
   Place {
     chapter,
-    braille,
+    output,
+    name,
     draft: names.hidden_beside(chapter, "{stem}.draft"),
     aside: names.hidden_beside(chapter, "{stem}.aside"),
   }
+}
+
+spec fn is_braille_of(book: Book, chapter: Str, at: Place) -> Bool {
+  at.chapter == chapter and at.output is :braille and at.name == book.naming.braille_of(chapter)
+}
+
+spec fn is_offer_of(book: Book, chapter: Str, at: Place) -> Bool {
+  at.chapter == chapter and at.output is :offer and at.name == book.naming.offer_of(chapter)
 }
 
 pub type Placement =
@@ -57,7 +64,7 @@ pub fn tidy(book: Book, chapter: Str) -> Record {
   claim before clear_aside(_, target, known) {
     last Book.load_record(_, name) returned loaded
       and name == book.naming.braille_of(chapter)
-      and target.braille == name
+      and is_braille_of(book, chapter, target)
       and known == loaded
   }
 
@@ -79,30 +86,27 @@ pub fn tidy(book: Book, chapter: Str) -> Record {
 
   claim never uses files except [files.read, Book.save_record, remove_draft, clear_aside]
 
-  at = Place.of(book, chapter)
-  record = book.load_record(at.braille)
+  at = Place.of(book, chapter, :braille)
+  record = book.load_record(at.name)
   remove_draft(book, at)
   clear_aside(book, at, record)
   if record.pending is none { return record }
 
-  confirmed = record.confirmed(book.look_at(at.braille))
-  book.save_record(at.braille, confirmed)
+  confirmed = record.confirmed(book.look_at(at.name))
+  book.save_record(at.name, confirmed)
   confirmed
 }
 
 // Makes `braille`, which was converted from `snapshot`, the chapter's braille file.
 pub fn place(book: Book, chapter: Str, snapshot: [u8], origin: Origin, braille: [u8]) -> Placement {
   claim before swap_in(_, target, source, contents, _) {
-    target.chapter == chapter
-      and target.braille == book.naming.braille_of(chapter)
-      and source == snapshot
-      and contents == braille
+    is_braille_of(book, chapter, target) and source == snapshot and contents == braille
   }
 
   // The new braille and its origin are on record before it can reach its name.
   claim before swap_in(_, target, _, _, known) {
     last Book.save_record(_, name, saved) returned _
-      and name == target.braille
+      and name == target.name
       and saved == known
       and known.pending == Made { origin, braille: digest_of(braille) }
   }
@@ -141,14 +145,14 @@ pub fn place(book: Book, chapter: Str, snapshot: [u8], origin: Origin, braille: 
     swap_in,
   ]
 
-  at = Place.of(book, chapter)
+  at = Place.of(book, chapter, :braille)
   made = Made { origin, braille: digest_of(braille) }
   before = tidy(book, chapter)
-  found = book.look_at(at.braille)
+  found = book.look_at(at.name)
 
   // A file that's just what the converter makes holds no correction, whoever put it there.
   if found == :file(made.braille) {
-    copies.keep(book, at.braille, braille)
+    copies.keep(book, at.name, braille)
     adopt(book, chapter, before, made)
     return :placed
   }
@@ -157,11 +161,11 @@ pub fn place(book: Book, chapter: Str, snapshot: [u8], origin: Origin, braille: 
   if found is :missing and book.look_at_offer(chapter) is :file(_) { return :overtaken }
   if before.is_earlier(found) { return :restored }
   if not before.may_replace(found) { return :blocked }
-  if book.folder.is_open_for_writing(at.braille) == true { return :in_use }
+  if book.folder.is_open_for_writing(at.name) == true { return :in_use }
 
   record = Record { ..before, pending: made }
-  copies.keep(book, at.braille, braille)
-  book.save_record(at.braille, record)
+  copies.keep(book, at.name, braille)
+  book.save_record(at.name, record)
   swap_in(book, at, snapshot, braille, record) catch e {
     // If this fails too, the next look at the chapter tries again.
     _ = tidy(book, chapter) catch _ { fail e }
@@ -169,7 +173,7 @@ pub fn place(book: Book, chapter: Str, snapshot: [u8], origin: Origin, braille: 
     if e.reason is not :missing | :exists { fail e }
   }
 
-  if tidy(book, chapter).placed == made and book.look_at(at.braille) == :file(made.braille) {
+  if tidy(book, chapter).placed == made and book.look_at(at.name) == :file(made.braille) {
     :placed
   } else {
     :overtaken
@@ -204,7 +208,7 @@ fn swap_in(book: Book, at: Place, snapshot: [u8], braille: [u8], record: Record)
   claim before io.Folder.stage(mode: given) {
     last privacy.first_mode(_, name) returned some(allowed)
       and name == at.chapter
-      and given == if at.braille == book.naming.braille_of(at.chapter) { allowed } else { 0o600 }
+      and given == if at.output is :braille { allowed } else { 0o600 }
   }
 
   // What's exchanged for the braille file is that draft.
@@ -213,14 +217,14 @@ fn swap_in(book: Book, at: Place, snapshot: [u8], braille: [u8], record: Record)
       and drafted == at.draft
       and moved == from
       and from == at.aside
-      and to == at.braille
+      and to == at.name
   }
 
   // On NFS `rename_new` links and then removes, which loses a save of `from` between the two. So it
   // only moves hidden files, and the braille file leaves by a plain rename, to a name just vacated.
   claim before io.Folder.rename_new(_, from, _, _, _) { from == at.draft or from == at.aside }
   claim before io.Folder.rename(_, from, to, _, _) {
-    from == at.braille
+    from == at.name
       and to == at.aside
       and last io.Folder.rename_new(_, vacated, _, _, _) returned _
       and vacated == to
@@ -242,14 +246,14 @@ fn swap_in(book: Book, at: Place, snapshot: [u8], braille: [u8], record: Record)
 
   folder = book.folder
   mode = privacy.first_mode(book, at.chapter) else return
-  is_first = not folder.exists(at.braille)
+  is_first = not folder.exists(at.name)
 
   // The mode mustn't come from another file that has taken the chapter's name.
   if is_first and not book.still_matches(at.chapter, snapshot) { return }
 
   // An offer takes its permissions from the chapter's braille too, and is private if that has gone.
   model = book.naming.braille_of(at.chapter)
-  folder.stage(model, braille, at: at.draft, mode: if at.braille == model { mode } else { 0o600 })
+  folder.stage(model, braille, at: at.draft, mode: if at.output is :braille { mode } else { 0o600 })
 
   // The draft has the old braille's permissions, if there is any. Unless it can be read, it would
   // pass for a correction.
@@ -257,16 +261,16 @@ fn swap_in(book: Book, at: Place, snapshot: [u8], braille: [u8], record: Record)
   folder.rename_new(at.draft, at.aside)
 
   // The slow writes are done, so these checks come as late as they can.
-  found = book.look_at(at.braille)
+  found = book.look_at(at.name)
   if is_first != (found is :missing) { return }  // The draft may have the wrong permissions.
   if not record.may_replace(found) or not book.still_matches(at.chapter, snapshot) { return }
-  if found is :missing { return folder.rename_new(at.aside, at.braille) }
-  if folder.swap(at.aside, at.braille) { return }
+  if found is :missing { return folder.rename_new(at.aside, at.name) }
+  if folder.swap(at.aside, at.name) { return }
 
   // This disk can't exchange two files, so the name is empty while the old one is examined.
   folder.rename_new(at.aside, at.draft)
-  folder.rename(at.braille, at.aside)
-  if examine(book, at.aside, record) is not :someones { folder.rename_new(at.draft, at.braille) }
+  folder.rename(at.name, at.aside)
+  if examine(book, at.aside, record) is not :someones { folder.rename_new(at.draft, at.name) }
 }
 
 type Verdict =
@@ -333,7 +337,7 @@ fn clear_aside(book: Book, at: Place, record: Record) {
 
   folder = book.folder
   while folder.exists(at.aside) {
-    is_vacant = not folder.exists(at.braille)
+    is_vacant = not folder.exists(at.name)
     verdict = examine(book, at.aside, record)
     is_last_good =
       is_vacant and verdict is not :someones and record.is_placed(book.look_at(at.aside))
@@ -347,10 +351,10 @@ fn clear_aside(book: Book, at: Place, record: Record) {
       }
     }
 
-    if is_vacant { return folder.rename_new(at.aside, at.braille) }
+    if is_vacant { return folder.rename_new(at.aside, at.name) }
 
     // After this exchange the loop examines what came out, which may have been corrected too.
-    if examine(book, at.braille, record) is :someones or not folder.swap(at.aside, at.braille) {
+    if examine(book, at.name, record) is :someones or not folder.swap(at.aside, at.name) {
       return show(book, at.aside, at.chapter)
     }
   }
@@ -360,8 +364,7 @@ fn clear_aside(book: Book, at: Place, record: Record) {
 pub fn strays(book: Book, listing: Listing) -> List<Text> {
   listing.asides.filter(
     aside => not listing.chapters.any(
-      chapter => Place.of(book, chapter).aside == aside
-        or Place.of_offer(book, chapter).aside == aside
+      chapter => Output.all.any(output => Place.of(book, chapter, output).aside == aside)
     )
   )
 }

@@ -31,7 +31,7 @@ fn is_tidy() -> Bool {
 }
 
 fn leave_aside(text: Str) {
-  open_book().folder.save(Place.of(open_book(), "a.txt").aside, text)
+  open_book().folder.save(Place.of(open_book(), "a.txt", :braille).aside, text)
 }
 
 test "new braille replaces the program's own, and keeps its permissions" {
@@ -78,7 +78,7 @@ test "a correction that a crash left aside is put back" {
   if each(true, false) { io.remove("book/a.txt.brf") }
   leave_aside("by hand")
   if each(true, false) {
-    file_details.chmod("book/{Place.of(open_book(), "a.txt").aside}", 0)
+    file_details.chmod("book/{Place.of(open_book(), "a.txt", :braille).aside}", 0)
   }
 
   _ = tidy(open_book(), "a.txt")
@@ -105,7 +105,7 @@ test "a second correction is shown even if its chapter's name leaves no room for
   chapter = "{"a".repeat(244)}.txt"
   book = open_book()
   book.folder.save("{chapter}.brf", "newest")
-  book.folder.save(Place.of(book, chapter).aside, "by hand")
+  book.folder.save(Place.of(book, chapter, :braille).aside, "by hand")
   _ = tidy(book, chapter)
   expect io.read_text("book/recovered-1.brf") == "by hand"
   expect book.folder.read_text("{chapter}.brf") == "newest"
