@@ -26,11 +26,12 @@ pub fn clear_away(book: Book, chapter: Str) -> Bool {
   claim before discard(_, target, known) {
     last Book.load_record(_, name) returned loaded
       and name == book.naming.braille_of(chapter)
-      and ((is_offer_of(book, chapter, target) and known == loaded.for_offer())
+      and ((is_offer_of(book, chapter, target) and known == loaded.written_offer())
         or (is_braille_of(book, chapter, target)
           and last Book.look_at(_, seen) returned found
           and seen == name
-          and known == loaded.confirmed(found).with_offer_followed(found, :missing)))
+          and known
+            == loaded.confirmed(found).with_offer_followed(found, :missing).written_braille()))
   }
 
   // The chapter is named once if its braille was removed, and otherwise not at all.
@@ -43,13 +44,13 @@ pub fn clear_away(book: Book, chapter: Str) -> Bool {
   if book.read_chapter(chapter) is not none { return false }
   at = Place.of(book, chapter, :braille)
   take_note_while_gone(book, chapter) catch _ {}  // A full disk doesn't hold up the removal.
-  for_offer = book.load_record(at.name).for_offer()
+  own_offer = book.load_record(at.name).written_offer()
 
   // An offer that can't be removed is no reason to leave the braille.
-  _ = discard(book, Place.of(book, chapter, :offer), for_offer) catch _ { false }
+  _ = discard(book, Place.of(book, chapter, :offer), own_offer) catch _ { false }
   record = book.load_record(at.name)
   found = book.look_at(at.name)
-  discard(book, at, record.for_judging(found))
+  discard(book, at, record.for_judging(found).written_braille())
 }
 
 // Whether this is an offer with corrections in it, and their corrected braille isn't there.
@@ -81,18 +82,21 @@ pub fn is_kept(book: Book, chapter: Str, output: Output) -> Bool {
 
   at = Place.of(book, chapter, output)
   record = book.load_record(book.naming.braille_of(chapter))
-  known = match output {
-    :braille => record.for_judging(book.look_at(at.name))
-    :offer => record.for_offer()
+  own = match output {
+    :braille => record.for_judging(book.look_at(at.name)).written_braille()
+    :offer => record.written_offer()
   }
 
-  examine(book, at.name, known) is :someones or is_only_copy(book, at)
+  examine(book, at.name, own) is :someones or is_only_copy(book, at)
 }
 
 // Returns whether the file was removed.
-fn discard(book: Book, at: Place, record: Record) -> Bool {
-  claim before dispose(_, target, known) { target == at and known == record }
-  claim before clear_aside(_, target, known) { target == at and known == record }
+fn discard(book: Book, at: Place, own: Written) -> Bool {
+  claim before dispose(_, target, known) { target == at and known == own }
+  claim before clear_aside(_, target, known, restored) {
+    target == at and known == own and restored == own.current
+  }
+
   claim before io.Folder.save(_, name) { name == untold_note }
   claim before io.Folder.rename(_, from, to) {
     (from == at.name and to == at.aside) or (from == untold_note and to == last_note)
@@ -101,20 +105,18 @@ fn discard(book: Book, at: Place, record: Record) -> Bool {
   claim if dispose returned true { succeeds and result }
   claim never uses files except [files.read, io.Folder.save, io.Folder.rename, dispose, clear_aside]
 
-  if examine(book, at.name, record) is :someones | :missing or is_only_copy(book, at) {
-    return false
-  }
+  if examine(book, at.name, own) is :someones | :missing or is_only_copy(book, at) { return false }
 
   // The note is only for a crash, so a full disk doesn't hold up the removal.
   book.folder.save(untold_note, at.name, mode: 0o600) catch _ {}
-  was_removed = (set_aside(book, at) and dispose(book, at, record)) catch e {
+  was_removed = (set_aside(book, at) and dispose(book, at, own)) catch e {
     // It may only have been the sync after the removal that failed.
     e.reason is not :missing
       and not book.folder.exists(at.aside)
       and not book.folder.exists(at.name)
   }
 
-  if was_removed { tell_removed(at) } else { clear_aside(book, at, record) }
+  if was_removed { tell_removed(at) } else { clear_aside(book, at, own, last_good: own.current) }
   book.folder.rename(untold_note, last_note) catch _ {}
   was_removed
 }
@@ -134,13 +136,13 @@ spec fn was_found_spare(at: Place) -> Bool {
 
 // Gets rid of the file that's aside, unless meanwhile it was corrected, became the only copy of
 // their corrections, or its chapter came back.
-fn dispose(book: Book, at: Place, record: Record) -> Bool {
+fn dispose(book: Book, at: Place, own: Written) -> Bool {
   // It's only destroyed just after it was found to be the program's own, and not open.
   claim before io.Folder.remove(_, removed, _) {
     removed == at.aside
       and last examine(_, name, known) returned :disposable
       and name == removed
-      and known == record
+      and known == own
       and last io.Folder.is_open_for_writing(_, asked) returned is_open
       and asked == removed
       and is_open == false
@@ -149,7 +151,7 @@ fn dispose(book: Book, at: Place, record: Record) -> Bool {
   claim before retention.retain(_, displaced, _, digest) {
     last examine(_, name, known) returned verdict
       and name == displaced
-      and known == record
+      and known == own
       and verdict == :perhaps_open(digest)
   }
 
@@ -164,7 +166,7 @@ fn dispose(book: Book, at: Place, record: Record) -> Bool {
   claim never uses files except [files.read, io.Folder.remove, retention.retain]
 
   if is_only_copy(book, at) { return false }
-  verdict = examine(book, at.aside, record)
+  verdict = examine(book, at.aside, own)
   if book.read_chapter(at.chapter) is not none { return false }
   match verdict {
     :disposable => book.folder.remove(at.aside)

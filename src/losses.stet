@@ -63,7 +63,7 @@ pub fn Record.with_loss_noted(self, braille: Found, offer_file: Found) -> Record
 fn Record.loss_event(self, braille: Found, offer_file: Found) -> LossEvent? {
   if @is_newly_accepted(braille) or (braille is :missing and offer_file is :file(_)) {
     taken = if braille is :missing { offer_file } else { braille }
-    offer = if is_match(as_written(@next_offer), taken) { @next_offer } else { @offer }
+    offer = if taken.holds(@next_offer?.written) { @next_offer } else { @offer }
     is_behind = offer is some(known) and known.mine != known.basis and taken != :file(known.mine)
     return if is_behind { :accepted_behind } else { :accepted_in_step }
   }

@@ -1,22 +1,17 @@
 // How a record follows an offer, from just before it's written until it's accepted or superseded.
 part of records
 
-// Returns a record of the offer's file, by which only what the program wrote there may be replaced.
-pub fn Record.for_offer(self) -> Record {
+pub fn Record.written_offer(self) -> Written {
   claim every digest: Digest {
     result.may_replace(:file(digest))
       == (@offer?.written == digest or @next_offer?.written == digest)
   }
 
-  Record { placed: as_written(@offer), pending: as_written(@next_offer) }
+  Written { current: @offer?.written, next: @next_offer?.written }
 }
 
 pub fn Record.offers_corrections(self) -> Bool {
   [@offer, @next_offer].any(offer => offer is some(known) and known.written != known.made.braille)
-}
-
-fn as_written(offer: Offer?) -> Made? {
-  offer.map(known => Made { origin: known.made.origin, braille: known.written })
 }
 
 // Returns the record for just before this offer is written, beside braille that has this access.
@@ -57,7 +52,7 @@ pub fn Record.with_offer_accepted(self) -> Record {
     [offer.basis, offer.mine].filter(digest => digest != offer.seen and digest != offer.written)
   Record {
     ..record,
-    accepted: with_newest(record.accepted, Made { ..offer.made, braille: offer.seen }),
+    accepted: with_newest(record.accepted, offer.seen),
     superseded: with_superseded(others, replaced),
   }
 }
@@ -102,7 +97,7 @@ pub fn Record.with_offer_followed(self, braille: Found, offer_file: Found) -> Re
 fn Record.with_next_offer_settled(take self, braille: Found, offer_file: Found) -> Record {
   next = @next_offer else return self
   if offer_file != :file(next.written) and braille != :file(next.written) {
-    unconfirmed = with_newest(@unconfirmed, as_written(next))
+    unconfirmed = with_newest(@unconfirmed, next.written)
     return Record { ..self, next_offer: none, unconfirmed }
   }
 

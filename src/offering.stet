@@ -5,33 +5,33 @@ part of placing
 // Finishes or undoes whatever was left behind of an offer, even in a crash.
 pub fn tidy_offer(book: Book, chapter: Str) {
   // A displaced offer is judged by what this chapter's record says was written.
-  claim before clear_aside(_, target, known) {
+  claim before clear_aside(_, target, known, restored) {
     last Book.load_record(_, name) returned loaded
       and name == book.naming.braille_of(chapter)
       and is_offer_of(book, chapter, target)
-      and every made in [known.placed, known.pending] {
-        made == loaded.for_offer().placed or made == loaded.for_offer().pending
-      }
+      and known == loaded.written_offer()
+      and (restored == known.current or restored == known.next)
   }
 
   claim never uses files except [files.read, remove_draft, clear_aside]
 
   at = Place.of(book, chapter, :offer)
   if book.folder.exists(at.aside) {
-    known = book.load_record(book.naming.braille_of(chapter)).for_offer()
+    own = book.load_record(book.naming.braille_of(chapter)).written_offer()
 
     // The new offer may be accepted as soon as it arrives, and the old one isn't then put back.
-    arrived = Record { placed: known.pending, pending: known.placed }
-    clear_aside(book, at, if has_arrived(book, at, known) { arrived } else { known })
+    last_good = if has_arrived(book, at, own) { own.next } else { own.current }
+    clear_aside(book, at, own, last_good)
   }
 
   remove_draft(book, at)
 }
 
 // Whether the old offer has been displaced by the next, which is then neither aside nor a draft.
-fn has_arrived(book: Book, at: Place, known: Record) -> Bool {
-  if known.pending is none or book.folder.exists(at.draft) { return false }
-  known.is_placed(book.look_at(at.aside) catch io.Error { reason: :denied, .. } { return false })
+fn has_arrived(book: Book, at: Place, own: Written) -> Bool {
+  if own.next is none or book.folder.exists(at.draft) { return false }
+  displaced = book.look_at(at.aside) catch io.Error { reason: :denied, .. } { return false }
+  displaced.holds(own.current)
 }
 
 // Keeps a waiting offer as private as their braille, and returns whether that changed its mode.
@@ -120,7 +120,7 @@ pub fn offer(
 
   // With no record, a file that's just what would be offered holds no change.
   is_adopted = seen.record.offer is none and seen.offer == :file(written)
-  if not is_adopted and not seen.record.for_offer().may_replace(seen.offer) {
+  if not is_adopted and not seen.record.written_offer().may_replace(seen.offer) {
     return :lacking(basis)
   }
 
@@ -158,7 +158,7 @@ fn write_offer(
     is_offer_of(book, chapter, target)
       and source == snapshot
       and written == contents
-      and known == record.for_offer()
+      and known == record.written_offer()
       and last Book.save_record(_, _, saved) returned _
       and saved == record
   }
@@ -175,7 +175,7 @@ fn write_offer(
   if book.folder.is_open_for_writing(at.name) == true { return :in_use }
 
   book.save_record(name, record)
-  swap_in(book, at, snapshot, contents, record.for_offer()) catch e {
+  swap_in(book, at, snapshot, contents, record.written_offer()) catch e {
     // If this fails too, the next look at the chapter tries again.
     tidy_offer(book, chapter) catch _ { fail e }
     if e.reason is :busy { return :in_use }
@@ -201,7 +201,7 @@ pub fn withdraw(book: Book, chapter: Str) {
       and names.is_hidden(removed)
       and last Book.load_record(_, key) returned loaded
       and key == book.naming.braille_of(chapter)
-      and known == loaded.for_offer()
+      and known == loaded.written_offer()
       and last io.Folder.is_open_for_writing(_, asked) returned is_open
       and asked == removed
       and is_open == false
@@ -212,7 +212,7 @@ pub fn withdraw(book: Book, chapter: Str) {
       and name == displaced
       and verdict == :perhaps_open(digest)
       and last Book.load_record returned loaded
-      and known == loaded.for_offer()
+      and known == loaded.written_offer()
   }
 
   claim never uses files except [
@@ -228,7 +228,7 @@ pub fn withdraw(book: Book, chapter: Str) {
   name = book.naming.braille_of(chapter)
   record = book.load_record(name)
   if book.look_at_offer(chapter) is :file(_) and set_aside(book, at) {
-    match examine(book, at.aside, record.for_offer()) {
+    match examine(book, at.aside, record.written_offer()) {
       :disposable => book.folder.remove(at.aside)
       :perhaps_open(digest) => retention.retain(book, at.aside, name, digest)
       :someones => show(book, at.aside, chapter)

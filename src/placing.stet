@@ -13,7 +13,7 @@ import ./carrying
 import ./copies
 import ./names { Output }
 import ./privacy
-import ./records { Access, Digest, Found, Made, Offer, Origin, Record, Tally, digest_of }
+import ./records { Access, Digest, Found, Made, Offer, Origin, Record, Tally, Written, digest_of }
 import ./report
 import ./retention
 
@@ -61,11 +61,12 @@ pub type Placement =
 // Finishes or undoes whatever `place` left behind, even in a crash, and returns the settled record.
 pub fn tidy(book: Book, chapter: Str) -> Record {
   // A displaced file is judged by this braille file's own record.
-  claim before clear_aside(_, target, known) {
+  claim before clear_aside(_, target, known, restored) {
     last Book.load_record(_, name) returned loaded
       and name == book.naming.braille_of(chapter)
       and is_braille_of(book, chapter, target)
-      and known == loaded
+      and known == loaded.written_braille()
+      and restored == loaded.placed?.braille
   }
 
   // The record is only settled, by what that braille file was just seen to hold.
@@ -89,7 +90,7 @@ pub fn tidy(book: Book, chapter: Str) -> Record {
   at = Place.of(book, chapter, :braille)
   record = book.load_record(at.name)
   remove_draft(book, at)
-  clear_aside(book, at, record)
+  clear_aside(book, at, record.written_braille(), last_good: record.placed?.braille)
   if record.pending is none { return record }
 
   confirmed = record.confirmed(book.look_at(at.name))
@@ -107,8 +108,8 @@ pub fn place(book: Book, chapter: Str, snapshot: [u8], origin: Origin, braille: 
   claim before swap_in(_, target, _, _, known) {
     last Book.save_record(_, name, saved) returned _
       and name == target.name
-      and saved == known
-      and known.pending == Made { origin, braille: digest_of(braille) }
+      and known == saved.written_braille()
+      and saved.pending == Made { origin, braille: digest_of(braille) }
   }
 
   // A record only ever gains this braille, from this origin.
@@ -166,7 +167,7 @@ pub fn place(book: Book, chapter: Str, snapshot: [u8], origin: Origin, braille: 
   record = Record { ..before, pending: made }
   copies.keep(book, at.name, braille)
   book.save_record(at.name, record)
-  swap_in(book, at, snapshot, braille, record) catch e {
+  swap_in(book, at, snapshot, braille, record.written_braille()) catch e {
     // If this fails too, the next look at the chapter tries again.
     _ = tidy(book, chapter) catch _ { fail e }
     if e.reason is :busy { return :in_use }
@@ -180,26 +181,27 @@ pub fn place(book: Book, chapter: Str, snapshot: [u8], origin: Origin, braille: 
   }
 }
 
-// Leaves what it displaces, or else the unused new braille, for `tidy`.
-fn swap_in(book: Book, at: Place, snapshot: [u8], braille: [u8], record: Record) {
+// Puts `contents`, which were made from `snapshot`, under the place's name. It leaves what it
+// displaces, or else the unused new file, for `clear_aside`.
+fn swap_in(book: Book, at: Place, snapshot: [u8], contents: [u8], own: Written) {
   // Nothing moves into place unless the chapter was just seen to match the snapshot.
   claim before io.Folder.swap(_, _, _, _) {
-    last Book.still_matches(_, name, contents) returned true
+    last Book.still_matches(_, name, source) returned true
       and name == at.chapter
-      and contents == snapshot
+      and source == snapshot
   }
 
   claim before io.Folder.rename_new(_, _, to, _, _) {
     to == at.aside
-      or (last Book.still_matches(_, name, contents) returned true
+      or (last Book.still_matches(_, name, source) returned true
         and name == at.chapter
-        and contents == snapshot)
+        and source == snapshot)
   }
 
   // The draft only leaves its name once all of the braille is in it, and on the disk.
   claim before io.Folder.rename_new(_, _, _, _, _) {
     last io.Folder.stage(data: written, at: name, durable: is_synced) returned _
-      and written == braille
+      and written == contents
       and name == at.draft
       and is_synced
   }
@@ -211,7 +213,7 @@ fn swap_in(book: Book, at: Place, snapshot: [u8], braille: [u8], record: Record)
       and given == if at.output is :braille { allowed } else { 0o600 }
   }
 
-  // What's exchanged for the braille file is that draft.
+  // What's exchanged for the old file is that draft.
   claim before io.Folder.swap(_, from, to, _) {
     last io.Folder.rename_new(_, drafted, moved, _, _) returned _
       and drafted == at.draft
@@ -221,7 +223,7 @@ fn swap_in(book: Book, at: Place, snapshot: [u8], braille: [u8], record: Record)
   }
 
   // On NFS `rename_new` links and then removes, which loses a save of `from` between the two. So it
-  // only moves hidden files, and the braille file leaves by a plain rename, to a name just vacated.
+  // only moves hidden files, and the old file leaves by a plain rename, to a name just vacated.
   claim before io.Folder.rename_new(_, from, _, _, _) { from == at.draft or from == at.aside }
   claim before io.Folder.rename(_, from, to, _, _) {
     from == at.name
@@ -230,7 +232,7 @@ fn swap_in(book: Book, at: Place, snapshot: [u8], braille: [u8], record: Record)
       and vacated == to
   }
 
-  // What was displaced stays aside for `tidy` to judge, and never becomes a draft to be removed.
+  // What was displaced stays aside to be judged, and never becomes a draft to be removed.
   claim before io.Folder.rename_new(_, from, _, _, _) {
     from == at.draft or (io.Folder.rename never called and io.Folder.swap never returned true)
   }
@@ -253,7 +255,12 @@ fn swap_in(book: Book, at: Place, snapshot: [u8], braille: [u8], record: Record)
 
   // An offer takes its permissions from the chapter's braille too, and is private if that has gone.
   model = book.naming.braille_of(at.chapter)
-  folder.stage(model, braille, at: at.draft, mode: if at.output is :braille { mode } else { 0o600 })
+  folder.stage(
+    model,
+    contents,
+    at: at.draft,
+    mode: if at.output is :braille { mode } else { 0o600 },
+  )
 
   // The draft has the old braille's permissions, if there is any. Unless it can be read, it would
   // pass for a correction.
@@ -263,14 +270,14 @@ fn swap_in(book: Book, at: Place, snapshot: [u8], braille: [u8], record: Record)
   // The slow writes are done, so these checks come as late as they can.
   found = book.look_at(at.name)
   if is_first != (found is :missing) { return }  // The draft may have the wrong permissions.
-  if not record.may_replace(found) or not book.still_matches(at.chapter, snapshot) { return }
+  if not own.may_replace(found) or not book.still_matches(at.chapter, snapshot) { return }
   if found is :missing { return folder.rename_new(at.aside, at.name) }
   if folder.swap(at.aside, at.name) { return }
 
   // This disk can't exchange two files, so the name is empty while the old one is examined.
   folder.rename_new(at.aside, at.draft)
   folder.rename(at.name, at.aside)
-  if examine(book, at.aside, record) is not :someones { folder.rename_new(at.draft, at.name) }
+  if examine(book, at.aside, own) is not :someones { folder.rename_new(at.draft, at.name) }
 }
 
 type Verdict =
@@ -279,9 +286,9 @@ type Verdict =
   | perhaps_open(Digest)  // It's the program's own so far, but Linux can't say if it's open.
   | missing
 
-fn examine(book: Book, name: Str, record: Record) -> Verdict {
+fn examine(book: Book, name: Str, own: Written) -> Verdict {
   claim if succeeds and result is not :someones {
-    last Book.look_at(_, seen) returned found and seen == name and record.may_replace(found)
+    last Book.look_at(_, seen) returned found and seen == name and own.may_replace(found)
   }
 
   claim if succeeds and result is :perhaps_open(digest) {
@@ -298,7 +305,7 @@ fn examine(book: Book, name: Str, record: Record) -> Verdict {
   is_open = book.folder.is_open_for_writing(name)
   if is_open == true { return :someones }
   found = book.look_at(name) catch io.Error { reason: :denied, .. } { return :someones }
-  if not record.may_replace(found) { return :someones }
+  if not own.may_replace(found) { return :someones }
   :file(digest) = found else return :missing
   if is_open is none { :perhaps_open(digest) } else { :disposable }
 }
@@ -309,13 +316,15 @@ fn remove_draft(book: Book, at: Place) {
   if book.folder.exists(at.draft) { book.folder.remove(at.draft) }
 }
 
-fn clear_aside(book: Book, at: Place, record: Record) {
+// Gets rid of what's aside if it's the program's own, and otherwise puts it back or shows it. It
+// also puts back `last_good`, if the name would be left empty.
+fn clear_aside(book: Book, at: Place, own: Written, last_good: Digest?) {
   // A displaced file is only destroyed just after it was found to be the program's own.
   claim before io.Folder.remove(_, removed, _) {
     removed == at.aside
       and last examine(_, name, known) returned :disposable
       and name == removed
-      and known == record
+      and known == own
   }
 
   // Nor can anyone still write to it, and only Linux's own word for that will do.
@@ -329,7 +338,7 @@ fn clear_aside(book: Book, at: Place, record: Record) {
   claim before retention.retain(_, displaced, _, digest) {
     last examine(_, name, known) returned verdict
       and name == displaced
-      and known == record
+      and known == own
       and verdict == :perhaps_open(digest)
   }
 
@@ -338,9 +347,9 @@ fn clear_aside(book: Book, at: Place, record: Record) {
   folder = book.folder
   while folder.exists(at.aside) {
     is_vacant = not folder.exists(at.name)
-    verdict = examine(book, at.aside, record)
+    verdict = examine(book, at.aside, own)
     is_last_good =
-      is_vacant and verdict is not :someones and record.is_placed(book.look_at(at.aside))
+      is_vacant and verdict is not :someones and book.look_at(at.aside).holds(last_good)
     if not is_last_good {
       match verdict {
         :disposable => return folder.remove(at.aside)
@@ -354,7 +363,7 @@ fn clear_aside(book: Book, at: Place, record: Record) {
     if is_vacant { return folder.rename_new(at.aside, at.name) }
 
     // After this exchange the loop examines what came out, which may have been corrected too.
-    if examine(book, at.name, record) is :someones or not folder.swap(at.aside, at.name) {
+    if examine(book, at.name, own) is :someones or not folder.swap(at.aside, at.name) {
       return show(book, at.aside, at.chapter)
     }
   }

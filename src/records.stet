@@ -69,11 +69,32 @@ pub type Found = missing | file(Digest) | not_a_file
 
 pub type Standing = fresh | corrected | out_of_date
 
-fn is_match(made: Made?, found: Found) -> Bool {
-  made is some(known) and found is :file(digest) and digest == known.braille
+pub fn Found.holds(self, digest: Digest?) -> Bool { self is :file(held) and digest == held }
+
+// What the program wrote under one name, which may be the braille's or the offer's. `next` may or
+// may not have taken over from `current` yet.
+pub data Written { current: Digest?, next: Digest? }
+
+// Whether losing what was found would lose nobody's work.
+pub fn Written.may_replace(self, found: Found) -> Bool {
+  claim result == match found {
+    :missing => true
+    :file(digest) => @current == digest or @next == digest
+    :not_a_file => false
+  }
+
+  found is :missing or found.holds(@current) or found.holds(@next)
 }
 
-pub fn Record.is_placed(self, found: Found) -> Bool { is_match(@placed, found) }
+pub fn Record.written_braille(self) -> Written {
+  claim every digest: Digest {
+    result.may_replace(:file(digest)) == (@placed?.braille == digest or @pending?.braille == digest)
+  }
+
+  Written { current: @placed?.braille, next: @pending?.braille }
+}
+
+pub fn Record.is_placed(self, found: Found) -> Bool { found.holds(@placed?.braille) }
 
 pub fn Record.remembers(self, braille: Digest) -> Bool {
   @earlier.has(braille)
@@ -92,13 +113,13 @@ pub fn Record.needs_copy(self, conversion: Str) -> Bool {
 }
 
 // Adds this braille as the newest, or moves it there.
-fn with_newest(digests: [Digest], made: Made?) -> List<Digest> {
-  claim if made is some(newest) { result.has(newest.braille) }
-  claim every digest in result { digests.has(digest) or made?.braille == digest }
+fn with_newest(digests: [Digest], braille: Digest?) -> List<Digest> {
+  claim if braille is some(newest) { result.has(newest) }
+  claim every digest in result { digests.has(digest) or braille == digest }
 
-  known = made else return digests
-  others = digests.filter(digest => digest != known.braille)
-  copy others.last_items(max_remembered - 1) + [known.braille]
+  known = braille else return digests
+  others = digests.filter(digest => digest != known)
+  copy others.last_items(max_remembered - 1) + [known]
 }
 
 // Adds these as the newest, or moves them there.
@@ -117,12 +138,17 @@ pub fn Record.with_placed(self, made: Made) -> Record {
   claim result.placed == made and result.pending is none
   claim if @placed is some(replaced) { result.earlier.has(replaced.braille) }
 
-  record = Record { ..self, placed: made, pending: none, earlier: with_newest(@earlier, @placed) }
+  record = Record {
+    ..self,
+    placed: made,
+    pending: none,
+    earlier: with_newest(@earlier, @placed?.braille),
+  }
+
   if @placed?.braille == made.braille { return record }
   Record { ..record, accepted: [], superseded: with_superseded(@superseded, @accepted) }
 }
 
-// Whether losing what was found would lose nobody's work.
 pub fn Record.may_replace(self, found: Found) -> Bool {
   claim result == match found {
     :missing => true
@@ -130,7 +156,7 @@ pub fn Record.may_replace(self, found: Found) -> Bool {
     :not_a_file => false
   }
 
-  found is :missing or is_match(@placed, found) or is_match(@pending, found)
+  @written_braille().may_replace(found)
 }
 
 pub fn Record.is_hand_work(self, found: Found) -> Bool {
@@ -152,8 +178,8 @@ pub fn Record.confirmed(self, found: Found) -> Record {
   claim if @placed is some(made) { result.placed == made or result.remembers(made.braille) }
   claim if @pending is some(made) { result.placed == made or result.remembers(made.braille) }
 
-  if @pending is some(made) and is_match(made, found) { return @with_placed(made) }
-  Record { ..self, pending: none, unconfirmed: with_newest(@unconfirmed, @pending) }
+  if @pending is some(made) and found.holds(made.braille) { return @with_placed(made) }
+  Record { ..self, pending: none, unconfirmed: with_newest(@unconfirmed, @pending?.braille) }
 }
 
 // Braille that was corrected by hand counts as up to date until its chapter or the command changes.
@@ -198,12 +224,12 @@ pub fn Record.with_corrected(self, made: Made, braille: Digest) -> Record {
     ..record,
     earlier: record.earlier.filter(digest => digest != braille),
     unconfirmed: record.unconfirmed.filter(digest => digest != braille),
-    accepted: with_newest(record.accepted, Made { ..made, braille }),
+    accepted: with_newest(record.accepted, braille),
     superseded: record.superseded.filter(past => past.braille != braille),
   }
 }
 
 // Returns the record for braille whose conversion isn't known.
 pub fn Record.without_placed(self) -> Record {
-  Record { ..self, placed: none, earlier: with_newest(@earlier, @placed) }
+  Record { ..self, placed: none, earlier: with_newest(@earlier, @placed?.braille) }
 }
