@@ -168,13 +168,8 @@ fn dispose(book: Book, at: Place, own: Written) -> Bool {
   if is_only_copy(book, at) { return false }
   verdict = examine(book, at.aside, own)
   if book.read_chapter(at.chapter) is not none { return false }
-  match verdict {
-    :disposable => book.folder.remove(at.aside)
-    :perhaps_open(digest) =>
-      retention.retain(book, at.aside, book.naming.braille_of(at.chapter), digest)
-    :someones | :missing => return false
-  }
-
+  if verdict is :someones | :missing { return false }
+  remove_or_retain(book, at, verdict)
   true
 }
 

@@ -176,10 +176,7 @@ fn write_offer(
 
   book.save_record(name, record)
   swap_in(book, at, snapshot, contents, record.written_offer()) catch e {
-    // If this fails too, the next look at the chapter tries again.
-    tidy_offer(book, chapter) catch _ { fail e }
-    if e.reason is :busy { return :in_use }
-    if e.reason is not :missing | :exists { fail e }
+    if after_failed_swap(e, () => tidy_offer(book, chapter)) is :in_use { return :in_use }
   }
 
   tidy_offer(book, chapter)
@@ -228,32 +225,13 @@ pub fn withdraw(book: Book, chapter: Str) {
   name = book.naming.braille_of(chapter)
   record = book.load_record(name)
   if book.look_at_offer(chapter) is :file(_) and set_aside(book, at) {
-    match examine(book, at.aside, record.written_offer()) {
-      :disposable => book.folder.remove(at.aside)
-      :perhaps_open(digest) => retention.retain(book, at.aside, name, digest)
-      :someones => show(book, at.aside, chapter)
-      :missing => {}
+    verdict = examine(book, at.aside, record.written_offer())
+    if verdict is :someones {
+      show(book, at.aside, chapter)
+    } else {
+      remove_or_retain(book, at, verdict)
     }
   }
 
   if record.offer is not none { book.save_record(name, record.without_offer()) }
-}
-
-// Hides the offer where nobody will save over it, and returns false if it has gone. After a crash,
-// `tidy_offer` puts it back.
-fn set_aside(book: Book, at: Place) -> Bool {
-  claim before io.Folder.rename(_, from, to, _, _) {
-    from == at.name
-      and to == at.aside
-      and last io.Folder.exists(_, name) returned false
-      and name == to
-  }
-
-  claim never uses files except [files.read, io.Folder.rename]
-
-  if book.folder.exists(at.aside) { fail book.folder.error(at.aside, :exists) }
-
-  // On NFS, `rename_new` would lose an offer that's saved as it moves.
-  book.folder.rename(at.name, at.aside) catch io.Error { reason: :missing, .. } { return false }
-  true
 }

@@ -168,10 +168,7 @@ pub fn place(book: Book, chapter: Str, snapshot: [u8], origin: Origin, braille: 
   copies.keep(book, at.name, braille)
   book.save_record(at.name, record)
   swap_in(book, at, snapshot, braille, record.written_braille()) catch e {
-    // If this fails too, the next look at the chapter tries again.
-    _ = tidy(book, chapter) catch _ { fail e }
-    if e.reason is :busy { return :in_use }
-    if e.reason is not :missing | :exists { fail e }
+    if after_failed_swap(e, () => { _ = tidy(book, chapter) }) is :in_use { return :in_use }
   }
 
   if tidy(book, chapter).placed == made and book.look_at(at.name) == :file(made.braille) {
@@ -280,6 +277,39 @@ fn swap_in(book: Book, at: Place, snapshot: [u8], contents: [u8], own: Written) 
   if examine(book, at.aside, own) is not :someones { folder.rename_new(at.draft, at.name) }
 }
 
+type Setback =
+  | in_use
+  | raced  // A file came or went meanwhile, so only a fresh look can say how things stand.
+
+// Tidies up after `swap_in` has failed. Any trouble that isn't a setback is passed on.
+fn after_failed_swap(trouble: io.Error, tidy_up: fn() fails io.Error) -> Setback {
+  tidy_up() catch _ { fail trouble }  // The next look at the chapter tries again.
+  match trouble.reason {
+    :busy => :in_use
+    :missing | :exists => :raced
+    else => fail trouble
+  }
+}
+
+// Hides the braille or the offer where nobody will save over it, and returns false if it has gone.
+// After a crash, `clear_aside` or `put_back` finds it there.
+fn set_aside(book: Book, at: Place) -> Bool {
+  claim before io.Folder.rename(_, from, to, _, _) {
+    from == at.name
+      and to == at.aside
+      and last io.Folder.exists(_, name) returned false
+      and name == to
+  }
+
+  claim never uses files except [files.read, io.Folder.rename]
+
+  if book.folder.exists(at.aside) { fail book.folder.error(at.aside, :exists) }
+
+  // On NFS, `rename_new` would lose a file that's saved as it moves.
+  book.folder.rename(at.name, at.aside) catch io.Error { reason: :missing, .. } { return false }
+  true
+}
+
 type Verdict =
   | someones              // It may hold a person's work, or they have it open for writing.
   | disposable            // It's the program's own, and nobody is about to make it theirs.
@@ -308,6 +338,16 @@ fn examine(book: Book, name: Str, own: Written) -> Verdict {
   if not own.may_replace(found) { return :someones }
   :file(digest) = found else return :missing
   if is_open is none { :perhaps_open(digest) } else { :disposable }
+}
+
+// Removes or retains the file that's aside, if `examine` has just found it to be the program's own.
+fn remove_or_retain(book: Book, at: Place, verdict: Verdict) {
+  match verdict {
+    :disposable => book.folder.remove(at.aside)
+    :perhaps_open(digest) =>
+      retention.retain(book, at.aside, book.naming.braille_of(at.chapter), digest)
+    :someones | :missing => {}
+  }
 }
 
 fn remove_draft(book: Book, at: Place) {
@@ -350,16 +390,7 @@ fn clear_aside(book: Book, at: Place, own: Written, last_good: Digest?) {
     verdict = examine(book, at.aside, own)
     is_last_good =
       is_vacant and verdict is not :someones and book.look_at(at.aside).holds(last_good)
-    if not is_last_good {
-      match verdict {
-        :disposable => return folder.remove(at.aside)
-        :perhaps_open(digest) =>
-          return retention.retain(book, at.aside, book.naming.braille_of(at.chapter), digest)
-        :missing => return
-        :someones => {}
-      }
-    }
-
+    if verdict is not :someones and not is_last_good { return remove_or_retain(book, at, verdict) }
     if is_vacant { return folder.rename_new(at.aside, at.name) }
 
     // After this exchange the loop examines what came out, which may have been corrected too.
