@@ -56,17 +56,39 @@ fn with_book(settings: [Str] = [], scene: fn()) {
 fn braille() -> Text? { read_file("book/a.txt.brf") }
 
 // Does what a person's editor or shell would do on the machine.
-fn by_hand(action: fn() fails io.Error) {
+fn by_hand<T>(action: fn() -> T fails io.Error) -> T {
   main_host().run_function(() => action() catch e { panic("the edit failed: {e}") })
 }
 
-fn save(name: Str, text: Str) { by_hand(() => io.save(system.any_path("book/{name}"), text)) }
+fn save(name: Str, text: Str) { by_hand(() => io.save(in_book(name), text)) }
+
+fn in_book(name: Str) -> Path { system.any_path("book/{name}") }
+
+fn make_folder(name: Str) { by_hand(() => io.make_folders(in_book(name))) }
+
+fn lose_records() { by_hand(() => io.remove_tree("book/.fresh-braille")) }
+
+fn correct_through(editor: io.File) { by_hand(() => editor.write_at(0, "by hand")) }
+
+fn close(edit editor: io.File?) {
+  by_hand(() => if editor.take() is some(file) { file.close() })
+}
+
+fn names_in(folder: Str) -> List<Text> { by_hand(() => io.list_names(system.any_path(folder))) }
+
+// Returns every name in the book, including hidden ones and those in its folders.
+fn all_files() -> List<Text> {
+  by_hand(() => io.walk("book", _ => true)).map(entry => entry.name)
+}
+
+// The hidden name that this file has while it's displaced.
+fn aside_for(file: Str) -> Text { ".fresh-braille-{book.key_of(file)}.aside" }
 
 fn conversions() -> Int { (read_file("runs") else "").lines().size }
 
 // Starts the program, and waits for its first conversion.
-fn start_watching() -> HostProcess {
-  watcher = start_command(command)
+fn start_watching(arguments: Str = command) -> HostProcess {
+  watcher = start_command(arguments)
   wait(5s)
   watcher
 }
@@ -104,10 +126,7 @@ test "a burst of saves is converted once it has settled" with scenarios {
   })
 }
 
-fn open_by_hand(name: Str) -> io.File {
-  main_host()
-    .run_function(() => io.open_to_write(system.any_path("book/{name}")) catch e { panic("{e}") })
-}
+fn open_by_hand(name: Str) -> io.File { by_hand(() => io.open_to_write(in_book(name))) }
 
 test "a slow save isn't converted until it's finished, though its file stays open" with scenarios {
   with_book(() => {
@@ -140,7 +159,7 @@ test "a save that's been closed only waits the usual time" with scenarios {
 test "an editor may rename the chapter away before it writes the new one" with scenarios {
   with_book(() => {
     heard = heard_from(start_watching(), () => {
-      by_hand(() => io.rename("book/a.txt", "book/a.txt~"))
+      rename("a.txt", "a.txt~")
       wait(500ms)
       save("a.txt", "two")
     })
@@ -194,8 +213,7 @@ test "a correction is kept until it's moved out of the way" with scenarios {
       "To accept it, rename or delete a.txt.brf.",
     ]
     expect braille() == "by hand"
-    expect heard_from(watcher, () => by_hand(() => io.remove("book/a.txt.brf")))
-      == ["a.txt is ready."]
+    expect heard_from(watcher, () => remove("a.txt.brf")) == ["a.txt is ready."]
     expect braille() == "TWO" and is_tidy()
   })
 }
@@ -220,7 +238,7 @@ test "braille that's open for writing is replaced once it's closed unchanged" wi
     expect heard_from(watcher, 5m, () => save("a.txt", "two"))
       == ["a.txt is out of date. Its braille is open in another program."]
     expect braille() == "ONE"
-    expect heard_from(watcher, () => by_hand(() => editor.take()?.close())) == ["a.txt is ready."]
+    expect heard_from(watcher, () => close(edit editor)) == ["a.txt is ready."]
     expect braille() == "TWO"
   })
 }
@@ -230,7 +248,7 @@ test "a deleted chapter's braille is removed, even if nothing reported the delet
   with_book(() => {
     watcher = start_watching()
     heard = heard_from(watcher, 5m, () => if each(true, false) {
-      by_hand(() => io.remove("book/a.txt"))
+      remove("a.txt")
     } else {
       main_host().edit_disk(disk => { _ = disk.files.swap_remove("book/a.txt") })
     })
@@ -257,9 +275,9 @@ test "a file that never stops changing doesn't hold up a chapter" with scenarios
 test "a new subfolder is watched, and its braille survives renaming it" with scenarios {
   with_book(() => {
     watcher = start_watching()
-    by_hand(() => io.make_folders("book/v1"))
+    make_folder("v1")
     expect heard_from(watcher, () => save("v1/b.md", "bee")) == ["v1/b.md is ready."]
-    expect heard_from(watcher, () => by_hand(() => io.rename("book/v1", "book/v2")))
+    expect heard_from(watcher, () => rename("v1", "v2"))
       == ["v1/b.md is gone.", "v2/b.md is ready."]
     expect heard_from(watcher, () => save("v2/b.md", "wasp")) == ["v2/b.md is ready."]
     expect read_file("book/v2/b.md.brf") == "WASP"
@@ -333,28 +351,26 @@ test "a folder that can't be written is told once, and a save tries again" with 
     watcher = start_watching()
     heard = heard_from(watcher, 5m, () => {
       save("a.txt", "two")
-      by_hand(() => file_details.chmod("book/.fresh-braille", 0o500))
+      set_mode(".fresh-braille", 0o500)
     })
 
     expect heard == ["a.txt is out of date. File problem: access is denied."]
     expect braille() == "ONE" and conversions() == 2
-    by_hand(() => file_details.chmod("book/.fresh-braille", 0o700))
+    set_mode(".fresh-braille", 0o700)
     expect heard_from(watcher, () => save("a.txt", "two")) == ["a.txt is ready."]
   })
 }
 
-fn set_mode(name: Str, mode: Int) {
-  by_hand(() => file_details.chmod(system.any_path("book/{name}"), mode))
-}
+fn set_mode(name: Str, mode: Int) { by_hand(() => file_details.chmod(in_book(name), mode)) }
 
 test "a folder that can't be read is named once, and is watched when it can be" with scenarios {
   with_book(() => {
-    by_hand(() => io.make_folders("book/v1"))
+    make_folder("v1")
     save("v1/b.txt", "bee")
     set_mode("v1", 0)
     watcher = start_watching()
     wait(5m)
-    expect watcher.stdout().lines()[1..]
+    expect heard_at_start(watcher)
       == ["The folder v1 can't be read.", "a.txt is ready.", "1 chapter, none out of date."]
     expect heard_from(watcher, () => set_mode("v1", 0o700)) == ["v1/b.txt is ready."]
     wait(1m)  // The folder is only named again once a sweep has been able to read it.
@@ -380,9 +396,7 @@ test "a restart names only the chapters that need attention, and counts them all
   with_book(() => {
     save("b.txt", "bee")
     save("b.txt.brf", "from before the program")
-    start_watching().signal(:kill)
-    wait(1s)
-    expect start_watching().stdout().lines()[1..] == [
+    expect heard_at_start(restart(start_watching())) == [
       "b.txt is out of date. Its braille may hold hand corrections.",
       "New braille is in b.txt.to-check.brf, without your corrections.",
       "To accept it, rename or delete b.txt.brf.",
@@ -416,8 +430,8 @@ test "the first tally is true when it's said, whatever happened since the start"
       :plain_edit => save("a.txt", "two")
       :unseen_edit => edit_unseen("two")
       :add_chapter => save("c.txt", "sea")
-      :delete_chapter => by_hand(() => io.remove("book/a.txt"))
-      :delete_braille => by_hand(() => io.remove("book/a.txt.brf"))
+      :delete_chapter => remove("a.txt")
+      :delete_braille => remove("a.txt.brf")
     }
 
     expect becomes_true(10s, () => watcher.stdout().contains(" chapter"))
@@ -444,12 +458,12 @@ test "stopping names a chapter whose last save wasn't converted" with scenarios 
 
 test "stopping names what can't be read, but not a chapter that has just gone" with scenarios {
   with_book(() => {
-    by_hand(() => io.make_folders("book/v1"))
+    make_folder("v1")
     save("v1/b.txt", "bee")
     watcher = start_watching()
     set_mode("v1", 0)
-    by_hand(() => io.remove("book/a.txt"))
-    expect heard_from(watcher, () => watcher.signal(:int)) == [
+    remove("a.txt")
+    expect stop(watcher) == [
       "The folder v1 can't be read.",
       "v1/b.txt is out of date.",
       "Stopped. 1 chapter, 1 out of date.",
@@ -476,7 +490,7 @@ test "a report that's added to a file in the folder doesn't set off conversions"
     save("log.txt", "Monday\n")
     watcher = start_command(command)
     log_report(watcher, 90)
-    expect watcher.stdout().lines()[1..] == [
+    expect heard_at_start(watcher) == [
       "a.txt is ready.",
       "log.txt is ready.",
       "2 chapters, none out of date.",
@@ -515,15 +529,13 @@ test "a chapter that's taken for the report is named, and isn't called gone" wit
     skipped = "a.txt is skipped. It seems to hold this program's report."
     expect heard_from(watcher, 5m, () => save("a.txt", "fresh-braille is watching as you work."))
       == [skipped]
-    expect heard_from(watcher, () => watcher.signal(:int))
-      == [skipped, "Stopped. No chapters found."]
+    expect stop(watcher) == [skipped, "Stopped. No chapters found."]
   })
 }
 
 test "the types can be chosen, and -- may come before the converter" with scenarios {
   with_book(() => {
-    _ = start_command(`--type png --braille-type pef book -- upper {in} {out}`)
-    wait(5s)
+    _ = start_watching(`--type png --braille-type pef book -- upper {in} {out}`)
     expect read_file("book/cover.png.pef") == "PICTURE" and conversions() == 1
   })
 }
@@ -531,9 +543,8 @@ test "the types can be chosen, and -- may come before the converter" with scenar
 test "the program ends if another folder takes its folder's name" with scenarios {
   with_book(() => {
     by_hand(() => io.make_folders("shelf/book"))
-    watcher = start_command(`shelf/book upper {in} {out}`)
-    wait(5s)
-    expect watcher.stdout().lines()[1..] == ["No chapters found."]
+    watcher = start_watching(`shelf/book upper {in} {out}`)
+    expect heard_at_start(watcher) == ["No chapters found."]
     by_hand(() => {
       io.rename("shelf", "old shelf")
       io.make_folders("shelf/book")
@@ -582,9 +593,8 @@ fn meddle_at(operation: Int, meddle: concurrent fn()) -> Bool {
 }
 
 fn is_tidy(has_offer: Bool = false) -> Bool {
-  listed = main_host().run_function(() => io.list_names("book") catch e { panic("{e}") })
   offers: List<Text> = if has_offer { ["a.txt.to-check.brf"] } else { [] }
-  listed == [".fresh-braille", "a.txt", "a.txt.brf"] + offers + ["cover.png"]
+  names_in("book") == [".fresh-braille", "a.txt", "a.txt.brf"] + offers + ["cover.png"]
 }
 
 fn was_offered(watcher: HostProcess) -> Bool { watcher.stdout().contains("New braille is in ") }
@@ -637,7 +647,7 @@ test "a correction survives, at whatever instant its editor opens the file" with
       sim.pause_at_file_operation(operation, 1m, () => wait(5s), _ => open_by_hand("a.txt.brf"))
     if operation == 1 { expect editor is not none }
     wait(10s)
-    if editor is some(file) { by_hand(() => file.write_at(0, "by hand")) }
+    if editor is some(file) { correct_through(file) }
     expect braille() == (if editor is none { "TWO" } else { "by hand" }) and is_tidy()
   })
 }
@@ -676,7 +686,7 @@ test "a stop at any instant of a restart calls no fresh braille out of date" wit
       sim.pause_at_file_operation(operation, 1m, () => wait(5s), _ => watcher.signal(:term))
     if operation == 1 { expect stopped is not none }
     if operation == max_operations { expect stopped is none }
-    expect watcher.stdout().lines()[1..].all(line => line.ends_with("1 chapter, none out of date."))
+    expect heard_at_start(watcher).all(line => line.ends_with("1 chapter, none out of date."))
   })
 }
 
@@ -692,8 +702,7 @@ test "an edit is converted, at whatever instant it's saved" with scenarios {
 
 // Returns the names of the book's files that hold this text, including hidden ones.
 fn files_holding(text: Str) -> List<Text> {
-  entries = main_host().run_function(() => io.walk("book", _ => true) catch e { panic("{e}") })
-  entries.map(entry => entry.name).filter(name => read_file("book/{name}") == text)
+  all_files().filter(name => read_file("book/{name}") == text)
 }
 
 // The same, without the private copies that are kept with the records.
@@ -704,9 +713,9 @@ fn braille_holding(text: Str) -> List<Text> {
 test "a correction that a crash left hidden is shown, even if its chapter has gone" with scenarios {
   with_book(() => {
     start_watching().signal(:kill)
-    save(".fresh-braille-{book.key_of("a.txt.brf")}.aside", "by hand")
-    by_hand(() => io.rename("book/a.txt", "book/b.txt"))
-    expect start_watching().stdout().lines()[1..] == [
+    save(aside_for("a.txt.brf"), "by hand")
+    rename("a.txt", "b.txt")
+    expect heard_at_start(start_watching()) == [
       "Braille that may hold hand corrections was found, and is kept as recovered-1.brf.",
       cleared("a.txt"),
       "b.txt is ready.",
@@ -718,13 +727,13 @@ test "a correction that a crash left hidden is shown, even if its chapter has go
 
 test "a hidden correction that can't be moved is named once" with scenarios {
   with_book(() => {
-    stray = "v1/.fresh-braille-{book.key_of("v1/b.txt.brf")}.aside"
-    by_hand(() => io.make_folders("book/v1"))
+    stray = "v1/{aside_for("v1/b.txt.brf")}"
+    make_folder("v1")
     save(stray, "by hand")
     set_mode("v1", 0o500)
     watcher = start_watching()
     wait(5m)
-    expect watcher.stdout().lines()[1..] == [
+    expect heard_at_start(watcher) == [
       "Braille that may hold hand corrections can't be moved from the hidden file {stray}.",
       "a.txt is ready.",
       "1 chapter, none out of date.",
@@ -736,12 +745,12 @@ test "a hidden correction is put back if its chapter is there, and else shown by
     with scenarios {
   with_book(() => {
     start_watching().signal(:kill)
-    save(".fresh-braille-{book.key_of("a.txt.brf")}.aside", "by hand")
+    save(aside_for("a.txt.brf"), "by hand")
     watcher = start_watching()
     expect files_holding("by hand") == ["a.txt.brf"]
     save("recovered-1.brf", "earlier")
-    save(".fresh-braille-{book.key_of("b.txt.brf")}.aside", "stray")
-    expect heard_from(watcher, () => watcher.signal(:int)) == [
+    save(aside_for("b.txt.brf"), "stray")
+    expect stop(watcher) == [
       "Braille that may hold hand corrections was found, and is kept as recovered-2.brf.",
       "Stopped. 1 chapter, none out of date.",
     ]
@@ -761,9 +770,9 @@ type Rearranging =
 fn rearrange(how: Rearranging) -> Text {
   match how {
     :nothing => {}
-    :delete_chapter => by_hand(() => io.remove("book/a.txt"))
-    :rename_chapter => by_hand(() => io.rename("book/a.txt", "book/b.txt"))
-    :lose_records => by_hand(() => io.remove_tree("book/.fresh-braille"))
+    :delete_chapter => remove("a.txt")
+    :rename_chapter => rename("a.txt", "b.txt")
+    :lose_records => lose_records()
     :watch_from_above => by_hand(() => {
       io.rename("book", "v1")
       io.make_folders("book")
@@ -785,8 +794,7 @@ test "a correction can be seen after any crash, however the book has changed" wi
     // Wherever the old braille is now, it could have been corrected just before it went there.
     [displaced, ..] = braille_holding("ONE") else return
     save(displaced, "by hand")
-    _ = start_command(rearrange(each(Rearranging.all)))
-    wait(5s)
+    _ = start_watching(rearrange(each(Rearranging.all)))
     kept = files_holding("by hand")
     expect kept.size == 1 and not names.is_hidden(kept[0])
   })
@@ -795,17 +803,13 @@ test "a correction can be seen after any crash, however the book has changed" wi
 test "no braille is left hidden, at whatever instant its folder is renamed" with scenarios {
   set_time_limit(120s)
   with_book(() => {
-    by_hand(() => io.make_folders("book/v1"))
+    make_folder("v1")
     save("v1/b.txt", "bee")
     _ = start_watching()
     save("v1/b.txt", "wasp")
     operation = each(1..=2 * max_operations)  // A subfolder's files take more operations to reach.
-    (_, renamed) = sim.pause_at_file_operation(
-      operation,
-      1m,
-      () => wait(5s),
-      _ => { by_hand(() => io.rename("book/v1", "book/v2")) },
-    )
+    (_, renamed) =
+      sim.pause_at_file_operation(operation, 1m, () => wait(5s), _ => { rename("v1", "v2") })
 
     if operation == 1 { expect renamed is not none }
     if operation == 2 * max_operations { expect renamed is none }
@@ -852,7 +856,7 @@ test "after any day's work, the braille is the correction or else matches the ch
         }
         :delete_braille => {
           is_corrected = false
-          by_hand(() => io.remove("book/a.txt.brf"))
+          remove("a.txt.brf")
         }
         :restart => {
           watcher.signal(:kill)
@@ -902,8 +906,7 @@ test "a correction through a file that was open unseen is shown within a minute"
     hide_open_files()
     watcher = start_watching()
     editor = open_and_displace(watcher)
-    expect heard_from(watcher, 1m, () => by_hand(() => editor.write_at(0, "by hand")))
-      == [kept_as_first]
+    expect heard_from(watcher, 1m, () => correct_through(editor)) == [kept_as_first]
     expect files_holding("by hand") == ["a.txt.corrected-1.brf"] and braille() == "SIX"
   })
 }
@@ -915,8 +918,8 @@ test "a correction through a file that was open unseen is shown at the next star
     editor = open_and_displace(watcher)
     watcher.signal(:kill)
     wait(1s)
-    by_hand(() => editor.write_at(0, "by hand"))
-    expect start_watching().stdout().lines()[1..] == [kept_as_first, "1 chapter, none out of date."]
+    correct_through(editor)
+    expect heard_at_start(start_watching()) == [kept_as_first, "1 chapter, none out of date."]
     expect files_holding("by hand") == ["a.txt.corrected-1.brf"] and braille() == "SIX"
   })
 }
@@ -929,7 +932,7 @@ test "displaced braille that stays unchanged is kept for a day, and then goes in
     for text in ["two", "six"] {
       var editor = some(open_by_hand("a.txt.brf"))
       expect heard_from(watcher, () => save("a.txt", text)) == ["a.txt is ready."]
-      by_hand(() => editor.take()?.close())
+      close(edit editor)
     }
 
     expect heard_from(watcher, 23h + 58m, () => {}) == []
@@ -964,11 +967,9 @@ test "a correction through a file that was open unseen survives a crash at any i
     watcher = start_watching()
     editor = open_by_hand("a.txt.brf")
     _ = meddle_at(each(1..=max_operations), () => watcher.signal(:kill))
-    watcher.signal(:kill)
-    wait(1s)
-    restarted = start_watching()
-    by_hand(() => editor.write_at(0, "by hand"))
-    _ = heard_from(restarted, () => restarted.signal(:int))
+    restarted = restart(watcher)
+    correct_through(editor)
+    _ = stop(restarted)
     expect is_correction_shown() and braille() == "TWO"
   })
 }
@@ -985,10 +986,9 @@ test "a correction through a file that was open unseen is shown, however late in
     wait(2m)
     watcher.signal(each(unix.SignalKind.kill, :int))
     wait(1s)
-    by_hand(() => editor.write_at(0, "by hand"))
+    correct_through(editor)
     move_clock(each(0h, 72h))  // Its day may be long over when it's next looked at.
-    watcher = start_command(rearrange(each(Rearranging.all)))
-    wait(5s)
+    watcher = start_watching(rearrange(each(Rearranging.all)))
     expect is_correction_shown()
     expect watcher.stdout().contains(" is kept as {files_holding("by hand")[0]}.\n")
   })
@@ -998,17 +998,15 @@ test "a retained correction in a subfolder is named after its chapter, or else i
     with scenarios {
   with_book(() => {
     hide_open_files()
-    by_hand(() => io.make_folders("book/v1"))
+    make_folder("v1")
     save("v1/a.txt", "bee")
     watcher = start_watching()
     editor = open_by_hand("v1/a.txt.brf")
     _ = heard_from(watcher, () => save("v1/a.txt", "wasp"))
     is_renamed = each(false, true)
-    if is_renamed {
-      _ = heard_from(watcher, () => by_hand(() => io.rename("book/v1", "book/v2")))
-    }
+    if is_renamed { _ = heard_from(watcher, () => rename("v1", "v2")) }
 
-    expect heard_from(watcher, 5m, () => by_hand(() => editor.write_at(0, "by hand"))) == [
+    expect heard_from(watcher, 5m, () => correct_through(editor)) == [
       if is_renamed {
         "Braille that may hold hand corrections was found, and is kept as v2/recovered-1.brf."
       } else {
@@ -1024,7 +1022,7 @@ test "a retained correction that can't be moved is named once, and outlasts its 
     hide_open_files()
     watcher = start_watching()
     editor = open_and_displace(watcher)
-    by_hand(() => editor.write_at(0, "by hand"))
+    correct_through(editor)
     by_hand(() => file_details.chmod("book", 0o500))
     [hidden] = files_holding("by hand") else panic("the correction is lost")
     expect heard_from(watcher, 5m, () => {})
@@ -1057,10 +1055,9 @@ test "earlier braille is out of date, until it's just what the converter makes" 
     watcher = restart(watcher)
     expect heard_from(watcher, 5m, () => save("a.txt.brf", "ONE")) == from_earlier
     expect braille() == "ONE"
-    expect heard_from(watcher, () => watcher.signal(:int))
-      == ["a.txt is out of date.", "Stopped. 1 chapter, 1 out of date."]
+    expect stop(watcher) == ["a.txt is out of date.", "Stopped. 1 chapter, 1 out of date."]
     watcher = start_watching()
-    expect watcher.stdout().lines()[1..]
+    expect heard_at_start(watcher)
       == [from_earlier[0], from_earlier[1], "1 chapter, 1 out of date."]
     save_and_convert(watcher, "one")
   })
@@ -1072,8 +1069,7 @@ test "earlier braille is protected, and is a correction if it has any other chan
     save_and_convert(watcher, "two")
     expect heard_from(watcher, () => save("a.txt.brf", "ONE")) == from_earlier
     expect heard_from(watcher, () => save("a.txt", "ten")) == from_earlier and braille() == "ONE"
-    expect heard_from(watcher, () => by_hand(() => io.remove("book/a.txt.brf")))
-      == ["a.txt is ready."]
+    expect heard_from(watcher, () => remove("a.txt.brf")) == ["a.txt is ready."]
     expect braille() == "TEN"
     expect heard_from(watcher, () => save("a.txt.brf", "ONE!"))
       == ["a.txt has braille that was corrected by hand. It is kept."]
@@ -1108,7 +1104,7 @@ test "whatever its history, braille that was placed for other text is never up t
         }
         :remove_braille => {
           expected = text.upper_ascii()
-          by_hand(() => io.remove("book/a.txt.brf"))
+          remove("a.txt.brf")
         }
         :start_again => watcher = restart(watcher)
       }
@@ -1121,7 +1117,7 @@ test "whatever its history, braille that was placed for other text is never up t
       }
     }
 
-    tally = heard_from(watcher, () => watcher.signal(:int)).last()
+    tally = stop(watcher).last()
     if braille() == text.upper_ascii() {
       expect tally == "Stopped. 1 chapter, none out of date."
     } else if braille() != "by hand" {
@@ -1150,7 +1146,7 @@ test "braille that was ever in place is known, at whatever instant a crash came"
     _ = meddle_at(each(1..=max_operations), () => watcher.signal(:kill))
     watcher.signal(:kill)
     backup = braille() else panic("the braille is missing")
-    if each(true, false) { by_hand(() => io.remove("book/a.txt.brf")) }
+    if each(true, false) { remove("a.txt.brf") }
     save("a.txt", "six")
     wait(1s)
     restarted = start_watching()
@@ -1163,7 +1159,7 @@ fn link(name: Str, target: Str) {
   by_hand(() => {
     io.make_folders("outside")
     io.save("outside/b.txt", "bee")
-    file_details.make_symlink(system.any_path(target), system.any_path("book/{name}"))
+    file_details.make_symlink(system.any_path(target), in_book(name))
   })
 }
 
@@ -1174,10 +1170,9 @@ test "a linked folder is named at the start and at the stop, and isn't followed"
     for name in ["vol2", ".old"] { link(name, "../outside") }
     watcher = start_watching()
     wait(3m)
-    expect watcher.stdout().lines()[1..]
+    expect heard_at_start(watcher)
       == [linked_line("vol2"), "a.txt is ready.", "1 chapter, none out of date."]
-    expect heard_from(watcher, () => watcher.signal(:int))
-      == [linked_line("vol2"), "Stopped. 1 chapter, none out of date."]
+    expect stop(watcher) == [linked_line("vol2"), "Stopped. 1 chapter, none out of date."]
     expect read_file("outside/b.txt.brf") is none and conversions() == 1
   })
 }
@@ -1225,13 +1220,13 @@ test "a link that may hide chapters is named before each tally, and no other lin
     wait(100ms)
     named: List<Text> = if is_visible and target.may_be_folder { [linked_line(name)] } else { [] }
     tally = "1 chapter, none out of date."
-    heard = watcher.stdout().lines()[1..].map(line => copy line)
+    heard = heard_at_start(watcher)
     expect heard.filter(line => line != "a.txt is ready.") == match timing {
       :before_start | :before_tally => named + [tally]
       :later | :before_stop => [tally] + named
     }
 
-    expect heard_from(watcher, () => watcher.signal(:int)) == named + ["Stopped. {tally}"]
+    expect stop(watcher) == named + ["Stopped. {tally}"]
     expect conversions() == 1 and watcher.stderr() == ""
   })
 }
@@ -1243,7 +1238,7 @@ test "a linked folder is named as soon as it arrives, like one that can't be rea
       == ["The folder v1 can't be read."]
     for _ in 0..2 {
       expect heard_from(watcher, 1s, () => link("vol2", "../outside")) == [linked_line("vol2")]
-      expect heard_from(watcher, 70s, () => by_hand(() => io.remove("book/vol2"))) == []
+      expect heard_from(watcher, 70s, () => remove("vol2")) == []
     }
   })
 }
@@ -1258,8 +1253,7 @@ test "a link to nothing is named once its folder is there, and before the tally"
     expect heard_from(watcher, 1m, () => by_hand(() => io.make_folders("vol3")))
       == [linked_line("vol3")]
     by_hand(() => io.make_folders("vol4"))
-    expect heard_from(watcher, () => watcher.signal(:int))[2..]
-      == [linked_line("vol4"), "Stopped. 1 chapter, none out of date."]
+    expect stop(watcher)[2..] == [linked_line("vol4"), "Stopped. 1 chapter, none out of date."]
   })
 }
 
@@ -1268,7 +1262,7 @@ test "a link that has a chapter's name counts as a chapter, wherever it leads" w
     target = each(Target.folder, :file, :absent)
     link("c.txt", "/here/{target.path}")
     named: List<Text> = if target.may_be_folder { [linked_line("c.txt")] } else { [] }
-    expect start_watching().stdout().lines()[1..].map(line => copy line)
+    expect heard_at_start(start_watching())
       == named + [
         "a.txt is ready.",
         "c.txt is out of date. Links are not followed.",
@@ -1278,12 +1272,7 @@ test "a link that has a chapter's name counts as a chapter, wherever it leads" w
 }
 
 fn mode_of(name: Str) -> Int? {
-  main_host()
-    .run_function(
-      () => file_details.metadata(system.any_path("book/{name}"), follow: false)?.mode catch e {
-        panic("{e}")
-      }
-    )
+  by_hand(() => file_details.metadata(in_book(name), follow: false)?.mode)
 }
 
 test "first braille is as private as its chapter, and later braille keeps its own mode"
@@ -1337,7 +1326,7 @@ test "no file shows a private chapter's first braille, at any instant" with scen
     use_disk(each(DiskKind.local, :nfs))
     _ = start_watching()
     set_mode("a.txt", 0o600)
-    by_hand(() => io.remove("book/a.txt.brf"))
+    remove("a.txt.brf")
     _ = meddle_at(each(1..=max_operations), () => {
       expect files_holding("TWO").all(name => mode_of(name) == 0o600)
     })
@@ -1353,12 +1342,8 @@ test "public braille that's deleted at any instant passes on no permissions" wit
     set_mode("a.txt", 0o600)
     save("a.txt", "two")
     operation = each(1..=max_operations)
-    (_, deleted) = sim.pause_at_file_operation(
-      operation,
-      1m,
-      () => wait(2500ms),
-      _ => { by_hand(() => io.remove("book/a.txt.brf")) },
-    )
+    (_, deleted) =
+      sim.pause_at_file_operation(operation, 1m, () => wait(2500ms), _ => { remove("a.txt.brf") })
 
     if operation == 1 { expect deleted is not none }
     if operation == max_operations { expect deleted is none }
@@ -1376,7 +1361,7 @@ const in_temp_folder = "The problem is in the temporary folder."
 test "a missing temporary folder is told apart from a missing chapter" with scenarios {
   with_book(["TMPDIR=/here/scratch"], () => {
     watcher = start_watching()
-    expect watcher.stdout().lines()[1..] == [
+    expect heard_at_start(watcher) == [
       "a.txt is out of date. File problem: no such file or folder.",
       in_temp_folder,
       "1 chapter, 1 out of date.",
@@ -1428,7 +1413,7 @@ test "braille that's found as it was placed is copied, if its copy is lost or da
     if each(true, false) {
       save(kept, "damaged")
     } else {
-      by_hand(() => io.remove_tree(system.any_path("book/{kept.cut_last('/').0}")))
+      by_hand(() => io.remove_tree(in_book(kept.cut_last('/').0)))
     }
 
     save("a.txt", each("one", "fail"))
@@ -1492,8 +1477,7 @@ test "new braille is offered with my correction, once, and the chapter stays out
     expect offer() == lines(first_offer) and braille() == lines(first_mine)
     runs = conversions()
     expect heard_from(watcher, 10m, () => {}) == []
-    expect heard_from(watcher, () => watcher.signal(:int))
-      == ["a.txt is out of date.", "Stopped. 1 chapter, 1 out of date."]
+    expect stop(watcher) == ["a.txt is out of date.", "Stopped. 1 chapter, 1 out of date."]
     expect heard_at_start(start_watching())
       == offered("with 1 of 1 correction") + ["1 chapter, 1 out of date."]
     expect conversions() == runs and is_tidy(has_offer: true)
@@ -1518,7 +1502,7 @@ test "an offer is remade when it's deleted, changed or not, and for another comm
   with_book(() => {
     watcher = start_offered()
     if each(true, false) { expect heard_saving(watcher, offer_name, "MINE") == [] }
-    expect heard_from(watcher, () => by_hand(() => io.remove("book/a.txt.to-check.brf")))
+    expect heard_from(watcher, () => remove("a.txt.to-check.brf"))
       == offered("with 1 of 1 correction")
     expect offer() == lines(first_offer)
     watcher.signal(:kill)
@@ -1555,7 +1539,7 @@ test "my braille is accepted if the offer would equal it, or the conversions are
     save("a.txt", lines("one/two/three/four/six"))
     wait(1s)
     watcher = start_watching()
-    expect watcher.stdout().lines()[1..] == [with_corrections, "1 chapter, none out of date."]
+    expect heard_at_start(watcher) == [with_corrections, "1 chapter, none out of date."]
     expect heard_saving(watcher, "a.txt", "One/two/three/four/six") == [with_corrections]
     expect heard_from(watcher, 5m, () => {}) == []
     expect braille() == lines("ONE/2/THREE/FOUR/SIX") and is_tidy()
@@ -1591,7 +1575,7 @@ test "a file with the offer's name is left if there's no record of it, unless it
     text = each("ONE", "THEIRS")
     save(offer_name, text)
     watcher = start_watching()
-    expect watcher.stdout().lines()[1..4].map(line => copy line)
+    expect heard_at_start(watcher)[..3]
       == if text == "ONE" { offered("without your corrections") } else { lacking }
     _ = heard_from(watcher, () => save("a.txt", "two"))
     expect offer() == if text == "ONE" { "TWO" } else { text }
@@ -1601,17 +1585,14 @@ test "a file with the offer's name is left if there's no record of it, unless it
 test "where there can be no offer, I hear how to get new braille" with scenarios {
   with_book(() => {
     chapter = each("b.txt", "{"b".repeat(244)}.txt")
-    by_hand(() => io.make_folders("book/b.txt.to-check.brf"))
+    make_folder("b.txt.to-check.brf")
     save("{chapter}.brf", "MINE")
     watcher = start_watching()
     expect heard_from(watcher, () => save(chapter, "bee")) == [
       "{chapter} is out of date. Its braille may hold hand corrections.",
       "To get new braille, rename or delete {chapter}.brf.",
     ]
-    expect heard_from(
-      watcher,
-      () => by_hand(() => io.remove(system.any_path("book/{chapter}.brf"))),
-    ) == ["{chapter} is ready."]
+    expect heard_from(watcher, () => remove("{chapter}.brf")) == ["{chapter} is ready."]
   })
 }
 
@@ -1657,11 +1638,9 @@ test "a change through an offer that was open unseen is kept, after it's remade 
   })
 }
 
-fn remove(name: Str) { by_hand(() => io.remove(system.any_path("book/{name}"))) }
+fn remove(name: Str) { by_hand(() => io.remove(in_book(name))) }
 
-fn rename(from: Str, to: Str) {
-  by_hand(() => io.rename(system.any_path("book/{from}"), system.any_path("book/{to}")))
-}
+fn rename(from: Str, to: Str) { by_hand(() => io.rename(in_book(from), in_book(to))) }
 
 type Accepting = delete_mine | rename_mine | rename_offer | copy_offer
 
@@ -1686,7 +1665,7 @@ test "an accepted offer is my correction of its conversion, across restarts" wit
     if each(true, false) {
       expect heard_from(watcher, 5m, () => accept(how)) == [with_corrections]
     } else {
-      _ = heard_from(watcher, () => watcher.signal(:int))
+      _ = stop(watcher)
       accept(how)
       watcher = start_watching()
       expect heard_at_start(watcher) == [with_corrections, "1 chapter, none out of date."]
@@ -1741,8 +1720,7 @@ test "an offer is stale for another command, or if the chapter went back" with s
     if is_reverted { save("a.txt", lines("one/two/three/four/five")) }
     watcher = start_command(if is_reverted { command } else { `book other {in} {out}` })
     wait(each(500ms, 1500ms))  // No new conversion has been made yet.
-    expect heard_from(watcher, () => watcher.signal(:int)).last()
-      == "Stopped. 1 chapter, 1 out of date."
+    expect stop(watcher).last() == "Stopped. 1 chapter, 1 out of date."
   })
 }
 
@@ -1787,7 +1765,7 @@ test "copying my braille over the offer accepts nothing" with scenarios {
 test "an offer whose record is lost is moved in as out of date" with scenarios {
   with_book(() => {
     start_offered().signal(:kill)
-    by_hand(() => io.remove_tree("book/.fresh-braille"))
+    lose_records()
     remove("a.txt.brf")
     wait(1s)
     expect heard_at_start(start_watching())
@@ -1895,8 +1873,7 @@ fn meddle_in(cause: Cause, meddle: concurrent fn()) -> Bool {
 }
 
 fn has_nothing_hidden() -> Bool {
-  listed = main_host().run_function(() => io.list_names("book") catch e { panic("{e}") })
-  listed.filter(name => names.is_hidden(name)) == [".fresh-braille"]
+  names_in("book").filter(name => names.is_hidden(name)) == [".fresh-braille"]
 }
 
 test "a change to the offer survives, at whatever instant it's saved" with scenarios {
@@ -1932,7 +1909,7 @@ test "an offer that's accepted at any instant keeps my correction, and is only r
     how = each(Accepting.delete_mine, :rename_offer, :copy_offer)
     if not meddle_in(:remaking, () => accept(how)) { return }
     newest = lines("ZERO/ONE/2/THREE/FOUR/TEN")
-    tally = heard_from(watcher, () => watcher.signal(:int)).last()
+    tally = stop(watcher).last()
     if braille() == newest {
       expect tally == "Stopped. 1 chapter, none out of date." and is_tidy()
     } else {
@@ -1993,10 +1970,7 @@ test "after any crash or disk fault the offer is whole, and can be accepted" wit
 fn cleared(chapter: Str) -> Text { "{chapter} is gone. Its braille was removed." }
 
 // Returns the names of the files that would be embossed.
-fn embossed() -> List<Text> {
-  entries = main_host().run_function(() => io.walk("book", _ => true) catch e { panic("{e}") })
-  entries.map(entry => entry.name).filter(name => name.ends_with(".brf")).sorted()
-}
+fn embossed() -> List<Text> { all_files().filter(name => name.ends_with(".brf")).sorted() }
 
 fn start_with_two() -> HostProcess {
   save("a.txt", lines("one"))
@@ -2062,7 +2036,7 @@ test "braille that moved with its folder stays, and so does a folder that's left
     with scenarios {
   with_book(() => {
     watcher = start_with_two()
-    by_hand(() => io.make_folders("book/v"))
+    make_folder("v")
     expect heard_saving(watcher, "v/e.txt", "ten") == ["v/e.txt is ready."]
     expect heard_from(watcher, () => rename("v", "w")) == ["v/e.txt is gone.", "w/e.txt is ready."]
     expect read_file("book/w/e.txt.brf") == lines("TEN")
@@ -2140,7 +2114,7 @@ test "a gone chapter's open braille is removed once it's closed unchanged" with 
     expect heard_from(watcher, 5m, () => remove("a.txt"))
       == ["a.txt is gone.", no_chapter("a.txt.brf")]
     expect braille() == "ONE"
-    expect heard_from(watcher, () => by_hand(() => editor.take()?.close())) == [cleared("a.txt")]
+    expect heard_from(watcher, () => close(edit editor)) == [cleared("a.txt")]
     expect embossed() == []
   })
 }
@@ -2151,7 +2125,7 @@ test "a correction through removed braille that was open unseen is shown" with s
     watcher = start_watching()
     editor = open_by_hand("a.txt.brf")
     expect heard_from(watcher, () => remove("a.txt")) == [cleared("a.txt")] and embossed() == []
-    expect heard_from(watcher, 1m, () => by_hand(() => editor.write_at(0, "by hand")))
+    expect heard_from(watcher, 1m, () => correct_through(editor))
       == ["Braille that may hold hand corrections was found, and is kept as recovered-1.brf."]
     expect is_correction_shown()
   })
@@ -2205,8 +2179,7 @@ test "a file that --type leaves out keeps its braille until it goes" with scenar
     } else {
       _ = stop(watcher)
       remove("d.md")
-      watcher = start_command("--type txt {command}")
-      wait(5s)
+      watcher = start_watching("--type txt {command}")
       expect heard_at_start(watcher) == [cleared("d.md"), "2 chapters, none out of date."]
     }
 
@@ -2218,7 +2191,7 @@ type Hiding = locked | locked_folder | dangling_link | linked_folder
 
 test "a chapter that's only out of reach keeps its braille" with scenarios {
   with_book(() => {
-    by_hand(() => io.make_folders("book/v"))
+    make_folder("v")
     save("v/e.txt", "ten")
     watcher = start_watching()
     how = each(Hiding.all)
@@ -2244,7 +2217,7 @@ test "a chapter that's only out of reach keeps its braille" with scenarios {
 
 test "braille that can't be removed or read yet is tried again each minute" with scenarios {
   with_book(() => {
-    by_hand(() => io.make_folders("book/v"))
+    make_folder("v")
     save("v/e.txt", "ten")
     var watcher = start_watching()
     (name, mode) = each(("v", 0o500), ("v/e.txt.brf", 0), (".fresh-braille", 0))
@@ -2409,7 +2382,7 @@ test "braille that a start couldn't put back gets its own name at a sweep, and i
     wait(1s)
     heard = heard_from(start_watching(), 70s, () => {
       save(".fresh-braille/removing", "a.txt.brf")
-      save(".fresh-braille-{book.key_of("a.txt.brf")}.aside", "ONE")
+      save(aside_for("a.txt.brf"), "ONE")
     })
 
     expect heard == [cleared("a.txt")] and embossed() == [] and has_nothing_hidden()
@@ -2526,7 +2499,7 @@ test "whatever came before, I'm told just when accepting loses a correction, and
 
       accept(round.how)
       if round.stopped_by is not none { watcher = start_command(command) }
-      heard = heard_from(watcher, 70s, () => by_hand(() => editor.take()?.close()))
+      heard = heard_from(watcher, 70s, () => close(edit editor))
       is_lost = corrections.any(line => not text_of("a.txt.brf").lines().has(line))
       expect heard.count(line => line == not_carried) == if is_lost { 1 } else { 0 }
       watcher = restart(watcher)
@@ -2634,7 +2607,7 @@ fn meet(fate: Fate) {
     }
     :made_a_folder => {
       remove("a.txt.brf")
-      by_hand(() => io.make_folders("book/a.txt.brf"))
+      make_folder("a.txt.brf")
     }
   }
 }
@@ -2767,7 +2740,7 @@ test "whatever a gone chapter leaves to be embossed is named as it goes, at a st
 ) with scenarios {
   set_time_limit(120s)
   with_book(() => {
-    by_hand(() => io.make_folders("book/v"))
+    make_folder("v")
     save("v/e.txt", "ten")
     watcher = start_watching()
     var editors = List<io.File>()
@@ -2784,7 +2757,7 @@ test "whatever a gone chapter leaves to be embossed is named as it goes, at a st
         :open_braille => if is_there { editors.push(open_by_hand("{chapter}.brf")) }
         :delete_braille => remove("{chapter}.brf")
         :delete => remove(chapter)
-        :lose_records => by_hand(() => io.remove_tree("book/.fresh-braille"))
+        :lose_records => lose_records()
       })
 
       expect about_no_chapter(heard) == lines_owed().filter(line => not owed.has(line))
@@ -2814,8 +2787,7 @@ test "the corrected braille of a file that --type leaves out is named once that 
     with scenarios {
   with_book(() => {
     _ = stop(start_corrected(first_mine))
-    watcher = start_command("--type md {command}")
-    wait(5s)
+    watcher = start_watching("--type md {command}")
     expect heard_at_start(watcher) == ["No chapters found."]
     expect heard_from(watcher, 3m, () => remove("a.txt")) == [no_chapter("a.txt.brf")]
     expect stop(watcher) == [no_chapter("a.txt.brf"), "Stopped. No chapters found."]
@@ -2870,7 +2842,7 @@ test "a waiting offer loses just what my braille lacks, whatever else is going o
     match circumstance {
       :all_well => {}
       :offer_changed => save(offer_name, "by hand")
-      :offer_unknown => by_hand(() => io.remove_tree("book/.fresh-braille"))
+      :offer_unknown => lose_records()
       :offer_open => editor = open_by_hand(offer_name)
       :converter_down => set_converter(:broken)
       :chapter_locked => set_mode("a.txt", 0)
@@ -2966,12 +2938,11 @@ const five_lines = "one/two/six/ten/end"
 
 test "braille of another type is corrected, offered and kept under its own names" with scenarios {
   with_book(() => {
-    by_hand(() => io.make_folders("book/v"))
+    make_folder("v")
     remove("a.txt")
     save("v/a.txt", lines(five_lines))
     _ = stop(start_watching())
-    watcher = start_command("--braille-type pef {command}")
-    wait(5s)
+    watcher = start_watching("--braille-type pef {command}")
     expect watcher.stdout().lines()
       == ["fresh-braille is watching book.", "v/a.txt is ready.", "1 chapter, none out of date."]
     expect heard_saving(watcher, "v/a.txt.pef", "fix/TWO/SIX/TEN/END")
@@ -2983,8 +2954,7 @@ test "braille of another type is corrected, offered and kept under its own names
     ]
     expect heard_from(watcher, () => remove("v/a.txt"))
       == ["v/a.txt is gone.", no_chapter("v/a.txt.pef")]
-    listed = main_host().run_function(() => io.list_names("book/v") catch e { panic("{e}") })
-    expect listed == ["a.txt.brf", "a.txt.pef"]
+    expect names_in("book/v") == ["a.txt.brf", "a.txt.pef"]
     expect text_of("v/a.txt.brf") == lines("ONE/TWO/SIX/TEN/END")
     expect text_of("v/a.txt.pef") == lines("fix/TWO/SIX/TEN/END")
   })
@@ -3000,7 +2970,7 @@ test "an offer that's open when its chapter becomes up to date is kept, as if ch
     expect heard_saving(watcher, "a.txt", five_lines) == [kept_as_first, is_kept]
     expect offer() is none and braille() == lines("fix/TWO/SIX/TEN/END")
     expect text_of("a.txt.corrected-1.brf") == lines("fix/TWO/SIX/TEN/FIN")
-    expect heard_from(watcher, 2m, () => by_hand(() => editor.take()?.close())) == []
+    expect heard_from(watcher, 2m, () => close(edit editor)) == []
   })
 }
 
@@ -3026,7 +2996,7 @@ const record_with_offer = `{"placed":{"origin":{"chapter":"a8661117a1065a8210c4d
 // converter failed on, and that the braille was made private.
 fn leave_book_with_offer() {
   records = ".fresh-braille/50fae440501bb3db685d3391b3f99a9587ebda9f8f37a2b04b8dc45287f508c8"
-  by_hand(() => io.make_folders(system.any_path("book/{records}")))
+  make_folder(records)
   save("{records}.json", record_with_offer)
   save("a.txt", lines("one/two/six/ten/fin"))
   for (name, text) in [
