@@ -578,16 +578,40 @@ test "a mistake on the command line is explained" with scenarios {
   })
 }
 
-// More than one conversion takes, which the tests below check.
-const max_operations = 360
-
-// Saves "two" as the chapter, and stops the program just before one of the file operations that
-// follow, to do `meddle`.
-fn meddle_at(operation: Int, meddle: concurrent fn()) -> Bool {
-  save("a.txt", "two")
-  (_, meddled) = sim.pause_at_file_operation(operation, 1m, () => wait(5s), _ => meddle())
+// Stops the program just before one of its next `limit` file operations, to do `meddle`, and the
+// test is run for each. Returns none if `meanwhile` ended first, as it has to for the last.
+fn meddle_at<T>(limit: Int, meanwhile: concurrent fn(), meddle: concurrent fn() -> T) -> T? {
+  operation = each(1..=limit)
+  (_, meddled) = sim.pause_at_file_operation(operation, 1m, () => meanwhile(), _ => meddle())
   if operation == 1 { expect meddled is not none }
-  if operation == max_operations { expect meddled is none }
+  if operation == limit { expect meddled is none }
+  meddled
+}
+
+// What the program does in a turn, and limits on the file operations and the time that it takes.
+table Work    | operations: Int | time: Duration {
+  converting  | 360             | 5s
+  remaking    | 400             | 5s
+  withdrawing | 400             | 5s
+  moving_in   | 400             | 5s
+  clearing    | 200             | 1500ms
+}
+
+// These need the book that `start_offered` leaves.
+const offer_work: List<Work> = [:remaking, :withdrawing, :moving_in]
+
+// Sets off this work, meddles at each instant of it, and lets things settle. Returns whether it
+// meddled.
+fn meddle_in(work: Work, meddle: concurrent fn()) -> Bool {
+  match work {
+    :converting => save("a.txt", "two")
+    :remaking => save("a.txt", lines("zero/one/two/three/four/ten"))
+    :withdrawing => save("a.txt", lines("one/two/three/four/five"))
+    :moving_in => remove("a.txt.brf")
+    :clearing => remove("a.txt")
+  }
+
+  meddled = meddle_at(work.operations, () => wait(work.time), () => meddle())
   wait(10s)
   meddled is not none
 }
@@ -632,7 +656,7 @@ test "a correction survives, at whatever instant it's saved" with scenarios {
     use_disk(each(DiskKind.all))
     how = each(Saving.all)
     watcher = start_watching()
-    meddled = meddle_at(each(1..=max_operations), () => correct(how))
+    meddled = meddle_in(:converting, () => correct(how))
     expect braille() == (if meddled { "by hand" } else { "TWO" }) and is_tidy(was_offered(watcher))
   })
 }
@@ -642,10 +666,7 @@ test "a correction survives, at whatever instant its editor opens the file" with
   with_book(() => {
     _ = start_watching()
     save("a.txt", "two")
-    operation = each(1..=max_operations)
-    (_, editor) =
-      sim.pause_at_file_operation(operation, 1m, () => wait(5s), _ => open_by_hand("a.txt.brf"))
-    if operation == 1 { expect editor is not none }
+    editor = meddle_at(Work.converting.operations, () => wait(5s), () => open_by_hand("a.txt.brf"))
     wait(10s)
     if editor is some(file) { correct_through(file) }
     expect braille() == (if editor is none { "TWO" } else { "by hand" }) and is_tidy()
@@ -658,7 +679,7 @@ test "a stop at any instant leaves whole braille, or the correction saved with i
     use_disk(each(DiskKind.local, :nfs))
     is_corrected = each(true, false)
     watcher = start_watching()
-    meddled = meddle_at(each(1..=max_operations), () => {
+    meddled = meddle_in(:converting, () => {
       if is_corrected { correct(:by_rename) }
       watcher.signal(:term)
     })
@@ -681,11 +702,7 @@ test "a stop at any instant of a restart calls no fresh braille out of date" wit
     wait(1s)
     watcher = start_command(command)
     wait(500ms)
-    operation = each(1..=max_operations)
-    (_, stopped) =
-      sim.pause_at_file_operation(operation, 1m, () => wait(5s), _ => watcher.signal(:term))
-    if operation == 1 { expect stopped is not none }
-    if operation == max_operations { expect stopped is none }
+    _ = meddle_at(Work.converting.operations, () => wait(5s), () => watcher.signal(:term))
     expect heard_at_start(watcher).all(line => line.ends_with("1 chapter, none out of date."))
   })
 }
@@ -694,7 +711,7 @@ test "an edit is converted, at whatever instant it's saved" with scenarios {
   set_time_limit(120s)
   with_book(() => {
     _ = start_watching()
-    meddled = meddle_at(each(1..=max_operations), () => save("a.txt", "three"))
+    meddled = meddle_in(:converting, () => save("a.txt", "three"))
     expect braille() == (if meddled { "THREE" } else { "TWO" }) and is_tidy()
     expect read_file("book/a.txt") == if meddled { "three" } else { "two" }
   })
@@ -789,7 +806,7 @@ test "a correction can be seen after any crash, however the book has changed" wi
   with_book(() => {
     use_disk(each(DiskKind.local, :nfs))
     watcher = start_watching()
-    _ = meddle_at(each(1..=max_operations), () => watcher.signal(:kill))
+    _ = meddle_in(:converting, () => watcher.signal(:kill))
 
     // Wherever the old braille is now, it could have been corrected just before it went there.
     [displaced, ..] = braille_holding("ONE") else return
@@ -807,12 +824,8 @@ test "no braille is left hidden, at whatever instant its folder is renamed" with
     save("v1/b.txt", "bee")
     _ = start_watching()
     save("v1/b.txt", "wasp")
-    operation = each(1..=2 * max_operations)  // A subfolder's files take more operations to reach.
-    (_, renamed) =
-      sim.pause_at_file_operation(operation, 1m, () => wait(5s), _ => { rename("v1", "v2") })
-
-    if operation == 1 { expect renamed is not none }
-    if operation == 2 * max_operations { expect renamed is none }
+    limit = 2 * Work.converting.operations  // A subfolder's files take more operations to reach.
+    _ = meddle_at(limit, () => wait(5s), () => rename("v1", "v2"))
     wait(70s)
     expect braille_holding("BEE").all(name => name is "v2/b.txt.brf" | "v2/recovered-1.brf")
   })
@@ -966,7 +979,7 @@ test "a correction through a file that was open unseen survives a crash at any i
     hide_open_files()
     watcher = start_watching()
     editor = open_by_hand("a.txt.brf")
-    _ = meddle_at(each(1..=max_operations), () => watcher.signal(:kill))
+    _ = meddle_in(:converting, () => watcher.signal(:kill))
     restarted = restart(watcher)
     correct_through(editor)
     _ = stop(restarted)
@@ -1143,7 +1156,7 @@ test "braille that was ever in place is known, at whatever instant a crash came"
   set_time_limit(120s)
   with_book(() => {
     watcher = start_watching()
-    _ = meddle_at(each(1..=max_operations), () => watcher.signal(:kill))
+    _ = meddle_in(:converting, () => watcher.signal(:kill))
     watcher.signal(:kill)
     backup = braille() else panic("the braille is missing")
     if each(true, false) { remove("a.txt.brf") }
@@ -1327,7 +1340,7 @@ test "no file shows a private chapter's first braille, at any instant" with scen
     _ = start_watching()
     set_mode("a.txt", 0o600)
     remove("a.txt.brf")
-    _ = meddle_at(each(1..=max_operations), () => {
+    _ = meddle_in(:converting, () => {
       expect files_holding("TWO").all(name => mode_of(name) == 0o600)
     })
 
@@ -1341,12 +1354,7 @@ test "public braille that's deleted at any instant passes on no permissions" wit
     _ = start_watching()
     set_mode("a.txt", 0o600)
     save("a.txt", "two")
-    operation = each(1..=max_operations)
-    (_, deleted) =
-      sim.pause_at_file_operation(operation, 1m, () => wait(2500ms), _ => { remove("a.txt.brf") })
-
-    if operation == 1 { expect deleted is not none }
-    if operation == max_operations { expect deleted is none }
+    deleted = meddle_at(Work.converting.operations, () => wait(2500ms), () => remove("a.txt.brf"))
 
     // Just after the exchange, an empty name gets the old braille back, as it does after a crash.
     has_predecessor = deleted is none or braille() == "ONE"
@@ -1850,28 +1858,6 @@ test "an accepted offer may come back until there's braille from another convers
   })
 }
 
-// More than any turn with an offer takes, which `meddle_in` checks.
-const max_offer_operations = 400
-
-// What the transcriber does to set off a turn that remakes, removes or moves in the offer.
-type Cause = remaking | removing | moving_in
-
-// Stops the program just before one of the file operations of that turn, to do `meddle`.
-fn meddle_in(cause: Cause, meddle: concurrent fn()) -> Bool {
-  match cause {
-    :remaking => save("a.txt", lines("zero/one/two/three/four/ten"))
-    :removing => save("a.txt", lines("one/two/three/four/five"))
-    :moving_in => remove("a.txt.brf")
-  }
-
-  operation = each(1..=max_offer_operations)
-  (_, meddled) = sim.pause_at_file_operation(operation, 1m, () => wait(5s), _ => meddle())
-  if operation == 1 { expect meddled is not none }
-  if operation == max_offer_operations { expect meddled is none }
-  wait(10s)
-  meddled is not none
-}
-
 fn has_nothing_hidden() -> Bool {
   names_in("book").filter(name => names.is_hidden(name)) == [".fresh-braille"]
 }
@@ -1881,10 +1867,10 @@ test "a change to the offer survives, at whatever instant it's saved" with scena
   with_book(() => {
     use_disk(each(DiskKind.local, :nfs))
     _ = start_offered()
-    cause = each(Cause.all)
-    meddled = meddle_in(cause, () => save(offer_name, "by hand"))
+    work = each(offer_work)
+    meddled = meddle_in(work, () => save(offer_name, "by hand"))
     expect is_correction_shown() == meddled and has_nothing_hidden()
-    if cause is not :moving_in { expect braille() == lines(first_mine) }
+    if work is not :moving_in { expect braille() == lines(first_mine) }
   })
 }
 
@@ -1893,11 +1879,11 @@ test "braille that's saved at any instant of an offer's turn is kept, and the of
   set_time_limit(300s)
   with_book(() => {
     _ = start_offered()
-    cause = each(Cause.remaking, :moving_in)
+    work = each(Work.remaking, :moving_in)
     mine = lines("ONE/2/3/FOUR/FIVE")
-    if not meddle_in(cause, () => save("a.txt.brf", mine)) { return }
+    if not meddle_in(work, () => save("a.txt.brf", mine)) { return }
     expect braille() == mine and has_nothing_hidden()
-    if cause is :remaking { expect offer() == lines("ZERO/ONE/2/3/FOUR/TEN") }
+    if work is :remaking { expect offer() == lines("ZERO/ONE/2/3/FOUR/TEN") }
   })
 }
 
@@ -1933,20 +1919,20 @@ test "after a kill at any instant of an offer's turn, a restart finishes it" wit
   with_book(() => {
     use_disk(each(DiskKind.local, :nfs))
     watcher = start_offered()
-    cause = each(Cause.all)
-    is_changed = cause is not :remaking and each(false, true)
+    work = each(offer_work)
+    is_changed = work is not :remaking and each(false, true)
     if is_changed { save(offer_name, "by hand") }
-    _ = meddle_in(cause, () => watcher.signal(:kill))
+    _ = meddle_in(work, () => watcher.signal(:kill))
     tally = heard_at_start(restart(watcher)).last()
     expect has_nothing_hidden() and is_correction_shown() == is_changed
-    if cause is :remaking {
+    if work is :remaking {
       expect offer() == lines("ZERO/ONE/2/THREE/FOUR/TEN") and tally == "1 chapter, 1 out of date."
     } else {
       expect offer() is none and tally == "1 chapter, none out of date."
     }
 
     accepted = if is_changed { "by hand" } else { lines(first_offer) }
-    expect braille() == if cause is :moving_in { accepted } else { lines(first_mine) }
+    expect braille() == if work is :moving_in { accepted } else { lines(first_mine) }
   })
 }
 
@@ -2237,20 +2223,6 @@ test "braille that can't be removed or read yet is tried again each minute" with
   })
 }
 
-// More than clearing a chapter away takes, which `meddle_in_clearing` checks.
-const max_clearing_operations = 200
-
-// Deletes the chapter, and stops the program just before one of the file operations that follow.
-fn meddle_in_clearing(meddle: concurrent fn()) -> Bool {
-  remove("a.txt")
-  operation = each(1..=max_clearing_operations)
-  (_, meddled) = sim.pause_at_file_operation(operation, 1m, () => wait(1500ms), _ => meddle())
-  if operation == 1 { expect meddled is not none }
-  if operation == max_clearing_operations { expect meddled is none }
-  wait(10s)
-  meddled is not none
-}
-
 fn times_cleared(watcher: HostProcess) -> Int { watcher.stdout().count(cleared("a.txt")) }
 
 test "after a stop or a kill at any instant, a gone chapter's braille is removed and I'm told"
@@ -2264,7 +2236,7 @@ test "after a stop or a kill at any instant, a gone chapter's braille is removed
 
     watcher = start_watching()
     signal = each(unix.SignalKind.term, :kill)
-    _ = meddle_in_clearing(() => watcher.signal(signal))
+    _ = meddle_in(:clearing, () => watcher.signal(signal))
 
     // Only a kill between the line and the renaming of its note makes it come again.
     has_note = read_file("book/.fresh-braille/removing") is not none
@@ -2282,7 +2254,7 @@ test "after a kill at any instant, a gone chapter's offer is removed in silence"
   set_time_limit(300s)
   with_book(() => {
     watcher = start_offered()
-    _ = meddle_in_clearing(() => watcher.signal(:kill))
+    _ = meddle_in(:clearing, () => watcher.signal(:kill))
     expect heard_at_start(restart(watcher)) == [no_chapter("a.txt.brf"), "No chapters found."]
     expect embossed() == ["a.txt.brf"] and braille() == lines(first_mine) and has_nothing_hidden()
   })
@@ -2295,7 +2267,7 @@ test "a correction survives, at whatever instant of its chapter's clearing it's 
     use_disk(each(DiskKind.local, :nfs))
     how = each(Saving.all)
     _ = start_watching()
-    meddled = meddle_in_clearing(() => correct(how))
+    meddled = meddle_in(:clearing, () => correct(how))
     expect braille() == (if meddled { some("by hand") } else { none }) and has_nothing_hidden()
     expect embossed().all(name => name == "a.txt.brf")
   })
@@ -2306,7 +2278,7 @@ test "a change to the offer survives, at whatever instant of its chapter's clear
   set_time_limit(300s)
   with_book(() => {
     _ = start_offered()
-    meddled = meddle_in_clearing(() => save(offer_name, "by hand"))
+    meddled = meddle_in(:clearing, () => save(offer_name, "by hand"))
     expect offer() == (if meddled { some("by hand") } else { none }) and has_nothing_hidden()
   })
 }
@@ -2316,7 +2288,7 @@ test "a chapter that comes back while its braille still has its name keeps it" w
   with_book(() => {
     watcher = start_watching()
     text = each("six", "fail")
-    meddled = meddle_in_clearing(() => {
+    meddled = meddle_in(:clearing, () => {
       if braille() is not none { save("in time", "") }
       save("a.txt", text)
     })
@@ -2335,12 +2307,10 @@ test "a save by renaming loses no braille, at whatever instant of a turn it begi
   with_book(() => {
     watcher = start_watching()
     save("a.txt", "two")
-    operation = each(1..=max_operations)
-    _ = sim.pause_at_file_operation(
-      operation,
-      1m,
-      () => becomes_true(5s, () => read_file("book/a.txt") is none),
-      _ => rename("a.txt", "a.txt~"),
+    _ = meddle_at(
+      Work.converting.operations,
+      () => { _ = becomes_true(5s, () => read_file("book/a.txt") is none) },
+      () => rename("a.txt", "a.txt~"),
     )
 
     wait(500ms)
@@ -2527,18 +2497,14 @@ test "a correction that was seen is carried or told of, at whatever instant I ac
     said = watcher.stdout().size
     save("a.txt.brf", lines(latest))
     wait(1500ms)
-    operation = each(1..=max_offer_operations)
-    (_, meddled) = sim.pause_at_file_operation(
-      operation,
-      1m,
+    meddled = meddle_at(
+      Work.remaking.operations,
       () => wait(5s),
-      _ => {
+      () => {
         if signal is some(kind) { watcher.signal(kind) } else { accept(how) }
       },
     )
 
-    if operation == 1 { expect meddled is not none }
-    if operation == max_offer_operations { expect meddled is none }
     if meddled is none { return }
     wait(10s)
     if signal is not none { accept(how) }
@@ -2644,7 +2610,7 @@ test "a gone chapter's offer stays, at whatever instant I delete my braille to a
   set_time_limit(300s)
   with_book(() => {
     _ = start_offered()
-    _ = meddle_in_clearing(() => if offer() is not none { remove("a.txt.brf") })
+    _ = meddle_in(:clearing, () => if offer() is not none { remove("a.txt.brf") })
     expect holding_correction().size == 1 and has_nothing_hidden()
   })
 }
@@ -2655,7 +2621,7 @@ test "after a kill at any instant, a gone chapter's offer still has my only corr
   with_book(() => {
     watcher = start_offered()
     remove("a.txt.brf")
-    _ = meddle_in_clearing(() => watcher.signal(:kill))
+    _ = meddle_in(:clearing, () => watcher.signal(:kill))
     _ = restart(watcher)
     expect holding_correction() == [offer_name]
   })
