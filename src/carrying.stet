@@ -1,11 +1,11 @@
 // Carries hand corrections from the conversion that was corrected into a new one.
 import ./corrections { Correction, Line, Span }
-import ./records { Tally }
+import ./records { CorrectionCount }
 
 // With more removed and added lines than this, no correction is carried.
 const max_edits = 2000
 
-pub data Carried { braille: List<u8>, tally: Tally }
+pub data Carried { braille: List<u8>, count: CorrectionCount }
 
 // A file's lines, with their line feeds. Its start and end count as lines that hold nothing, so a
 // line's index is also its number for a person.
@@ -55,7 +55,10 @@ pub fn carry(corrected: [u8], mine: [u8], conversion: [u8]) -> Carried? {
   missed = found.filter(correction => not carried.any(one => one.written == correction.written))
   Carried {
     braille: spliced(after.texts, by_hand.texts, carried),
-    tally: Tally { total: found.size, missed: missed.map(correction => correction.written.start) },
+    count: CorrectionCount {
+      total: found.size,
+      missed: missed.map(correction => correction.written.start),
+    },
   }
 }
 

@@ -4,7 +4,7 @@ fn file(lines: Str) -> Text {
 }
 
 fn offer(braille: Str, total: Int, missed: [Int]) -> Carried? {
-  Carried { braille: copy braille.bytes, tally: Tally { total, missed } }
+  Carried { braille: copy braille.bytes, count: CorrectionCount { total, missed } }
 }
 
 fn gives(corrected: Str, mine: Str, conversion: Str, braille: Str, total: Int, missed: [Int]) {
@@ -66,7 +66,7 @@ fn places(part: Str, whole: Str) -> List<Int> {
   List.filled_by(whole.size, at => at).filter(at => whole[at..].starts_with(part))
 }
 
-// The ticket's words, for files whose lines are one letter each, between ^ and $.
+// README.md's rule for carrying, for files whose lines are one letter each, between ^ and $.
 fn model(corrected: Str, mine: Str, conversion: Str) -> Carried? {
   numbers = [corrected, mine].map(text => text.bytes.map(letter => Int(letter)))
   found = try corrections.find(numbers[0], numbers[1], 2000)
@@ -121,6 +121,6 @@ test "if every correction is carried into the same conversion, the result is my 
 ) {
   (corrected, mine) = (as_lines(word(first)), as_lines(word(second)))
   carried = carry(corrected, mine, corrected) else panic("these are short")
-  if carried.tally.missed.is_empty() { expect carried.braille == mine.bytes }
-  if carried.tally.missed.size == carried.tally.total { expect carried.braille == corrected.bytes }
+  if carried.count.missed.is_empty() { expect carried.braille == mine.bytes }
+  if carried.count.missed.size == carried.count.total { expect carried.braille == corrected.bytes }
 }

@@ -16,7 +16,7 @@ pub fn Record.offers_corrections(self) -> Bool {
 
 // Returns the record for just before this offer is written, beside braille that has this access.
 pub fn Record.with_next_offer(self, next: Offer, access: Access?) -> Record {
-  is_whole = next.tally is some(tally) and tally.missed.is_empty()
+  is_whole = next.count is some(count) and count.missed.is_empty()
   record = Record { ..self, next_offer: next, access: access else @access }
   if is_whole { record } else { record.with_loss_event(:partial_offer_made) }
 }

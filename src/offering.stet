@@ -58,7 +58,7 @@ fn note_access(book: Book, name: Str, access: Access) {
 }
 
 pub type Offering =
-  | made(Tally?)
+  | made(CorrectionCount?)
   | lacking(Digest)  // The offer was changed by hand, so it can't be remade for this braille.
   | needless         // Their braille needs no change, and now counts as accepted.
   | impossible       // The braille or the offer's name is no file that can be used.
@@ -85,7 +85,7 @@ pub fn offer(
       and next.made == Made { origin, braille: digest_of(conversion) }
       and next.written == digest_of(contents)
       and next.basis == digest_of(mine)
-      and next.tally == carried.1
+      and next.count == carried.1
   }
 
   // Their braille only counts as accepted if the offer would be just the same.
@@ -107,7 +107,7 @@ pub fn offer(
     return :overtaken
   }
 
-  (contents, tally) = with_corrections(book, name, seen.record, mine, conversion)
+  (contents, count) = with_corrections(book, name, seen.record, mine, conversion)
   if contents == mine {
     copies.keep(book, name, conversion)
     book.save_record(name, seen.record.with_corrected(made, basis))
@@ -116,7 +116,7 @@ pub fn offer(
 
   if seen.offer is :not_a_file { return :impossible }
   written = digest_of(contents)
-  next = Offer { made, tally, written, basis, seen: written, mine: basis }
+  next = Offer { made, count: count, written, basis, seen: written, mine: basis }
 
   // With no record, a file that's just what would be offered holds no change.
   is_adopted = seen.record.offer is none and seen.offer == :file(written)
@@ -130,19 +130,19 @@ pub fn offer(
 }
 
 // Returns the conversion with as many of the corrections in `mine` as can be carried. There's no
-// tally if they weren't tried.
+// count if they weren't tried.
 fn with_corrections(
   book: Book,
   name: Str,
   record: Record,
   mine: [u8],
   conversion: [u8],
-) -> (List<u8>, Tally?) {
+) -> (List<u8>, CorrectionCount?) {
   placed = record.placed else return (copy conversion, none)
   if placed.braille == digest_of(conversion) { return (copy mine, none) }
   corrected = copies.read(book, name, placed.braille) else return (copy conversion, none)
   carried = carrying.carry(corrected, mine, conversion) else return (copy conversion, none)
-  (carried.braille, carried.tally)
+  (carried.braille, carried.count)
 }
 
 // Puts the record's next offer, which holds `contents`, under the offer's name.
@@ -163,8 +163,8 @@ fn write_offer(
       and saved == record
   }
 
-  claim if succeeds and result is :made(tally) {
-    record.next_offer is some(next) and tally == next.tally
+  claim if succeeds and result is :made(count) {
+    record.next_offer is some(next) and count == next.count
   }
 
   claim never uses files except [files.read, Book.save_record, safeguard, swap_in, tidy_offer]
@@ -182,7 +182,7 @@ fn write_offer(
   tidy_offer(book, chapter)
   seen = take_note(book, chapter, record)
   if seen.offer == :file(next.written) and seen.braille == :file(next.basis) {
-    :made(next.tally)
+    :made(next.count)
   } else {
     :overtaken
   }

@@ -13,7 +13,9 @@ import ./carrying
 import ./copies
 import ./names { Output }
 import ./privacy
-import ./records { Access, Digest, Found, Made, Offer, Origin, Record, Tally, Written, digest_of }
+import ./records {
+  Access, Digest, Found, Made, Offer, Origin, Record, CorrectionCount, Written, digest_of,
+}
 import ./report
 import ./retention
 

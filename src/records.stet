@@ -1,5 +1,5 @@
-// What the program remembers about one braille file, and what follows from it. Everything is judged
-// by content, so there are no timestamps here.
+// What the program remembers about a chapter's braille and its offer, and what follows from that.
+// Everything is judged by content, so there are no timestamps here.
 must not panic
 
 part losses, offer_records
@@ -18,18 +18,21 @@ pub data Origin { chapter: Digest, command: Digest }
 pub data Made { origin: Origin, braille: Digest }
 
 // How many corrections there are, and the line of their braille for each that wasn't carried.
-pub data Tally { total: Int, missed: List<Int> }
+pub data CorrectionCount { total: Int, missed: List<Int> }
 
 // New braille with a person's corrections, which waits for them to accept it.
 pub data Offer {
-  made: Made,       // The plain conversion that it came from.
-  tally: Tally?,    // It has none if it's without their corrections.
-  written: Digest,  // What the program wrote.
-  basis: Digest,    // Their braille, which the corrections came from.
+  made: Made,               // The plain conversion that it came from.
+  count: CorrectionCount?,  // It has none if it's without their corrections.
+  written: Digest,          // What the program wrote.
+  basis: Digest,            // Their braille, which the corrections came from.
   // What the offer and their braille held when they were last seen.
   seen: Digest,
   mine: Digest,
 }
+
+// Records that are already on disk have the older name.
+pub Offer is Json { count as "tally" }
 
 // Who may use a file, apart from its owner.
 pub data Access { mode: Int, group: Int }
@@ -59,7 +62,8 @@ pub data Record {
   access: Access? = none,
 }
 
-// A hundred earlier results, even if the latest is among them.
+// The limit on each of a record's lists, whether of results, offers or corrections. It leaves room
+// for a hundred earlier ones, even if the latest is among them.
 const max_remembered = 101
 
 pub Record is Json { is_saved = true }

@@ -60,7 +60,7 @@ test "the last hundred offers are remembered, and crowd out no result" {
     written = "offer {number}"
     next = Offer {
       made: made_from(written),
-      tally: none,
+      count: none,
       written,
       basis: "mine",
       seen: written,
@@ -87,7 +87,7 @@ test "an older version's record shows that its offer lacks the latest changes" {
 
 test "braille that the program placed isn't an accepted offer, though it equals one" {
   made = made_from("b")
-  offer = Offer { made, tally: none, written: "B", basis: "mine", seen: "B", mine: "A" }
+  offer = Offer { made, count: none, written: "B", basis: "mine", seen: "B", mine: "A" }
   record = Record { placed: made_from("a"), offer }.with_placed(made)
   expect after_look(record, :file("B"), :file("B")).loss is :nothing
 }

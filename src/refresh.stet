@@ -8,7 +8,7 @@ import ./converter { Converter }
 import ./copies
 import ./names
 import ./placing
-import ./records { Digest, Origin, Record, Standing, Tally, digest_of }
+import ./records { Digest, Origin, Record, Standing, CorrectionCount, digest_of }
 import ./report
 
 pub type Outcome =
@@ -24,8 +24,8 @@ pub type Outcome =
 pub type Obstacle =
   | converter_failed(converter.Failed)
   | hand_work  // No offer can be made, unlike in the next three.
-  | offer_made(Tally?)
-  | offer_waiting(Tally?)
+  | offer_made(CorrectionCount?)
+  | offer_waiting(CorrectionCount?)
   | offer_lacking(Digest)  // It was changed by hand, so it can't be remade for this braille.
   | earlier_braille
   | braille_in_use
@@ -221,7 +221,7 @@ fn take_turn(book: Book, using: Converter, chapter: Str) -> Outcome {
   }
 
   if record.current_offer(origin, found, offer_file) is some(offer) {
-    return :out_of_date(:offer_waiting(offer.tally))
+    return :out_of_date(:offer_waiting(offer.count))
   }
 
   extension = names.extension_of(chapter) else panic("every chapter has an extension")
@@ -256,7 +256,7 @@ fn take_turn(book: Book, using: Converter, chapter: Str) -> Outcome {
 
 fn outcome_of(offering: placing.Offering) -> Outcome {
   match offering {
-    :made(tally) => :out_of_date(:offer_made(tally))
+    :made(count) => :out_of_date(:offer_made(count))
     :lacking(mine) => :out_of_date(:offer_lacking(mine))
     :needless => :accepted(true)
     :impossible => :out_of_date(:hand_work)

@@ -4,7 +4,7 @@ import printf
 import unicode
 import ./converter { Fault }
 import ./names { Naming }
-import ./records { Tally }
+import ./records { CorrectionCount }
 import ./refresh { Obstacle, Outcome }
 
 const max_quoted_bytes = 120
@@ -201,8 +201,8 @@ fn advice(braille: Str, offer: Str, obstacle: Obstacle) -> List<Text> {
   }
 }
 
-fn offer_lines(braille: Str, offer: Str, carried: Tally?) -> List<Text> {
-  Tally { total, missed } =
+fn offer_lines(braille: Str, offer: Str, carried: CorrectionCount?) -> List<Text> {
+  CorrectionCount { total, missed } =
     carried else return ["New braille is in {offer}, without your corrections."]
   share = "{(total - missed.size).with_commas()} of {total.with_noun("correction")}"
   summary = "New braille is in {offer}, with {share}."

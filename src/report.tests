@@ -74,8 +74,8 @@ test "a chapter that quotes the program or has a note about itself isn't its rep
 }
 
 test "each correction that wasn't carried is numbered" {
-  tally = Tally { total: 3, missed: [4, 1700] }
-  expect lines_about("a.txt", naming(), :out_of_date(:offer_made(tally)))[1..] == [
+  count = CorrectionCount { total: 3, missed: [4, 1700] }
+  expect lines_about("a.txt", naming(), :out_of_date(:offer_made(count)))[1..] == [
     "New braille is in a.txt.to-check.brf, with 1 of 3 corrections.",
     "Not carried, by line of a.txt.brf: 4, 1700.",
     "To accept it, rename or delete a.txt.brf.",
