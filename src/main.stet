@@ -7,6 +7,7 @@ import ./converter { Converter }
 import ./names { Extension, Naming }
 import ./placing
 import ./refresh
+import ./report
 import ./retention
 import ./watcher
 
@@ -58,7 +59,7 @@ fn serve(top: Path, naming: Naming, using: Converter, settle: Duration) -> u8 {
 
   // The system releases the lock however this process ends, so it's never left stale.
   _lock = book.folder.lock(0s) catch io.Error { reason: :busy, .. } {
-    return io.report(1, "Another fresh-braille is already watching this folder.")
+    return report.refuse(:already_watched)
   }
 
   watcher.run(book, using, settle)
@@ -68,24 +69,21 @@ fn serve(top: Path, naming: Naming, using: Converter, settle: Duration) -> u8 {
 fn main() -> u8 {
   options = cli.read<Options>("fresh-braille") catch e { return cli.report(e) }
   types = if options.types.is_empty() { names.usual_types } else { options.types }
-  naming = Naming.of(types, options.braille_type)
-    else return io.report(2, "The braille type can't also be a chapter type.")
+  naming = Naming.of(types, options.braille_type) else return report.refuse(:types_clash)
   given = options.command.texts()
   words = if given.first() == "--" { given[1..] } else { given[..] }
   using = Converter {
-    program: words.first() else return io.report(2, "Name a converter after the folder."),
+    program: words.first() else return report.refuse(:no_converter),
     arguments: words[1..],
     braille_type: naming.braille_type,
     time_limit: options.timeout,
   }
 
-  if not using.can_start() {
-    return io.report(2, "Can't run the converter {using.program}.")
-  }
+  if not using.can_start() { return report.refuse(:converter_missing(using.program)) }
 
   (exit_code, received) = sockets.until_signal([:int, :term, :hup], stop_grace, () => {
     serve(options.folder.path(), naming, using, options.settle) catch e {
-      io.report(1, "Can't watch {options.folder}: {e.reason}.")
+      report.refuse(:cannot_watch(options.folder, e.reason))
     }
   })
 

@@ -429,12 +429,12 @@ pub fn show(book: Book, displaced: Str, chapter: Text?) {
     return recover(book, displaced)  // The chapter's name leaves no room for more.
   }
 
-  report.say("A hand correction of {book.naming.braille_of(known)} is kept as {name}.")
+  report.say_kept_as(book.naming.braille_of(known), name)
 }
 
 fn recover(book: Book, displaced: Str) {
   name = keep_as(book, displaced, names.beside(displaced, "recovered"))
-  report.say("Braille that may hold hand corrections was found, and is kept as {name}.")
+  report.say_recovered(name)
 }
 
 // Moves a displaced file to the first free name that has a number after `stem`, and returns that.

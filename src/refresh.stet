@@ -6,10 +6,10 @@ import tasks
 import ./book { Book, spares_chapters }
 import ./converter { Converter }
 import ./copies
+import ./logs
 import ./names
 import ./placing
 import ./records { Digest, Origin, Record, Standing, CorrectionCount, digest_of }
-import ./report
 
 pub type Outcome =
   | converted
@@ -120,7 +120,7 @@ pub fn standing(book: Book, using: Converter, chapter: Str) -> Standing? {
 // Returns false if the chapter can't be read.
 pub fn holds_report(book: Book, chapter: Str) -> Bool {
   contents = book.read_chapter(chapter) catch _ { return false }
-  contents is some(text) and report.is_report(chapter, text)
+  contents is some(text) and logs.is_report(chapter, text)
 }
 
 // Returns false if the chapter can't be read.
@@ -191,7 +191,7 @@ fn take_turn(book: Book, using: Converter, chapter: Str) -> Outcome {
       :gone => last Book.read_chapter(_, name) returned none and name == chapter
       :own_report => last Book.read_chapter(_, name) returned some(contents)
         and name == chapter
-        and report.is_report(chapter, contents)
+        and logs.is_report(chapter, contents)
       :overtaken | :out_of_date(_) => true
     }
   }
@@ -199,7 +199,7 @@ fn take_turn(book: Book, using: Converter, chapter: Str) -> Outcome {
   placing.tidy_offer(book, chapter)
   tidied = placing.tidy(book, chapter)
   snapshot = book.read_chapter(chapter) else return :gone
-  if report.is_report(chapter, snapshot) { return :own_report }
+  if logs.is_report(chapter, snapshot) { return :own_report }
   origin = origin_of(snapshot, using)
   var seen = placing.take_note(book, chapter, tidied)
   if seen.braille is :missing and seen.offer is :file(_) {

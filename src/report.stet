@@ -1,7 +1,10 @@
-// Everything that the transcriber hears: short sentences, with no color, symbols or redrawing. A
-// line about a chapter begins with its name.
+// Everything that the transcriber hears, apart from the help and errors for the options: short
+// sentences, with no color, symbols or redrawing. A line about a chapter begins with its name.
+// logs.stet knows a log by some of these words, so change them together.
+import cli
+import io
 import printf
-import unicode
+import system
 import ./converter { Fault }
 import ./names { Naming }
 import ./records { CorrectionCount }
@@ -19,54 +22,7 @@ pub fn say(line: Str) {
 // The first line that the program prints begins with this.
 pub const greeting = "fresh-braille is watching "
 
-// What can follow a chapter's name in the line that's said after converting it. They're long enough
-// that a person's own note is unlikely to match.
-const after_conversion: List<Text> = [
-  "is ready.\n",
-  "is ready.\r",
-  "is ready, with hand corrections.",
-  "is out of date. The converter ",
-  "is out of date. Its braille ",
-  "is out of date. File problem: ",
-  "changed during conversion. Trying again.",
-]
-
-// The report may be redirected into the folder. If it counted as a chapter, each line would set off
-// a conversion, and each conversion another line. A log that doesn't begin with the greeting is
-// known once it has been converted, because it then holds a line about itself.
-pub fn is_report(chapter: Str, contents: [u8]) -> Bool {
-  name = printf.replace_control_chars(chapter)
-  if contents.starts_with(greeting) { return true }
-
-  // A log's stamps may run into its lines, as in "09:30-log.txt". Then one runs into the greeting
-  // too.
-  is_stamped = has_after(contents, greeting, ends_in_name)
-  after_conversion.any(
-    words => has_after(contents, "{name} {words}", before => is_stamped or not ends_in_name(before))
-  )
-}
-
-// Whether `words` stand anywhere in `contents` after text that passes the test.
-fn has_after(contents: [u8], words: Str, is_wanted: fn([u8]) -> Bool) -> Bool {
-  var from = 0
-  while contents[from..].find_bytes(words) is some(distance) {
-    if is_wanted(contents[..from + distance]) { return true }
-    from += distance + 1
-  }
-
-  false
-}
-
-const max_char_bytes = 4
-
-// Whether a name that came next would only be the end of a longer one. An accent is part of its
-// letter.
-fn ends_in_name(text: [u8]) -> Bool {
-  last = text.last_items(max_char_bytes).utf8_lossy().chars.last() else return false
-  last is '/' | '.' | '-' | '_'
-    or unicode.is_letter(last)
-    or unicode.category(last) is :decimal_number | :nonspacing_mark | :spacing_mark
-}
+pub fn say_greeting(top: Path) { say("{greeting}{top.display()}.") }
 
 pub fn say_unreadable(folder: Str) {
   claim say called
@@ -98,6 +54,24 @@ pub fn say_not_carried(braille: Str) {
   claim say called
 
   say("Your latest changes to {braille} were not carried.")
+}
+
+pub fn say_kept_as(braille: Str, name: Str) {
+  say("A hand correction of {braille} is kept as {name}.")
+}
+
+pub fn say_recovered(name: Str) {
+  say("Braille that may hold hand corrections was found, and is kept as {name}.")
+}
+
+pub fn say_stuck(stray: Str) {
+  say("Braille that may hold hand corrections can't be moved from the hidden file {stray}.")
+}
+
+pub fn say_tally(chapters: Int, out_of_date: Int) { say(tally(chapters, out_of_date)) }
+
+pub fn say_stopped(chapters: Int, out_of_date: Int) {
+  say("Stopped. {tally(chapters, out_of_date)}")
 }
 
 pub fn tally(chapters: Int, out_of_date: Int) -> Text {
@@ -231,4 +205,23 @@ fn without_colors(line: Str) -> Text {
   }
 
   plain
+}
+
+// Why the program can't start, or can't go on.
+pub type Refusal =
+  | types_clash
+  | no_converter
+  | converter_missing(Text)
+  | already_watched
+  | cannot_watch(folder: cli.File, cause: system.FsError)
+
+// Says why on standard error, and returns the exit code.
+pub fn refuse(why: Refusal) -> u8 {
+  match why {
+    :types_clash => io.report(2, "The braille type can't also be a chapter type.")
+    :no_converter => io.report(2, "Name a converter after the folder.")
+    :converter_missing(program) => io.report(2, "Can't run the converter {program}.")
+    :already_watched => io.report(1, "Another fresh-braille is already watching this folder.")
+    :cannot_watch(folder, cause) => io.report(1, "Can't watch {folder}: {cause}.")
+  }
 }

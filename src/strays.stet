@@ -28,8 +28,6 @@ fn Strays.show(edit self, book: Book, stray: Str, chapter: Text?) {
   } catch e {
     if e.reason is :missing | :canceled { return }
     @stuck.add(stray)
-    report.say(
-      "Braille that may hold hand corrections can't be moved from the hidden file {stray}."
-    )
+    report.say_stuck(stray)
   }
 }

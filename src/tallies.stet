@@ -5,8 +5,6 @@ part of watcher
 // How the book stands. Files that hold the program's report aren't among its chapters.
 data Survey { chapters: Int = 0, behind: List<Text> = [], reports: List<Text> = [] }
 
-fn Survey.tally(self) -> Text { report.tally(@chapters, @behind.size) }
-
 // Looks afresh at every chapter, since the last saves may not have had a turn.
 fn Watcher.survey(self, listing: Listing) -> Survey {
   var survey = Survey {}
@@ -42,7 +40,7 @@ fn Watcher.say_tally(edit self) {
     if @last_turns.get(chapter)?.outcome is not some(:out_of_date(_)) { report.say_behind(chapter) }
   }
 
-  report.say(survey.tally())
+  report.say_tally(survey.chapters, survey.behind.size)
 }
 
 // Names what isn't fit to emboss.
@@ -61,7 +59,7 @@ fn Watcher.sign_off(edit self) {
   for file in survey.reports { report.say_outcome(file, @book.naming, :own_report) }
 
   for chapter in survey.behind { report.say_behind(chapter) }
-  report.say("Stopped. {survey.tally()}")
+  report.say_stopped(survey.chapters, survey.behind.size)
 }
 
 // Names each folder whose chapters can't be counted, once for as long as that lasts.

@@ -56,7 +56,7 @@ pub fn run(take book: Book, using: Converter, settle: Duration) {
     next_sweep: Clock.monotonic(),
   }
 
-  report.say("{report.greeting}{top.display()}.")
+  report.say_greeting(top)
 
   // A cancel makes file calls fail, which isn't worth reporting.
   watcher.watch(edit tree) catch e {
