@@ -1,7 +1,7 @@
 # Notes
 
 ## Rules that must always hold
-Their only exceptions are the limits in README.md.
+The limits in README.md are the known cases where the program falls short of them.
 
 1. Braille that I corrected by hand, or an offer that I changed, is never overwritten or removed,
    even if I save it at the last instant, and doesn't stay hidden.

@@ -60,9 +60,9 @@ your correction in it, so if you delete a.txt now, you hear:
     a.txt is gone.
     a.txt.brf has no chapter. It is kept, as it may hold hand corrections.
 
-**Stop.** Press Ctrl-C. The program names whatever isn't fit to emboss, and ends with a tally, such
-as "Stopped. 1 chapter, none out of date." At the next start it catches up with your changes. It
-keeps a *record* of each chapter's braille in the book's hidden folder .fresh-braille.
+**Stop.** Press Ctrl-C. The program names whatever isn't fit to emboss, and ends with a tally, which
+is now "Stopped. No chapters found." At the next start it catches up with your changes. It keeps a
+*record* of each chapter's braille in the book's hidden folder .fresh-braille.
 
 ## Using your own converter
 
