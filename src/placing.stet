@@ -14,7 +14,7 @@ import ./copies
 import ./names { Output }
 import ./privacy
 import ./records {
-  Access, Digest, Found, Made, Offer, Origin, Record, CorrectionCount, Written, digest_of,
+  Access, CorrectionCount, Digest, Found, Made, Offer, Origin, Record, Written, digest_of,
 }
 import ./report
 import ./retention
